@@ -1,0 +1,12 @@
+// Who is calling, and what they may do.
+import server/auth
+import server/config
+import server/http
+
+pub const admin_role = 3
+
+pub type Admin = http.Staff<Text>
+
+pub fn sign_in(admins: config.Tokens, request: http.SignInRequest) -> auth.SignIn<Text> {
+  auth.by_proof(auth.verify_token(request.bearer(), admins), admin_role)
+}

@@ -1,0 +1,44 @@
+// Compares vehicle software versions by faults per distance driven.
+
+import cores
+import settings
+import system
+import server/config
+import server/http
+import server/saved_state
+import ./access
+import ./state { database }
+import ./vehicles
+
+fn add_routes(edit router: http.Router<Text>) {
+  vehicles.add_routes(edit router)
+  router.health("/healthz", () => true)
+}
+
+fn main() {
+  system.private_file_modes()  // so that this machine's other users can't read what it saves
+  host = settings.host("HOST") else "127.0.0.1"
+  port = settings.port("PORT") else 8080
+  admins = config.tokens_from_env("ADMIN_TOKENS")
+  http_config = http.Config {
+    max_body: 65_536,
+    staff_role: access.admin_role,
+    logged_params: ["vin"],
+  }
+
+  // Check the settings first, since opening the data may upgrade it, and that can't be undone.
+  http_config.validate(host)
+  with saved_state.Store = database.open() {
+    cores.each(config.core_count(port), _ => {
+      http.serve(
+        host,
+        port,
+        http_config,
+        request => access.sign_in(admins, request),
+        http.coded_errors,
+        add_routes,
+        store: database.upkeep(),
+      )
+    })
+  }
+}

@@ -1,0 +1,18 @@
+// Helpers for the tests that run the real server on a simulated network, disk and clock.
+import json
+import server/scenarios { Reply, TestClient, as_user }
+import ./main
+
+const admin_token = "an-admin-token-for-the-tests"
+
+pub fn with_server(scene: fn()) {
+  scenarios.run(main.main, settings: ["ADMIN_TOKENS=root:{admin_token}"], scene)
+}
+
+pub fn admin() -> TestClient {
+  as_user("admin").with_header("authorization", "Bearer {admin_token}")
+}
+
+pub fn register(vin: Str, model: Str = "hatch", climate: Str = "mild") -> Reply {
+  admin().put("/vehicles/{vin}", json.object().put("model", model).put("climate", climate).finish())
+}
