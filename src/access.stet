@@ -1,12 +1,36 @@
 // Who is calling, and what they may do.
+import codec
+import json { Json }
 import server/auth
 import server/config
 import server/http
+import ./names { Name }
+import ./state { database }
 
-pub const admin_role = 3
+pub table Role | rank: Int {
+  vehicle      | 0
+  supplier     | 1
+  engineer     | 2
+}
+
+// Admins are listed in a setting, so no stored key has this rank.
+pub const admin_rank = 3
 
 pub type Admin = http.Staff<Text>
 
+// Whom a key belongs to. A vehicle's name is its VIN. One holder may have several keys, so that a
+// key can be replaced without a pause.
+pub data Holder is Json { role: Role, name: Name }
+
+pub fn Holder.caller_id(self) -> Text { "{@role.name}:{@name}" }
+
 pub fn sign_in(admins: config.Tokens, request: http.SignInRequest) -> auth.SignIn<Text> {
-  auth.by_proof(auth.verify_token(request.bearer(), admins), admin_role)
+  if auth.verify_token(request.bearer(), admins) is some(proof) {
+    return auth.by_proof(proof, admin_rank)
+  }
+
+  auth.by_hash(request.bearer(), hash => {
+    (_, key) = database.state().keys.find(it => it.hash, codec.hex(hash)) else return :unknown
+    :found(key.holder.caller_id(), key.holder.role.rank)
+  })
 }

@@ -7,10 +7,12 @@ import server/config
 import server/http
 import server/saved_state
 import ./access
+import ./api_keys
 import ./state { database }
 import ./vehicles
 
 fn add_routes(edit router: http.Router<Text>) {
+  api_keys.add_routes(edit router)
   vehicles.add_routes(edit router)
   router.health("/healthz", () => true)
 }
@@ -22,8 +24,8 @@ fn main() {
   admins = config.tokens_from_env("ADMIN_TOKENS")
   http_config = http.Config {
     max_body: 65_536,
-    staff_role: access.admin_role,
-    logged_params: ["vin"],
+    staff_role: access.admin_rank,
+    logged_params: ["id", "vin"],
   }
 
   // Check the settings first, since opening the data may upgrade it, and that can't be undone.

@@ -16,3 +16,13 @@ pub fn admin() -> TestClient {
 pub fn register(vin: Str, model: Str = "hatch", climate: Str = "mild") -> Reply {
   admin().put("/vehicles/{vin}", json.object().put("model", model).put("climate", climate).finish())
 }
+
+pub fn issue_key(role: Str, name: Str) -> Reply {
+  admin().post("/keys", json.object().put("role", role).put("name", name).finish())
+}
+
+pub fn client_of(key: Reply) -> TestClient {
+  as_user(key.text_at("name")).with_header("authorization", "Bearer {key.text_at("token")}")
+}
+
+pub fn client(role: Str, name: Str) -> TestClient { client_of(issue_key(role, name)) }

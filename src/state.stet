@@ -1,23 +1,44 @@
 // The stored data, and the rules that every change follows.
+import error
 import server/saved_state { Tx }
 import server/store
-import ./access
+import ./access { Holder }
 import ./names { Name, Vin }
 
 // Versions are only compared among vehicles of the same group.
 pub data Group { model: Name, climate: Name }
 
-pub type State { pub vehicles: store.Table<Vin, Group> = store.Table() }
+pub data ApiKey { holder: Holder, hash: Text }
+pub data KeyIndexes { hash: store.Index<Text> }
+
+pub KeyIndexes is store.Indexes<Text, ApiKey> {
+  fn add_keys(edit self, _id: Text, key: ApiKey) { @hash.add_unique(key.hash) }
+}
+
+pub type State {
+  pub keys: store.Table<Text, ApiKey, store.InMemory, KeyIndexes> = store.Table(),
+  pub vehicles: store.Table<Vin, Group> = store.Table(),
+}
+
 pub State is store.Tables
 
 pub const database = saved_state.Database<State>.new()
 
 pub State is saved_state.Stored {
+  // A key may be revoked after its request has begun.
+  fn check_caller(self, user: saved_state.AppUser, _now: Moment) {
+    hash = user.key_hash else return
+    if @keys.find(it => it.hash, hash) is none { fail error.new(401, code: "key_revoked") }
+  }
+
   fn rules(before: State, after: State, edit tx: Tx) {
     // A new table won't compile until it's listed here.
-    State { vehicles } = after
+    State { keys, vehicles } = after
 
-    is_admin = tx.role == access.admin_role
+    is_admin = tx.role == access.admin_rank
+    issued_by_admin = keys.all_changes(before.keys, (_, _, _) => is_admin)
+    tx.guard_rule("only an admin issues or revokes a key", issued_by_admin)
+
     registered_by_admin = vehicles.all_changes(before.vehicles, (_, _, _) => is_admin)
     tx.guard_rule("only an admin registers a vehicle", registered_by_admin)
   }

@@ -1,0 +1,42 @@
+import server/scenarios { count_writes_containing }
+import ./scenes { admin, client, client_of, issue_key, register, with_server }
+
+with scenarios
+
+test "a key signs its holder in until it's revoked" {
+  with_server(() => {
+    key = issue_key("engineer", "ann")
+    ann = client_of(key)
+    expect ann.get("/keys").status() == 403
+
+    path = "/keys/{key.text_at("id")}"
+    expect admin().delete(path).status() == 204
+    expect ann.get("/keys").status() == 401
+    expect admin().delete(path).status() == 404
+  })
+}
+
+test "a token is neither saved nor listed" {
+  with_server(() => {
+    token = issue_key("supplier", "acme").text_at("token")
+    listed = admin().get("/keys")
+    expect listed.text_at("keys.0.name") == "acme" and not listed.contains(token)
+    expect count_writes_containing("acme") > 0 and count_writes_containing(token) == 0
+  })
+}
+
+test "no key makes an admin" {
+  with_server(() => {
+    expect issue_key("admin", "eve").status() == 400
+    expect client("engineer", "root").post("/keys", `{"role":"engineer","name":"eve"}`).status()
+      == 403
+  })
+}
+
+test "a vehicle gets a key only once it's registered" {
+  with_server(() => {
+    expect issue_key("vehicle", "V1").text_at("error") == "unknown_vehicle"
+    _ = register("V1")
+    expect issue_key("vehicle", "V1").status() == 201
+  })
+}
