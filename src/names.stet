@@ -12,3 +12,4 @@ pub type Name = Text
   where is_name(it), "must be 1 to 64 letters, digits or . _ - +, and not begin with a dot"
 
 pub type Vin = Name
+pub type Version = Name

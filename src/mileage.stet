@@ -1,0 +1,97 @@
+// Divides one vehicle's distance among versions.
+//
+// A stretch is the driving between two odometer readings. It goes to a version only if that version
+// was running for all of it. Otherwise the whole stretch is uncertain, and is never split by a
+// guess.
+import server/store
+import ./names { Version }
+
+pub type Km = Decimal(1)
+pub type Odometer = Km where 0 <= it <= 10_000_000
+
+pub data Reading { at: Moment, km: Odometer }
+
+pub type Doubt =
+  | before_first_reading
+  | unknown_version
+  | version_changed
+  | missing_events
+  | bad_reading
+
+pub type Owner = version(Version) | uncertain(Doubt)
+
+pub type Mileage {
+  pub readonly shares: Map<Owner, Km> = Map(),
+  pub readonly odometer: Odometer = 0,
+  pub readonly wound_back: Km = 0,  // how far the odometer has gone backward, in all
+  read_at: Moment? = none,
+  // Who gets the open stretch, going by what's known so far. It's none until some time has passed.
+  pub readonly stretch: Owner? = some(:uncertain(:before_first_reading)),
+}
+  // Every kilometer has exactly one owner.
+  claim @shares.values().sum() == @odometer + @wound_back
+
+pub Mileage is store.Row
+
+// Notes that time has passed while `running` was installed, which is none if that isn't known.
+pub fn Mileage.pass_time(edit self, running: Version?) {
+  // A version keeps a stretch only for as long as nothing else has run in it.
+  claim if @stretch is some(:version(owner)) {
+    running == some(owner) and (old @stretch is none or old @stretch == @stretch)
+  }
+
+  claim @stretch is not none
+
+  version = running else return @doubt(:unknown_version)
+  if @stretch is none {
+    @stretch = some(:version(version))
+  } else if @stretch != some(:version(version)) {
+    @doubt(:version_changed)
+  }
+}
+
+// Makes the open stretch uncertain. If it already is, the first reason stands.
+pub fn Mileage.doubt(edit self, reason: Doubt) {
+  claim @stretch is some(:uncertain(_))
+
+  if @stretch is not some(:uncertain(_)) { @stretch = some(:uncertain(reason)) }
+}
+
+// Closes the open stretch, and returns who got it. Returns none, and leaves the stretch open, if
+// this only repeats the last reading.
+pub fn Mileage.close_stretch(edit self, reading: Reading) -> Owner? {
+  claim @odometer == reading.km
+  claim @wound_back == old @wound_back + max(old @odometer - reading.km, 0)
+  claim if result is some(:version(_)) { result == old @stretch }
+  claim every other: Owner {
+    result == some(other) or @shares.get(other) == (old @shares).get(other)
+  }
+
+  driven = reading.km - @odometer
+  if @stretch is none and driven == 0 { return none }
+  if @read_at is some(since) and not is_drivable(driven, reading.at - since) {
+    @doubt(:bad_reading)
+  }
+
+  // With no owner yet, the odometer has moved in no time at all.
+  owner = @stretch else :uncertain(:bad_reading)
+  if driven >= 0 {
+    @shares[owner] = (@shares.get(owner) else 0) + driven
+    @stretch = none
+  } else {
+    // If this reading is the wrong one of the two, the next stretch will be too long.
+    @wound_back -= driven
+    @stretch = some(:uncertain(:bad_reading))
+  }
+
+  @odometer = reading.km
+  @read_at = reading.at
+  owner
+}
+
+// One wild reading could otherwise give a version all the distance that a verdict needs.
+const top_speed_kmh = 300
+
+fn is_drivable(distance: Km, time: Duration) -> Bool {
+  distance >= 0 and distance * 3600 <= Km.units(10 * top_speed_kmh) * time.seconds()
+}

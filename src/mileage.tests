@@ -1,0 +1,60 @@
+fn Mileage.read(edit self, hour: Int, km: Odometer) {
+  _ = @close_stretch(Reading { at: Moment.from_seconds(hour * 3600), km })
+}
+
+// Runs version "a" up to each reading, and takes one reading an hour.
+fn hourly(readings: [Odometer]) -> Mileage {
+  var mileage = Mileage {}
+  for hour, km in readings {
+    mileage.pass_time("a")
+    mileage.read(hour, km)
+  }
+
+  mileage
+}
+
+fn Mileage.assigned(self, version: Version) -> Km { @shares.get(:version(version)) else 0 }
+fn Mileage.uncertain(self, reason: Doubt) -> Km { @shares.get(:uncertain(reason)) else 0 }
+
+test "the distance before the first reading is uncertain" {
+  mileage = hourly([5000, 5080.5])
+  expect mileage.uncertain(:before_first_reading) == 5000 and mileage.assigned("a") == 80.5
+}
+
+test "a stretch in which another version ran is uncertain, even if it was rolled back" {
+  var mileage = hourly([0])
+  for version in ["a", "b", "a"] { mileage.pass_time(Version(version)) }
+  mileage.read(1, 90)
+  expect mileage.uncertain(:version_changed) == 90 and mileage.assigned("a") == 0
+}
+
+test "a stretch with no known version is uncertain" {
+  var mileage = hourly([0])
+  mileage.pass_time(none)
+  mileage.pass_time("a")
+  mileage.read(1, 90)
+  expect mileage.uncertain(:unknown_version) == 90
+}
+
+test "no car averages over 300 km/h" {
+  expect hourly([0, 300]).assigned("a") == 300
+  expect hourly([0, 300.1]).uncertain(:bad_reading) == 300.1
+}
+
+test "one wild reading, high or low, gives a version no distance" {
+  expect hourly([1000, 1010, each(999_999, 0, 990), 1030, 1040, 1050]).assigned("a") <= 30
+}
+
+test "distance is assigned again after an odometer is replaced" {
+  mileage = hourly([1000, 1010, 0, 20, 50])
+  expect mileage.assigned("a") == 40 and mileage.uncertain(:bad_reading) == 20
+  expect mileage.wound_back == 1010
+}
+
+test "a repeated reading changes nothing, and another at that moment is bad" {
+  var mileage = hourly([0, 10])
+  mileage.read(1, 10)
+  expect mileage == hourly([0, 10])
+  mileage.read(1, 11)
+  expect mileage.uncertain(:bad_reading) == 1
+}
