@@ -13,3 +13,4 @@ pub type Name = Text
 
 pub type Vin = Name
 pub type Version = Name
+pub type Code = Name

@@ -1,0 +1,40 @@
+const misfire = Source { version: "a", code: "P0300" }
+
+fn reported_after(delays: [Duration]) -> Episodes {
+  var episodes = Episodes {}
+  for delay in delays { episodes.report(misfire, Moment.epoch() + delay) }
+  episodes
+}
+
+test "reports within a day of the first are one episode" {
+  expect reported_after([0s, 0s, 1h, 24h - 1us]).counts() == [(misfire, Count { episodes: 1 })]
+  expect reported_after([0s, 24h]).counts() == [(misfire, Count { episodes: 2 })]
+}
+
+test "a fault on every trip has more episodes than a weekly one" {
+  constant = reported_after(List.filled_by(28 * 4, trip => 6h * trip))
+  weekly = reported_after(List.filled_by(4, week => 168h * week))
+  expect constant.counts()[0].1.episodes == 28 and weekly.counts()[0].1.episodes == 4
+}
+
+test "another code or version begins an episode of its own" {
+  var episodes = reported_after([0s])
+  other = each(Source { ..misfire, code: "U0100" }, Source { ..misfire, version: "b" })
+  episodes.report(other, Moment.epoch() + 1m)
+  expect episodes.counts() == [(misfire, Count { episodes: 1 }), (other, Count { episodes: 1 })]
+}
+
+test "an episode is rated once, if its own stretch goes to its version" {
+  var episodes = reported_after([0s])
+  owner: Version? = each(some("a"), some("b"), none)
+  episodes.close_stretch(owner)
+  episodes.close_stretch("a")
+  expect episodes.counts()[0].1.rated == if owner == some("a") { 1 } else { 0 }
+}
+
+test "an episode with no known version is never rated" {
+  var episodes = Episodes {}
+  episodes.report(Source { version: none, code: "P0300" }, Moment.epoch())
+  episodes.close_stretch(none)
+  expect episodes.counts()[0].1 == Count { episodes: 1, rated: 0 }
+}
