@@ -19,6 +19,8 @@ pub type Episodes { series: Map<Source, Series> = Map(), in_open_stretch: List<S
 
 pub Episodes is store.Row
 
+pub fn Episodes.new() -> Episodes { Episodes {} }
+
 pub spec fn Episodes.total(self, source: Source) -> Int {
   @series.get(source)?.count.episodes else 0
 }

@@ -33,6 +33,8 @@ pub type Mileage {
 
 pub Mileage is store.Row
 
+pub fn Mileage.new() -> Mileage { Mileage {} }
+
 // Notes that time has passed while `running` was installed, which is none if that isn't known.
 pub fn Mileage.pass_time(edit self, running: Version?) {
   // A version keeps a stretch only for as long as nothing else has run in it.

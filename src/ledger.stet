@@ -1,0 +1,103 @@
+// What one vehicle's events add up to. A ledger depends only on which events have arrived, and not
+// on when they arrived or in what order.
+import json { Json }
+import server/store
+import ./episodes { Episodes, Source }
+import ./events { Event, Seq }
+import ./mileage { Mileage, Reading }
+import ./names { Version }
+
+// A run of event numbers that haven't arrived, though a later one has.
+pub data Gap is Json { from: Int, through: Int }
+
+pub type Ledger {
+  pub readonly mileage: Mileage = Mileage(),
+  pub readonly episodes: Episodes = Episodes(),
+  pub readonly running: Version? = none,
+  pub readonly rollbacks_from: Map<Version, Int> = Map(),
+  // How many gaps began while each version was running. Each could be hiding one of its faults.
+  pub readonly gaps_during: Map<Version, Int> = Map(),
+  pub readonly gaps: List<Gap> = [],
+  pub readonly last_seq: Int = 0,
+  pub readonly last_at: Moment? = none,
+}
+
+pub Ledger is store.Row
+
+// No two of the events may have the same number.
+pub fn Ledger.of(events: [Event]) -> Ledger {
+  var ledger = Ledger {}
+  ledger.append(events)
+  ledger
+}
+
+// If this is false, the events change the past, and the ledger has to be made again from all of
+// them.
+pub fn Ledger.can_append(self, events: [Event]) -> Bool {
+  events.all(event => event.seq > @last_seq and event.at >= (@last_at else event.at))
+}
+
+pub fn Ledger.append(edit self, events: [Event]) {
+  require @can_append(events)
+
+  var after_gaps = Set<Seq>()
+  for seq in events.map(event => event.seq).sorted() {
+    if seq > @last_seq + 1 {
+      @gaps.push(Gap { from: @last_seq + 1, through: seq - 1 })
+      after_gaps.add(seq)
+    }
+
+    @last_seq = seq
+  }
+
+  // Time decides the order, since a vehicle may find an old fault and give it a new number.
+  for event in events.sorted_by(event => (event.at, event.seq)) {
+    if after_gaps.has(event.seq) { @cross_gap() }
+    @record(event)
+  }
+}
+
+// A missing event may be an install, so the version is unknown until the next one.
+fn Ledger.cross_gap(edit self) {
+  claim @running is none and @mileage.stretch is some(:uncertain(_))
+
+  if @running.take() is some(version) { @gaps_during.increment(version) }
+  @mileage.doubt(:missing_events)
+}
+
+fn Ledger.record(edit self, event: Event) {
+  // Only an install or a rollback changes the version.
+  claim @running == match event.kind {
+    :install(version) | :rollback(version) => some(version)
+    :odometer | :fault(_) => old @running
+  }
+
+  // A fault begins an episode for the version that's installed, unless it's part of one already.
+  // Nothing else changes any count of episodes.
+  claim every source: Source {
+    begins = event.kind == :fault(source.code)
+      and source.version == old @running
+      and not (old @episodes).covers(source, event.at)
+    @episodes.total(source) == (old @episodes).total(source) + if begins { 1 } else { 0 }
+  }
+
+  if @last_at is some(last) and event.at > last { @mileage.pass_time(@running) }
+  @last_at = event.at
+
+  match event.kind {
+    :odometer => {}
+    :install(version) => @running = version
+    :rollback(version) => {
+      if @running is some(left) and left != version { @rollbacks_from.increment(left) }
+      @running = version
+    }
+    :fault(code) => @episodes.report(Source { version: @running, code }, event.at)
+  }
+
+  km = event.km else return
+  match @mileage.close_stretch(Reading { at: event.at, km }) {
+    some(:version(owner)) => @episodes.close_stretch(owner)
+    some(:uncertain(_)) => @episodes.close_stretch(none)
+    none => {}
+  }
+}

@@ -1,0 +1,68 @@
+import ./logs { assigned, episodes_on, event, uncertain }
+
+const start = event(1, 0, :install("a"), km: 0)
+
+test "a fault that's found late belongs to the version that it happened on" {
+  ledger = Ledger.of([
+    start,
+    event(2, 10, :install("b"), km: 100),
+    event(3, 20, :odometer, km: 150),
+    event(4, 5, :fault("P1")),
+  ])
+
+  expect episodes_on(ledger, "a") == (1, 1) and episodes_on(ledger, "b") == (0, 0)
+  expect assigned(ledger, "a") == 100 and assigned(ledger, "b") == 50
+}
+
+test "an install between readings makes their stretch uncertain, but its faults keep a version" {
+  ledger = Ledger.of([
+    start,
+    event(2, 4, :fault("P1")),
+    event(3, 5, :install("b")),
+    event(4, 6, :fault("P1")),
+    event(5, 10, :odometer, km: 100),
+  ])
+
+  expect uncertain(ledger, :version_changed) == 100
+  expect episodes_on(ledger, "a") == (1, 0) and episodes_on(ledger, "b") == (1, 0)
+}
+
+test "a reading at the moment of an install loses no distance, whichever is numbered first" {
+  (reading, install) = each((2, 3), (3, 2))
+  ledger = Ledger.of([
+    start,
+    event(reading, 5, :odometer, km: 40),
+    event(install, 5, :install("b")),
+    event(4, 10, :odometer, km: 100),
+  ])
+
+  expect assigned(ledger, "a") == 40 and assigned(ledger, "b") == 60
+}
+
+test "numbers settle a fault at the moment of a rollback" {
+  (fault, rollback, owner) = each((2, 3, Version("a")), (3, 2, Version("old")))
+  ledger = Ledger.of([start, event(fault, 5, :fault("P1")), event(rollback, 5, :rollback("old"))])
+  expect episodes_on(ledger, owner) == (1, 0)
+  expect ledger.rollbacks_from.get("a") == 1 and ledger.running == some("old")
+}
+
+test "after a gap, nothing is assigned until the vehicle names its version again" {
+  ledger = Ledger.of([
+    start,
+    event(4, 10, :odometer, km: 100),
+    event(5, 12, :fault("P1")),
+    event(6, 20, :install("a"), km: 130),
+    event(7, 30, :odometer, km: 200),
+  ])
+
+  expect ledger.gaps == [Gap { from: 2, through: 3 }] and ledger.gaps_during.get("a") == 1
+  expect uncertain(ledger, :missing_events) == 100 and uncertain(ledger, :unknown_version) == 30
+  expect assigned(ledger, "a") == 70 and episodes_on(ledger, none) == (1, 0)
+}
+
+test "only events that are later in both number and time can be appended" {
+  ledger = Ledger.of([start, event(3, 10, :fault("P1"))])
+  expect ledger.can_append([event(4, 10, :fault("P2"))])
+  expect not ledger.can_append([event(4, 9, :fault("P2"))])
+  expect not ledger.can_append([event(2, 11, :fault("P2"))])
+}

@@ -1,0 +1,23 @@
+// Helpers that build a vehicle's log, with times in hours.
+import ./events { Event, Kind }
+import ./ledger { Ledger }
+import ./mileage { Doubt, Km, Odometer }
+import ./names { Version }
+
+pub fn event(seq: Int, hour: Int, kind: Kind, km: Odometer? = none) -> Event {
+  Event { seq, at: Moment.from_seconds(hour * 3600), kind, km }
+}
+
+pub fn assigned(ledger: Ledger, version: Version) -> Km {
+  ledger.mileage.shares.get(:version(version)) else 0
+}
+
+pub fn uncertain(ledger: Ledger, reason: Doubt) -> Km {
+  ledger.mileage.shares.get(:uncertain(reason)) else 0
+}
+
+// Returns the number of episodes, and how many of those are rated.
+pub fn episodes_on(ledger: Ledger, version: Version?) -> (Int, Int) {
+  counts = ledger.episodes.counts().filter(((source, _)) => source.version == version)
+  (counts.sum(((_, count)) => count.episodes), counts.sum(((_, count)) => count.rated))
+}
