@@ -40,20 +40,25 @@ pub fn Ledger.can_append(self, events: [Event]) -> Bool {
 pub fn Ledger.append(edit self, events: [Event]) {
   require @can_append(events)
 
-  var after_gaps = Set<Seq>()
-  for seq in events.map(event => event.seq).sorted() {
-    if seq > @last_seq + 1 {
-      @gaps.push(Gap { from: @last_seq + 1, through: seq - 1 })
-      after_gaps.add(seq)
+  // A gap goes after the latest of the events that are numbered before it. The event that follows
+  // it is no guide, since that may be an old fault. The key is none for the start of this batch.
+  var gap_after = Map<Seq?, Gap>(), latest: Event? = none
+  for event in events.sorted_by(event => event.seq) {
+    if event.seq > @last_seq + 1 {
+      gap = Gap { from: @last_seq + 1, through: event.seq - 1 }
+      @gaps.push(gap)
+      if not gap_after.has(latest?.seq) { gap_after[latest?.seq] = gap }
     }
 
-    @last_seq = seq
+    @last_seq = event.seq
+    if event.at >= (latest?.at else event.at) { latest = event }
   }
 
   // Time decides the order, since a vehicle may find an old fault and give it a new number.
+  if gap_after.has(none) { @cross_gap() }
   for event in events.sorted_by(event => (event.at, event.seq)) {
-    if after_gaps.has(event.seq) { @cross_gap() }
     @record(event)
+    if gap_after.has(event.seq) { @cross_gap() }
   }
 }
 

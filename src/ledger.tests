@@ -66,3 +66,15 @@ test "only events that are later in both number and time can be appended" {
   expect not ledger.can_append([event(4, 9, :fault("P2"))])
   expect not ledger.can_append([event(2, 11, :fault("P2"))])
 }
+
+test "an old fault that's numbered after a gap doesn't move the gap into the past" {
+  ledger = Ledger.of([
+    start,
+    event(2, 10, :install("b"), km: 100),
+    event(4, 5, :fault("P1")),
+    event(5, 30, :odometer, km: 300),
+  ])
+
+  expect episodes_on(ledger, "a") == (1, 1) and assigned(ledger, "a") == 100
+  expect assigned(ledger, "b") == 0 and uncertain(ledger, :missing_events) == 200
+}
