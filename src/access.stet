@@ -1,10 +1,12 @@
 // Who is calling, and what they may do.
 import codec
+import error
 import json { Json }
 import server/auth
 import server/config
 import server/http
-import ./names { Name }
+import server/verbs
+import ./names { Name, Vin }
 import ./state { database }
 
 pub table Role | rank: Int {
@@ -17,6 +19,7 @@ pub table Role | rank: Int {
 pub const admin_rank = 3
 
 pub type Admin = http.Staff<Text>
+pub type Engineer = verbs.HasRole<Text, 2>  // or an admin
 
 // Whom a key belongs to. A vehicle's name is its VIN. One holder may have several keys, so that a
 // key can be replaced without a pause.
@@ -33,4 +36,21 @@ pub fn sign_in(admins: config.Tokens, request: http.SignInRequest) -> auth.SignI
     (_, key) = database.state().keys.find(it => it.hash, codec.hex(hash)) else return :unknown
     :found(key.holder.caller_id(), key.holder.role.rank)
   })
+}
+
+pub fn is_vehicle(caller_id: Str, vin: Vin) -> Bool {
+  caller_id == Holder { role: :vehicle, name: vin }.caller_id()
+}
+
+// The vehicle that the path names, signed in with a key of its own.
+pub check Vehicle { pub caller: http.SignedIn<Text>, pub vin: Vin }
+
+pub data VehiclePath { vin: Vin }
+
+pub Vehicle is verbs.Caller<Text> {
+  checks = ["is the vehicle"]
+  fn admit(take by: http.SignedIn<Text>, path: VehiclePath, edit _tx: verbs.NoDatabase) -> Vehicle {
+    if not is_vehicle(by.id, path.vin) { fail error.forbidden() }
+    Vehicle { caller: by, vin: path.vin }
+  }
 }

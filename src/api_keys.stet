@@ -6,6 +6,7 @@ import server/auth
 import server/http { Created, Reply, Request, Response }
 import server/verbs { Verbs }
 import ./access { Admin, Holder, Role }
+import ./paging { Page }
 import ./state { ApiKey, database }
 
 pub fn add_routes(edit router: http.Router<Text>) {
@@ -34,13 +35,10 @@ fn issue(admin: Admin, request: Request, holder: Holder) -> Response {
   })
 }
 
-type PageSize = Int where 1 <= it <= 1000
-data Wanted is http.Query { from: Text = "", limit: PageSize = 100 }
-
 data KeysReply { keys: List<KeyReply>, next: Text? }
 KeysReply is Json { writes_null = true }
 
-fn list(_: Admin, request: Request, wanted: Wanted) -> KeysReply {
+fn list(_: Admin, request: Request, wanted: Page) -> KeysReply {
   database.read(request, state => {
     page = state.keys.all().page(wanted.from, wanted.limit, (id, key) => reply_for(id, key.holder))
     KeysReply { keys: page.items, next: page.next }

@@ -6,13 +6,16 @@ import system
 import server/config
 import server/http
 import server/saved_state
+import server/saved_state_disk
 import ./access
 import ./api_keys
 import ./state { database }
+import ./uploads
 import ./vehicles
 
 fn add_routes(edit router: http.Router<Text>) {
   api_keys.add_routes(edit router)
+  uploads.add_routes(edit router)
   vehicles.add_routes(edit router)
   router.health("/healthz", () => true)
 }
@@ -30,7 +33,7 @@ fn main() {
 
   // Check the settings first, since opening the data may upgrade it, and that can't be undone.
   http_config.validate(host)
-  with saved_state.Store = database.open() {
+  with saved_state.Store = saved_state_disk.open(database) {
     cores.each(config.core_count(port), _ => {
       http.serve(
         host,

@@ -2,6 +2,7 @@
 import json
 import server/scenarios { Reply, TestClient, as_user }
 import ./main
+import ./mileage { Km }
 
 const admin_token = "an-admin-token-for-the-tests"
 
@@ -26,3 +27,36 @@ pub fn client_of(key: Reply) -> TestClient {
 }
 
 pub fn client(role: Str, name: Str) -> TestClient { client_of(issue_key(role, name)) }
+
+pub data Car { vin: Text, client: TestClient }
+
+pub fn vehicle(vin: Str, model: Str = "hatch", climate: Str = "mild") -> Car {
+  expect register(vin, model, climate).status() == 201
+  Car { vin, client: client("vehicle", vin) }
+}
+
+pub fn Car.upload(self, events: [Text]) -> Reply {
+  @client.post("/vehicles/{@vin}/events", `{"events":[` + events.join(",") + `]}`)
+}
+
+// These write an event as JSON. Hours count from the start of 2027, and a scene begins in March.
+fn event(seq: Int, hour: Int, kind: Str) -> json.Writer {
+  at = Moment.from_seconds(1_798_761_600) + 1h * hour
+  json.object().put("type", kind).put("seq", seq).put("at", at)
+}
+
+pub fn reading(seq: Int, hour: Int, km: Km) -> Text {
+  event(seq, hour, "odometer").put("km", km).finish()
+}
+
+pub fn install(seq: Int, hour: Int, version: Str, km: Km) -> Text {
+  event(seq, hour, "install").put("km", km).put("version", version).finish()
+}
+
+pub fn rollback(seq: Int, hour: Int, version: Str, km: Km) -> Text {
+  event(seq, hour, "rollback").put("km", km).put("version", version).finish()
+}
+
+pub fn fault(seq: Int, hour: Int, code: Str) -> Text {
+  event(seq, hour, "fault").put("code", code).finish()
+}

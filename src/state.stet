@@ -3,6 +3,8 @@ import error
 import server/saved_state { Tx }
 import server/store
 import ./access { Holder }
+import ./events { Event }
+import ./ledger { Ledger }
 import ./names { Name, Vin }
 
 // Versions are only compared among vehicles of the same group.
@@ -18,9 +20,15 @@ pub KeyIndexes is store.Indexes<Text, ApiKey> {
 pub type State {
   pub keys: store.Table<Text, ApiKey, store.InMemory, KeyIndexes> = store.Table(),
   pub vehicles: store.Table<Vin, Group> = store.Table(),
+  // Each vehicle's log, by event number. This is the only table that keeps growing.
+  pub events: store.Table<(Vin, Int), Event, store.OnDisk> = store.Table(),
+  // What each log adds up to, so that a report needn't read any events.
+  pub ledgers: store.Table<Vin, Ledger> = store.Table(),
 }
 
 pub State is store.Tables
+
+pub fn State.ledger(self, vin: Vin) -> Ledger { @ledgers.get(vin) else Ledger.of([]) }
 
 pub const database = saved_state.Database<State>.new()
 
@@ -33,7 +41,7 @@ pub State is saved_state.Stored {
 
   fn rules(before: State, after: State, edit tx: Tx) {
     // A new table won't compile until it's listed here.
-    State { keys, vehicles } = after
+    State { keys, vehicles, events, ledgers } = after
 
     is_admin = tx.role == access.admin_rank
     issued_by_admin = keys.all_changes(before.keys, (_, _, _) => is_admin)
@@ -41,5 +49,15 @@ pub State is saved_state.Stored {
 
     registered_by_admin = vehicles.all_changes(before.vehicles, (_, _, _) => is_admin)
     tx.guard_rule("only an admin registers a vehicle", registered_by_admin)
+
+    log_only_grows = events.all_old_rows(before.events, _ => false)
+    kept_log_only_grows = tx.keeps_rule("an event is never changed or removed", log_only_grows)
+    proved require kept_log_only_grows
+
+    sent_by_vehicle = events.all_changes(
+      before.events,
+      ((vin, _), _, _) => access.is_vehicle(tx.user_id, vin),
+    ) and ledgers.all_changes(before.ledgers, (vin, _, _) => access.is_vehicle(tx.user_id, vin))
+    tx.guard_rule("only a vehicle adds to its log", sent_by_vehicle)
   }
 }

@@ -1,0 +1,45 @@
+// Each test breaks a rule in `State.rules` on purpose, so that it's noticed if one is weakened.
+import ./logs { event }
+
+fn allows(before: State, after: State, caller: Str, rank: Int = 0) -> Bool {
+  var tx = saved_state.fake_tx(caller, Moment.epoch(), rank)
+  saved_state.run_rules(before, after, edit tx)
+  tx.broken_rule is none
+}
+
+fn with_fault(code: Name) -> State {
+  var state = State {}
+  state.events.insert(("V1", 1), event(1, 0, :fault(code)))
+  state
+}
+
+test "only a vehicle adds to its log or changes its ledger" {
+  var with_ledger = State {}
+  with_ledger.ledgers.insert("V1", Ledger.of([]))
+  for after in [with_fault("P1"), with_ledger] {
+    expect allows(State {}, after, "vehicle:V1")
+    expect not allows(State {}, after, "vehicle:V2") and not allows(State {}, after, "supplier:V1")
+  }
+}
+
+test "not even its vehicle changes or removes an event" {
+  expect not allows(with_fault("P1"), with_fault("P2"), "vehicle:V1")
+  expect not allows(with_fault("P1"), State {}, "vehicle:V1")
+}
+
+fn needs_admin(after: State) -> Bool {
+  allows(State {}, after, "root", access.admin_rank)
+    and not allows(State {}, after, "engineer:ann", access.Role.engineer.rank)
+}
+
+test "only an admin registers a vehicle" {
+  var after = State {}
+  after.vehicles.insert("V1", Group { model: "hatch", climate: "mild" })
+  expect needs_admin(after)
+}
+
+test "only an admin issues a key" {
+  var after = State {}
+  after.keys.insert("1", ApiKey { holder: Holder { role: :engineer, name: "eve" }, hash: "00" })
+  expect needs_admin(after)
+}
