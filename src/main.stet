@@ -9,12 +9,14 @@ import server/saved_state
 import server/saved_state_disk
 import ./access
 import ./api_keys
+import ./distance
 import ./state { database }
 import ./uploads
 import ./vehicles
 
 fn add_routes(edit router: http.Router<Text>) {
   api_keys.add_routes(edit router)
+  distance.add_routes(edit router)
   uploads.add_routes(edit router)
   vehicles.add_routes(edit router)
   router.health("/healthz", () => true)
