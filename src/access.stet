@@ -7,7 +7,7 @@ import server/config
 import server/http
 import server/verbs
 import ./names { Name, Vin }
-import ./state { database }
+import ./state { Component, database }
 
 pub table Role | rank: Int {
   vehicle      | 0
@@ -53,4 +53,22 @@ pub Vehicle is verbs.Caller<Text> {
     if not is_vehicle(by.id, path.vin) { fail error.forbidden() }
     Vehicle { caller: by, vin: path.vin }
   }
+}
+
+// Someone who may read about faults. `supplier` is none for an engineer or an admin.
+pub check Reader { pub supplier: Text? }
+
+pub Reader is verbs.Caller<Text> {
+  checks = ["not a vehicle"]
+  role = Role.supplier.rank
+  fn admit(take by: http.SignedIn<Text>, _given: (), edit _tx: verbs.NoDatabase) -> Reader {
+    if by.role >= Role.engineer.rank { return Reader { supplier: none } }
+    name = by.id.strip_prefix("{Role.supplier.name}:") else panic("only a supplier has this rank")
+    Reader { supplier: name }
+  }
+}
+
+pub fn Reader.may_see(self, component: Component) -> Bool {
+  name = @supplier else return true
+  name == component.supplier
 }

@@ -9,6 +9,7 @@ import server/saved_state
 import server/saved_state_disk
 import ./access
 import ./api_keys
+import ./components
 import ./distance
 import ./state { database }
 import ./uploads
@@ -16,6 +17,7 @@ import ./vehicles
 
 fn add_routes(edit router: http.Router<Text>) {
   api_keys.add_routes(edit router)
+  components.add_routes(edit router)
   distance.add_routes(edit router)
   uploads.add_routes(edit router)
   vehicles.add_routes(edit router)
@@ -30,7 +32,7 @@ fn main() {
   http_config = http.Config {
     max_body: 65_536,
     staff_role: access.admin_rank,
-    logged_params: ["id", "vin"],
+    logged_params: ["id", "name", "vin"],
   }
 
   // Check the settings first, since opening the data may upgrade it, and that can't be undone.

@@ -28,6 +28,11 @@ pub fn client_of(key: Reply) -> TestClient {
 
 pub fn client(role: Str, name: Str) -> TestClient { client_of(issue_key(role, name)) }
 
+pub fn define_component(name: Str, supplier: Str, codes: [Text]) -> Reply {
+  body = json.object().put("supplier", supplier).put("codes", codes).finish()
+  admin().put("/components/{name}", body)
+}
+
 pub data Car { vin: Text, client: TestClient }
 
 pub fn vehicle(vin: Str, model: Str = "hatch", climate: Str = "mild") -> Car {

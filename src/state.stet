@@ -5,7 +5,7 @@ import server/store
 import ./access { Holder }
 import ./events { Event }
 import ./ledger { Ledger }
-import ./names { Name, Vin }
+import ./names { Code, Name, Vin }
 
 // Versions are only compared among vehicles of the same group.
 pub data Group { model: Name, climate: Name }
@@ -17,8 +17,18 @@ pub KeyIndexes is store.Indexes<Text, ApiKey> {
   fn add_keys(edit self, _id: Text, key: ApiKey) { @hash.add_unique(key.hash) }
 }
 
+pub data Component { supplier: Name, codes: Set<Code> }
+pub data ComponentIndexes { code: store.Index<Text> }
+
+pub ComponentIndexes is store.Indexes<Name, Component> {
+  fn add_keys(edit self, _name: Name, component: Component) {
+    for code in component.codes { @code.add_unique(code) }
+  }
+}
+
 pub type State {
   pub keys: store.Table<Text, ApiKey, store.InMemory, KeyIndexes> = store.Table(),
+  pub components: store.Table<Name, Component, store.InMemory, ComponentIndexes> = store.Table(),
   pub vehicles: store.Table<Vin, Group> = store.Table(),
   // Each vehicle's log, by event number. This is the only table that keeps growing.
   pub events: store.Table<(Vin, Int), Event, store.OnDisk> = store.Table(),
@@ -41,11 +51,14 @@ pub State is saved_state.Stored {
 
   fn rules(before: State, after: State, edit tx: Tx) {
     // A new table won't compile until it's listed here.
-    State { keys, vehicles, events, ledgers } = after
+    State { keys, components, vehicles, events, ledgers } = after
 
     is_admin = tx.role == access.admin_rank
     issued_by_admin = keys.all_changes(before.keys, (_, _, _) => is_admin)
     tx.guard_rule("only an admin issues or revokes a key", issued_by_admin)
+
+    defined_by_admin = components.all_changes(before.components, (_, _, _) => is_admin)
+    tx.guard_rule("only an admin defines a component", defined_by_admin)
 
     registered_by_admin = vehicles.all_changes(before.vehicles, (_, _, _) => is_admin)
     tx.guard_rule("only an admin registers a vehicle", registered_by_admin)

@@ -43,3 +43,9 @@ test "only an admin issues a key" {
   after.keys.insert("1", ApiKey { holder: Holder { role: :engineer, name: "eve" }, hash: "00" })
   expect needs_admin(after)
 }
+
+test "only an admin defines a component" {
+  var after = State {}
+  after.components.insert("brakes", Component { supplier: "acme", codes: Set() })
+  expect needs_admin(after)
+}
