@@ -11,6 +11,7 @@ import ./access
 import ./api_keys
 import ./components
 import ./distance
+import ./faults
 import ./state { database }
 import ./uploads
 import ./vehicles
@@ -19,6 +20,7 @@ fn add_routes(edit router: http.Router<Text>) {
   api_keys.add_routes(edit router)
   components.add_routes(edit router)
   distance.add_routes(edit router)
+  faults.add_routes(edit router)
   uploads.add_routes(edit router)
   vehicles.add_routes(edit router)
   router.health("/healthz", () => true)

@@ -1,0 +1,66 @@
+import server/scenarios { day, move_clock }
+import ./scenes { client, define_component, fault, install, reading, vehicle, with_server }
+
+with scenarios
+
+// Acme's brakes have C1, Bolt's radio has U7, and no component has P9.
+fn set_up_faults() {
+  _ = define_component("brakes", "acme", ["C1", "C2"])
+  _ = define_component("radio", "bolt", ["U7"])
+  _ = vehicle("V1").upload([install(1, 0, "a", 0), fault(2, 1, "C1"), fault(3, 2, "U7")])
+  _ = vehicle("V2")
+    .upload([fault(1, 0, "P9"), install(2, 1, "a", 0), fault(3, 2, "U7"), reading(4, 3, 50)])
+}
+
+test "an engineer sees every code, even with no version or component" {
+  with_server(() => {
+    set_up_faults()
+    ann = client("engineer", "ann")
+    expect ann.get("/faults").json_at("faults.0")
+      == `{"version":"a","code":"U7","component":"radio","vehicles":2,"episodes":2,"rated_episodes":1}`
+    expect ann.get("/faults?skip=2&limit=1").json_at("faults")
+      == `[{"version":null,"code":"P9","component":null,"vehicles":1,"episodes":1,"rated_episodes":0}]`
+    expect ann.get("/faults?skip=9").body == `{"faults":[],"total":3}`
+    for (filter, total) in [("version=a", 2), ("component=brakes", 1), ("code=P9", 1)] {
+      expect ann.get("/faults?{filter}").int_at("total") == total
+    }
+  })
+}
+
+test "a supplier sees only its own codes, and can't tell which others exist" {
+  with_server(() => {
+    set_up_faults()
+    acme = client("supplier", "acme")
+    seen = acme.get("/faults")
+    expect seen.int_at("total") == 1 and seen.text_at("faults.0.code") == "C1"
+    expect acme.get("/faults?component=brakes&code=C1").body == seen.body
+    expect client("supplier", "newcomer").get("/faults").int_at("total") == 0
+
+    absent = acme.get("/faults?component=wings")
+    expect absent.status() == 404
+    for filter in ["component=radio", "code=U7", "code=P9", "code=X", "component=brakes&code=U7"] {
+      expect acme.get("/faults?{filter}").body == absent.body
+    }
+  })
+}
+
+test "a supplier that loses a component stops seeing its codes" {
+  with_server(() => {
+    set_up_faults()
+    _ = define_component("brakes", "bolt", ["C1"])
+    expect client("supplier", "acme").get("/faults").int_at("total") == 0
+    expect client("supplier", "bolt").get("/faults").int_at("total") == 2
+  })
+}
+
+test "a fault that's uploaded weeks after an update belongs to the old version" {
+  with_server(() => {
+    car = vehicle("V1")
+    _ = car.upload([install(1, 0, "a", 0), install(2, 10, "b", 100), reading(3, 20, 200)])
+    move_clock(day * 40)
+    _ = car.upload([fault(4, 5, "P1")])
+    seen = client("engineer", "ann").get("/faults")
+    expect seen.int_at("total") == 1 and seen.text_at("faults.0.version") == "a"
+    expect seen.int_at("faults.0.rated_episodes") == 1
+  })
+}
