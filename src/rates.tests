@@ -1,0 +1,96 @@
+import random
+
+// Each vehicle drives 1,000 km, and the episodes are spread over them evenly.
+fn even(vehicles: Int, episodes: Int) -> Sample {
+  Sample.of(List.filled_by(vehicles, i => {
+    Exposure { km: 1000, episodes: (episodes + i) / vehicles }
+  }))
+}
+
+fn rate_of(sample: Sample) -> Rate { adjusted_rate([(sample, sample)]) }
+
+fn is_near(value: F64, expected: F64) -> Bool { (value / expected - 1.0).abs() < 0.01 }
+
+test "one group's interval is within 1% of the exact Poisson limits in the tables" {
+  (episodes, low, high) = each((5, 1.623, 11.668), (10, 4.795, 18.39), (100, 81.364, 121.627))
+  rate = rate_of(even(100, episodes))
+  expect is_near(rate.estimate * 100.0, F64(episodes))
+  expect is_near(rate.low * 100.0, low) and is_near(rate.high * 100.0, high)
+}
+
+test "no episodes in a short distance still allows a high rate" {
+  rate = rate_of(even(2, 0))
+  expect rate.estimate == 0.0 and rate.low == 0.0 and is_near(rate.high, 3.689 / 2.0)
+}
+
+test "one bad car is weaker evidence than many" {
+  lemon = Sample.of(List.filled_by(50, i => {
+    Exposure { km: 1000, episodes: if i == 0 { 50 } else { 0 } }
+  }))
+
+  expect rate_of(even(50, 5)).is_clearly_below(rate_of(even(50, 50)))
+  expect not rate_of(even(50, 5)).is_clearly_below(rate_of(lemon))
+}
+
+// Doll and Hill's coronary deaths among smokers and others, by age. Textbooks give a
+// Mantel-Haenszel ratio of 1.42, from 1.15 to 1.76, where the crude ratio is 1.72.
+test "the ratio agrees with a published analysis" {
+  groups = [
+    (32, 52_407, 2, 18_790),
+    (104, 43_248, 12, 10_673),
+    (206, 28_612, 28, 5710),
+    (186, 12_663, 28, 2585),
+    (102, 5317, 31, 1462),
+  ].map(
+    ((a, a_time, b, b_time)) => (
+      Sample { km: Km(a_time), episodes: a, variance: F64(a) },
+      Sample { km: Km(b_time), episodes: b, variance: F64(b) },
+    )
+  )
+
+  ratio = Ratio.of(adjusted_rate(groups), adjusted_rate(groups.map(((a, b)) => (b, a))))
+  expect ratio.estimate is some(estimate) and is_near(estimate, 1.4247)
+  expect is_near(ratio.low, 1.155) and ratio.high is some(high) and is_near(high, 1.758)
+}
+
+test "a ratio is defined as far as it can be when a side has no episodes" {
+  (none_yet, many) = (rate_of(even(50, 0)), rate_of(even(50, 20)))
+  expect Ratio.of(none_yet, none_yet) == Ratio { estimate: none, low: 0.0, high: none }
+  expect Ratio.of(many, none_yet).low > 1.0
+  expect Ratio.of(none_yet, many).high is some(high) and high < 1.0
+}
+
+// One car in ten has `lemon_factor` times the usual rate.
+fn drive(edit rng: random.Rng, vehicles: Int, rate: F64, lemon_factor: F64) -> Sample {
+  var fleet = List<Exposure>()
+  for _ in 0..vehicles {
+    km = 100 + rng.below(3000)
+    own_rate = if rng.below(10) == 0 { rate * lemon_factor } else { rate }
+    var left = own_rate * F64(km) / 1000.0, episodes = -1
+    while left > 0.0 {
+      left += (1.0 - rng.float()).ln()
+      episodes += 1
+    }
+
+    fleet.push(Exposure { km: Km(km), episodes })
+  }
+
+  Sample.of(fleet)
+}
+
+test "two equal versions, in opposite mixes of groups, differ in under 5% of fleets" {
+  (rate, lemon_factor) = (each(0.02, 0.5), each(1.0, 10.0))
+  var rng = random.new(1), false_calls = 0
+  for _ in 0..1000 {
+    easy = (drive(edit rng, 100, rate, lemon_factor), drive(edit rng, 25, rate, lemon_factor))
+    harsh = (
+      drive(edit rng, 25, 3.0 * rate, lemon_factor),
+      drive(edit rng, 100, 3.0 * rate, lemon_factor),
+    )
+    a = adjusted_rate([easy, harsh])
+    b = adjusted_rate([(easy.1, easy.0), (harsh.1, harsh.0)])
+    if a.is_clearly_below(b) or b.is_clearly_below(a) { false_calls += 1 }
+  }
+
+  expect false_calls < 50
+}
