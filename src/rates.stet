@@ -6,7 +6,7 @@ import ./mileage { Km }
 pub data Exposure { km: Km, episodes: Int }
 
 // What the vehicles of one group did on one version. `variance` is that of `episodes`.
-pub data Sample { km: Km, episodes: Int, variance: F64 }
+pub data Sample { km: Km, episodes: Int, variance: F64 } where km >= 0
 
 // Fifty episodes in one car say less about a version than one in each of fifty cars. So the
 // variance comes from how much the vehicles differ (the HC2 sandwich estimate). It's kept between

@@ -1,0 +1,73 @@
+const usual = Required { group_km: 1000, total_km: 50_000 }
+
+fn side(km: Km, episodes: Int, unseen: Int = 0) -> Side {
+  Side {
+    seen: Sample { km, episodes, variance: F64(episodes) },
+    at_worst: Sample { km, episodes: episodes + unseen, variance: F64(episodes + unseen) },
+  }
+}
+
+fn verdict_of(groups: [(Side, Side)]) -> Verdict {
+  judge(groups.map(((baseline, candidate)) => Pair { baseline, candidate }), usual).verdict
+}
+
+const well_known = side(900_000, 900)
+
+test "a flawless version wins only once it has enough distance" {
+  expect verdict_of([]) == :not_enough_distance
+  expect verdict_of([(well_known, side(49_999.9, 0))]) == :not_enough_distance
+  expect verdict_of([(well_known, side(50_000, 0))]) == :candidate_better
+  expect verdict_of([(side(50_000, 0), well_known)]) == :baseline_better
+}
+
+test "distance counts only in a group where both versions have enough" {
+  shared = (well_known, side(40_000, 0))
+  expect verdict_of([shared, (side(999.9, 1), side(500_000, 0))]) == :not_enough_distance
+  expect verdict_of([shared, (side(1000, 1), side(500_000, 0))]) == :candidate_better
+}
+
+test "a difference that could be chance isn't called" {
+  expect verdict_of([(well_known, side(50_000, 42))]) == :no_clear_difference
+}
+
+test "a worse version loses, though easy cars got it first and its crude rate is lower" {
+  mild = (side(200_000, 20), side(2_000_000, 400))
+  cold = (side(2_000_000, 4000), side(100_000, 400))
+  expect verdict_of([mild, cold]) == :baseline_better
+}
+
+test "a version doesn't win while its missing uploads could undo its lead" {
+  expect verdict_of([(well_known, side(50_000, 5, unseen: 40))]) == :awaiting_uploads
+  expect verdict_of([(well_known, side(50_000, 5, unseen: 3))]) == :candidate_better
+}
+
+test "nor does it lose for faults that it only might have" {
+  expect verdict_of([(well_known, side(50_000, 50, unseen: 500))]) == :no_clear_difference
+}
+
+type Count = Int where 0 <= it <= 1_000_000_000
+type Driven = Km where 0 <= it <= 1_000_000_000_000
+data Drawn { km: Driven, episodes: Count, unseen: Count }
+
+fn Drawn.side(self) -> Side { side(@km, @episodes, @unseen) }
+
+test "it doesn't matter which version is called the baseline" (drawn: List<(Drawn, Drawn)>) {
+  swapped = verdict_of(drawn.map(((a, b)) => (b.side(), a.side())))
+  expect verdict_of(drawn.map(((a, b)) => (a.side(), b.side()))) == match swapped {
+    :baseline_better => :candidate_better
+    :candidate_better => :baseline_better
+    else => swapped
+  }
+}
+
+type Multiple = Int where 0 <= it <= 1000
+
+test "no mix of groups makes a winner of equal versions" (
+  drawn: List<(Drawn, Multiple, Multiple)>,
+) {
+  groups = drawn.map(((unit, a, b)) => {
+    (side(unit.km * a, unit.episodes * a), side(unit.km * b, unit.episodes * b))
+  })
+
+  expect verdict_of(groups) is :not_enough_distance | :no_clear_difference
+}
