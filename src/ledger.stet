@@ -15,8 +15,8 @@ pub type Ledger {
   pub readonly episodes: Episodes = Episodes(),
   pub readonly running: Version? = none,
   pub readonly rollbacks_from: Map<Version, Int> = Map(),
-  // How many gaps began while each version was running. Each could be hiding one of its faults.
-  pub readonly gaps_during: Map<Version, Int> = Map(),
+  // How many faults could be hiding in the gaps that began while each version was running.
+  pub readonly unseen_faults: Map<Version, Int> = Map(),
   pub readonly gaps: List<Gap> = [],
   pub readonly last_seq: Int = 0,
   pub readonly last_at: Moment? = none,
@@ -55,18 +55,26 @@ pub fn Ledger.append(edit self, events: [Event]) {
   }
 
   // Time decides the order, since a vehicle may find an old fault and give it a new number.
-  if gap_after.has(none) { @cross_gap() }
+  if gap_after.get(none) is some(gap) { @cross_gap(gap) }
   for event in events.sorted_by(event => (event.at, event.seq)) {
     @record(event)
-    if gap_after.has(event.seq) { @cross_gap() }
+    if gap_after.get(event.seq) is some(gap) { @cross_gap(gap) }
   }
 }
 
+// A gap stops a version's distance, so if a fault is what's missing, the version has been given
+// just the driving that went well. This allows for that fault and the codes that it set off. With
+// no limit, one car that lost a year's log would block every verdict.
+const max_unseen_per_gap = 10
+
 // A missing event may be an install, so the version is unknown until the next one.
-fn Ledger.cross_gap(edit self) {
+fn Ledger.cross_gap(edit self, gap: Gap) {
   claim @running is none and @mileage.stretch is some(:uncertain(_))
 
-  if @running.take() is some(version) { @gaps_during.increment(version) }
+  if @running.take() is some(version) {
+    @unseen_faults.get_or_insert(version, 0) += min(gap.through - gap.from + 1, max_unseen_per_gap)
+  }
+
   @mileage.doubt(:missing_events)
 }
 

@@ -55,7 +55,7 @@ test "after a gap, nothing is assigned until the vehicle names its version again
     event(7, 30, :odometer, km: 200),
   ])
 
-  expect ledger.gaps == [Gap { from: 2, through: 3 }] and ledger.gaps_during.get("a") == 1
+  expect ledger.gaps == [Gap { from: 2, through: 3 }] and ledger.unseen_faults.get("a") == 2
   expect uncertain(ledger, :missing_events) == 100 and uncertain(ledger, :unknown_version) == 30
   expect assigned(ledger, "a") == 70 and episodes_on(ledger, none) == (1, 0)
 }
@@ -77,4 +77,9 @@ test "an old fault that's numbered after a gap doesn't move the gap into the pas
 
   expect episodes_on(ledger, "a") == (1, 1) and assigned(ledger, "a") == 100
   expect assigned(ledger, "b") == 0 and uncertain(ledger, :missing_events) == 200
+}
+
+test "each missing event could be a fault, up to ten for a gap" {
+  (next, unseen) = each((3, 1), (12, 10), (5000, 10))
+  expect Ledger.of([start, event(next, 10, :odometer, km: 100)]).unseen_faults.get("a") == unseen
 }
