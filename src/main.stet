@@ -9,15 +9,19 @@ import server/saved_state
 import server/saved_state_disk
 import ./access
 import ./api_keys
+import ./comparison
 import ./components
 import ./distance
 import ./faults
+import ./mileage { Km }
 import ./state { database }
 import ./uploads
 import ./vehicles
+import ./verdict { Required }
 
 fn add_routes(edit router: http.Router<Text>) {
   api_keys.add_routes(edit router)
+  comparison.add_routes(edit router)
   components.add_routes(edit router)
   distance.add_routes(edit router)
   faults.add_routes(edit router)
@@ -26,11 +30,19 @@ fn add_routes(edit router: http.Router<Text>) {
   router.health("/healthz", () => true)
 }
 
+fn required_distance() -> Required {
+  Required {
+    group_km: Km(settings.int("MIN_GROUP_KM", 1, 1_000_000_000_000) else 1000),
+    total_km: Km(settings.int("MIN_TOTAL_KM", 1, 1_000_000_000_000) else 50_000),
+  }
+}
+
 fn main() {
   system.private_file_modes()  // so that this machine's other users can't read what it saves
   host = settings.host("HOST") else "127.0.0.1"
   port = settings.port("PORT") else 8080
   admins = config.tokens_from_env("ADMIN_TOKENS")
+  required = required_distance()
   http_config = http.Config {
     max_body: 65_536,
     staff_role: access.admin_rank,
@@ -39,7 +51,8 @@ fn main() {
 
   // Check the settings first, since opening the data may upgrade it, and that can't be undone.
   http_config.validate(host)
-  with saved_state.Store = saved_state_disk.open(database) {
+  with saved_state.Store = saved_state_disk.open(database),
+      settings.Given = settings.give(required) {
     cores.each(config.core_count(port), _ => {
       http.serve(
         host,

@@ -1,0 +1,121 @@
+import server/scenarios { Reply, kill, start }
+import ./scenes {
+  Car, admin, client, define_component, fault, install, reading, register, vehicle, with_server,
+}
+
+with scenarios
+
+// A log of 10,000 km on one version, with an episode on each of the first days.
+fn drive(version: Str, episodes: Int, code: Str = "P1") -> List<Text> {
+  var log: List<Text> = [install(1, 0, version, 0)]
+  for i in 0..episodes { log.push(fault(2 + i, 1 + 24 * i, code)) }
+  log + [reading(2 + episodes, 1000, 10_000)]
+}
+
+fn add_cars(prefix: Str, count: Int, climate: Str, log: [Text]) -> List<Car> {
+  cars = List.filled_by(count, i => vehicle("{prefix}{i}", climate: climate))
+  for car in cars { expect car.upload(log).status() == 200 }
+  cars
+}
+
+const path = "/comparison?baseline=old&candidate=new"
+
+fn compared() -> Reply { admin().get(path) }
+
+fn is_near(reply: Reply, field: Str, expected: F64) -> Bool {
+  reply.json_at(field).to_float() is some(value) and (value - expected).abs() < 1e-9
+}
+
+test "a new version isn't called better until it has been driven enough" {
+  with_server(() => {
+    _ = add_cars("A", 5, "mild", drive("old", 10))
+    expect compared().text_at("verdict") == "not_enough_distance"
+    expect compared().json_at("candidate.per_1000_km") == "null"
+
+    _ = add_cars("B", 4, "mild", drive("new", 1))
+    expect compared().text_at("verdict") == "not_enough_distance"
+    expect is_near(compared(), "ratio.estimate", 0.1)
+
+    // Neither another climate nor another model helps, until the car's group is corrected.
+    _ = add_cars("C", 1, "hot", drive("new", 1))
+    expect compared().text_at("verdict") == "not_enough_distance"
+    _ = register("C0", model: "van")
+    expect compared().text_at("verdict") == "not_enough_distance"
+    expect compared().json_at("groups.1.comparable") == "false"
+    _ = register("C0")
+    expect compared().text_at("verdict") == "candidate_better"
+
+    kill()
+    start([each("MIN_TOTAL_KM=50001", "MIN_GROUP_KM=50001")])
+    expect compared().text_at("verdict") == "not_enough_distance"
+  })
+}
+
+test "a version that mild climates got first loses, though its crude rate is lower" {
+  with_server(() => {
+    _ = add_cars("A", 1, "mild", drive("old", 1))
+    _ = add_cars("B", 5, "cold", drive("old", 12))
+    _ = add_cars("C", 10, "mild", drive("new", 3))
+    _ = add_cars("D", 2, "cold", drive("new", 36))
+
+    // The crude rates are 1.02 and 0.85.
+    reply = compared()
+    expect reply.int_at("baseline.episodes") == 61 and is_near(reply, "baseline.km", 60_000.0)
+    expect reply.int_at("candidate.episodes") == 102 and is_near(reply, "candidate.km", 120_000.0)
+    expect is_near(reply, "ratio.estimate", 3.0) and reply.text_at("verdict") == "baseline_better"
+  })
+}
+
+test "a version whose faults are late doesn't win in the meantime" {
+  with_server(() => {
+    _ = add_cars("A", 5, "mild", drive("old", 8))
+    before_faults = [install(1, 0, "new", 0), reading(2, 900, 10_000)]
+    cars = add_cars("B", 5, "mild", before_faults + [reading(11, 1000, 10_100)])
+    expect compared().text_at("verdict") == "awaiting_uploads"
+    expect compared().int_at("groups.0.candidate.possibly_missing") == 40
+
+    for car in cars {
+      _ = car.upload(List.filled_by(8, i => fault(3 + i, 950, "P{i}")))
+    }
+
+    expect compared().text_at("verdict") == "no_clear_difference"
+    expect compared().int_at("candidate.episodes") == 40
+  })
+}
+
+test "an episode enters a rate along with the distance that it happened in" {
+  with_server(() => {
+    car = vehicle("V1")
+    _ = car.upload(drive("old", 2) + [install(5, 1000, "new", 10_000), fault(6, 1001, "P1")])
+    expect compared().int_at("groups.0.candidate.episodes") == 0
+    _ = car.upload([reading(7, 1100, 12_000)])
+    expect is_near(compared(), "baseline.per_1000_km.estimate", 0.2)
+    expect is_near(compared(), "candidate.per_1000_km.estimate", 0.5)
+  })
+}
+
+test "other suppliers' faults make no difference to a supplier's comparison" {
+  with_server(() => {
+    _ = define_component("brakes", "acme", ["C1"])
+    _ = add_cars("A", 5, "mild", drive("old", 10, "C1"))
+    cars = add_cars("B", 5, "mild", drive("new", 1, "C1"))
+    acme = client("supplier", "acme")
+    before = acme.get(path)
+    expect before.text_at("verdict") == "candidate_better"
+
+    for car in cars {
+      _ = car.upload(List.filled_by(30, i => fault(4 + i, 500, "U{i}")))
+    }
+
+    expect compared().text_at("verdict") == "baseline_better"
+    expect acme.get(path).body == before.body and acme.get("{path}&code=U1").status() == 404
+    expect admin().get("{path}&component=brakes").body == before.body
+  })
+}
+
+test "a comparison needs two versions" {
+  with_server(() => {
+    expect admin().get("/comparison?baseline=a&candidate=a").text_at("error") == "same_version"
+    expect admin().get("/comparison?baseline=a").status() == 400
+  })
+}
