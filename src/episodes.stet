@@ -55,6 +55,8 @@ pub fn Episodes.close_stretch(edit self, owner: Version?) {
   }
 }
 
+pub fn Episodes.source_count(self) -> Int { @series.size }
+
 pub fn Episodes.counts(self) -> List<(Source, Count)> {
   @series.map((source, series) => (source, series.count))
 }

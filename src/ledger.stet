@@ -31,6 +31,11 @@ pub fn Ledger.of(events: [Event]) -> Ledger {
   ledger
 }
 
+// Counts what makes a ledger grow: its gaps, its versions, and its pairs of version and code.
+pub fn Ledger.entry_count(self) -> Int {
+  @gaps.size + @mileage.shares.size + @rollbacks_from.size + @episodes.source_count()
+}
+
 // If this is false, the events change the past, and the ledger has to be made again from all of
 // them.
 pub fn Ledger.can_append(self, events: [Event]) -> Bool {

@@ -57,6 +57,10 @@ data Upload is Json { events: Batch }
 // `missing` tells the vehicle what to send again.
 data Receipt is Json { added: Int, repeated: Int, last_seq: Int, missing: List<Gap> }
 
+// Each upload saves the whole ledger while other writers wait, so one broken vehicle could
+// otherwise slow the fleet.
+const max_ledger_entries = 10_000
+
 fn upload(vehicle: Vehicle, request: Request, sent: Upload) -> Response {
   events = sent.events.map(it => it.event())
   database.write(request, vehicle.caller, (state, tx) => {
@@ -66,7 +70,11 @@ fn upload(vehicle: Vehicle, request: Request, sent: Upload) -> Response {
 
     added = add_to_log(edit state, vehicle.vin, events)
     ledger = ledger_after(state, vehicle.vin, added)
-    state.ledgers.put(vehicle.vin, ledger)
+    if ledger.entry_count() > max_ledger_entries {
+      fail error.conflict("The log has too many gaps, versions and codes.", code: "over_quota")
+    }
+
+    if not added.is_empty() { state.ledgers.put(vehicle.vin, ledger) }
     http.json_of(200, Receipt {
       added: added.size,
       repeated: events.size - added.size,

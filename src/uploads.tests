@@ -84,3 +84,17 @@ test "only the vehicle itself adds to its log" {
     }
   })
 }
+
+test "a vehicle that's out of quota for new codes and gaps can still fill a gap" {
+  with_server(() => {
+    car = vehicle("V1")
+    _ = car.upload([install(1, 0, "a", 0), fault(10_001, 0, "P")])
+    for batch in 0..5 {
+      reply =
+        car.upload(List.filled_by(1000, i => fault(2000 * batch + 2 * i + 2, 0, "P{batch}-{i}")))
+      expect if batch < 4 { reply.status() == 200 } else { reply.text_at("error") == "over_quota" }
+    }
+
+    expect car.upload([reading(3, 0, 0)]).int_at("added") == 1
+  })
+}
