@@ -4,6 +4,8 @@
 - **How much distance is enough?** The spec gives no number. A group of model and climate is comparable once each version has 1,000 km in it, and a verdict needs 50,000 km of each version in such groups. Both are settings.
 - **What is an episode?** Here it's the reports of one code by one vehicle in the 24 hours from the first of them, on one version. It doesn't last for as long as the reports keep coming, since a version that failed on every trip would then have fewer episodes than one that failed weekly.
 - **Can vehicles number their events?** The service asks them to, since it couldn't otherwise tell a quiet week from one whose faults haven't arrived.
+- **How much can a missing upload hide?** A version wins only if it still would with each missing event as a fault, up to ten for a gap. Events that are lost for good go on counting, which can hold up a verdict on a rare code. Nothing shows that a vehicle's latest events are missing, so a fault that silences a car for good isn't seen.
+- **What does an odometer that goes backward mean?** It may be a new one, so the service counts on from the lower reading. If the reading was just wrong, the way back up is counted as uncertain distance that nobody drove.
 - **Can a vehicle's clock be trusted?** The service goes by it. A time that's wrong but believable can put a fault on the wrong version.
 - **Does a vehicle change climate?** Here it has one for life, and correcting it moves the vehicle's whole history.
 
@@ -14,3 +16,18 @@
 4. A version never looks better because its faults are late, or because easier cars got it first.
 5. A supplier sees only the codes of its own components.
 6. An upload that was acknowledged is never lost, changed or counted twice, and only the vehicle itself adds to its log.
+
+## Other rules
+- The distance between two readings goes to a version only if that version ran for all of it, with no event missing. Otherwise all of it is uncertain.
+- Also uncertain are the distance before the first reading, a stretch that averages over 300 km/h, and the stretch after an odometer goes backward.
+- After a gap in the numbers, the version is unknown until the gap is filled, or an install or a rollback names one. A vehicle may send an install of the version that it already has.
+- A fault with no known version is listed with a null version, and moves when the missing events arrive.
+- An episode enters a rate (`rated_episodes`) only once the distance that it began in has gone to its version.
+- Events at the same moment are taken in order of number.
+- An upload is refused whole if an event is dated before 2001 or over an hour ahead (`bad_time`), or has another event's number (`seq_reused`).
+- A vehicle may have 200,000 events, and about 10,000 gaps, versions and pairs of version and code in all (`over_quota`).
+- Names are compared exactly. They have 1 to 64 letters, digits or `. _ - +`, and don't begin with a dot.
+- Versions aren't registered, so comparing an unknown one gives `not_enough_distance`.
+- A code belongs to at most one component. No supplier sees a code that has none.
+- A component's whole history goes to its current supplier. Asking for another's component or code gets the same 404 as for one that doesn't exist.
+- A supplier's comparison shows each group's distance and `possibly_missing`, which aren't about any one code.
