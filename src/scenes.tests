@@ -54,11 +54,11 @@ pub fn reading(seq: Int, hour: Int, km: Km) -> Text {
   event(seq, hour, "odometer").put("km", km).finish()
 }
 
-pub fn install(seq: Int, hour: Int, version: Str, km: Km) -> Text {
+pub fn install(seq: Int, hour: Int, version: Str, km: Km?) -> Text {
   event(seq, hour, "install").put("km", km).put("version", version).finish()
 }
 
-pub fn rollback(seq: Int, hour: Int, version: Str, km: Km) -> Text {
+pub fn rollback(seq: Int, hour: Int, version: Str, km: Km?) -> Text {
   event(seq, hour, "rollback").put("km", km).put("version", version).finish()
 }
 

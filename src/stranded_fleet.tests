@@ -1,0 +1,117 @@
+// A fleet of 100 cars, some of which have a fault on 2.0 that no distance follows.
+import server/scenarios { Reply }
+import ./scenes {
+  Car, admin, client, define_component, fault, install, reading, rollback, vehicle, with_server,
+}
+
+with scenarios
+
+// Each car drives 2,000 km on 1.0, where the first 40 have a fault. Then it drives 1,000 km on 2.0,
+// up to a reading at hour 0 that's event 4.
+fn fleet() -> List<Car> {
+  List.filled_by(100, i => {
+    car = vehicle("V{i}")
+    on_old = if i < 40 { fault(2, -50 * 24, "P1") } else { reading(2, -50 * 24, 500) }
+    send(
+      [car],
+      [
+        install(1, -60 * 24, "1.0", 0),
+        on_old,
+        install(3, -20 * 24, "2.0", 2000),
+        reading(4, 0, 3000),
+      ],
+    )
+
+    car
+  })
+}
+
+fn send(cars: [Car], events: [Text]) {
+  for car in cars { expect car.upload(events).status() == 200 }
+}
+
+fn strand(cars: [Car]) { send(cars, [fault(5, 5, "P2")]) }
+
+const path = "/comparison?baseline=1.0&candidate=2.0"
+
+fn compared() -> Reply { admin().get(path) }
+
+// The fleet is one group, so a version's totals are also that group's.
+fn expect_side(reply: Reply, side: Str, km: Int, episodes: Int, unrated: Int) {
+  for place in ["{side}", "groups.0.{side}"] {
+    expect reply.json_at("{place}.km") == "{km}.0" and reply.int_at("{place}.episodes") == episodes
+    expect reply.int_at("{place}.unrated_episodes") == unrated
+  }
+}
+
+test "a version that strands its cars isn't called better, and loses if they drive on" {
+  with_server(() => {
+    cars = fleet()
+    before = compared()
+    strand(cars[..60])
+    stranded = compared()
+    expect stranded.text_at("verdict") == "unrated_faults"
+    expect_side(stranded, "candidate", km: 100_000, episodes: 0, unrated: 60)
+    expect stranded.int_at("groups.0.candidate.possibly_missing") == 0
+    for field in ["baseline", "candidate.per_1000_km", "ratio"] {
+      expect stranded.json_at(field) == before.json_at(field)
+    }
+
+    swapped = admin().get("/comparison?baseline=2.0&candidate=1.0")
+    expect swapped.text_at("verdict") == "unrated_faults"
+    expect_side(swapped, "baseline", km: 100_000, episodes: 0, unrated: 60)
+
+    send(cars[..60], [reading(6, 6, 3020)])
+    expect compared().text_at("verdict") == "baseline_better"
+    expect_side(compared(), "candidate", km: 101_200, episodes: 60, unrated: 0)
+  })
+}
+
+test "a version isn't called better when its faulty cars roll back without a reading" {
+  with_server(() => {
+    cars = fleet()
+    strand(cars[..60])
+    send(cars[..60], [rollback(6, 6, "1.0", none), reading(7, 30, 3040)])
+    expect compared().text_at("verdict") == "unrated_faults"
+    expect_side(compared(), "candidate", km: 100_000, episodes: 0, unrated: 60)
+  })
+}
+
+test "faults count against a version in cars that have no distance on it" {
+  with_server(() => {
+    _ = fleet()
+    send(List.filled_by(60, i => vehicle("N{i}")), [install(1, 0, "2.0", 0), fault(2, 1, "P2")])
+    expect compared().text_at("verdict") == "unrated_faults"
+    expect_side(compared(), "candidate", km: 100_000, episodes: 0, unrated: 60)
+  })
+}
+
+test "a lead survives a few unrated episodes, but not with many missing events too" {
+  with_server(() => {
+    cars = fleet()
+    expect compared().text_at("verdict") == "candidate_better"
+    expect_side(compared(), "baseline", km: 200_000, episodes: 40, unrated: 0)
+    expect_side(compared(), "candidate", km: 100_000, episodes: 0, unrated: 0)
+
+    strand(cars[..2])
+    expect compared().text_at("verdict") == "candidate_better"
+    expect_side(compared(), "candidate", km: 100_000, episodes: 0, unrated: 2)
+
+    send(cars[90..], [reading(15, 24, 3100)])
+    expect compared().text_at("verdict") == "awaiting_uploads"
+    expect_side(compared(), "candidate", km: 100_000, episodes: 0, unrated: 2)
+    expect compared().int_at("groups.0.candidate.possibly_missing") == 100
+  })
+}
+
+test "a supplier's comparison doesn't change when another's code strands the cars" {
+  with_server(() => {
+    _ = define_component("engine", "acme", ["P1"])
+    acme = client("supplier", "acme")
+    cars = fleet()
+    before = acme.get(path)
+    strand(cars[..60])
+    expect acme.get(path).body == before.body and before.text_at("verdict") == "candidate_better"
+    expect_side(before, "candidate", km: 100_000, episodes: 0, unrated: 0)
+  })
+}
