@@ -1,15 +1,17 @@
+import json
 import server/scenarios { Reply, kill, start }
+import ./mileage { Km }
 import ./scenes {
   Car, admin, client, define_component, fault, install, reading, register, vehicle, with_server,
 }
 
 with scenarios
 
-// A log of 10,000 km on one version, with an episode on each of the first days.
-fn drive(version: Str, episodes: Int, code: Str = "P1") -> List<Text> {
+// A log of one stretch on one version, with an episode on each of the first days.
+fn drive(version: Str, episodes: Int, code: Str = "P1", km: Km = 10_000) -> List<Text> {
   var log: List<Text> = [install(1, 0, version, 0)]
   for i in 0..episodes { log.push(fault(2 + i, 1 + 24 * i, code)) }
-  log + [reading(2 + episodes, 1000, 10_000)]
+  log + [reading(2 + episodes, 1000, km)]
 }
 
 fn add_cars(prefix: Str, count: Int, climate: Str, log: [Text]) -> List<Car> {
@@ -117,5 +119,63 @@ test "a comparison needs two versions" {
   with_server(() => {
     expect admin().get("/comparison?baseline=a&candidate=a").text_at("error") == "same_version"
     expect admin().get("/comparison?baseline=a").status() == 400
+  })
+}
+
+type Days = Int where 1 <= it <= 5
+type Step = faults(Days) | drive | wind_back | switch(to_new: Bool, has_reading: Bool) | lose_event
+type Story = List<Step> where it.size <= 8
+type Stories = List<Story> where it.size <= 6
+
+// The car begins on "new". Its faults are a day apart, so each is an episode.
+fn log_of(story: Story, code: Str) -> List<Text> {
+  var log: List<Text> = [install(1, 0, "new", 1000)], seq = 1, odometer: Km = 1000
+  for step in story {
+    for _ in 0..if step is :faults(days) { days } else { 1 } {
+      seq += 1
+      odometer += if step is :wind_back { -100 } else { 20 }
+      match step {
+        :faults(_) => log.push(fault(seq, 24 * seq, code))
+        :drive | :wind_back => log.push(reading(seq, 24 * seq, odometer))
+        :switch(to_new, has_reading) => {
+          km = if has_reading { some(odometer) } else { none }
+          log.push(install(seq, 24 * seq, if to_new { "new" } else { "other" }, km))
+        }
+        :lose_event => {}
+      }
+    }
+  }
+
+  log
+}
+
+// Adds a car that lives the story, and one on "twin" that has the same distance and as many
+// episodes as the fault list shows, all of them in its rate.
+fn add_car_and_twin(vin: Str, story: Story) {
+  expect vehicle(vin).upload(log_of(story, code: vin)).status() == 200
+  assigned = admin().get("/vehicles/{vin}").json_at("distance.assigned_km")
+  km = json.decode<Map<Text, Km>>(assigned).get("new") else 0
+  listed = admin().get("/faults?version=new&code={vin}")
+  episodes = if listed.int_at("total") == 0 { 0 } else { listed.int_at("faults.0.episodes") }
+  _ = add_cars("twin-{vin}-", 1, "mild", drive("twin", episodes, km: km))
+}
+
+test "whatever its cars do, a version only wins if it would with all its listed faults in its rate" (
+  stories: Stories,
+  rival_episodes: Days,
+) {
+  set_time_limit(120s)
+  with_server(() => {
+    _ = add_cars("A", 5, "mild", drive("old", rival_episodes))
+    _ = add_cars("B", 5, "mild", drive("new", 0))
+    _ = add_cars("C", 5, "mild", drive("twin", 0))
+    for i, story in stories { add_car_and_twin("V{i}", story) }
+
+    twin = admin().get("/comparison?baseline=old&candidate=twin")
+    if twin.text_at("verdict") != "candidate_better" {
+      expect compared().text_at("verdict") != "candidate_better"
+      swapped = admin().get("/comparison?baseline=new&candidate=old")
+      expect swapped.text_at("verdict") != "baseline_better"
+    }
   })
 }
