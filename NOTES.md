@@ -14,8 +14,9 @@
 2. Every kilometer is assigned to one version or marked uncertain. None is lost, and none is counted twice.
 3. No version is called better until both have enough distance in comparable groups.
 4. A version never looks better because its faults are late, or because easier cars got it first.
-5. A supplier sees only the codes of its own components.
-6. An upload that was acknowledged is never lost, changed or counted twice, and only the vehicle itself adds to its log.
+5. No version is called better because faults that it's known to have had were left out.
+6. A supplier sees only the codes of its own components, and nothing in its comparison depends on faults in other codes.
+7. An upload that was acknowledged is never lost, changed or counted twice, and only the vehicle itself adds to its log.
 
 ## Other rules
 - The distance between two readings goes to a version only if that version ran for all of it, with no event missing. Otherwise all of it is uncertain.
@@ -23,6 +24,8 @@
 - After a gap in the numbers, the version is unknown until the gap is filled, or an install or a rollback names one. A vehicle may send an install of the version that it already has.
 - A fault with no known version is listed with a null version, and moves when the missing events arrive.
 - An episode enters a rate (`rated_episodes`) only once the distance that it began in has gone to its version.
+- Unrated episodes never make a winner, of the other version or of one that would otherwise be `awaiting_uploads`.
+- A group is listed in a comparison even if all that it has of either version is unrated episodes.
 - Events at the same moment are taken in order of number.
 - An upload is refused whole if an event is dated before 2001 or over an hour ahead (`bad_time`), or has another event's number (`seq_reused`).
 - A vehicle may have 200,000 events, and about 10,000 gaps, versions and pairs of version and code in all (`over_quota`).

@@ -5,6 +5,7 @@ import settings
 import server/http { Request }
 import server/verbs { Verbs }
 import ./access { Reader }
+import ./episodes { Count, Source }
 import ./ledger { Ledger }
 import ./mileage { Km }
 import ./names { Code, Name, Version }
@@ -26,25 +27,38 @@ fn compare(reader: Reader, request: Request, wanted: Wanted) -> Comparison {
   })
 }
 
-// The vehicles of one group that have run one version.
-data Cohort { seen: List<Exposure> = [], at_worst: List<Exposure> = [] }
+// What one vehicle did on one version.
+data Service { km: Km, rated: Int, unrated: Int, unseen: Int }
 
-fn Cohort.add(edit self, ledger: Ledger, version: Version, scope: Scope) {
+// The vehicles of one group that have run one version.
+data Cohort { vehicles: List<Service> = [] }
+
+fn Cohort.add(edit self, ledger: Ledger, counts: [(Source, Count)], version: Version) {
+  var rated = 0, unrated = 0
+  for (source, count) in counts {
+    if source.version != some(version) { continue }
+    rated += count.rated
+    unrated += count.episodes - count.rated
+  }
+
   driven = ledger.mileage.shares.get(:version(version))
   unseen = ledger.unseen_faults.get(version) else 0
-  if driven is none and unseen == 0 { return }
+  if driven is none and unrated == 0 and unseen == 0 { return }
 
-  km = driven else 0
-  episodes = scope.counts(ledger.episodes).sum(((source, count)) => {
-    if source.version == some(version) { count.rated } else { 0 }
-  })
+  @vehicles.push(Service { km: driven else 0, rated, unrated, unseen })
+}
 
-  @seen.push(Exposure { km, episodes })
-  @at_worst.push(Exposure { km, episodes: episodes + unseen })
+fn Cohort.sample(self, episodes: fn(Service) -> Int) -> Sample {
+  Sample.of(@vehicles.map(vehicle => Exposure { km: vehicle.km, episodes: episodes(vehicle) }))
 }
 
 fn Cohort.side(self) -> Side {
-  Side { seen: Sample.of(@seen), at_worst: Sample.of(@at_worst) }
+  Side {
+    seen: @sample(it => it.rated),
+    with_unrated: @sample(it => it.rated + it.unrated),
+    with_missing: @sample(it => it.rated + it.unseen),
+    with_both: @sample(it => it.rated + it.unrated + it.unseen),
+  }
 }
 
 // Returns each group in which either version has run, in order of name.
@@ -53,28 +67,47 @@ fn pairs_by_group(state: State, scope: Scope, wanted: Wanted) -> List<(Group, Pa
   for row in state.ledgers.all() {
     group = state.vehicles.get(row.key()) else panic("a vehicle is registered before it has a key")
     edit both = cohorts.get_or_insert(group, (Cohort {}, Cohort {}))
-    both.0.add(row.value(), wanted.baseline, scope)
-    both.1.add(row.value(), wanted.candidate, scope)
+    ledger = row.value()
+    counts = scope.counts(ledger.episodes)
+    both.0.add(ledger, counts, wanted.baseline)
+    both.1.add(ledger, counts, wanted.candidate)
   }
 
-  cohorts.retain((_, both) => not both.0.seen.is_empty() or not both.1.seen.is_empty())
+  cohorts.retain((_, both) => not both.0.vehicles.is_empty() or not both.1.vehicles.is_empty())
   cohorts
     .map((group, both) => (group, Pair { baseline: both.0.side(), candidate: both.1.side() }))
     .sorted_by(((group, _)) => (group.model, group.climate))
 }
 
-data VersionReply { version: Version, km: Km, episodes: Int, per_1000_km: Rate? }
+data VersionReply {
+  version: Version,
+  km: Km,
+  episodes: Int,
+  unrated_episodes: Int,
+  per_1000_km: Rate?,
+}
+
 VersionReply is Json { writes_null = true }
 
 fn VersionReply.of(version: Version, standing: Standing) -> VersionReply {
-  VersionReply { version, km: standing.km, episodes: standing.episodes, per_1000_km: standing.rate }
+  VersionReply {
+    version,
+    km: standing.km,
+    episodes: standing.episodes,
+    unrated_episodes: standing.unrated,
+    per_1000_km: standing.rate,
+  }
 }
 
-data SideReply { km: Km, episodes: Int, possibly_missing: Int }
+data SideReply { km: Km, episodes: Int, unrated_episodes: Int, possibly_missing: Int }
 
 fn SideReply.of(side: Side) -> SideReply {
-  episodes = side.seen.episodes
-  SideReply { km: side.seen.km, episodes, possibly_missing: side.at_worst.episodes - episodes }
+  SideReply {
+    km: side.seen.km,
+    episodes: side.seen.episodes,
+    unrated_episodes: side.unrated(),
+    possibly_missing: side.possibly_missing(),
+  }
 }
 
 data GroupReply {

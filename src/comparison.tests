@@ -90,6 +90,7 @@ test "an episode enters a rate along with the distance that it happened in" {
     car = vehicle("V1")
     _ = car.upload(drive("old", 2) + [install(5, 1000, "new", 10_000), fault(6, 1001, "P1")])
     expect compared().int_at("groups.0.candidate.episodes") == 0
+    expect compared().int_at("groups.0.candidate.unrated_episodes") == 1
     _ = car.upload([reading(7, 1100, 12_000)])
     expect is_near(compared(), "baseline.per_1000_km.estimate", 0.2)
     expect is_near(compared(), "candidate.per_1000_km.estimate", 0.5)
@@ -112,6 +113,46 @@ test "other suppliers' faults make no difference to a supplier's comparison" {
     expect compared().text_at("verdict") == "baseline_better"
     expect acme.get(path).body == before.body and acme.get("{path}&code=U1").status() == 404
     expect admin().get("{path}&component=brakes").body == before.body
+  })
+}
+
+test "a group that isn't comparable shows its unrated episodes, but isn't in the totals" {
+  with_server(() => {
+    _ = define_component("brakes", "acme", ["C1"])
+    _ = add_cars("A", 5, "mild", drive("old", 10))
+    _ = add_cars("B", 5, "mild", drive("new", 0))
+    _ = add_cars("C", 3, "polar", [install(1, 0, "new", 0), fault(2, 1, "P2")])
+    expect compared().json_at("groups.1.comparable") == "false"
+    expect compared().int_at("groups.1.candidate.unrated_episodes") == 3
+    expect compared().int_at("candidate.unrated_episodes") == 0
+
+    // Even listing that group would tell a supplier of another's faults.
+    expect client("supplier", "acme").get(path).int_at("groups.size") == 1
+  })
+}
+
+test "unrated episodes don't turn a wait for uploads into a win" {
+  with_server(() => {
+    _ = add_cars("A", 10, "mild", drive("old", 7))
+    _ = add_cars("B", 1, "mild", drive("new", 0, km: 25_000) + [reading(13, 1001, 25_000)])
+    cars = add_cars("C", 1, "mild", drive("new", 0, km: 25_000))
+    expect compared().text_at("verdict") == "awaiting_uploads"
+
+    // With these, the two cars would be more alike at worst, and the interval narrower.
+    _ = cars[0].upload(List.filled_by(3, i => fault(3 + i, 1001, "P{i}")))
+    expect compared().text_at("verdict") == "awaiting_uploads"
+  })
+}
+
+test "one car's many episodes cast as much doubt when they're unrated as when they're rated" {
+  with_server(() => {
+    _ = add_cars("A", 5, "mild", drive("old", 8))
+    _ = add_cars("B", 5, "mild", drive("new", 0))
+    log = drive("new", 9, km: 0)
+    cars = add_cars("C", 1, "mild", log[..10])
+    expect compared().text_at("verdict") == "unrated_faults"
+    _ = cars[0].upload(log)
+    expect compared().text_at("verdict") == "no_clear_difference"
   })
 }
 
@@ -172,6 +213,9 @@ test "whatever its cars do, a version only wins if it would with all its listed 
     for i, story in stories { add_car_and_twin("V{i}", story) }
 
     twin = admin().get("/comparison?baseline=old&candidate=twin")
+    listed = twin.int_at("candidate.episodes")
+    expect compared().int_at("candidate.episodes") + compared().int_at("candidate.unrated_episodes")
+      == listed
     if twin.text_at("verdict") != "candidate_better" {
       expect compared().text_at("verdict") != "candidate_better"
       swapped = admin().get("/comparison?baseline=new&candidate=old")

@@ -9,8 +9,14 @@ pub type Threshold = Km where it > 0
 // comparable groups for there to be a verdict.
 pub data Required is Json { group_km: Threshold, total_km: Threshold }
 
-// One version in one group. `at_worst` adds the faults that missing uploads could be hiding.
-pub data Side { seen: Sample, at_worst: Sample } where seen.km == at_worst.km
+// One version in one group. Its rate comes from `seen`. The others have the same distance, and add
+// its unrated episodes, the faults that missing uploads could be hiding, or both.
+pub data Side { seen: Sample, with_unrated: Sample, with_missing: Sample, with_both: Sample }
+  where seen.km == with_unrated.km and seen.km == with_missing.km and seen.km == with_both.km
+
+pub fn Side.unrated(self) -> Int { @with_unrated.episodes - @seen.episodes }
+
+pub fn Side.possibly_missing(self) -> Int { @with_missing.episodes - @seen.episodes }
 
 pub data Pair { baseline: Side, candidate: Side }
 
@@ -21,12 +27,13 @@ pub fn Pair.is_comparable(self, required: Required) -> Bool {
 pub type Verdict =
   | not_enough_distance
   | no_clear_difference
+  | unrated_faults
   | awaiting_uploads
   | baseline_better
   | candidate_better
 
 // A version's totals in the comparable groups. It has no rate if there are none.
-pub data Standing { km: Km, episodes: Int, rate: Rate? }
+pub data Standing { km: Km, episodes: Int, unrated: Int, rate: Rate? }
 
 pub data Judgment { verdict: Verdict, baseline: Standing, candidate: Standing }
 
@@ -80,19 +87,38 @@ fn standing(groups: [(Side, Side)]) -> Standing {
   Standing {
     km: groups.sum(((own, _)) => own.seen.km),
     episodes: groups.sum(((own, _)) => own.seen.episodes),
+    unrated: groups.sum(((own, _)) => own.unrated()),
     rate: if groups.is_empty() { none } else { adjusted_rate(seen) },
   }
 }
 
-// Returns none unless that version is clearly ahead. It only wins if it would stay ahead with the
-// faults that it may not have uploaded yet.
+// Returns none unless that version is clearly ahead. It only wins if it would stay ahead with its
+// unrated episodes, and with the faults that it may not have uploaded yet.
 fn lead(groups: [(Side, Side)], win: Verdict) -> Verdict? {
-  claim result is none | some(:awaiting_uploads) or result == some(win)
+  claim result is none | some(:unrated_faults) | some(:awaiting_uploads) or result == some(win)
 
-  rival = adjusted_rate(groups.map(((own, other)) => (other.seen, own.seen)))
-  seen = adjusted_rate(groups.map(((own, other)) => (own.seen, other.seen)))
-  if not seen.is_clearly_below(rival) { return none }
+  rival = rival_rate(groups, own => own.seen)
+  if not own_rate(groups, own => own.seen).is_clearly_below(rival) { return none }
 
-  at_worst = adjusted_rate(groups.map(((own, other)) => (own.at_worst, other.seen)))
-  if at_worst.is_clearly_below(rival) { win } else { :awaiting_uploads }
+  // The rival's interval depends on how this version's episodes clump, including the unrated ones.
+  rival_with_unrated = rival_rate(groups, own => own.with_unrated)
+  if not own_rate(groups, own => own.with_unrated).is_clearly_below(rival_with_unrated) {
+    return :unrated_faults
+  }
+
+  // Episodes that are spread evenly can narrow an interval, so the second test doesn't imply the
+  // first. Without that one, unrated episodes could turn a wait into a win.
+  survives = own_rate(groups, own => own.with_missing).is_clearly_below(rival)
+    and own_rate(groups, own => own.with_both).is_clearly_below(rival_with_unrated)
+  if survives { win } else { :awaiting_uploads }
+}
+
+// In both of these, `counted` picks the first version's sample. The rival only ever has its rated
+// episodes.
+fn own_rate(groups: [(Side, Side)], counted: fn(Side) -> Sample) -> Rate {
+  adjusted_rate(groups.map(((own, other)) => (counted(own), other.seen)))
+}
+
+fn rival_rate(groups: [(Side, Side)], counted: fn(Side) -> Sample) -> Rate {
+  adjusted_rate(groups.map(((own, other)) => (other.seen, counted(own))))
 }

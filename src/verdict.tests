@@ -1,9 +1,13 @@
 const usual = Required { group_km: 1000, total_km: 50_000 }
 
-fn side(km: Km, episodes: Int, unseen: Int = 0) -> Side {
+fn independent(km: Km, episodes: Int) -> Sample { Sample { km, episodes, variance: F64(episodes) } }
+
+fn side(km: Km, episodes: Int, unseen: Int = 0, unrated: Int = 0) -> Side {
   Side {
-    seen: Sample { km, episodes, variance: F64(episodes) },
-    at_worst: Sample { km, episodes: episodes + unseen, variance: F64(episodes + unseen) },
+    seen: independent(km, episodes),
+    with_unrated: independent(km, episodes + unrated),
+    with_missing: independent(km, episodes + unseen),
+    with_both: independent(km, episodes + unrated + unseen),
   }
 }
 
@@ -45,11 +49,29 @@ test "nor does it lose for faults that it only might have" {
   expect verdict_of([(well_known, side(50_000, 50, unseen: 500))]) == :no_clear_difference
 }
 
+test "a lead has to survive unrated episodes, and then missing events along with them" {
+  (unrated, unseen, expected) = each(
+    (20, 0, Verdict.candidate_better),
+    (0, 20, Verdict.candidate_better),
+    (20, 20, Verdict.awaiting_uploads),
+    (40, 0, Verdict.unrated_faults),
+    (40, 40, Verdict.unrated_faults),
+  )
+
+  expect verdict_of([(well_known, side(50_000, 5, unseen, unrated))]) == expected
+}
+
+test "unrated episodes don't make the other version win, or come before too little distance" {
+  expect verdict_of([(well_known, side(50_000, 50, unrated: 500))]) == :no_clear_difference
+  expect verdict_of([(well_known, side(50_000, 200, unrated: 500))]) == :baseline_better
+  expect verdict_of([(well_known, side(49_999.9, 0, unrated: 500))]) == :not_enough_distance
+}
+
 type Count = Int where 0 <= it <= 1_000_000_000
 type Driven = Km where 0 <= it <= 1_000_000_000_000
-data Drawn { km: Driven, episodes: Count, unseen: Count }
+data Drawn { km: Driven, episodes: Count, unseen: Count, unrated: Count }
 
-fn Drawn.side(self) -> Side { side(@km, @episodes, @unseen) }
+fn Drawn.side(self) -> Side { side(@km, @episodes, @unseen, @unrated) }
 
 test "it doesn't matter which version is called the baseline" (drawn: List<(Drawn, Drawn)>) {
   swapped = verdict_of(drawn.map(((a, b)) => (b.side(), a.side())))

@@ -26,8 +26,10 @@ fn expect_whole_history() {
   expect admin().get("/vehicles/V1/events").json_at("events") == "[{history().join(",")}]"
   expect admin().get("/fleet").json_at("distance.assigned_km") == `{"a":2500.0,"b":1500.0}`
   group = admin().get("/comparison?baseline=a&candidate=b")
-  expect group.json_at("groups.0.baseline") == `{"km":2500.0,"episodes":3,"possibly_missing":0}`
-  expect group.json_at("groups.0.candidate") == `{"km":1500.0,"episodes":1,"possibly_missing":0}`
+  expect group.json_at("groups.0.baseline")
+    == `{"km":2500.0,"episodes":3,"unrated_episodes":0,"possibly_missing":0}`
+  expect group.json_at("groups.0.candidate")
+    == `{"km":1500.0,"episodes":1,"unrated_episodes":0,"possibly_missing":0}`
 }
 
 type Position = Int where 0 <= it < 8
