@@ -223,3 +223,27 @@ test "whatever its cars do, a version only wins if it would with all its listed 
     }
   })
 }
+
+type Hour = Int where 0 <= it <= 1000
+type Hours = List<Hour> where 1 <= it.size <= 4
+type Troubles = List<(Story, Hours)> where it.size <= 6
+
+test "whenever other codes' faults happen, a supplier's comparison stays the same" (
+  troubles: Troubles,
+) {
+  set_time_limit(120s)
+  with_server(() => {
+    _ = define_component("brakes", "acme", ["C1"])
+    _ = add_cars("A", 5, "mild", drive("old", 4, "C1"))
+    _ = add_cars("B", 5, "mild", drive("new", 0))
+    acme = client("supplier", "acme")
+    for i, (story, hours) in troubles {
+      car = vehicle("V{i}", climate: if i % 2 == 0 { "mild" } else { "polar" })
+      last_seq = car.upload(log_of(story, "C1")).int_at("last_seq")
+      before = acme.get(path)
+      others = List.filled_by(hours.size, at => fault(last_seq + 1 + at, hours[at], "U1"))
+      expect car.upload(others).status() == 200
+      expect acme.get(path).body == before.body and before.status() == 200
+    }
+  })
+}

@@ -82,6 +82,17 @@ test "it doesn't matter which version is called the baseline" (drawn: List<(Draw
   }
 }
 
+test "unrated episodes never make a winner" (drawn: List<(Drawn, Drawn)>) {
+  verdict = verdict_of(drawn.map(((a, b)) => (a.side(), b.side())))
+  without = verdict_of(
+    drawn.map(((a, b)) => (Drawn { ..a, unrated: 0 }.side(), Drawn { ..b, unrated: 0 }.side()))
+  )
+  if without is :not_enough_distance | :no_clear_difference
+      or verdict is :baseline_better | :candidate_better {
+    expect verdict == without
+  }
+}
+
 type Multiple = Int where 0 <= it <= 1000
 
 test "no mix of groups makes a winner of equal versions" (
