@@ -1,13 +1,8 @@
 # Notes
 
 ## Open questions
-- **How much distance is enough?** The spec gives no number. A group of model and climate is comparable once each version has 1,000 km in it, and a verdict needs 50,000 km of each version in such groups. Both are settings.
-- **What is an episode?** Here it's the reports of one code by one vehicle in the 24 hours from the first of them, on one version. It doesn't last for as long as the reports keep coming, since a version that failed on every trip would then have fewer episodes than one that failed weekly.
-- **Can vehicles number their events?** The service asks them to, since it couldn't otherwise tell a quiet week from one whose faults haven't arrived.
-- **How much can a missing upload hide?** A version wins only if it still would with each missing event as a fault, up to ten for a gap. Events that are lost for good go on counting, which can hold up a verdict on a rare code. Nothing shows that a vehicle's latest events are missing, so a fault that silences a car for good isn't seen.
-- **What does an odometer that goes backward mean?** It may be a new one, so the service counts on from the lower reading. If the reading was just wrong, the way back up is counted as uncertain distance that nobody drove.
-- **Can a vehicle's clock be trusted?** The service goes by it. A time that's wrong but believable can put a fault on the wrong version.
-- **Does a vehicle change climate?** Here it has one for life, and correcting it moves the vehicle's whole history.
+- **Should unrated episodes outside the comparable groups hold up a verdict?** They don't, just as rated ones there don't, since there's no rate to count them in. So a version that strands every car of one group before it has 1,000 km there can still win on the other groups. That group is listed, with its `unrated_episodes`. Rule 5 is read as being about the comparable groups.
+- **Is the rest of another supplier's fault event hidden too?** It isn't. Its `km` is an odometer reading like any other, and its number can show or fill a gap. So it can change distances, `possibly_missing` and which episodes are rated, for every reader alike. Rule 6 is read as being about the fault itself, since hiding the rest would give each supplier different distances.
 
 ## Rules that must always hold
 1. A fault belongs to the version that was installed when it happened, whenever it was uploaded.
@@ -19,6 +14,12 @@
 7. An upload that was acknowledged is never lost, changed or counted twice, and only the vehicle itself adds to its log.
 
 ## Other rules
+- A group of model and climate is comparable once each version has 1,000 km in it, and a verdict needs 50,000 km of each version in such groups. Both are settings.
+- An episode is the reports of one code by one vehicle in the 24 hours from the first of them, on one version. Later reports don't extend it.
+- Vehicles number their events. Each missing number may be a fault of the version that was running as its gap began, up to ten for a gap.
+- When an odometer goes backward, the service counts on from the lower reading.
+- A vehicle's clock is trusted.
+- A vehicle has one climate, and correcting it moves the vehicle's whole history.
 - The distance between two readings goes to a version only if that version ran for all of it, with no event missing. Otherwise all of it is uncertain.
 - Also uncertain are the distance before the first reading, a stretch that averages over 300 km/h, and the stretch after an odometer goes backward.
 - After a gap in the numbers, the version is unknown until the gap is filled, or an install or a rollback names one. A vehicle may send an install of the version that it already has.
