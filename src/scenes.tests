@@ -44,6 +44,10 @@ pub fn Car.upload(self, events: [Text]) -> Reply {
   @client.post("/vehicles/{@vin}/events", `{"events":[` + events.join(",") + `]}`)
 }
 
+pub fn send(cars: [Car], events: [Text]) {
+  for car in cars { expect car.upload(events).status() == 200 }
+}
+
 // These write an event as JSON. Hours count from the start of 2027, and a scene begins in March.
 fn event(seq: Int, hour: Int, kind: Str) -> json.Writer {
   at = Moment.from_seconds(1_798_761_600) + 1h * hour
@@ -62,6 +66,8 @@ pub fn rollback(seq: Int, hour: Int, version: Str, km: Km?) -> Text {
   event(seq, hour, "rollback").put("km", km).put("version", version).finish()
 }
 
-pub fn fault(seq: Int, hour: Int, code: Str) -> Text {
-  event(seq, hour, "fault").put("code", code).finish()
+pub fn fault(seq: Int, hour: Int, code: Str, km: Km? = none) -> Text {
+  var fields = event(seq, hour, "fault")
+  if km is not none { fields = fields.put("km", km) }
+  fields.put("code", code).finish()
 }

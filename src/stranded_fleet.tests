@@ -1,7 +1,8 @@
 // A fleet of 100 cars, some of which have a fault on 2.0 that no distance follows.
 import server/scenarios { Reply }
 import ./scenes {
-  Car, admin, client, define_component, fault, install, reading, rollback, vehicle, with_server,
+  Car, admin, client, define_component, fault, install, reading, rollback, send, vehicle,
+  with_server,
 }
 
 with scenarios
@@ -24,10 +25,6 @@ fn fleet() -> List<Car> {
 
     car
   })
-}
-
-fn send(cars: [Car], events: [Text]) {
-  for car in cars { expect car.upload(events).status() == 200 }
 }
 
 fn strand(cars: [Car]) { send(cars, [fault(5, 5, "P2")]) }

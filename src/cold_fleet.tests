@@ -1,0 +1,128 @@
+// A fleet in which 2.0 does well in 100 mild cars, and faults in cold ones before they get far.
+import server/scenarios { Reply }
+import ./mileage { Km }
+import ./scenes {
+  Car, admin, client, define_component, fault, install, reading, rollback, send, vehicle,
+  with_server,
+}
+
+with scenarios
+
+const update_hour = -20 * 24
+
+// Each drives 2,000 km on 1.0, where the first 40 have a fault. Then it drives 1,000 km on 2.0, up
+// to a reading at hour 0.
+fn mild_cars() -> List<Car> {
+  cars = List.filled_by(100, i => vehicle("M{i}"))
+  send(cars, [install(1, -60 * 24, "1.0", 0)])
+  send(cars[..40], [fault(2, -50 * 24, "P1")])
+  send(cars[..40], [install(3, update_hour, "2.0", 2000), reading(4, 0, 3000)])
+  send(cars[40..], [install(2, update_hour, "2.0", 2000), reading(3, 0, 3000)])
+  cars
+}
+
+// Each drives 2,000 km on 1.0 without a fault, and installs 2.0.
+fn cold_cars(climates: Int = 1) -> List<Car> {
+  cars = List.filled_by(60, i => vehicle("C{i}", climate: "cold{i % climates}"))
+  send(cars, [install(1, -60 * 24, "1.0", 0), install(2, update_hour, "2.0", 2000)])
+  cars
+}
+
+fn strand(cars: [Car]) { send(cars, [fault(3, update_hour + 1, "P2")]) }
+
+fn fault_and_roll_back(cars: [Car], km: Km) {
+  send(cars, [fault(3, update_hour + 1, "P2", km), rollback(4, update_hour + 2, "1.0", km)])
+}
+
+const path = "/comparison?baseline=1.0&candidate=2.0"
+
+fn compared() -> Reply { admin().get(path) }
+
+fn expect_counts(place: Str, km: Int, episodes: Int, unrated: Int) {
+  reply = compared()
+  expect reply.json_at("{place}.km") == "{km}.0" and reply.int_at("{place}.episodes") == episodes
+  expect reply.int_at("{place}.unrated_episodes") == unrated
+}
+
+test "a version that strands every cold car isn't called better" {
+  with_server(() => {
+    _ = mild_cars()
+    strand(cold_cars())
+    expect compared().text_at("verdict") == "uncompared_faults"
+    expect_counts("candidate", km: 100_000, episodes: 0, unrated: 0)
+    expect compared().json_at("groups.0.comparable") == "false"
+    expect_counts("groups.0.candidate", km: 0, episodes: 0, unrated: 60)
+
+    swapped = admin().get("/comparison?baseline=2.0&candidate=1.0")
+    expect swapped.text_at("verdict") == "uncompared_faults"
+  })
+}
+
+test "nor is one whose cold cars fault and roll back short of the group's threshold" {
+  with_server(() => {
+    _ = mild_cars()
+    fault_and_roll_back(cold_cars(), 2010)
+    expect compared().text_at("verdict") == "uncompared_faults"
+    expect_counts("groups.0.candidate", km: 600, episodes: 60, unrated: 0)
+  })
+}
+
+test "it loses if the cold cars reach the threshold first" {
+  with_server(() => {
+    _ = mild_cars()
+    fault_and_roll_back(cold_cars(), 2020)
+    expect compared().json_at("groups.0.comparable") == "true"
+    expect compared().text_at("verdict") == "baseline_better"
+  })
+}
+
+test "a lead survives one stranded cold car" {
+  with_server(() => {
+    _ = mild_cars()
+    strand(cold_cars()[..1])
+    expect compared().text_at("verdict") == "candidate_better"
+  })
+}
+
+test "it doesn't survive one in each of 60 cold climates" {
+  with_server(() => {
+    _ = mild_cars()
+    strand(cold_cars(climates: 60))
+    expect compared().text_at("verdict") == "uncompared_faults"
+  })
+}
+
+test "cold cars that never ran the other version hold nothing up" {
+  with_server(() => {
+    _ = mild_cars()
+    send(List.filled_by(60, i => vehicle("C{i}", climate: "cold")), [
+      install(1, 0, "2.0", 0),
+      fault(2, 1, "P2"),
+      reading(3, 40 * 24, 2000),
+    ])
+
+    expect compared().text_at("verdict") == "candidate_better"
+  })
+}
+
+test "stranded cold cars don't change a verdict that's no win" {
+  with_server(() => {
+    mild = mild_cars()
+    strand(cold_cars())
+    send(mild[40..], [fault(4, 5, "P2")])
+    expect compared().text_at("verdict") == "unrated_faults"
+  })
+}
+
+test "stranded cold cars only count in a reply that covers their code" {
+  with_server(() => {
+    _ = define_component("engine", "acme", ["P1"])
+    acme = client("supplier", "acme")
+    _ = mild_cars()
+    cold = cold_cars()
+    before = acme.get(path)
+    strand(cold)
+    expect acme.get(path).body == before.body and before.text_at("verdict") == "candidate_better"
+    expect client("engineer", "eve").get("{path}&code=P1").text_at("verdict") == "candidate_better"
+  })
+}
