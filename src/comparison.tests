@@ -224,6 +224,73 @@ test "whatever its cars do, a version only wins if it would with all its listed 
   })
 }
 
+type Few = Int where 0 <= it <= 3
+type ShortWay = Km where 0 <= it <= 333.3
+
+// A car that stops early. Three of them are still short of a group's threshold.
+data Stint { km: ShortWay, rated: Few, unrated: Few, lost: Few }
+type Stints = List<Stint> where it.size <= 3
+
+fn Stint.log(self, version: Str) -> List<Text> {
+  var log = drive(version, @rated, km: @km)
+  for i in 0..@unrated { log.push(fault(log.size + 1, 1001, "U{i}")) }
+  if @lost > 0 { log.push(reading(log.size + 1 + @lost, 1002, @km)) }
+  log
+}
+
+table Reach | km: Km {
+  nearly    | 999.9
+  just      | 1000
+  far       | 50_000
+}
+
+// A group that isn't comparable. One version has only stints in it, and the other has one car.
+data Outpost { stints: Stints, are_on_old: Bool, other_reach: Reach, other_episodes: Few }
+type Outposts = List<Outpost> where it.size <= 4
+
+fn Outpost.add(self, climate: Str) {
+  (stopped, other) = if @are_on_old { ("old", "new") } else { ("new", "old") }
+  for i, stint in @stints {
+    _ = add_cars("{climate}-{i}-", 1, climate, stint.log(stopped))
+  }
+
+  _ = add_cars("{climate}-other", 1, climate, drive(other, @other_episodes, km: @other_reach.km))
+}
+
+// In each group that the reply shows to be short for "new", a real car drives the rest.
+fn fill_short_groups() {
+  for group in json.parse(compared().body).at("groups").items() {
+    (own, climate) = (group.at("candidate"), group.at("climate").text())
+    rest = 1000 - own.at("km").decode<Km>()
+    episodes = own.at("episodes").int() + own.at("unrated_episodes").int()
+    if rest > 0 and episodes > 0 and group.at("baseline").at("km").decode<Km>() >= 1000 {
+      _ = add_cars("{climate}-rest", 1, climate, drive("new", 0, km: rest))
+    }
+  }
+}
+
+test "wherever its cars stop, a winner keeps its win just if it does when others drive the rest" (
+  outposts: Outposts,
+  rival_episodes: Few,
+) {
+  set_time_limit(120s)
+  with_server(() => {
+    _ = add_cars("A", 5, "mild", drive("old", rival_episodes))
+    _ = add_cars("B", 5, "mild", drive("new", 0))
+    where_comparable = compared().text_at("verdict")
+
+    for i, outpost in outposts { outpost.add("zone{i}") }
+    verdict = compared().text_at("verdict")
+    swapped = admin().get("/comparison?baseline=new&candidate=old").text_at("verdict")
+    expect swapped == verdict.replace("candidate", "baseline")
+
+    fill_short_groups()
+    is_undone =
+      where_comparable == "candidate_better" and compared().text_at("verdict") != "candidate_better"
+    expect verdict == if is_undone { "uncompared_faults" } else { where_comparable }
+  })
+}
+
 type Hour = Int where 0 <= it <= 1000
 type Hours = List<Hour> where 1 <= it.size <= 4
 type Troubles = List<(Story, Hours)> where it.size <= 6
