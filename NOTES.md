@@ -1,8 +1,8 @@
 # Notes
 
 ## Open questions
-- **Should unrated episodes outside the comparable groups hold up a verdict?** They don't, just as rated ones there don't, since there's no rate to count them in. So a version that strands every car of one group before it has 1,000 km there can still win on the other groups. That group is listed, with its `unrated_episodes`. Rule 5 is read as being about the comparable groups.
-- **Is the rest of another supplier's fault event hidden too?** It isn't. Its `km` is an odometer reading like any other, and its number can show or fill a gap. So it can change distances, `possibly_missing` and which episodes are rated, for every reader alike. Rule 6 is read as being about the fault itself, since hiding the rest would give each supplier different distances.
+- **Should one short group be able to offset another?** It can, since they're made comparable together. So a version's first fault in a group where its rival does very badly can turn `uncompared_faults` back into a win, by way of the distance that's supposed there. It only gets back a win that it has in the comparable groups, and rule 9 is read as being about those.
+- **Should missing events alone make a group short?** They don't, since that takes an episode. So if all of a version's faults in such a group are still in gaps, it wins until one arrives. The group is listed with its `possibly_missing`. Rule 4 is read as being about the comparable and the short groups.
 
 ## Rules that must always hold
 1. A fault belongs to the version that was installed when it happened, whenever it was uploaded.
@@ -12,9 +12,13 @@
 5. No version is called better because faults that it's known to have had were left out.
 6. A supplier sees only the codes of its own components, and nothing in its comparison depends on faults in other codes.
 7. An upload that was acknowledged is never lost, changed or counted twice, and only the vehicle itself adds to its log.
+8. No version is called better because its faults stopped its cars short of a group's threshold, where the other version has reached it.
+9. Distance that nobody drove never makes a winner.
 
 ## Other rules
 - A group of model and climate is comparable once each version has 1,000 km in it, and a verdict needs 50,000 km of each version in such groups. Both are settings.
+- A group where the other version lacks the threshold has no rate to compare with, so a version's faults there hold nothing up. Rule 5 doesn't reach them.
+- A win that wouldn't survive its short groups is `uncompared_faults`, even if it's the missing events in them that undo it.
 - An episode is the reports of one code by one vehicle in the 24 hours from the first of them, on one version. Later reports don't extend it.
 - Vehicles number their events. Each missing number may be a fault of the version that was running as its gap began, up to ten for a gap.
 - When an odometer goes backward, the service counts on from the lower reading.
@@ -34,4 +38,5 @@
 - Versions aren't registered, so comparing an unknown one gives `not_enough_distance`.
 - A code belongs to at most one component. No supplier sees a code that has none.
 - A component's whole history goes to its current supplier. Asking for another's component or code gets the same 404 as for one that doesn't exist.
+- The `km` and the number of any fault event count for every reader alike. Only the fault itself is hidden from other suppliers, and that's what rule 6 is about.
 - A supplier's comparison shows each group's distance and `possibly_missing`, which aren't about any one code.

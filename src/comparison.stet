@@ -9,10 +9,10 @@ import ./episodes { Count, Source }
 import ./ledger { Ledger }
 import ./mileage { Km }
 import ./names { Code, Name, Version }
-import ./rates { Exposure, Rate, Ratio, Sample }
+import ./rates { Rate, Ratio }
 import ./scope { Scope }
 import ./state { Group, State, database }
-import ./verdict { Pair, Required, Side, Standing, Verdict, judge }
+import ./verdict { Pair, Required, Service, Side, Standing, Verdict, judge }
 
 pub fn add_routes(edit router: http.Router<Text>) { router.read("GET /comparison", compare) }
 
@@ -26,9 +26,6 @@ fn compare(reader: Reader, request: Request, wanted: Wanted) -> Comparison {
     Comparison.of(wanted, pairs_by_group(state, scope, wanted), required)
   })
 }
-
-// What one vehicle did on one version.
-data Service { km: Km, rated: Int, unrated: Int, unseen: Int }
 
 // The vehicles of one group that have run one version.
 data Cohort { vehicles: List<Service> = [] }
@@ -48,19 +45,6 @@ fn Cohort.add(edit self, ledger: Ledger, counts: [(Source, Count)], version: Ver
   @vehicles.push(Service { km: driven else 0, rated, unrated, unseen })
 }
 
-fn Cohort.sample(self, episodes: fn(Service) -> Int) -> Sample {
-  Sample.of(@vehicles.map(vehicle => Exposure { km: vehicle.km, episodes: episodes(vehicle) }))
-}
-
-fn Cohort.side(self) -> Side {
-  Side {
-    seen: @sample(it => it.rated),
-    with_unrated: @sample(it => it.rated + it.unrated),
-    with_missing: @sample(it => it.rated + it.unseen),
-    with_both: @sample(it => it.rated + it.unrated + it.unseen),
-  }
-}
-
 // Returns each group in which either version has run, in order of name.
 fn pairs_by_group(state: State, scope: Scope, wanted: Wanted) -> List<(Group, Pair)> {
   var cohorts = Map<Group, (Cohort, Cohort)>()
@@ -75,7 +59,9 @@ fn pairs_by_group(state: State, scope: Scope, wanted: Wanted) -> List<(Group, Pa
 
   cohorts.retain((_, both) => not both.0.vehicles.is_empty() or not both.1.vehicles.is_empty())
   cohorts
-    .map((group, both) => (group, Pair { baseline: both.0.side(), candidate: both.1.side() }))
+    .map((group, both) => {
+      (group, Pair { baseline: Side.of(both.0.vehicles), candidate: Side.of(both.1.vehicles) })
+    })
     .sorted_by(((group, _)) => (group.model, group.climate))
 }
 

@@ -1,7 +1,7 @@
 // Decides whether one version is better than another.
 import json { Json }
 import ./mileage { Km }
-import ./rates { Rate, Sample, adjusted_rate }
+import ./rates { Exposure, Rate, Sample, adjusted_rate }
 
 pub type Threshold = Km where it > 0
 
@@ -9,19 +9,54 @@ pub type Threshold = Km where it > 0
 // comparable groups for there to be a verdict.
 pub data Required is Json { group_km: Threshold, total_km: Threshold }
 
-// One version in one group. Its rate comes from `seen`. The others have the same distance, and add
-// its unrated episodes, the faults that missing uploads could be hiding, or both.
-pub data Side { seen: Sample, with_unrated: Sample, with_missing: Sample, with_both: Sample }
-  where seen.km == with_unrated.km and seen.km == with_missing.km and seen.km == with_both.km
+// What one vehicle did on one version.
+pub data Service { km: Km, rated: Int, unrated: Int, unseen: Int }
+
+// One version in one group. Its rate comes from `seen`. The other samples have the same distance,
+// and add its unrated episodes, the faults that missing uploads could be hiding, or both.
+pub type Side {
+  vehicles: Frozen<List<Service>>,
+  pub readonly seen: Sample,
+  with_unrated: Sample,
+  with_missing: Sample,
+  with_both: Sample,
+} where seen.km == with_unrated.km and seen.km == with_missing.km and seen.km == with_both.km
+
+pub fn Side.of(take vehicles: List<Service>) -> Side {
+  Side {
+    seen: sample(vehicles, it => it.rated),
+    with_unrated: sample(vehicles, it => it.rated + it.unrated),
+    with_missing: sample(vehicles, it => it.rated + it.unseen),
+    with_both: sample(vehicles, it => it.rated + it.unrated + it.unseen),
+    vehicles: Frozen.of(vehicles),
+  }
+}
+
+fn sample(vehicles: [Service], episodes: fn(Service) -> Int) -> Sample {
+  Sample.of(vehicles.map(vehicle => Exposure { km: vehicle.km, episodes: episodes(vehicle) }))
+}
 
 pub fn Side.unrated(self) -> Int { @with_unrated.episodes - @seen.episodes }
 
 pub fn Side.possibly_missing(self) -> Int { @with_missing.episodes - @seen.episodes }
 
+fn Side.has_threshold(self, required: Required) -> Bool { @seen.km >= required.group_km }
+
+// Whether this version's own faults may be what keeps the group from being comparable.
+fn Side.is_short(self, other: Side, required: Required) -> Bool {
+  other.has_threshold(required) and not @has_threshold(required) and @with_unrated.episodes > 0
+}
+
+// Supposes that one more vehicle drove the rest of the group's threshold, without a fault.
+fn Side.topped_up(self, required: Required) -> Side {
+  rest = Service { km: required.group_km - @seen.km, rated: 0, unrated: 0, unseen: 0 }
+  Side.of(@vehicles.value + [rest])
+}
+
 pub data Pair { baseline: Side, candidate: Side }
 
 pub fn Pair.is_comparable(self, required: Required) -> Bool {
-  min(@baseline.seen.km, @candidate.seen.km) >= required.group_km
+  @baseline.has_threshold(required) and @candidate.has_threshold(required)
 }
 
 pub type Verdict =
@@ -29,6 +64,7 @@ pub type Verdict =
   | no_clear_difference
   | unrated_faults
   | awaiting_uploads
+  | uncompared_faults
   | baseline_better
   | candidate_better
 
@@ -78,7 +114,14 @@ pub fn judge(pairs: [Pair], required: Required) -> Judgment {
   verdict = lead(candidate_first, :candidate_better)
     else lead(baseline_first, :baseline_better)
     else :no_clear_difference
-  Judgment { verdict, baseline, candidate }
+  winner_first = match verdict {
+    :baseline_better => pairs.map(pair => (pair.baseline, pair.candidate))
+    :candidate_better => pairs.map(pair => (pair.candidate, pair.baseline))
+    else => return Judgment { verdict, baseline, candidate }
+  }
+
+  stands = survives_short_groups(winner_first, verdict, required)
+  Judgment { verdict: if stands { verdict } else { :uncompared_faults }, baseline, candidate }
 }
 
 // These are about the first version of each group's two.
@@ -111,6 +154,17 @@ fn lead(groups: [(Side, Side)], win: Verdict) -> Verdict? {
   survives = own_rate(groups, own => own.with_missing).is_clearly_below(rival)
     and own_rate(groups, own => own.with_both).is_clearly_below(rival_with_unrated)
   if survives { win } else { :awaiting_uploads }
+}
+
+// Given every group, comparable or not, says whether the first version would still win if all its
+// short groups were made comparable together.
+fn survives_short_groups(groups: [(Side, Side)], win: Verdict, required: Required) -> Bool {
+  supposed = groups
+    .map(((own, other)) => {
+      (if own.is_short(other, required) { own.topped_up(required) } else { own }, other)
+    })
+    .filter(((own, other)) => own.has_threshold(required) and other.has_threshold(required))
+  lead(supposed, win) == some(win)
 }
 
 // In both of these, `counted` picks the first version's sample. The rival only ever has its rated

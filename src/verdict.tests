@@ -1,37 +1,45 @@
 const usual = Required { group_km: 1000, total_km: 50_000 }
 
-fn independent(km: Km, episodes: Int) -> Sample { Sample { km, episodes, variance: F64(episodes) } }
-
+// Two vehicles share it all evenly, so the episodes count as independent.
 fn side(km: Km, episodes: Int, unseen: Int = 0, unrated: Int = 0) -> Side {
-  Side {
-    seen: independent(km, episodes),
-    with_unrated: independent(km, episodes + unrated),
-    with_missing: independent(km, episodes + unseen),
-    with_both: independent(km, episodes + unrated + unseen),
+  half = Service {
+    km: km.div(2, :down),
+    rated: episodes / 2,
+    unrated: unrated / 2,
+    unseen: unseen / 2,
   }
+
+  rest = Service {
+    km: km - half.km,
+    rated: episodes - half.rated,
+    unrated: unrated - half.unrated,
+    unseen: unseen - half.unseen,
+  }
+
+  Side.of([half, rest])
 }
 
 fn verdict_of(groups: [(Side, Side)]) -> Verdict {
   judge(groups.map(((baseline, candidate)) => Pair { baseline, candidate }), usual).verdict
 }
 
-const well_known = side(900_000, 900)
+fn well_known() -> Side { side(900_000, 900) }
 
 test "a flawless version wins only once it has enough distance" {
   expect verdict_of([]) == :not_enough_distance
-  expect verdict_of([(well_known, side(49_999.9, 0))]) == :not_enough_distance
-  expect verdict_of([(well_known, side(50_000, 0))]) == :candidate_better
-  expect verdict_of([(side(50_000, 0), well_known)]) == :baseline_better
+  expect verdict_of([(well_known(), side(49_999.9, 0))]) == :not_enough_distance
+  expect verdict_of([(well_known(), side(50_000, 0))]) == :candidate_better
+  expect verdict_of([(side(50_000, 0), well_known())]) == :baseline_better
 }
 
 test "distance counts only in a group where both versions have enough" {
-  shared = (well_known, side(40_000, 0))
+  shared = (well_known(), side(40_000, 0))
   expect verdict_of([shared, (side(999.9, 1), side(500_000, 0))]) == :not_enough_distance
   expect verdict_of([shared, (side(1000, 1), side(500_000, 0))]) == :candidate_better
 }
 
 test "a difference that could be chance isn't called" {
-  expect verdict_of([(well_known, side(50_000, 42))]) == :no_clear_difference
+  expect verdict_of([(well_known(), side(50_000, 42))]) == :no_clear_difference
 }
 
 test "a worse version loses, though easy cars got it first and its crude rate is lower" {
@@ -41,12 +49,12 @@ test "a worse version loses, though easy cars got it first and its crude rate is
 }
 
 test "a version doesn't win while its missing uploads could undo its lead" {
-  expect verdict_of([(well_known, side(50_000, 5, unseen: 40))]) == :awaiting_uploads
-  expect verdict_of([(well_known, side(50_000, 5, unseen: 3))]) == :candidate_better
+  expect verdict_of([(well_known(), side(50_000, 5, unseen: 40))]) == :awaiting_uploads
+  expect verdict_of([(well_known(), side(50_000, 5, unseen: 3))]) == :candidate_better
 }
 
 test "nor does it lose for faults that it only might have" {
-  expect verdict_of([(well_known, side(50_000, 50, unseen: 500))]) == :no_clear_difference
+  expect verdict_of([(well_known(), side(50_000, 50, unseen: 500))]) == :no_clear_difference
 }
 
 test "a lead has to survive unrated episodes, and then missing events along with them" {
@@ -58,13 +66,21 @@ test "a lead has to survive unrated episodes, and then missing events along with
     (40, 40, Verdict.unrated_faults),
   )
 
-  expect verdict_of([(well_known, side(50_000, 5, unseen, unrated))]) == expected
+  expect verdict_of([(well_known(), side(50_000, 5, unseen, unrated))]) == expected
 }
 
 test "unrated episodes don't make the other version win, or come before too little distance" {
-  expect verdict_of([(well_known, side(50_000, 50, unrated: 500))]) == :no_clear_difference
-  expect verdict_of([(well_known, side(50_000, 200, unrated: 500))]) == :baseline_better
-  expect verdict_of([(well_known, side(49_999.9, 0, unrated: 500))]) == :not_enough_distance
+  expect verdict_of([(well_known(), side(50_000, 50, unrated: 500))]) == :no_clear_difference
+  expect verdict_of([(well_known(), side(50_000, 200, unrated: 500))]) == :baseline_better
+  expect verdict_of([(well_known(), side(49_999.9, 0, unrated: 500))]) == :not_enough_distance
+}
+
+test "short groups are weighed together, so one where the rival does badly can offset another" {
+  ahead = (side(200_000, 40), side(100_000, 0))
+  cold = (side(120_000, 0), side(600, 20))
+  expect verdict_of([ahead, cold, (side(120_000, 12_000), side(0, 0))]) == :uncompared_faults
+  expect verdict_of([ahead, cold, (side(120_000, 12_000), side(0, 0, unrated: 1))])
+    == :candidate_better
 }
 
 type Count = Int where 0 <= it <= 1_000_000_000
@@ -82,14 +98,22 @@ test "it doesn't matter which version is called the baseline" (drawn: List<(Draw
   }
 }
 
-test "unrated episodes never make a winner" (drawn: List<(Drawn, Drawn)>) {
+fn Drawn.is_short_only_by_unrated(self, other: Drawn) -> Bool {
+  @km < 1000 <= other.km and @episodes == 0 and @unrated > 0
+}
+
+test "unrated episodes never make a winner, unless they add a short group that offsets another" (
+  drawn: List<(Drawn, Drawn)>,
+) {
   verdict = verdict_of(drawn.map(((a, b)) => (a.side(), b.side())))
   without = verdict_of(
     drawn.map(((a, b)) => (Drawn { ..a, unrated: 0 }.side(), Drawn { ..b, unrated: 0 }.side()))
   )
   if without is :not_enough_distance | :no_clear_difference
       or verdict is :baseline_better | :candidate_better {
-    expect verdict == without
+    adds_short_group =
+      drawn.any(((a, b)) => a.is_short_only_by_unrated(b) or b.is_short_only_by_unrated(a))
+    expect verdict == without or (without == :uncompared_faults and adds_short_group)
   }
 }
 
