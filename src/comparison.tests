@@ -303,9 +303,10 @@ test "whenever other codes' faults happen, a supplier's comparison stays the sam
     _ = define_component("brakes", "acme", ["C1"])
     _ = add_cars("A", 5, "mild", drive("old", 4, "C1"))
     _ = add_cars("B", 5, "mild", drive("new", 0))
+    _ = add_cars("C", 1, "cold", drive("old", 0))  // so that this group can be short
     acme = client("supplier", "acme")
     for i, (story, hours) in troubles {
-      car = vehicle("V{i}", climate: if i % 2 == 0 { "mild" } else { "polar" })
+      car = vehicle("V{i}", climate: ["mild", "cold", "polar"][i % 3])
       last_seq = car.upload(log_of(story, "C1")).int_at("last_seq")
       before = acme.get(path)
       others = List.filled_by(hours.size, at => fault(last_seq + 1 + at, hours[at], "U1"))

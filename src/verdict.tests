@@ -19,8 +19,8 @@ fn side(km: Km, episodes: Int, unseen: Int = 0, unrated: Int = 0) -> Side {
   Side.of([half, rest])
 }
 
-fn verdict_of(groups: [(Side, Side)]) -> Verdict {
-  judge(groups.map(((baseline, candidate)) => Pair { baseline, candidate }), usual).verdict
+fn verdict_of(groups: [(Side, Side)], required: Required = usual) -> Verdict {
+  judge(groups.map(((baseline, candidate)) => Pair { baseline, candidate }), required).verdict
 }
 
 fn well_known() -> Side { side(900_000, 900) }
@@ -75,12 +75,44 @@ test "unrated episodes don't make the other version win, or come before too litt
   expect verdict_of([(well_known(), side(49_999.9, 0, unrated: 500))]) == :not_enough_distance
 }
 
+// The candidate wins in this group alone.
+fn ahead() -> (Side, Side) { (side(200_000, 40), side(100_000, 0)) }
+
+test "a group is short only while the other version has its threshold and this one doesn't" {
+  expect verdict_of([ahead(), (side(999.9, 0), side(999.9, 200))]) == :candidate_better
+  expect verdict_of([ahead(), (side(1000, 0), side(999.9, 200))]) == :uncompared_faults
+  expect verdict_of([ahead(), (side(1000, 0), side(1000, 200))]) == :baseline_better
+}
+
+test "the group threshold is the one that's set" {
+  (group_km, expected) = each(
+    (2000, Verdict.baseline_better),
+    (3000, Verdict.uncompared_faults),
+    (3001, Verdict.candidate_better),
+  )
+
+  required = Required { ..usual, group_km: Km(group_km) }
+  expect verdict_of([ahead(), (side(3000, 0), side(2000, 200))], required) == expected
+}
+
+test "missing events count in a short group, but don't make one" {
+  cold = side(120_000, 0)
+  expect verdict_of([ahead(), (cold, side(0, 0, unrated: 1))]) == :candidate_better
+  expect verdict_of([ahead(), (cold, side(0, 0, unseen: 59, unrated: 1))]) == :uncompared_faults
+  expect verdict_of([ahead(), (cold, side(0, 0, unseen: 60))]) == :candidate_better
+}
+
+test "supposed distance gives a version neither enough distance nor a lead" {
+  flattering = (side(120_000, 120_000), side(0, 0, unrated: 1))
+  expect verdict_of([(well_known(), side(49_999.9, 0)), flattering]) == :not_enough_distance
+  expect verdict_of([(well_known(), side(50_000, 50)), flattering]) == :no_clear_difference
+}
+
 test "short groups are weighed together, so one where the rival does badly can offset another" {
-  ahead = (side(200_000, 40), side(100_000, 0))
   cold = (side(120_000, 0), side(600, 20))
-  expect verdict_of([ahead, cold, (side(120_000, 12_000), side(0, 0))]) == :uncompared_faults
-  expect verdict_of([ahead, cold, (side(120_000, 12_000), side(0, 0, unrated: 1))])
-    == :candidate_better
+  bad_rival = side(120_000, 12_000)
+  expect verdict_of([ahead(), cold, (bad_rival, side(0, 0))]) == :uncompared_faults
+  expect verdict_of([ahead(), cold, (bad_rival, side(0, 0, unrated: 1))]) == :candidate_better
 }
 
 type Count = Int where 0 <= it <= 1_000_000_000
@@ -114,6 +146,18 @@ test "unrated episodes never make a winner, unless they add a short group that o
     adds_short_group =
       drawn.any(((a, b)) => a.is_short_only_by_unrated(b) or b.is_short_only_by_unrated(a))
     expect verdict == without or (without == :uncompared_faults and adds_short_group)
+  }
+}
+
+test "groups that aren't comparable only ever take a win away" (drawn: List<(Drawn, Drawn)>) {
+  pairs = drawn.map(((a, b)) => Pair { baseline: a.side(), candidate: b.side() })
+  judgment = judge(pairs, usual)
+  without = judge(pairs.filter(pair => pair.is_comparable(usual)), usual)
+  expect Judgment { ..judgment, verdict: without.verdict } == without
+  if judgment.verdict == :uncompared_faults {
+    expect without.verdict is :baseline_better | :candidate_better
+  } else {
+    expect judgment.verdict == without.verdict
   }
 }
 
