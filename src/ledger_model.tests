@@ -4,6 +4,7 @@ import ./ledger { Ledger }
 import ./logs { assigned, episodes_on, event }
 import ./mileage { Km }
 import ./names { Version }
+import ./slow_ledger { expect_model_agrees }
 
 type Build = a | b | c
 type Trouble = p1 | p2
@@ -21,8 +22,18 @@ fn kind_of(action: Action) -> Kind {
   }
 }
 
-// The vehicle drives for a while, and then something happens.
-data Step { drive: Hours, speed: Speed, action: Action, has_reading: Bool, loss: Chance }
+// The vehicle drives for a while, and then something happens. If that's a fault, it's found and
+// numbered `found_after` steps later.
+data Step {
+  drive: Hours,
+  speed: Speed,
+  action: Action,
+  has_reading: Bool,
+  found_after: Chance,
+  loss: Chance,
+}
+
+data Happening { event: Event, numbered_at_step: Int, is_lost: Bool }
 
 data Life {
   arrived: List<Event> = [],
@@ -32,7 +43,7 @@ data Life {
 
 fn live(steps: [Step]) -> Life {
   var life = Life { arrived: [event(1, 0, :install("a"), km: 0)] }
-  var hour = 0, odometer: Km = 0, version: Version = "a"
+  var hour = 0, odometer: Km = 0, version: Version = "a", happenings = List<Happening>()
   for index, step in steps {
     driven = Km.units(step.drive * 8 * step.speed * 10)
     hour += step.drive * 8
@@ -44,82 +55,24 @@ fn live(steps: [Step]) -> Life {
       :fault(_) => life.true_faults.increment(version)
     }
 
-    if step.loss == 5 { continue }
-    var sent = event(index + 2, hour, kind_of(step.action))
+    var sent = event(1, hour, kind_of(step.action))
     if step.has_reading or step.action is :idle { sent.km = odometer }
-    life.arrived.push(sent)
+
+    // Only its number can put a fault before another event of the same moment.
+    may_be_late = step.action is :fault(_) and steps.get(index + 1)?.drive != 0
+    numbered_at_step = index + if may_be_late { step.found_after } else { 0 }
+    happenings.push(Happening { event: sent, numbered_at_step, is_lost: step.loss == 5 })
+  }
+
+  for index, next in happenings.sorted_by(it => it.numbered_at_step) {
+    if not next.is_lost { life.arrived.push(Event { ..next.event, seq: index + 2 }) }
   }
 
   life
 }
 
-fn follows_gap(log: [Event], at: Int) -> Bool {
-  log[at].seq > 1 and not log.any(other => other.seq == log[at].seq - 1)
-}
-
-fn version_after(log: [Event], at: Int) -> Version? {
-  for earlier in reverse 0..at + 1 {
-    if log[earlier].kind is :install(version) | :rollback(version) { return version }
-    if follows_gap(log, earlier) { return none }
-  }
-
-  none
-}
-
-// Returns the version that ran all the way from one event to another, with nothing missing.
-fn sole_version(log: [Event], from: Int, to: Int) -> Version? {
-  var seen = Set<Version>()
-  for at in from + 1..to + 1 {
-    if follows_gap(log, at) { return none }
-    if log[at].at > log[at - 1].at { seen.add(try version_after(log, at - 1)) }
-  }
-
-  if seen.size == 1 { seen.keys()[0] } else { none }
-}
-
-// Returns the positions of each pair of readings that has time or a gap between them.
-fn stretches(log: [Event]) -> List<(Int, Int)> {
-  var found = List<(Int, Int)>(), from = 0
-  for to in 1..log.size {
-    if log[to].km is none { continue }
-    has_gap = List.filled_by(to - from, i => follows_gap(log, from + 1 + i)).has(true)
-    if log[to].at > log[from].at or has_gap {
-      found.push((from, to))
-      from = to
-    }
-  }
-
-  found
-}
-
-// Returns the positions of the faults that begin an episode on this version.
-fn beginnings(log: [Event], version: Version?) -> List<Int> {
-  var found = List<Int>()
-  for at, fault in log {
-    if fault.kind is not :fault(_) or version_after(log, at) != version { continue }
-    if not found.any(first => log[first].kind == fault.kind and fault.at < log[first].at + 24h) {
-      found.push(at)
-    }
-  }
-
-  found
-}
-
 test "the ledger agrees with a slow model" (steps: List<Step>) {
-  log = live(steps).arrived
-  ledger = Ledger.of(log.reversed())
-  expect episodes_on(ledger, none) == (beginnings(log, none).size, 0)
-  for build in Build.all {
-    version: Version = build.name
-    owned = stretches(log).filter(((from, to)) => sole_version(log, from, to) == some(version))
-    km = owned.sum(
-      ((from, to)) => (log[to].km else panic("a reading")) - (log[from].km else panic("a reading"))
-    )
-    begun = beginnings(log, version)
-    rated = begun.count(at => owned.any(((from, to)) => from < at <= to))
-    expect assigned(ledger, version) == km
-    expect episodes_on(ledger, version) == (begun.size, rated)
-  }
+  expect_model_agrees(live(steps).arrived)
 }
 
 test "whatever is missing, no version gets distance or faults that weren't its own" (

@@ -1,0 +1,146 @@
+// A slow model of a ledger, written from NOTES.md. It keeps no running state, and finds each answer
+// by searching the whole log. Here a log is in order of time, and `at` is a position in it.
+import ./episodes { Count, Source }
+import ./events { Event }
+import ./ledger { Gap, Ledger }
+import ./mileage { Km, Owner }
+import ./names { Version }
+
+fn gaps(log: [Event]) -> List<Gap> {
+  var found = List<Gap>()
+  for seq in log.map(it => Int(it.seq)).sorted() {
+    previous = log.map(it => Int(it.seq)).filter(other => other < seq).max() else 0
+    if previous + 1 < seq { found.push(Gap { from: previous + 1, through: seq - 1 }) }
+  }
+
+  found
+}
+
+// A gap comes as early as it can while following every event that's numbered before it.
+fn gap_before(log: [Event], at: Int) -> Gap? {
+  gaps(log).first_where(gap => (log.find_last_where(it => it.seq < gap.from) else -1) == at - 1)
+}
+
+fn version_before(log: [Event], at: Int) -> Version? {
+  if gap_before(log, at) is none { version_after(log, at - 1) } else { none }
+}
+
+fn version_after(log: [Event], at: Int) -> Version? {
+  if (try log.get(at)).kind is :install(version) | :rollback(version) { return version }
+  version_before(log, at)
+}
+
+// The driving up to the reading at `to`, from the one before it.
+data Stretch { from: Int?, to: Int, km: Km, follows_drop: Bool }
+
+fn stretches(log: [Event]) -> List<Stretch> {
+  var found = List<Stretch>()
+  for to, event in log {
+    km = (event.km else continue) - found.sum(it => it.km)
+    follows_drop = found.last() is some(last) and last.km < 0
+    stretch = Stretch { from: found.last()?.to, to, km, follows_drop }
+    if not stretch.is_repeat(log) { found.push(stretch) }
+  }
+
+  found
+}
+
+// One reading may come with several events.
+fn Stretch.is_repeat(self, log: [Event]) -> Bool {
+  from = @from else return false
+  has_gap = any at in from + 1..@to + 1 { gap_before(log, at) is not none }
+  @km == 0 and log[from].at == log[@to].at and (@follows_drop or not has_gap)
+}
+
+// An uncertain stretch has the first of its reasons.
+fn Stretch.owner(self, log: [Event]) -> Owner {
+  from = @from else return :uncertain(:before_first_reading)
+  if @follows_drop { return :uncertain(:bad_reading) }
+
+  var ran = Set<Version>()
+  for at in from + 1..=@to {
+    if gap_before(log, at) is not none { return :uncertain(:missing_events) }
+    if log[at].at == log[at - 1].at { continue }
+    ran.add(version_before(log, at) else return :uncertain(:unknown_version))
+    if ran.size > 1 { return :uncertain(:version_changed) }
+  }
+
+  ms = (log[@to].at - log[from].at).ms()
+  if @km < 0 or @km * 3_600_000 > Km(300) * ms { return :uncertain(:bad_reading) }
+  :version(ran.keys()[0])
+}
+
+fn source_at(log: [Event], at: Int) -> Source? {
+  :fault(code) = log[at].kind else return none
+  Source { version: version_before(log, at), code }
+}
+
+// Returns the position and the source of each fault that begins an episode.
+fn beginnings(log: [Event]) -> List<(Int, Source)> {
+  var found = List<(Int, Source)>()
+  for at, fault in log {
+    source = source_at(log, at) else continue
+    if not found.any(((first, of)) => of == source and fault.at < log[first].at + 24h) {
+      found.push((at, source))
+    }
+  }
+
+  found
+}
+
+fn shares(log: [Event]) -> Map<Owner, Km> {
+  var found = Map<Owner, Km>()
+  for stretch in stretches(log) {
+    if stretch.km >= 0 { found.get_or_insert(stretch.owner(log), 0) += stretch.km }
+  }
+
+  found
+}
+
+fn counts(log: [Event]) -> Map<Source, Count> {
+  var found = Map<Source, Count>()
+  closed = stretches(log)
+  for (at, source) in beginnings(log) {
+    edit count = found.get_or_insert(source, Count {})
+    count.episodes += 1
+    stretch = closed.first_where(it => at <= it.to) else continue
+    if stretch.owner(log) is :version(owner) and source.version == some(owner) { count.rated += 1 }
+  }
+
+  found
+}
+
+fn unseen_faults(log: [Event]) -> Map<Version, Int> {
+  var found = Map<Version, Int>()
+  for at in 0..=log.size {
+    gap = gap_before(log, at) else continue
+    version = version_after(log, at - 1) else continue
+    found.get_or_insert(version, 0) += min(gap.through + 1 - gap.from, 10)
+  }
+
+  found
+}
+
+fn rollbacks_from(log: [Event]) -> Map<Version, Int> {
+  var found = Map<Version, Int>()
+  for at, event in log {
+    :rollback(to) = event.kind else continue
+    if version_before(log, at) is some(from) and from != to { found.increment(from) }
+  }
+
+  found
+}
+
+pub fn expect_model_agrees(events: [Event]) {
+  log = events.sorted_by(it => (it.at, it.seq))
+  ledger = Ledger.of(events.reversed())
+  expect ledger.mileage.shares == shares(log)
+  expect ledger.mileage.wound_back == stretches(log).sum(it => max(-it.km, 0))
+  expect Map.of_pairs(ledger.episodes.counts()) == counts(log)
+  expect ledger.running == version_before(log, log.size)
+  expect ledger.gaps == gaps(log)
+  expect ledger.unseen_faults == unseen_faults(log)
+  expect ledger.rollbacks_from == rollbacks_from(log)
+  expect ledger.last_seq == (log.map(it => Int(it.seq)).max() else 0)
+  expect ledger.last_at == log.last()?.at
+}
