@@ -83,3 +83,14 @@ test "each missing event could be a fault, up to ten for a gap" {
   (next, unseen) = each((3, 1), (12, 10), (5000, 10))
   expect Ledger.of([start, event(next, 10, :odometer, km: 100)]).unseen_faults.get("a") == unseen
 }
+
+test "a wrong low reading that comes with two events gives a version no distance" {
+  ledger = Ledger.of([
+    event(1, 0, :install("a"), km: 60_000),
+    event(2, 1, :fault("P1"), km: 0),
+    event(3, 1, :fault("P2"), km: 0),
+    event(4, 240, :odometer, km: 60_100),
+  ])
+
+  expect assigned(ledger, "a") == 0 and uncertain(ledger, :bad_reading) == 60_100
+}

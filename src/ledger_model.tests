@@ -1,4 +1,5 @@
 // Tries the ledger on generated logs, against a slow model and against what really happened.
+import sim
 import ./events { Event, Kind }
 import ./ledger { Ledger }
 import ./logs { assigned, episodes_on, event }
@@ -89,14 +90,54 @@ test "whatever is missing, no version gets distance or faults that weren't its o
 // These contradict each other freely: clocks and odometers jump both ways.
 data Wild { skipped: Hours, hour: Chance, action: Action, km: Speed? }
 
-test "appending gives the same ledger as starting again" (wild: List<Wild>, is_in_order: Bool) {
-  var log = List<Event>(), seq = 0, ledger = Ledger.of([])
+fn wild_log(wild: [Wild], is_in_order: Bool) -> List<Event> {
+  var log = List<Event>(), seq = 0
   for next in if is_in_order { wild.sorted_by(it => it.hour) } else { copy wild } {
     seq += 1 + next.skipped / 3
     var sent = event(seq, next.hour * 8, kind_of(next.action))
     if next.km is some(km) { sent.km = Km.units(km * 500) }
     log.push(sent)
+  }
+
+  log
+}
+
+test "the ledger agrees with the model on a log that contradicts itself" (
+  wild: List<Wild>,
+  is_in_order: Bool,
+) {
+  expect_model_agrees(wild_log(wild, is_in_order))
+}
+
+test "appending gives the same ledger as starting again" (wild: List<Wild>, is_in_order: Bool) {
+  var log = List<Event>(), ledger = Ledger.of([])
+  for sent in wild_log(wild, is_in_order) {
+    log.push(sent)
     if ledger.can_append([sent]) { ledger.append([sent]) } else { ledger = Ledger.of(log) }
     expect ledger == Ledger.of(log.reversed())
   }
+}
+
+// A log that's mostly sound, so that each flaw has distance to spoil. Its pauses and distances fall
+// on both sides of an episode's length and of the top speed.
+fn flawed_log(actions: [Action]) -> List<Event> {
+  var log: List<Event> = [event(1, 0, :install("a"), km: 1000)]
+  var seq = 1, now = Moment.epoch(), odometer: Km = 1000
+  for action in actions {
+    seq += if Sim.below(10) == 9 { sim.one_of([2, 11, 12]) } else { 1 }
+    now += sim.one_of([0s, 0s, 1h, 1h, 23h, 24h])
+    odometer = max(odometer + sim.one_of<Km>([0, 0, 0.1, 50, 300, 300.1, -0.1, -200]), 0)
+    var sent = Event { seq, at: now, kind: kind_of(action) }
+    if action is :fault(_) { sent.at -= sim.one_of([0s, 0s, 0s, 1h, 30h]) }
+    if action is :idle or Sim.below(2) == 0 { sent.km = odometer }
+    log.push(sent)
+  }
+
+  log
+}
+
+test "it agrees where faults are old, an odometer goes backward or a car goes too fast" (
+  actions: List<Action>,
+) {
+  expect_model_agrees(flawed_log(actions))
 }

@@ -71,6 +71,12 @@ pub fn Mileage.close_stretch(edit self, reading: Reading) -> Owner? {
 
   driven = reading.km - @odometer
   if @stretch is none and driven == 0 { return none }
+
+  // A reading that went backward is no more believable for coming with a second event.
+  if @stretch is some(:uncertain(:bad_reading)) and driven == 0 and @read_at == some(reading.at) {
+    return none
+  }
+
   if @read_at is some(since) and not is_drivable(driven, reading.at - since) {
     @doubt(:bad_reading)
   }
