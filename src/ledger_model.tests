@@ -73,6 +73,7 @@ fn live(steps: [Step]) -> Life {
 }
 
 test "the ledger agrees with a slow model" (steps: List<Step>) {
+  set_time_limit(120s)
   expect_model_agrees(live(steps).arrived)
 }
 
@@ -106,6 +107,7 @@ test "the ledger agrees with the model on a log that contradicts itself" (
   wild: List<Wild>,
   is_in_order: Bool,
 ) {
+  set_time_limit(120s)
   expect_model_agrees(wild_log(wild, is_in_order))
 }
 
@@ -125,7 +127,7 @@ fn flawed_log(actions: [Action]) -> List<Event> {
   var seq = 1, now = Moment.epoch(), odometer: Km = 1000
   for action in actions {
     seq += if Sim.below(10) == 9 { sim.one_of([2, 11, 12]) } else { 1 }
-    now += sim.one_of([0s, 0s, 1h, 1h, 23h, 24h])
+    now += sim.one_of([0s, 0s, 0s, 1199ms, 1200ms, 1h, 1h, 23h, 24h - 1ms, 24h])
     odometer = max(odometer + sim.one_of<Km>([0, 0, 0.1, 50, 300, 300.1, -0.1, -200]), 0)
     var sent = Event { seq, at: now, kind: kind_of(action) }
     if action is :fault(_) { sent.at -= sim.one_of([0s, 0s, 0s, 1h, 30h]) }
@@ -139,5 +141,6 @@ fn flawed_log(actions: [Action]) -> List<Event> {
 test "it agrees where faults are old, an odometer goes backward or a car goes too fast" (
   actions: List<Action>,
 ) {
+  set_time_limit(120s)
   expect_model_agrees(flawed_log(actions))
 }

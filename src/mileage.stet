@@ -69,6 +69,18 @@ pub fn Mileage.close_stretch(edit self, reading: Reading) -> Owner? {
     result == some(other) or @shares.get(other) == (old @shares).get(other)
   }
 
+  // A version never gets a stretch that went backward, or averaged over 300 km/h.
+  claim if result is some(:version(_)) and old @read_at is some(since) {
+    0 <= (reading.km - old @odometer) * 3_600_000_000 <= Km(300) * (reading.at - since).micros()
+  }
+
+  // The stretch after one that went backward is in doubt, however often that reading is repeated.
+  spec is_repeat = old @read_at == some(reading.at) and old @odometer == reading.km
+  claim if reading.km < old @odometer
+      or (is_repeat and old @stretch is some(:uncertain(:bad_reading))) {
+    @stretch is some(:uncertain(:bad_reading))
+  }
+
   driven = reading.km - @odometer
   if @stretch is none and driven == 0 { return none }
 
@@ -99,7 +111,8 @@ pub fn Mileage.close_stretch(edit self, reading: Reading) -> Owner? {
 
 // One wild reading could otherwise give a version all the distance that a verdict needs.
 const top_speed_kmh = 300
+const least_time_per_100_m = 1h / (10 * top_speed_kmh)
 
 fn is_drivable(distance: Km, time: Duration) -> Bool {
-  distance >= 0 and distance * 3600 <= Km.units(10 * top_speed_kmh) * time.seconds()
+  distance >= 0 and time >= least_time_per_100_m * distance.units
 }

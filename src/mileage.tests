@@ -41,6 +41,10 @@ test "no car averages over 300 km/h" {
   expect hourly([0, 300.1]).uncertain(:bad_reading) == 300.1
 }
 
+test "a fraction of a second counts toward a stretch's time" {
+  expect is_drivable(0.1, 1200ms) and not is_drivable(0.1, 1199ms)
+}
+
 test "one wild reading, high or low, gives a version no distance" {
   expect hourly([1000, 1010, each(999_999, 0, 990), 1030, 1040, 1050]).assigned("a") <= 30
 }
