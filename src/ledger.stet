@@ -7,6 +7,9 @@ import ./events { Event, Seq }
 import ./mileage { Mileage, Reading }
 import ./names { Version }
 
+// Add 1 to this whenever events are counted differently, so that saved ledgers are counted again.
+pub const counting_edition = 1
+
 // A run of event numbers that haven't arrived, though a later one has.
 pub data Gap is Json { from: Int, through: Int }
 

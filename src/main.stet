@@ -14,6 +14,7 @@ import ./components
 import ./distance
 import ./faults
 import ./mileage { Km }
+import ./recount
 import ./state { database }
 import ./uploads
 import ./vehicles
@@ -53,6 +54,7 @@ fn main() {
   http_config.validate(host)
   with saved_state.Store = saved_state_disk.open(database),
       settings.Given = settings.give(required) {
+    recount.update_ledgers()
     cores.each(config.core_count(port), _ => {
       http.serve(
         host,

@@ -5,10 +5,9 @@ import ./main
 import ./mileage { Km }
 
 const admin_token = "an-admin-token-for-the-tests"
+pub const admin_setting = "ADMIN_TOKENS=root:{admin_token}"
 
-pub fn with_server(scene: fn()) {
-  scenarios.run(main.main, settings: ["ADMIN_TOKENS=root:{admin_token}"], scene)
-}
+pub fn with_server(scene: fn()) { scenarios.run(main.main, settings: [admin_setting], scene) }
 
 pub fn admin() -> TestClient {
   as_user("admin").with_header("authorization", "Bearer {admin_token}")

@@ -34,11 +34,14 @@ pub type State {
   pub events: store.Table<(Vin, Int), Event, store.OnDisk> = store.Table(),
   // What each log adds up to, so that a report needn't read any events.
   pub ledgers: store.Table<Vin, Ledger> = store.Table(),
+  pub counting_edition: Int = 0,  // that the ledgers were counted by
 }
 
 pub State is store.Tables
 
 pub fn State.ledger(self, vin: Vin) -> Ledger { @ledgers.get(vin) else Ledger.of([]) }
+
+pub fn State.recounted(self, vin: Vin) -> Ledger { Ledger.of(@events.all().under(vin).values()) }
 
 pub const database = saved_state.Database<State>.new()
 
@@ -51,7 +54,7 @@ pub State is saved_state.Stored {
 
   fn rules(before: State, after: State, edit tx: Tx) {
     // A new table won't compile until it's listed here.
-    State { keys, components, vehicles, events, ledgers } = after
+    State { keys, components, vehicles, events, ledgers, counting_edition: _ } = after
 
     is_admin = tx.role == access.admin_rank
     issued_by_admin = keys.all_changes(before.keys, (_, _, _) => is_admin)
@@ -67,10 +70,13 @@ pub State is saved_state.Stored {
     kept_log_only_grows = tx.keeps_rule("an event is never changed or removed", log_only_grows)
     proved require kept_log_only_grows
 
-    sent_by_vehicle = events.all_changes(
-      before.events,
-      ((vin, _), _, _) => access.is_vehicle(tx.user_id, vin),
-    ) and ledgers.all_changes(before.ledgers, (vin, _, _) => access.is_vehicle(tx.user_id, vin))
+    sent_by_vehicle =
+      events.all_changes(before.events, ((vin, _), _, _) => access.is_vehicle(tx.user_id, vin))
     tx.guard_rule("only a vehicle adds to its log", sent_by_vehicle)
+
+    is_recount = before.counting_edition != ledger.counting_edition and tx.user_id == ""
+    counted_by_vehicle = is_recount
+      or ledgers.all_changes(before.ledgers, (vin, _, _) => access.is_vehicle(tx.user_id, vin))
+    tx.guard_rule("only a vehicle or a recount changes its ledger", counted_by_vehicle)
   }
 }

@@ -22,6 +22,14 @@ test "only a vehicle adds to its log or changes its ledger" {
   }
 }
 
+test "a change with no caller may only alter a ledger until the recount is over" {
+  before = State { counting_edition: each(0, ledger.counting_edition) }
+  var after = State { counting_edition: before.counting_edition }
+  after.ledgers.insert("V1", Ledger.of([]))
+  expect allows(before, after, "") == (before.counting_edition == 0)
+  expect not allows(before, with_fault("P1"), "")
+}
+
 test "not even its vehicle changes or removes an event" {
   expect not allows(with_fault("P1"), with_fault("P2"), "vehicle:V1")
   expect not allows(with_fault("P1"), State {}, "vehicle:V1")

@@ -118,7 +118,7 @@ fn add_to_log(edit state: State, vin: Vin, events: [Event]) -> List<Event> {
 // Only a late event makes this read the whole log, which must have `added` in it already.
 fn ledger_after(state: State, vin: Vin, added: [Event]) -> Ledger {
   var ledger = state.ledger(vin)
-  if not ledger.can_append(added) { return Ledger.of(state.events.all().under(vin).values()) }
+  if not ledger.can_append(added) { return state.recounted(vin) }
   ledger.append(added)
   ledger
 }
