@@ -13,6 +13,7 @@ pub data Sample { km: Km, episodes: Int, variance: F64 } where km >= 0
 // that of independent episodes, and that of episodes which all had one cause.
 pub fn Sample.of(vehicles: [Exposure]) -> Sample {
   claim result.km == vehicles.sum(it => it.km)
+  claim result.episodes == vehicles.sum(it => it.episodes)
 
   km = vehicles.sum(it => it.km)
   episodes = vehicles.sum(it => it.episodes)

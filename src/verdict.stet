@@ -1,4 +1,6 @@
 // Decides whether one version is better than another.
+part winning
+
 import json { Json }
 import ./mileage { Km }
 import ./rates { Exposure, Rate, Sample, adjusted_rate }
@@ -21,8 +23,15 @@ pub type Side {
   with_missing: Sample,
   with_both: Sample,
 } where seen.km == with_unrated.km and seen.km == with_missing.km and seen.km == with_both.km
+  claim @seen.km == @vehicles.sum(it => it.km)
+  claim @seen.episodes == @vehicles.sum(it => it.rated)
+  claim @with_unrated.episodes == @vehicles.sum(it => it.rated + it.unrated)
+  claim @with_missing.episodes == @vehicles.sum(it => it.rated + it.unseen)
+  claim @with_both.episodes == @vehicles.sum(it => it.rated + it.unrated + it.unseen)
 
 pub fn Side.of(take vehicles: List<Service>) -> Side {
+  claim result.vehicles.value == vehicles
+
   Side {
     seen: sample(vehicles, it => it.rated),
     with_unrated: sample(vehicles, it => it.rated + it.unrated),
@@ -33,6 +42,8 @@ pub fn Side.of(take vehicles: List<Service>) -> Side {
 }
 
 fn sample(vehicles: [Service], episodes: fn(Service) -> Int) -> Sample {
+  claim result.km == vehicles.sum(it => it.km) and result.episodes == vehicles.sum(episodes)
+
   Sample.of(vehicles.map(vehicle => Exposure { km: vehicle.km, episodes: episodes(vehicle) }))
 }
 
@@ -49,6 +60,11 @@ fn Side.is_short(self, other: Side, required: Required) -> Bool {
 
 // Supposes that one more vehicle drove the rest of the group's threshold, without a fault.
 fn Side.topped_up(self, required: Required) -> Side {
+  claim result.seen.km == required.group_km
+  claim result.vehicles.last() is some(added)
+    and result.vehicles.value == @vehicles.value + [added]
+    and added is Service { rated: 0, unrated: 0, unseen: 0, .. }
+
   rest = Service { km: required.group_km - @seen.km, rated: 0, unrated: 0, unseen: 0 }
   Side.of(@vehicles.value + [rest])
 }
@@ -101,12 +117,34 @@ pub fn judge(pairs: [Pair], required: Required) -> Judgment {
     any pair in pairs { pair.baseline.seen.km > 0 and pair.candidate.seen.km > 0 }
   }
 
+  // A version wins just if it's clearly ahead with its unrated episodes and its missing events
+  // counted against it, both in the comparable groups and with its short groups too.
+  spec for_candidate = candidate_sides(matched(pairs, required))
+  spec for_baseline = baseline_sides(matched(pairs, required))
+  claim if has_enough_distance(pairs, required) {
+    result.verdict
+      == if leads(for_candidate) {
+        outcome(
+          for_candidate,
+          with_short_groups(candidate_sides(pairs), required),
+          :candidate_better,
+        )
+      } else if leads(for_baseline) {
+        outcome(for_baseline, with_short_groups(baseline_sides(pairs), required), :baseline_better)
+      } else {
+        :no_clear_difference
+      }
+  }
+
   comparable = pairs.filter(pair => pair.is_comparable(required))
   prove identical(comparable, matched(pairs, required))
   baseline_first = comparable.map(pair => (pair.baseline, pair.candidate))
   candidate_first = comparable.map(pair => (pair.candidate, pair.baseline))
+  prove identical(baseline_first, for_baseline) and identical(candidate_first, for_candidate)
   baseline = standing(baseline_first)
   candidate = standing(candidate_first)
+  prove (min(baseline.km, candidate.km) >= required.total_km)
+    == has_enough_distance(pairs, required)
   if min(baseline.km, candidate.km) < required.total_km {
     return Judgment { verdict: :not_enough_distance, baseline, candidate }
   }
@@ -120,12 +158,18 @@ pub fn judge(pairs: [Pair], required: Required) -> Judgment {
     else => return Judgment { verdict, baseline, candidate }
   }
 
+  prove identical(
+    winner_first,
+    if verdict is :baseline_better { baseline_sides(pairs) } else { candidate_sides(pairs) },
+  )
   stands = survives_short_groups(winner_first, verdict, required)
   Judgment { verdict: if stands { verdict } else { :uncompared_faults }, baseline, candidate }
 }
 
 // These are about the first version of each group's two.
 fn standing(groups: [(Side, Side)]) -> Standing {
+  claim result.km == groups.sum(((own, _)) => own.seen.km)
+
   seen = groups.map(((own, other)) => (own.seen, other.seen))
   Standing {
     km: groups.sum(((own, _)) => own.seen.km),
@@ -139,6 +183,16 @@ fn standing(groups: [(Side, Side)]) -> Standing {
 // unrated episodes, and with the faults that it may not have uploaded yet.
 fn lead(groups: [(Side, Side)], win: Verdict) -> Verdict? {
   claim result is none | some(:unrated_faults) | some(:awaiting_uploads) or result == some(win)
+  claim result
+    == if not leads(groups) {
+      none
+    } else if not survives_unrated(groups) {
+      some(Verdict.unrated_faults)
+    } else if not survives_missing(groups) {
+      some(Verdict.awaiting_uploads)
+    } else {
+      some(win)
+    }
 
   rival = rival_rate(groups, own => own.seen)
   if not own_rate(groups, own => own.seen).is_clearly_below(rival) { return none }
@@ -159,11 +213,15 @@ fn lead(groups: [(Side, Side)], win: Verdict) -> Verdict? {
 // Given every group, comparable or not, says whether the first version would still win if all its
 // short groups were made comparable together.
 fn survives_short_groups(groups: [(Side, Side)], win: Verdict, required: Required) -> Bool {
+  proved require win is :baseline_better | :candidate_better
+  claim result == survives_missing(with_short_groups(groups, required))
+
   supposed = groups
     .map(((own, other)) => {
       (if own.is_short(other, required) { own.topped_up(required) } else { own }, other)
     })
     .filter(((own, other)) => own.has_threshold(required) and other.has_threshold(required))
+  prove identical(supposed, with_short_groups(groups, required))
   lead(supposed, win) == some(win)
 }
 
