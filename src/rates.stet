@@ -39,10 +39,17 @@ pub data Rate is Json { estimate: F64, low: F64, high: F64 }
 // still wide when there are few episodes or none.
 pub fn adjusted_rate(groups: [(Sample, Sample)]) -> Rate {
   require not groups.is_empty() and groups.all(((own, other)) => own.km > 0 and other.km > 0)
+  claim if result.estimate.abs() > 0.0 {
+    any (own, _) in groups { own.episodes != 0 }
+  }
 
   total_weight = groups.sum(((own, other)) => weight(own.km, other.km))
   var estimate = 0.0, variance = 0.0, largest_step = 0.0
   for (own, other) in groups {
+    invariant if estimate.abs() > 0.0 {
+      any (sample, _) in groups { sample.episodes != 0 }
+    }
+
     // How much one more episode in this group would add to the rate.
     step = weight(own.km, other.km) / total_weight * 1000.0 / F64(own.km)
     count = F64(own.episodes)
@@ -86,7 +93,11 @@ pub fn Ratio.of(top: Rate, bottom: Rate) -> Ratio {
   Ratio { estimate: top.estimate / bottom.estimate, low, high: 1.0 / lowest_ratio(bottom, top) }
 }
 
-pub fn Rate.is_clearly_below(self, other: Rate) -> Bool { lowest_ratio(other, self) > 1.0 }
+pub fn Rate.is_clearly_below(self, other: Rate) -> Bool {
+  claim if result { other.estimate.abs() > 0.0 }
+
+  lowest_ratio(other, self) > 1.0
+}
 
 // Donner and Zou's limit, which is found from the two rates' own intervals (MOVER).
 fn lowest_ratio(top: Rate, bottom: Rate) -> F64 {

@@ -136,6 +136,9 @@ pub fn judge(pairs: [Pair], required: Required) -> Judgment {
       }
   }
 
+  // The totals and the rates are those of the comparable groups, with no supposed distance.
+  claim result.baseline.sums_up(for_baseline) and result.candidate.sums_up(for_candidate)
+
   comparable = pairs.filter(pair => pair.is_comparable(required))
   prove identical(comparable, matched(pairs, required))
   baseline_first = comparable.map(pair => (pair.baseline, pair.candidate))
@@ -168,6 +171,7 @@ pub fn judge(pairs: [Pair], required: Required) -> Judgment {
 
 // These are about the first version of each group's two.
 fn standing(groups: [(Side, Side)]) -> Standing {
+  claim result.sums_up(groups)
   claim result.km == groups.sum(((own, _)) => own.seen.km)
 
   seen = groups.map(((own, other)) => (own.seen, other.seen))

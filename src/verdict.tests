@@ -172,3 +172,10 @@ test "no mix of groups makes a winner of equal versions" (
 
   expect verdict_of(groups) is :not_enough_distance | :no_clear_difference
 }
+
+test "the version with the higher rate never wins" (drawn: List<(Drawn, Drawn)>) {
+  judgment = judge(drawn.map(((a, b)) => Pair { baseline: a.side(), candidate: b.side() }), usual)
+  (some(baseline), some(candidate)) = (judgment.baseline.rate, judgment.candidate.rate) else return
+  if judgment.verdict is :candidate_better { expect candidate.estimate < baseline.estimate }
+  if judgment.verdict is :baseline_better { expect baseline.estimate < candidate.estimate }
+}

@@ -57,3 +57,60 @@ spec fn outcome(comparable: [(Side, Side)], with_short: [(Side, Side)], win: Ver
   if not survives_missing(comparable) { return :awaiting_uploads }
   if survives_missing(with_short) { win } else { :uncompared_faults }
 }
+
+spec fn Standing.sums_up(self, groups: [(Side, Side)]) -> Bool {
+  opaque
+  seen = groups.map(((own, other)) => (own.seen, other.seen))
+  @km == groups.sum(((own, _)) => own.seen.km)
+    and @episodes == groups.sum(((own, _)) => own.seen.episodes)
+    and if can_rate(seen) { identical(@rate, some(adjusted_rate(seen))) } else { @rate is none }
+}
+
+spec fn Standing.beats(self, other: Standing) -> Bool {
+  @rate is some(own) and other.rate is some(rival) and own.is_clearly_below(rival)
+}
+
+// A verdict never contradicts the rates that are shown beside it. Nor does a version ever lose
+// without a rated episode in a comparable group.
+pub proof fn no_version_loses_unfairly(pairs: [Pair], required: Required, judgment: Judgment) {
+  require judge(pairs, required) returns _, identical(judgment, judge(pairs, required))
+  claim if judgment.verdict is :candidate_better {
+    judgment.candidate.beats(judgment.baseline)
+      and any pair in matched(pairs, required) { pair.baseline.seen.episodes != 0 }
+  }
+
+  claim if judgment.verdict is :baseline_better {
+    judgment.baseline.beats(judgment.candidate)
+      and any pair in matched(pairs, required) { pair.candidate.seen.episodes != 0 }
+  }
+
+  for_baseline = baseline_sides(matched(pairs, required))
+  for_candidate = candidate_sides(matched(pairs, required))
+  if judgment.verdict is :candidate_better {
+    leader_beats_rival(for_candidate, for_baseline, judgment.candidate, judgment.baseline)
+  }
+
+  if judgment.verdict is :baseline_better {
+    leader_beats_rival(for_baseline, for_candidate, judgment.baseline, judgment.candidate)
+  }
+}
+
+proof fn leader_beats_rival(
+  groups: [(Side, Side)],
+  swapped: [(Side, Side)],
+  leader: Standing,
+  rival: Standing,
+) {
+  require swapped.size == groups.size
+  require every i in 0..groups.size { identical(swapped[i], (groups[i].1, groups[i].0)) }
+  require leads(groups), leader.sums_up(groups), rival.sums_up(swapped)
+  claim leader.beats(rival)
+  claim any (own, _) in swapped { own.seen.episodes != 0 }
+
+  prove identical(
+    swapped.map(((own, other)) => (own.seen, other.seen)),
+    groups.map(((own, other)) => (other.seen, own.seen)),
+  )
+  prove rival.rate is some(rate) and rate.estimate.abs() > 0.0
+  prove any (own, _) in swapped.map(((own, other)) => (own.seen, other.seen)) { own.episodes != 0 }
+}
