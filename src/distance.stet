@@ -4,10 +4,10 @@ import json { Json }
 import server/http { Request }
 import server/verbs { Verbs }
 import ./access { Engineer }
-import ./ledger { Gap }
 import ./mileage { Km, Mileage, Owner }
 import ./names { Version, Vin }
 import ./state { database }
+import ./timeline { Gap }
 
 pub fn add_routes(edit router: http.Router<Text>) {
   router.read("GET /vehicles/:vin", show_vehicle)

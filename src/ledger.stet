@@ -1,17 +1,16 @@
 // What one vehicle's events add up to. A ledger depends only on which events have arrived, and not
 // on when they arrived or in what order.
-import json { Json }
+part proofs/ledger
+
 import server/store
 import ./episodes { Episodes, Source }
-import ./events { Event, Seq }
+import ./events { Event }
 import ./mileage { Mileage, Reading }
 import ./names { Version }
+import ./timeline { Frontier, Gap, Step, is_timeline }
 
 // Add 1 to this whenever events are counted differently, so that saved ledgers are counted again.
 pub const counting_edition = 1
-
-// A run of event numbers that haven't arrived, though a later one has.
-pub data Gap is Json { from: Int, through: Int }
 
 pub type Ledger {
   pub readonly mileage: Mileage = Mileage(),
@@ -27,8 +26,36 @@ pub type Ledger {
 
 pub Ledger is store.Row
 
+spec data Replay { steps: List<Step> }
+
+// Whether this is what `start` becomes when the events are replayed in order of time, with each gap
+// in its place.
+pub spec fn Ledger.follows(self, start: Ledger, events: [Event]) -> Bool {
+  opaque
+  any replay: Replay {
+    is_timeline(replay.steps, events, start.frontier())
+      and identical(start.after_all(replay.steps), some(self))
+  }
+}
+
+pub spec fn Ledger.is_total_of(self, log: [Event]) -> Bool { @follows(Ledger {}, log) }
+
+// This is none if a step would panic, as by overflowing a count.
+spec fn Ledger.after_all(self, steps: [Step]) -> Ledger? {
+  last = steps.last() else return self
+  (try @after_all(steps[..steps.size - 1])).after(last)
+}
+
+fn Ledger.after(self, step: Step) -> Ledger? {
+  var ledger = copy self
+  ledger.apply(step)
+  ledger
+}
+
 // No two of the events may have the same number.
 pub fn Ledger.of(events: [Event]) -> Ledger {
+  claim result.is_total_of(events)
+
   var ledger = Ledger {}
   ledger.append(events)
   ledger
@@ -47,26 +74,31 @@ pub fn Ledger.can_append(self, events: [Event]) -> Bool {
 
 pub fn Ledger.append(edit self, events: [Event]) {
   require @can_append(events)
+  claim @follows(old self, events)
 
-  // A gap goes after the latest of the events that are numbered before it. The event that follows
-  // it is no guide, since that may be an old fault. The key is none for the start of this batch.
-  var gap_after = Map<Seq?, Gap>(), latest: Event? = none
-  for event in events.sorted_by(event => event.seq) {
-    if event.seq > @last_seq + 1 {
-      gap = Gap { from: @last_seq + 1, through: event.seq - 1 }
-      @gaps.push(gap)
-      if not gap_after.has(latest?.seq) { gap_after[latest?.seq] = gap }
-    }
+  steps = timeline.of(events, @frontier())
+  for done, step in steps {
+    invariant identical((old self).after_all(steps[..done]), some(self))
 
-    @last_seq = event.seq
-    if event.at >= (latest?.at else event.at) { latest = event }
+    @apply(step)
   }
 
-  // Time decides the order, since a vehicle may find an old fault and give it a new number.
-  if gap_after.get(none) is some(gap) { @cross_gap(gap) }
-  for event in events.sorted_by(event => (event.at, event.seq)) {
-    @record(event)
-    if gap_after.get(event.seq) is some(gap) { @cross_gap(gap) }
+  proof is_a_replay(self, old self, events, Replay { steps })
+}
+
+fn Ledger.frontier(self) -> Frontier {
+  Frontier { seq: @last_seq, at: @last_at else timeline.dawn }
+}
+
+fn Ledger.apply(edit self, step: Step) {
+  claim @frontier() == match step {
+    :event(event) => Frontier { seq: max(old @last_seq, event.seq), at: event.at }
+    :gap(_, _) => (old self).frontier()
+  }
+
+  match step {
+    :event(event) => @record(event)
+    :gap(gap, _) => @cross_gap(gap)
   }
 }
 
@@ -83,6 +115,7 @@ fn Ledger.cross_gap(edit self, gap: Gap) {
     @unseen_faults.get_or_insert(version, 0) += min(gap.through - gap.from + 1, max_unseen_per_gap)
   }
 
+  @gaps.push(gap)
   @mileage.doubt(:missing_events)
 }
 
@@ -104,6 +137,7 @@ fn Ledger.record(edit self, event: Event) {
 
   if @last_at is some(last) and event.at > last { @mileage.pass_time(@running) }
   @last_at = event.at
+  @last_seq = max(@last_seq, event.seq)
 
   match event.kind {
     :odometer => {}

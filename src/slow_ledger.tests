@@ -2,9 +2,10 @@
 // by searching the whole log. Here a log is in order of time, and `at` is a position in it.
 import ./episodes { Count, Source }
 import ./events { Event }
-import ./ledger { Gap, Ledger }
+import ./ledger { Ledger }
 import ./mileage { Km, Owner }
 import ./names { Version }
+import ./timeline { Gap }
 
 fn gaps(log: [Event]) -> List<Gap> {
   var found = List<Gap>()

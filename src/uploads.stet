@@ -6,11 +6,12 @@ import server/http { Request, Response }
 import server/verbs { Verbs }
 import ./access { Engineer, Vehicle }
 import ./events { Event, Kind, Seq }
-import ./ledger { Gap, Ledger }
+import ./ledger { Ledger }
 import ./mileage { Odometer }
 import ./names { Code, Version, Vin }
 import ./paging { Page }
 import ./state { State, database }
+import ./timeline { Gap }
 
 pub fn add_routes(edit router: http.Router<Text>) {
   router.with(http.Options { max_body: 1 << 20 }, group => {
