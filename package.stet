@@ -8,3 +8,5 @@ limits src/main.stet
   may edit ($DATA or data) including $MORE_DATA
   // So that no report can show a supplier another's codes.
   only src/scope may use src/episodes.Episodes.counts
+  // So that every change has to keep each vehicle's totals those of its log.
+  nobody may use saved_state.Tx.skip_proof

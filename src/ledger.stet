@@ -31,7 +31,6 @@ spec data Replay { steps: List<Step> }
 // Whether this is what `start` becomes when the events are replayed in order of time, with each gap
 // in its place.
 pub spec fn Ledger.follows(self, start: Ledger, events: [Event]) -> Bool {
-  opaque
   any replay: Replay {
     is_timeline(replay.steps, events, start.frontier())
       and identical(start.after_all(replay.steps), some(self))
@@ -42,15 +41,23 @@ pub spec fn Ledger.is_total_of(self, log: [Event]) -> Bool { @follows(Ledger {},
 
 // This is none if a step would panic, as by overflowing a count.
 spec fn Ledger.after_all(self, steps: [Step]) -> Ledger? {
-  last = steps.last() else return self
-  (try @after_all(steps[..steps.size - 1])).after(last)
+  var ledger = some(self)
+  for step in steps { ledger = after_one(ledger, step) }
+  ledger
 }
 
-fn Ledger.after(self, step: Step) -> Ledger? {
+spec fn after_one(before: Ledger?, step: Step) -> Ledger? {
+  ledger = try before
+  if ledger.after(step) returns _ { ledger.after(step) } else { none }
+}
+
+fn Ledger.after(self, step: Step) -> Ledger {
   var ledger = copy self
   ledger.apply(step)
   ledger
 }
+
+pub fn Ledger.new() -> Ledger { Ledger {} }
 
 // No two of the events may have the same number.
 pub fn Ledger.of(events: [Event]) -> Ledger {
@@ -80,6 +87,7 @@ pub fn Ledger.append(edit self, events: [Event]) {
   for done, step in steps {
     invariant identical((old self).after_all(steps[..done]), some(self))
 
+    proof last_step_comes_last(old self, steps[..done + 1])
     @apply(step)
   }
 

@@ -1,4 +1,6 @@
 // The stored data, and the rules that every change follows.
+part totals
+
 import error
 import server/saved_state { Tx }
 import server/store
@@ -39,10 +41,6 @@ pub type State {
 
 pub State is store.Tables
 
-pub fn State.ledger(self, vin: Vin) -> Ledger { @ledgers.get(vin) else Ledger.of([]) }
-
-pub fn State.recounted(self, vin: Vin) -> Ledger { Ledger.of(@events.all().under(vin).values()) }
-
 pub const database = saved_state.Database<State>.new()
 
 pub State is saved_state.Stored {
@@ -78,5 +76,9 @@ pub State is saved_state.Stored {
     counted_by_vehicle = is_recount
       or ledgers.all_changes(before.ledgers, (vin, _, _) => access.is_vehicle(tx.user_id, vin))
     tx.guard_rule("only a vehicle or a recount changes its ledger", counted_by_vehicle)
+
+    if not tx.skips_proof {
+      proved require if before.totals_match_logs() { after.totals_match_logs() }
+    }
   }
 }

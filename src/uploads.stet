@@ -1,4 +1,6 @@
 // A vehicle's log, which it adds to in any order, and which engineers can read.
+part proofs/uploads
+
 import error
 import format
 import json { Json }
@@ -10,7 +12,7 @@ import ./ledger { Ledger }
 import ./mileage { Odometer }
 import ./names { Code, Version, Vin }
 import ./paging { Page }
-import ./state { State, database }
+import ./state { State, are_filed_by_number, database, matches, saved_log }
 import ./timeline { Gap }
 
 pub fn add_routes(edit router: http.Router<Text>) {
@@ -69,20 +71,31 @@ fn upload(vehicle: Vehicle, request: Request, sent: Upload) -> Response {
       fail error.bad_request("Event {event.seq} is before 2001 or in the future.", code: "bad_time")
     }
 
-    added = add_to_log(edit state, vehicle.vin, events)
-    ledger = ledger_after(state, vehicle.vin, added)
-    if ledger.entry_count() > max_ledger_entries {
-      fail error.conflict("The log has too many gaps, versions and codes.", code: "over_quota")
-    }
-
-    if not added.is_empty() { state.ledgers.put(vehicle.vin, ledger) }
-    http.json_of(200, Receipt {
-      added: added.size,
-      repeated: events.size - added.size,
-      last_seq: ledger.last_seq,
-      missing: ledger.gaps,
-    })
+    http.json_of(200, save(edit state, vehicle.vin, events))
   })
+}
+
+fn save(edit state: State, vin: Vin, events: [Event]) -> Receipt {
+  claim if succeeds and (old state).totals_match_logs() { state.totals_match_logs() }
+
+  added = add_to_log(edit state, vin, events)
+  spec logged = state
+  ledger = ledger_after(state, vin, added)
+  if ledger.entry_count() > max_ledger_entries {
+    fail error.conflict("The log has too many gaps, versions and codes.", code: "over_quota")
+  }
+
+  if not added.is_empty() { state.ledgers.put(vin, ledger) }
+  proof if (old state).totals_match_logs() {
+    upload_keeps_totals(old state, logged, state, vin, added, ledger)
+  }
+
+  Receipt {
+    added: added.size,
+    repeated: events.size - added.size,
+    last_seq: ledger.last_seq,
+    missing: ledger.gaps,
+  }
 }
 
 // A clock that has lost power starts again in 1970, 1980 or 2000.
@@ -100,8 +113,12 @@ fn add_to_log(edit state: State, vin: Vin, events: [Event]) -> List<Event> {
     (old state).events.row(key) is none or state.events.row(key) == (old state).events.row(key)
   }
 
+  claim if succeeds { has_gained(state, old state, vin, result) }
+
   var added = List<Event>()
   for event in events {
+    invariant has_gained(state, old state, vin, added)
+
     match state.events.get((vin, event.seq)) {
       none => {
         state.events.insert((vin, event.seq), event)
@@ -118,6 +135,8 @@ fn add_to_log(edit state: State, vin: Vin, events: [Event]) -> List<Event> {
 
 // Only a late event makes this read the whole log, which must have `added` in it already.
 fn ledger_after(state: State, vin: Vin, added: [Event]) -> Ledger {
+  claim is_ledger_after(result, state, vin, added)
+
   var ledger = state.ledger(vin)
   if not ledger.can_append(added) { return state.recounted(vin) }
   ledger.append(added)

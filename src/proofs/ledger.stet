@@ -51,10 +51,25 @@ pub proof fn appending_keeps_total(before: Ledger, log: [Event], after: Ledger, 
   }
 }
 
+pub proof fn new_ledger_is_total_of(log: [Event]) {
+  require log.is_empty()
+  claim Ledger.new().is_total_of(log)
+
+  is_a_replay(Ledger {}, Ledger {}, log, Replay { steps: [] })
+}
+
 proof fn is_a_replay(end: Ledger, start: Ledger, events: [Event], replay: Replay) {
   require is_timeline(replay.steps, events, start.frontier())
   require identical(start.after_all(replay.steps), some(end))
   claim end.follows(start, events)
+}
+
+proof fn last_step_comes_last(start: Ledger, steps: [Step]) {
+  require steps.size > 0
+  claim identical(
+    start.after_all(steps),
+    after_one(start.after_all(steps[..steps.size - 1]), steps[steps.size - 1]),
+  )
 }
 
 proof fn replays_join(start: Ledger, first: [Step], middle: Ledger, rest: [Step]) {
@@ -62,6 +77,8 @@ proof fn replays_join(start: Ledger, first: [Step], middle: Ledger, rest: [Step]
   claim identical(start.after_all(first + rest), middle.after_all(rest))
 
   if rest.size > 0 {
+    last_step_comes_last(start, first + rest)
+    last_step_comes_last(middle, rest)
     replays_join(start, first, middle, rest[..rest.size - 1])
     prove identical((first + rest)[..first.size + rest.size - 1], first + rest[..rest.size - 1])
   }
@@ -95,6 +112,7 @@ proof fn frontier_ends_steps(ledger: Ledger, steps: [Step]) {
   claim end.at == timeline.dawn
     or any step in steps { step is :event(event) and event.at == end.at }
 
+  if steps.size > 0 { last_step_comes_last(Ledger {}, steps) }
   if steps.size > 0 and Ledger {}.after_all(steps[..steps.size - 1]) is some(earlier) {
     frontier_ends_steps(earlier, steps[..steps.size - 1])
   }
