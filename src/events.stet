@@ -11,3 +11,18 @@ pub type Kind = odometer | install(Version) | rollback(Version) | fault(Code)
 
 // Any kind of event may carry an odometer reading.
 pub data Event { seq: Seq, at: Moment, kind: Kind, km: Odometer? = none }
+
+// What's left of an event without the faults in other codes. Its number, time and reading stay.
+pub spec fn Event.limited_to(self, codes: Set<Code>) -> Event {
+  if @kind is :fault(code) and not codes.has(code) {
+    Event { ..self, kind: :odometer }
+  } else {
+    self
+  }
+}
+
+pub spec fn are_alike(a: [Event], b: [Event], codes: Set<Code>) -> Bool {
+  every event: Event {
+    a.map(it => it.limited_to(codes)).has(event) == b.map(it => it.limited_to(codes)).has(event)
+  }
+}

@@ -1,12 +1,12 @@
 // What one vehicle's events add up to. A ledger depends only on which events have arrived, and not
 // on when they arrived or in what order.
-part proofs/ledger
+part proofs/ledger, proofs/ledger_privacy
 
 import server/store
 import ./episodes { Episodes, Source }
-import ./events { Event }
+import ./events { Event, are_alike }
 import ./mileage { Mileage, Reading }
-import ./names { Version }
+import ./names { Code, Version }
 import ./timeline { Frontier, Gap, Step, is_timeline }
 
 // Add 1 to this whenever events are counted differently, so that saved ledgers are counted again.

@@ -2,7 +2,8 @@
 part proofs/timeline
 
 import json { Json }
-import ./events { Event }
+import ./events { Event, are_alike }
+import ./names { Code }
 
 // A run of event numbers that haven't arrived, though a later one has.
 pub data Gap is Json { from: Int, through: Int }

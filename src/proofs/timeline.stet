@@ -80,3 +80,68 @@ pub proof fn a_log_has_one_timeline(a: [Step], b: [Step], log: [Event]) {
 
   same_members_sorted(a, b, (x, y) => x.is_before(y))
 }
+
+pub spec fn Step.limited_to(self, codes: Set<Code>) -> Step {
+  claim result.at() == @at() and result.seq() == @seq()
+
+  if self is :event(event) { :event(event.limited_to(codes)) } else { self }
+}
+
+pub spec fn steps_are_alike(a: [Step], b: [Step], codes: Set<Code>) -> Bool {
+  a.size == b.size and every i in 0..a.size { a[i].limited_to(codes) == b[i].limited_to(codes) }
+}
+
+pub proof fn alike_logs_have_alike_steps(
+  a: [Step],
+  a_log: [Event],
+  b: [Step],
+  b_log: [Event],
+  codes: Set<Code>,
+) {
+  require is_timeline(a, a_log, Frontier {}), is_timeline(b, b_log, Frontier {})
+  require are_alike(a_log, b_log, codes)
+  claim steps_are_alike(a, b, codes)
+
+  (a_steps, b_steps) = (a.map(it => it.limited_to(codes)), b.map(it => it.limited_to(codes)))
+  a_events = a_log.map(it => it.limited_to(codes))
+  b_events = b_log.map(it => it.limited_to(codes))
+  limiting_keeps_timeline(a, a_log, codes)
+  limiting_keeps_timeline(b, b_log, codes)
+  order_of_events_is_ignored(a_steps, a_events, b_events, Frontier {})
+  a_log_has_one_timeline(a_steps, b_steps, b_events)
+  prove every i in 0..a.size { a_steps[i] == b_steps[i] }
+}
+
+proof fn limiting_keeps_timeline(steps: [Step], log: [Event], codes: Set<Code>) {
+  require is_timeline(steps, log, Frontier {})
+
+  spec limited_steps = steps.map(it => it.limited_to(codes))
+  spec limited_log = log.map(it => it.limited_to(codes))
+  claim is_timeline(limited_steps, limited_log, Frontier {})
+
+  prove is_in_order(limited_steps)
+  prove every step in steps { step.limited_to(codes).belongs(limited_log, Frontier {}) } by {
+    prove step.belongs(log, Frontier {})
+    if step is :gap(_, _) { gaps_ignore_kinds(step, log, limited_log) }
+  }
+
+  prove every event in log { limited_steps.has(:event(event.limited_to(codes))) } by {
+    prove Step.event(event).belongs(log, Frontier {})
+    prove steps.has(:event(event))
+  }
+
+  prove every step: Step {
+    if step.belongs(limited_log, Frontier {}) { limited_steps.has(step) }
+  } by {
+    if step is :gap(_, _) {
+      gaps_ignore_kinds(step, limited_log, log)
+      prove steps.has(step)
+    }
+  }
+}
+
+proof fn gaps_ignore_kinds(step: Step, a: [Event], b: [Event]) {
+  require step is :gap(_, _), step.belongs(a, Frontier {}), a.size == b.size
+  require every i in 0..a.size { a[i].seq == b[i].seq and a[i].at == b[i].at }
+  claim step.belongs(b, Frontier {})
+}
