@@ -1,4 +1,6 @@
 // Compares two versions within each group of model and climate.
+part proofs/comparison
+
 import error
 import json { Json }
 import settings
@@ -16,21 +18,38 @@ import ./verdict { Pair, Required, Service, Side, Standing, Verdict, judge }
 
 pub fn add_routes(edit router: http.Router<Text>) { router.read("GET /comparison", compare) }
 
-data Wanted is http.Query { baseline: Version, candidate: Version, component: Name?, code: Code? }
+pub data Wanted is http.Query {
+  baseline: Version,
+  candidate: Version,
+  component: Name?,
+  code: Code?,
+}
 
 fn compare(reader: Reader, request: Request, wanted: Wanted) -> Comparison {
   error.check(wanted.baseline != wanted.candidate, "Name two versions.", code: "same_version")
   required = settings.Given<Required>.get()
-  database.read(request, state => {
-    scope = Scope.of(state, reader, wanted.component, wanted.code)
-    Comparison.of(wanted, pairs_by_group(state, scope, wanted), required)
-  })
+  database.read(request, state => report(state, reader, wanted, required))
+}
+
+pub fn report(state: State, reader: Reader, wanted: Wanted, required: Required) -> Comparison {
+  scope = Scope.of(state.components, reader, wanted.component, wanted.code)
+  Comparison.of(wanted, pairs_of(cohorts_by_group(state, scope, wanted)), required)
 }
 
 // The vehicles of one group that have run one version.
 data Cohort { vehicles: List<Service> = [] }
 
-fn Cohort.add(edit self, ledger: Ledger, counts: [(Source, Count)], version: Version) {
+// Returns none if the vehicle has nothing to show for this version.
+fn service_on(version: Version, ledger: Ledger, counts: [(Source, Count)]) -> Service? {
+  (rated, unrated) = episodes_on(version, counts)
+  driven = ledger.mileage.shares.get(:version(version))
+  unseen = ledger.unseen_faults.get(version) else 0
+  if driven is none and unrated == 0 and unseen == 0 { return none }
+
+  Service { km: driven else 0, rated, unrated, unseen }
+}
+
+fn episodes_on(version: Version, counts: [(Source, Count)]) -> (Int, Int) {
   var rated = 0, unrated = 0
   for (source, count) in counts {
     if source.version != some(version) { continue }
@@ -38,25 +57,37 @@ fn Cohort.add(edit self, ledger: Ledger, counts: [(Source, Count)], version: Ver
     unrated += count.episodes - count.rated
   }
 
-  driven = ledger.mileage.shares.get(:version(version))
-  unseen = ledger.unseen_faults.get(version) else 0
-  if driven is none and unrated == 0 and unseen == 0 { return }
+  (rated, unrated)
+}
 
-  @vehicles.push(Service { km: driven else 0, rated, unrated, unseen })
+// In this and in `Cohorts`, the baseline comes first.
+fn services(ledger: Ledger, scope: Scope, wanted: Wanted) -> (Service?, Service?) {
+  counts = scope.counts(ledger.episodes)
+  (service_on(wanted.baseline, ledger, counts), service_on(wanted.candidate, ledger, counts))
+}
+
+type Cohorts = Map<Group, (Cohort, Cohort)>
+
+fn cohorts_by_group(state: State, scope: Scope, wanted: Wanted) -> Cohorts {
+  var cohorts: Cohorts = Map()
+  for vin in state.reporting_vins() {
+    group = state.vehicles.get(vin) else panic("a vehicle is registered before it has a key")
+    both = state.ledgers.read(vin, ledger => services(ledger, scope, wanted))
+      else panic("it has a ledger")
+    add_vehicle(edit cohorts, group, both.0, both.1)
+  }
+
+  cohorts
+}
+
+fn add_vehicle(edit cohorts: Cohorts, group: Group, on_baseline: Service?, on_candidate: Service?) {
+  edit both = cohorts.get_or_insert(group, (Cohort {}, Cohort {}))
+  if on_baseline is some(service) { both.0.vehicles.push(service) }
+  if on_candidate is some(service) { both.1.vehicles.push(service) }
 }
 
 // Returns each group in which either version has run, in order of name.
-fn pairs_by_group(state: State, scope: Scope, wanted: Wanted) -> List<(Group, Pair)> {
-  var cohorts = Map<Group, (Cohort, Cohort)>()
-  for row in state.ledgers.all() {
-    group = state.vehicles.get(row.key()) else panic("a vehicle is registered before it has a key")
-    edit both = cohorts.get_or_insert(group, (Cohort {}, Cohort {}))
-    ledger = row.value()
-    counts = scope.counts(ledger.episodes)
-    both.0.add(ledger, counts, wanted.baseline)
-    both.1.add(ledger, counts, wanted.candidate)
-  }
-
+fn pairs_of(take cohorts: Cohorts) -> List<(Group, Pair)> {
   cohorts.retain((_, both) => not both.0.vehicles.is_empty() or not both.1.vehicles.is_empty())
   cohorts
     .map((group, both) => {
@@ -65,7 +96,7 @@ fn pairs_by_group(state: State, scope: Scope, wanted: Wanted) -> List<(Group, Pa
     .sorted_by(((group, _)) => (group.model, group.climate))
 }
 
-data VersionReply {
+pub data VersionReply {
   version: Version,
   km: Km,
   episodes: Int,
@@ -85,7 +116,7 @@ fn VersionReply.of(version: Version, standing: Standing) -> VersionReply {
   }
 }
 
-data SideReply { km: Km, episodes: Int, unrated_episodes: Int, possibly_missing: Int }
+pub data SideReply { km: Km, episodes: Int, unrated_episodes: Int, possibly_missing: Int }
 
 fn SideReply.of(side: Side) -> SideReply {
   SideReply {
@@ -96,7 +127,7 @@ fn SideReply.of(side: Side) -> SideReply {
   }
 }
 
-data GroupReply {
+pub data GroupReply {
   model: Name,
   climate: Name,
   comparable: Bool,
@@ -104,7 +135,7 @@ data GroupReply {
   candidate: SideReply,
 }
 
-data Comparison {
+pub data Comparison {
   verdict: Verdict,
   baseline: VersionReply,
   candidate: VersionReply,

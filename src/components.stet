@@ -6,7 +6,7 @@ import server/verbs { Verbs }
 import ./access { Admin, Reader }
 import ./names { Code, Name }
 import ./paging { Page }
-import ./state { Component, database }
+import ./state { Component, ComponentTable, database }
 
 pub fn add_routes(edit router: http.Router<Text>) {
   router.write("PUT /components/:name", put_component)
@@ -37,21 +37,27 @@ fn remove(admin: Admin, request: Request, name: Name) -> Response {
   })
 }
 
-data ComponentReply is Json { name: Text, supplier: Text, codes: List<Code> }
+pub data ComponentReply is Json { name: Text, supplier: Text, codes: List<Code> }
 
 fn reply_for(name: Str, component: Component) -> ComponentReply {
   ComponentReply { name, supplier: component.supplier, codes: component.codes.keys() }
 }
 
-data ComponentsReply { components: List<ComponentReply>, next: Text? }
+pub data ComponentsReply { components: List<ComponentReply>, next: Text? }
 ComponentsReply is Json { writes_null = true }
 
 fn list(reader: Reader, request: Request, wanted: Page) -> ComponentsReply {
-  database.read(request, state => {
-    page = state.components.all().page(wanted.from, wanted.limit, (name, component) => {
-      if reader.may_see(component) { some(reply_for(name, component)) } else { none }
-    })
+  database.read(request, state => report(state.components, reader, wanted))
+}
 
-    ComponentsReply { components: page.items, next: page.next }
+pub fn report(components: ComponentTable, reader: Reader, wanted: Page) -> ComponentsReply {
+  claim if reader.supplier is some(name) {
+    every shown in result.components { shown.supplier == name }
+  }
+
+  page = components.all().page(wanted.from, wanted.limit, (name, component) => {
+    if reader.may_see(component) { some(reply_for(name, component)) } else { none }
   })
+
+  ComponentsReply { components: page.items, next: page.next }
 }

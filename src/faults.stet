@@ -1,17 +1,19 @@
 // Lists the fleet's fault episodes by version and code, the commonest first.
+part proofs/faults
+
 import json { Json }
 import server/http { Request }
 import server/verbs { Verbs }
 import ./access { Reader }
-import ./episodes { Source }
+import ./episodes { Count, Source }
 import ./names { Code, Name, Version }
 import ./paging { PageSize }
 import ./scope { Scope }
-import ./state { State, database }
+import ./state { ComponentTable, State, database }
 
 pub fn add_routes(edit router: http.Router<Text>) { router.read("GET /faults", list) }
 
-data Wanted is http.Query {
+pub data Wanted is http.Query {
   version: Version?,
   component: Name?,
   code: Code?,
@@ -19,7 +21,7 @@ data Wanted is http.Query {
   limit: PageSize = 100,
 }
 
-data Row {
+pub data Row {
   version: Version?,
   code: Code,
   component: Name?,
@@ -30,34 +32,50 @@ data Row {
 
 Row is Json { writes_null = true }
 
-data FaultsReply is Json { faults: List<Row>, total: Int }
+pub data FaultsReply is Json { faults: List<Row>, total: Int }
 
 fn list(reader: Reader, request: Request, wanted: Wanted) -> FaultsReply {
-  database.read(request, state => {
-    scope = Scope.of(state, reader, wanted.component, wanted.code)
-    var rows = tally(state, scope, wanted.version)
-    rows.sort_by(row => (-row.episodes, row.code, row.version else ""))
-    rest = rows[min(wanted.skip, rows.size)..]
-    FaultsReply { faults: copy rest.first_items(wanted.limit), total: rows.size }
-  })
+  database.read(request, state => report(state, reader, wanted))
 }
 
-fn tally(state: State, scope: Scope, only_version: Version?) -> List<Row> {
+pub fn report(state: State, reader: Reader, wanted: Wanted) -> FaultsReply {
+  scope = Scope.of(state.components, reader, wanted.component, wanted.code)
+  page_of(tally(state, scope, wanted.version), wanted)
+}
+
+fn page_of(by_source: Map<Source, Row>, wanted: Wanted) -> FaultsReply {
+  rows = by_source.values().sorted_by(row => (-row.episodes, row.code, row.version else ""))
+  rest = rows[min(wanted.skip, rows.size)..]
+  FaultsReply { faults: copy rest.first_items(wanted.limit), total: rows.size }
+}
+
+fn tally(state: State, scope: Scope, only_version: Version?) -> Map<Source, Row> {
   var rows = Map<Source, Row>()
-  for ledger in state.ledgers.all() {
-    for (source, count) in scope.counts(ledger.value().episodes) {
-      if only_version is not none and source.version != only_version { continue }
-      edit row = rows.get_or_insert_by(source, () => empty_row(state, source))
-      row.vehicles += 1
-      row.episodes += count.episodes
-      row.rated_episodes += count.rated
-    }
+  for vin in state.reporting_vins() {
+    counts =
+      state.ledgers.read(vin, ledger => scope.counts(ledger.episodes)) else panic("it has a ledger")
+    add_vehicle(edit rows, counts, only_version, state.components)
   }
 
-  rows.values()
+  rows
 }
 
-fn empty_row(state: State, source: Source) -> Row {
-  component = state.components.find(it => it.code, source.code).map(((name, _)) => name)
+fn add_vehicle(
+  edit rows: Map<Source, Row>,
+  counts: [(Source, Count)],
+  only_version: Version?,
+  components: ComponentTable,
+) {
+  for (source, count) in counts {
+    if only_version is not none and source.version != only_version { continue }
+    edit row = rows.get_or_insert_by(source, () => empty_row(components, source))
+    row.vehicles += 1
+    row.episodes += count.episodes
+    row.rated_episodes += count.rated
+  }
+}
+
+fn empty_row(components: ComponentTable, source: Source) -> Row {
+  component = components.find(it => it.code, source.code).map(((name, _)) => name)
   Row { version: source.version, code: source.code, component }
 }

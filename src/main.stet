@@ -14,6 +14,7 @@ import ./components
 import ./distance
 import ./faults
 import ./mileage { Km }
+import ./privacy
 import ./recount
 import ./state { database }
 import ./uploads

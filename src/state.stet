@@ -28,6 +28,8 @@ pub ComponentIndexes is store.Indexes<Name, Component> {
   }
 }
 
+pub type ComponentTable = store.Table<Name, Component, store.InMemory, ComponentIndexes>
+
 pub type State {
   pub keys: store.Table<Text, ApiKey, store.InMemory, KeyIndexes> = store.Table(),
   pub components: store.Table<Name, Component, store.InMemory, ComponentIndexes> = store.Table(),

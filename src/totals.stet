@@ -40,6 +40,16 @@ pub spec fn matches(saved: Ledger?, log: [Event]) -> Bool {
   }
 }
 
+pub spec fn State.vins_with_ledgers(self) -> [Vin] { @ledgers.entries().map(((vin, _)) => vin) }
+
+// Reports for suppliers loop over this, since a proof doesn't know the order of a loop over a
+// table.
+pub fn State.reporting_vins(self) -> List<Vin> {
+  claim identical(result, @vins_with_ledgers())
+
+  @ledgers.all().keys()
+}
+
 pub fn State.ledger(self, vin: Vin) -> Ledger { @ledgers.get(vin) else Ledger.new() }
 
 pub fn State.recounted(self, vin: Vin) -> Ledger {

@@ -1,9 +1,12 @@
 // Shows that faults in other codes change nothing in a ledger but those codes' episodes.
 part of ledger
 
-pub spec fn Ledger.agrees(self, other: Ledger, codes: Set<Code>) -> Bool {
+pub spec fn Ledger.has_same_driving(self, other: Ledger) -> Bool {
   identical(self, Ledger { ..other, episodes: @episodes })
-    and @episodes.agrees(other.episodes, codes)
+}
+
+pub spec fn Ledger.agrees(self, other: Ledger, codes: Set<Code>) -> Bool {
+  @has_same_driving(other) and @episodes.agrees(other.episodes, codes)
 }
 
 pub proof fn alike_logs_have_agreeing_totals(

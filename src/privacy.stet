@@ -1,0 +1,79 @@
+// Proves that nothing a supplier is sent depends on faults in other codes. Nothing calls this code.
+part proofs/privacy
+
+import error
+import ./access { Reader }
+import ./comparison { Comparison }
+import ./components { ComponentsReply }
+import ./episodes { Count, Source }
+import ./events { Event, are_alike }
+import ./faults { FaultsReply }
+import ./ledger { Ledger }
+import ./names { Code, Vin }
+import ./paging { Page }
+import ./scope { Scope, supplies }
+import ./state { State, matches, saved_log }
+import ./verdict { Required }
+
+// Every route that a supplier may call. Add a case for each new one.
+pub type Get = comparison(comparison.Wanted, Required) | faults(faults.Wanted) | components(Page)
+
+pub type Outcome =
+  | comparison(Comparison)
+  | faults(FaultsReply)
+  | components(ComponentsReply)
+  | refused(error.Error)
+
+pub fn outcome(state: State, reader: Reader, get: Get) -> Outcome {
+  reply_to(state, reader, get) catch refusal { :refused(refusal) }
+}
+
+fn reply_to(state: State, reader: Reader, get: Get) -> Outcome {
+  match get {
+    :comparison(wanted, required) => :comparison(comparison.report(state, reader, wanted, required))
+    :faults(wanted) => :faults(faults.report(state, reader, wanted))
+    :components(wanted) => :components(components.report(state.components, reader, wanted))
+  }
+}
+
+// Take two fleets whose logs are the same but for faults outside `codes`, which has all of the
+// supplier's own. It gets the same reply or refusal from both, whatever it asks.
+// - Each event's number, time and reading are the same in both, since those count for every reader.
+// - This trusts each handler to send what its `report` returns for the real caller.
+pub proof fn other_faults_change_no_reply(
+  a: State,
+  b: State,
+  reader: Reader,
+  codes: Set<Code>,
+  get: Get,
+) {
+  require reader.supplier is some(name) and every code: Code {
+    if supplies(a.components, name, code) { codes.has(code) }
+  }
+
+  require differ_only_outside(codes, a, b)
+  require outcome(a, reader, get) returns _, outcome(b, reader, get) returns _
+  claim identical(outcome(a, reader, get), outcome(b, reader, get))
+
+  if get is :comparison(wanted, required)
+      and Scope.of(a.components, reader, wanted.component, wanted.code) returns scope {
+    scope_sees_alike(scope, codes, a, b)
+    comparison.depends_only_on_scope(a, b, reader, wanted, required, scope)
+  }
+
+  if get is :faults(wanted)
+      and Scope.of(a.components, reader, wanted.component, wanted.code) returns scope {
+    scope_sees_alike(scope, codes, a, b)
+    faults.depends_only_on_scope(a, b, reader, wanted, scope)
+  }
+}
+
+pub spec fn differ_only_outside(codes: Set<Code>, a: State, b: State) -> Bool {
+  identical(a.components, b.components)
+    and identical(a.vehicles, b.vehicles)
+    and a.totals_match_logs()
+    and b.totals_match_logs()
+    and every vin: Vin {
+      are_alike(saved_log(a.events, vin), saved_log(b.events, vin), codes)
+    }
+}

@@ -1,0 +1,30 @@
+part of faults
+
+pub proof fn depends_only_on_scope(
+  a: State,
+  b: State,
+  reader: Reader,
+  wanted: Wanted,
+  scope: Scope,
+) {
+  require Scope.of(a.components, reader, wanted.component, wanted.code) returns found
+    and identical(found, scope)
+  require scope.sees_alike(a, b)
+  require report(a, reader, wanted) returns _, report(b, reader, wanted) returns _
+  claim identical(report(a, reader, wanted), report(b, reader, wanted))
+
+  tallies_agree(a, b, scope, wanted.version)
+}
+
+proof fn tallies_agree(a: State, b: State, scope: Scope, version: Version?) {
+  require scope.sees_alike(a, b)
+  require tally(a, scope, version) returns _, tally(b, scope, version) returns _
+  claim identical(tally(a, scope, version), tally(b, scope, version))
+
+  prove every done in 0..a.vins_with_ledgers().size + 1 {
+    identical(
+      tally.given(a, scope, version).after(done).rows,
+      tally.given(b, scope, version).after(done).rows,
+    )
+  }
+}
