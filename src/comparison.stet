@@ -41,15 +41,30 @@ data Cohort { vehicles: List<Service> = [] }
 
 // Returns none if the vehicle has nothing to show for this version.
 fn service_on(version: Version, ledger: Ledger, counts: [(Source, Count)]) -> Service? {
+  // Every episode and missing event of the version reaches the verdict, even with no distance.
+  spec passed = result else Service { km: 0, rated: 0, unrated: 0, unseen: 0 }
+  claim passed.km == (ledger.mileage.shares.get(:version(version)) else 0)
+  claim passed.unseen == (ledger.unseen_faults.get(version) else 0)
+  claim passed.rated == total_on(version, counts, it => it.rated)
+  claim passed.rated + passed.unrated == total_on(version, counts, it => it.episodes)
+
   (rated, unrated) = episodes_on(version, counts)
   driven = ledger.mileage.shares.get(:version(version))
   unseen = ledger.unseen_faults.get(version) else 0
-  if driven is none and unrated == 0 and unseen == 0 { return none }
+  if driven is none and rated == 0 and unrated == 0 and unseen == 0 { return none }
 
   Service { km: driven else 0, rated, unrated, unseen }
 }
 
+spec fn total_on(version: Version, counts: [(Source, Count)], amount: fn(Count) -> Int) -> Int {
+  counts.sum(((source, count)) => if source.version == some(version) { amount(count) } else { 0 })
+}
+
+// Returns how many are rated, and how many aren't.
 fn episodes_on(version: Version, counts: [(Source, Count)]) -> (Int, Int) {
+  claim result.0 == total_on(version, counts, it => it.rated)
+  claim result.0 + result.1 == total_on(version, counts, it => it.episodes)
+
   var rated = 0, unrated = 0
   for (source, count) in counts {
     if source.version != some(version) { continue }
@@ -147,6 +162,13 @@ pub data Comparison {
 Comparison is Json { writes_null = true }
 
 fn Comparison.of(wanted: Wanted, pairs: [(Group, Pair)], required: Required) -> Comparison {
+  spec judged = judge(pairs.map(((_, pair)) => pair), required)
+  claim result.verdict == judged.verdict
+  claim result.baseline.version == wanted.baseline and result.candidate.version == wanted.candidate
+  claim result.baseline.km == judged.baseline.km and result.candidate.km == judged.candidate.km
+  claim identical(result.baseline.per_1000_km, judged.baseline.rate)
+  claim identical(result.candidate.per_1000_km, judged.candidate.rate)
+
   judgment = judge(pairs.map(((_, pair)) => pair), required)
   Comparison {
     verdict: judgment.verdict,
