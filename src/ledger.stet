@@ -39,7 +39,8 @@ pub spec fn Ledger.follows(self, start: Ledger, events: [Event]) -> Bool {
 
 pub spec fn Ledger.is_total_of(self, log: [Event]) -> Bool { @follows(Ledger {}, log) }
 
-// This is none if a step would panic, as by overflowing a count.
+// This is none if a step would panic, as by overflowing a count. The proof in `State.rules` fails
+// if this is recursive, or if a function that leads to it is `opaque`.
 spec fn Ledger.after_all(self, steps: [Step]) -> Ledger? {
   var ledger = some(self)
   for step in steps { ledger = after_one(ledger, step) }
@@ -90,8 +91,6 @@ pub fn Ledger.append(edit self, events: [Event]) {
     proof last_step_comes_last(old self, steps[..done + 1])
     @apply(step)
   }
-
-  proof is_a_replay(self, old self, events, Replay { steps })
 }
 
 fn Ledger.frontier(self) -> Frontier {

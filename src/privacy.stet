@@ -12,7 +12,7 @@ import ./ledger { Ledger }
 import ./names { Code, Vin }
 import ./paging { Page }
 import ./scope { Scope, supplies }
-import ./state { State, matches, saved_log }
+import ./state { State, ledger_matches_log, saved_log }
 import ./verdict { Required }
 
 // Every route that a supplier may call. Add a case for each new one.
@@ -55,6 +55,7 @@ pub proof fn other_faults_change_no_reply(
   require outcome(a, reader, get) returns _, outcome(b, reader, get) returns _
   claim identical(outcome(a, reader, get), outcome(b, reader, get))
 
+  // A scope is made from the components alone, and sees the same in both fleets.
   if get is :comparison(wanted, required)
       and Scope.of(a.components, reader, wanted.component, wanted.code) returns scope {
     scope_sees_alike(scope, codes, a, b)

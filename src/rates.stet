@@ -46,10 +46,6 @@ pub fn adjusted_rate(groups: [(Sample, Sample)]) -> Rate {
   total_weight = groups.sum(((own, other)) => weight(own.km, other.km))
   var estimate = 0.0, variance = 0.0, largest_step = 0.0
   for (own, other) in groups {
-    invariant if estimate.abs() > 0.0 {
-      any (sample, _) in groups { sample.episodes != 0 }
-    }
-
     // How much one more episode in this group would add to the rate.
     step = weight(own.km, other.km) / total_weight * 1000.0 / F64(own.km)
     count = F64(own.episodes)

@@ -66,6 +66,7 @@ pub spec fn is_timeline(steps: [Step], events: [Event], start: Frontier) -> Bool
   is_in_order(steps) and has_just(steps, events, start)
 }
 
+// Whether this is how far the events reach from `start`.
 pub spec fn Frontier.ends(self, events: [Event], start: Frontier) -> Bool {
   start.seq <= @seq
     and start.at <= @at
@@ -79,13 +80,8 @@ pub fn of(events: [Event], start: Frontier) -> List<Step> {
 
   by_number = events.sorted_by(event => event.seq)
   steps = with_gaps(by_number, start)
-  prove every event: Event { by_number.has(event) == events.has(event) }
   proof order_of_events_is_ignored(steps, by_number, events, start)
-  spec unsorted = steps
-  by_time = steps.sorted_by(step => (step.at(), step.seq()))
-  prove every step: Step { by_time.has(step) == unsorted.has(step) }
-  prove is_in_order(by_time)
-  by_time
+  steps.sorted_by(step => (step.at(), step.seq()))
 }
 
 fn with_gaps(events: [Event], start: Frontier) -> List<Step> {
@@ -97,26 +93,16 @@ fn with_gaps(events: [Event], start: Frontier) -> List<Step> {
   var steps = List<Step>(), reached = start
   for done, event in events {
     invariant reached.ends(events[..done], start)
+
+    // A higher number never moves or changes an earlier gap.
     invariant has_just(steps, events[..done], start)
-    invariant every step in steps { step.seq() <= reached.seq }
-    invariant every j in 0..steps.size {
-      every i in 0..j { steps[i].seq() != steps[j].seq() }
-    }
 
     if event.seq <= reached.seq { panic("each event has a new number") }
-    spec earlier = steps
-    proof steps_of_joined_logs(events[..done], [event], start, reached)
-    proof steps_of_one_event(event, reached)
-    prove identical(events[..done + 1], events[..done] + [event])
     if event.seq > reached.seq + 1 {
       steps.push(:gap(Gap { from: reached.seq + 1, through: event.seq - 1 }, reached.at))
     }
 
     steps.push(:event(event))
-    prove every step: Step {
-      steps.has(step) == (earlier.has(step) or step.belongs([event], reached))
-    }
-
     reached = Frontier { seq: event.seq, at: max(reached.at, event.at) }
   }
 

@@ -29,10 +29,10 @@ pub proof fn new_state_matches() { claim State {}.totals_match_logs() }
 
 spec fn tables_match(ledgers: store.Table<Vin, Ledger>, events: EventTable) -> Bool {
   are_filed_by_number(events)
-    and every vin: Vin { matches(ledgers.row(vin), saved_log(events, vin)) }
+    and every vin: Vin { ledger_matches_log(ledgers.row(vin), saved_log(events, vin)) }
 }
 
-pub spec fn matches(saved: Ledger?, log: [Event]) -> Bool {
+pub spec fn ledger_matches_log(saved: Ledger?, log: [Event]) -> Bool {
   if saved is some(totals) {
     not log.is_empty() and totals.is_total_of(log)
   } else {
@@ -59,9 +59,6 @@ pub fn State.recounted(self, vin: Vin) -> Ledger {
   totals = Ledger.of(log)
   proof if are_filed_by_number(@events) {
     prove every event in log { @events.row((vin, event.seq)) == some(event) }
-    prove every event: Event {
-      if @events.row((vin, event.seq)) == some(event) { log.has(event) }
-    }
 
     ledger.order_is_ignored(totals, log, saved_log(@events, vin))
   }

@@ -12,7 +12,7 @@ import ./ledger { Ledger }
 import ./mileage { Odometer }
 import ./names { Code, Version, Vin }
 import ./paging { Page }
-import ./state { State, are_filed_by_number, database, matches, saved_log }
+import ./state { State, are_filed_by_number, database, ledger_matches_log, saved_log }
 import ./timeline { Gap }
 
 pub fn add_routes(edit router: http.Router<Text>) {
@@ -117,8 +117,6 @@ fn add_to_log(edit state: State, vin: Vin, events: [Event]) -> List<Event> {
 
   var added = List<Event>()
   for event in events {
-    invariant has_gained(state, old state, vin, added)
-
     match state.events.get((vin, event.seq)) {
       none => {
         state.events.insert((vin, event.seq), event)

@@ -23,19 +23,24 @@ proof fn cohorts_agree(a: State, b: State, scope: Scope, wanted: Wanted) {
   require cohorts_by_group(a, scope, wanted) returns _, cohorts_by_group(b, scope, wanted) returns _
   claim identical(cohorts_by_group(a, scope, wanted), cohorts_by_group(b, scope, wanted))
 
-  prove every vin: names.Vin {
-    if a.ledgers.row(vin) is some(one)
-        and b.ledgers.row(vin) is some(other)
-        and services(one, scope, wanted) returns in_a
-        and services(other, scope, wanted) returns in_b {
-      in_a == in_b
-    }
-  }
+  passes_agree(a, b, scope, wanted, a.vins_with_ledgers().size)
+}
 
-  prove every done in 0..a.vins_with_ledgers().size + 1 {
-    identical(
-      cohorts_by_group.given(a, scope, wanted).after(done).cohorts,
-      cohorts_by_group.given(b, scope, wanted).after(done).cohorts,
-    )
+proof fn passes_agree(a: State, b: State, scope: Scope, wanted: Wanted, done: Int) {
+  require scope.sees_alike(a, b), 0 <= done <= a.vins_with_ledgers().size
+  require cohorts_by_group.given(a, scope, wanted).reaches(done)
+  require cohorts_by_group.given(b, scope, wanted).reaches(done)
+  claim identical(
+    cohorts_by_group.given(a, scope, wanted).after(done).cohorts,
+    cohorts_by_group.given(b, scope, wanted).after(done).cohorts,
+  )
+
+  if done == 0 { return }
+  passes_agree(a, b, scope, wanted, done - 1)
+  vin = a.vins_with_ledgers()[done - 1]
+  if a.ledgers.row(vin) is some(one) and b.ledgers.row(vin) is some(other) {
+    prove one.has_same_driving(other)
+    prove identical(scope.shown(one.episodes), scope.shown(other.episodes))
+    prove identical(services(one, scope, wanted), services(other, scope, wanted))
   }
 }

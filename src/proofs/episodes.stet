@@ -17,10 +17,6 @@ spec fn in_codes(sources: [Source], codes: Set<Code>) -> [Source] {
   sources.filter(source => codes.has(source.code))
 }
 
-pub proof fn agrees_with_itself(episodes: Episodes, codes: Set<Code>) {
-  claim episodes.agrees(episodes, codes)
-}
-
 pub proof fn hidden_report_keeps_agreement(
   was: Episodes,
   now: Episodes,
@@ -33,8 +29,6 @@ pub proof fn hidden_report_keeps_agreement(
 
   about now.is_after_report(was, source, at), was.agrees(other, codes)
   claim if was.agrees(other, codes) { now.agrees(other, codes) }
-
-  prove identical(in_codes(now.series.keys(), codes), in_codes(was.series.keys(), codes))
 }
 
 pub proof fn agreement_is_mutual(a: Episodes, b: Episodes, codes: Set<Code>) {
@@ -58,9 +52,6 @@ pub proof fn same_report_keeps_agreement(
     next_a.is_after_report(a, source, at),
     next_b.is_after_report(b, source, at)
   claim next_a.agrees(next_b, codes)
-
-  prove a.series.get(source) == b.series.get(source)
-  prove identical(in_codes(next_a.series.keys(), codes), in_codes(next_b.series.keys(), codes))
 }
 
 pub proof fn closing_keeps_agreement(
@@ -83,11 +74,6 @@ pub proof fn agreeing_counts(a: Episodes, b: Episodes, codes: Set<Code>) {
 
   counts_go_by_sources(a, a.series.keys(), a.all_counts(), codes)
   counts_go_by_sources(b, b.series.keys(), b.all_counts(), codes)
-  map_same(
-    in_codes(a.series.keys(), codes),
-    source => (source, a.count(source)),
-    source => (source, b.count(source)),
-  )
 }
 
 proof fn counts_go_by_sources(

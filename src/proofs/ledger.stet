@@ -47,7 +47,6 @@ pub proof fn appending_keeps_total(before: Ledger, log: [Event], after: Ledger, 
     frontier_ends_log(before, x.steps, log)
     timeline.timelines_join(x.steps, log, y.steps, more, before.frontier())
     replays_join(Ledger {}, x.steps, before, y.steps)
-    is_a_replay(after, Ledger {}, log + more, Replay { steps: x.steps + y.steps })
   }
 }
 
@@ -78,9 +77,7 @@ proof fn replays_join(start: Ledger, first: [Step], middle: Ledger, rest: [Step]
 
   if rest.size > 0 {
     last_step_comes_last(start, first + rest)
-    last_step_comes_last(middle, rest)
     replays_join(start, first, middle, rest[..rest.size - 1])
-    prove identical((first + rest)[..first.size + rest.size - 1], first + rest[..rest.size - 1])
   }
 }
 
@@ -89,14 +86,7 @@ proof fn frontier_ends_log(ledger: Ledger, steps: [Step], log: [Event]) {
   claim ledger.frontier().ends(log, Frontier {})
 
   frontier_ends_steps(ledger, steps)
-  prove every event in log { steps.has(:event(event)) } by {
-    prove Step.event(event).belongs(log, Frontier {})
-  }
-
-  prove every step in steps { step.belongs(log, Frontier {}) }
-  prove every step in steps {
-    if step is :event(event) { log.has(event) }
-  }
+  prove every event in log { steps.has(:event(event)) }
 }
 
 proof fn frontier_ends_steps(ledger: Ledger, steps: [Step]) {

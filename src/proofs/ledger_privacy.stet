@@ -47,10 +47,7 @@ proof fn alike_steps_keep_agreement(
   decreases a_steps.size
   claim a.agrees(b, codes)
 
-  if a_steps.is_empty() {
-    episodes.agrees_with_itself(a.episodes, codes)
-    return
-  }
+  if a_steps.is_empty() { return }
 
   last = a_steps.size - 1
   last_step_comes_last(Ledger {}, a_steps)

@@ -42,7 +42,7 @@ proof fn ledgers_look_alike(
     if scope.has(code) { codes.has(code) }
   }
 
-  require matches(a, a_log), matches(b, b_log), are_alike(a_log, b_log, codes)
+  require ledger_matches_log(a, a_log), ledger_matches_log(b, b_log), are_alike(a_log, b_log, codes)
   claim look_alike(a, b, scope)
 
   prove a_log.is_empty() or b_log.map(it => it.limited_to(codes)).has(a_log[0].limited_to(codes))
@@ -74,7 +74,5 @@ proof fn same_vehicles_come_in_same_order(a: State, b: State) {
   claim identical(a.vins_with_ledgers(), b.vins_with_ledgers())
 
   (first, second) = (a.vins_with_ledgers(), b.vins_with_ledgers())
-  prove every vin in first { second.has(vin) }
-  prove every vin in second { first.has(vin) }
   same_members_sorted(first, second, (x, y) => x < y)
 }

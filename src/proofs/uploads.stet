@@ -40,21 +40,17 @@ proof fn upload_keeps_totals(
 
   claim after.totals_match_logs()
 
-  prove are_filed_by_number(after.events)
   prove every other: Vin {
-    matches(after.ledgers.row(other), saved_log(after.events, other))
+    ledger_matches_log(after.ledgers.row(other), saved_log(after.events, other))
   } by {
     was = saved_log(before.events, other)
     now = saved_log(after.events, other)
-    prove matches(before.ledgers.row(other), was)
     if other == vin and not added.is_empty() {
-      prove every event: Event { now.has(event) == (was.has(event) or added.has(event)) }
       prove now.has(added[0])
       if (before.ledgers.row(vin) else Ledger.new()).can_append(added) {
         appended_log_matches(before.ledgers.row(vin), was, totals, now, added)
       }
     } else {
-      prove every event: Event { now.has(event) == was.has(event) }
       same_log_matches(before.ledgers.row(other), was, now)
     }
   }
@@ -69,7 +65,7 @@ proof fn appended_log_matches(
 ) {
   spec start = saved else Ledger.new()
 
-  require matches(saved, was), start.can_append(added), totals.follows(start, added)
+  require ledger_matches_log(saved, was), start.can_append(added), totals.follows(start, added)
   require every event: Event { now.has(event) == (was.has(event) or added.has(event)) }
 
   claim totals.is_total_of(now)
@@ -80,10 +76,9 @@ proof fn appended_log_matches(
 }
 
 proof fn same_log_matches(saved: Ledger?, was: [Event], now: [Event]) {
-  require matches(saved, was), every event: Event { now.has(event) == was.has(event) }
-  claim matches(saved, now)
+  require ledger_matches_log(saved, was), every event: Event { now.has(event) == was.has(event) }
+  claim ledger_matches_log(saved, now)
 
   if saved is some(totals) { ledger.order_is_ignored(totals, was, now) }
   prove was.is_empty() or now.has(was[0])
-  prove now.is_empty() or was.has(now[0])
 }
