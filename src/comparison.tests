@@ -2,7 +2,8 @@ import json
 import server/scenarios { Reply, kill, start }
 import ./mileage { Km }
 import ./scenes {
-  Car, admin, client, define_component, fault, install, reading, register, vehicle, with_server,
+  Car, admin, client, define_component, fault, install, reading, register, send, vehicle,
+  with_server,
 }
 
 with scenarios
@@ -82,6 +83,20 @@ test "a version whose faults are late doesn't win in the meantime" {
 
     expect compared().text_at("verdict") == "no_clear_difference"
     expect compared().int_at("candidate.episodes") == 40
+  })
+}
+
+test "nor does it win when just some of them arrive" {
+  with_server(() => {
+    _ = add_cars("A", 5, "mild", drive("old", 8))
+    before_faults = [install(1, 0, "new", 0), reading(2, 900, 10_000)]
+    cars = add_cars("B", 5, "mild", before_faults + [reading(11, 1000, 10_100)])
+    late = List.filled_by(8, i => fault(3 + i, 950, "P{i}"))
+
+    // Either all but the first arrive, or one that splits the gap in two.
+    send(cars, late[1..each(8, 2)])
+    expect compared().text_at("verdict") == "awaiting_uploads"
+    expect compared().int_at("groups.0.candidate.possibly_missing") == 40
   })
 }
 
