@@ -239,6 +239,41 @@ test "whatever its cars do, a version only wins if it would with all its listed 
   })
 }
 
+type Day = fault(is_late: Bool) | drive(is_late: Bool) | switch(to_new: Bool)
+
+// Ten is the most faults that a gap stands for.
+type TenDays = List<Day> where it.size <= 10
+
+test "whichever faults and readings are late, they bring no more episodes than were allowed for" (
+  days: TenDays,
+) {
+  set_time_limit(120s)
+  var prompt: List<Text> = [install(1, 0, "new", 0)], late = List<Text>()
+  for i, day in days + [:drive(is_late: false)] {
+    (seq, hour, km) = (i + 2, 24 * (i + 1), Km(100 * (i + 1)))
+    edit upload = if day is :fault(true) | :drive(true) { late } else { prompt }
+    upload.push(match day {
+      :fault(_) => fault(seq, hour, "P1")
+      :drive(_) => reading(seq, hour, km)
+      :switch(to_new) => install(seq, hour, if to_new { "new" } else { "old" }, km)
+    })
+  }
+
+  with_server(() => {
+    cars = add_cars("V", 1, "mild", prompt)
+    before = compared()
+    send(cars, prompt + late)
+    for side in ["groups.0.baseline", "groups.0.candidate"] {
+      expect known_episodes(compared(), side)
+        <= known_episodes(before, side) + before.int_at("{side}.possibly_missing")
+    }
+  })
+}
+
+fn known_episodes(reply: Reply, side: Str) -> Int {
+  reply.int_at("{side}.episodes") + reply.int_at("{side}.unrated_episodes")
+}
+
 type Few = Int where 0 <= it <= 3
 type ShortWay = Km where 0 <= it <= 333.3
 
