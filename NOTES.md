@@ -22,14 +22,14 @@
 - A group where the other version lacks the threshold has no rate to compare with, so a version's faults there hold nothing up. Rule 5 doesn't reach them.
 - A win that wouldn't survive its short groups is `uncompared_faults`, even if it's the missing events in them that undo it.
 - An episode is the reports of one code by one vehicle in the 24 hours from the first of them, on one version. Later reports don't extend it.
-- Vehicles number their events. Each missing number may be a fault of the version that was running as its gap began, up to ten for a gap.
+- Vehicles number their events. Each missing number may be a fault of the last version that was named before its gap, up to ten for a gap.
 - When an odometer goes backward, the service counts on from the lower reading.
 - A vehicle's clock is trusted.
 - A vehicle has one climate, and correcting it moves the vehicle's whole history.
 - The distance between two readings goes to a version only if that version ran for all of it, with no event missing. Otherwise all of it is uncertain.
 - Also uncertain are the distance before the first reading, a stretch that averages over 300 km/h, and the stretch after an odometer goes backward. Repeating the lower reading at the same moment doesn't end that stretch.
 - After a gap in the numbers, the version is unknown until the gap is filled, or an install or a rollback names one. A vehicle may send an install of the version that it already has.
-- A fault with no known version is listed with a null version, and moves when the missing events arrive.
+- A fault with no known version is listed with a null version, and moves when the missing events arrive. Until then its episode is among the `possibly_missing` of the last version that was named.
 - An episode enters a rate (`rated_episodes`) only once the distance that it began in has gone to its version.
 - Unrated episodes never make a winner, of the other version or of one that would otherwise be `awaiting_uploads`.
 - A group is listed in a comparison even if all that it has of either version is unrated episodes.
@@ -41,4 +41,4 @@
 - A code belongs to at most one component. No supplier sees a code that has none.
 - A component's whole history goes to its current supplier. Asking for another's component or code gets the same 404 as for one that doesn't exist.
 - The `km` and the number of any fault event count for every reader alike. Only the fault itself is hidden from other suppliers, and that's what rule 6 is about.
-- A supplier's comparison shows each group's distance and `possibly_missing`, which aren't about any one code.
+- A supplier's comparison shows each group's distance and missing events, which aren't about any one code. The episodes that it adds to `possibly_missing` are only those of its own codes.

@@ -44,13 +44,13 @@ fn service_on(version: Version, ledger: Ledger, counts: [(Source, Count)]) -> Se
   // Every episode and missing event of the version reaches the verdict, even with no distance.
   spec passed = result else Service { km: 0, rated: 0, unrated: 0, unseen: 0 }
   claim passed.km == (ledger.mileage.shares.get(:version(version)) else 0)
-  claim passed.unseen == (ledger.unseen_faults.get(version) else 0)
+  claim passed.unseen == (ledger.unseen_faults.get(version) else 0) + suspected_of(version, counts)
   claim passed.rated == total_on(version, counts, it => it.rated)
   claim passed.rated + passed.unrated == total_on(version, counts, it => it.episodes)
 
   (rated, unrated) = episodes_on(version, counts)
   driven = ledger.mileage.shares.get(:version(version))
-  unseen = ledger.unseen_faults.get(version) else 0
+  unseen = (ledger.unseen_faults.get(version) else 0) + suspected_of(version, counts)
   if driven is none and rated == 0 and unrated == 0 and unseen == 0 { return none }
 
   Service { km: driven else 0, rated, unrated, unseen }
@@ -58,6 +58,12 @@ fn service_on(version: Version, ledger: Ledger, counts: [(Source, Count)]) -> Se
 
 spec fn total_on(version: Version, counts: [(Source, Count)], amount: fn(Count) -> Int) -> Int {
   counts.sum(((source, count)) => if source.version == some(version) { amount(count) } else { 0 })
+}
+
+// These episodes came after a gap, and are the version's unless that hides an install or a
+// rollback.
+fn suspected_of(version: Version, counts: [(Source, Count)]) -> Int {
+  counts.sum(((source, count)) => if source.suspect == some(version) { count.episodes } else { 0 })
 }
 
 // Returns how many are rated, and how many aren't.

@@ -8,8 +8,9 @@ import ./names { Code, Version }
 // every trip would have one episode, and would beat a version that failed once a week.
 const episode_length = 24h
 
-// The version is none if it isn't known what was installed.
-pub data Source { version: Version?, code: Code }
+// The version is none if it isn't known what was installed. The suspect is then the last version
+// that was known, if there was one.
+pub data Source { version: Version?, code: Code, suspect: Version? = none }
 
 // An episode is rated if it began in distance that's assigned to its version. Only those enter a
 // rate, so that faults and distance cover the same driving.

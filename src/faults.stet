@@ -43,14 +43,16 @@ pub fn report(state: State, reader: Reader, wanted: Wanted) -> FaultsReply {
   page_of(tally(state, scope, wanted.version), wanted)
 }
 
-fn page_of(by_source: Map<Source, Row>, wanted: Wanted) -> FaultsReply {
-  rows = by_source.values().sorted_by(row => (-row.episodes, row.code, row.version else ""))
+type Tally = Map<(Version?, Code), Row>
+
+fn page_of(tallied: Tally, wanted: Wanted) -> FaultsReply {
+  rows = tallied.values().sorted_by(row => (-row.episodes, row.code, row.version else ""))
   rest = rows[min(wanted.skip, rows.size)..]
   FaultsReply { faults: copy rest.first_items(wanted.limit), total: rows.size }
 }
 
-fn tally(state: State, scope: Scope, only_version: Version?) -> Map<Source, Row> {
-  var rows = Map<Source, Row>()
+fn tally(state: State, scope: Scope, only_version: Version?) -> Tally {
+  var rows: Tally = Map()
   for vin in state.reporting_vins() {
     counts =
       state.ledgers.read(vin, ledger => scope.counts(ledger.episodes)) else panic("it has a ledger")
@@ -61,15 +63,18 @@ fn tally(state: State, scope: Scope, only_version: Version?) -> Map<Source, Row>
 }
 
 fn add_vehicle(
-  edit rows: Map<Source, Row>,
+  edit rows: Tally,
   counts: [(Source, Count)],
   only_version: Version?,
   components: ComponentTable,
 ) {
+  // A code with no version has a source for each suspect, and they share a row.
+  var without_version = Set<Code>()
   for (source, count) in counts {
     if only_version is not none and source.version != only_version { continue }
-    edit row = rows.get_or_insert_by(source, () => empty_row(components, source))
-    row.vehicles += 1
+    edit row =
+      rows.get_or_insert_by((source.version, source.code), () => empty_row(components, source))
+    if source.version is not none or without_version.add(source.code) { row.vehicles += 1 }
     row.episodes += count.episodes
     row.rated_episodes += count.rated
   }

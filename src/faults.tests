@@ -64,3 +64,12 @@ test "a fault that's uploaded weeks after an update belongs to the old version" 
     expect seen.int_at("faults.0.rated_episodes") == 1
   })
 }
+
+test "a car's faults with no version share a row, whichever versions their gaps followed" {
+  with_server(() => {
+    log = [install(1, 0, "a", 0), fault(3, 1, "P1"), install(4, 50, "b", 9), fault(6, 51, "P1")]
+    _ = vehicle("V1").upload(log)
+    expect client("engineer", "ann").get("/faults").json_at("faults")
+      == `[{"version":null,"code":"P1","component":null,"vehicles":1,"episodes":2,"rated_episodes":0}]`
+  })
+}

@@ -10,14 +10,15 @@ import ./names { Code, Version }
 import ./timeline { Frontier, Gap, Step, is_timeline }
 
 // Add 1 to this whenever events are counted differently, so that saved ledgers are counted again.
-pub const counting_edition = 1
+pub const counting_edition = 2
 
 pub type Ledger {
   pub readonly mileage: Mileage = Mileage(),
   pub readonly episodes: Episodes = Episodes(),
   pub readonly running: Version? = none,
+  last_named: Version? = none,  // by an install or a rollback, even if a gap has followed
   pub readonly rollbacks_from: Map<Version, Int> = Map(),
-  // How many faults could be hiding in the gaps that began while each version was running.
+  // How many faults could be hiding in the gaps, by the last version that was named before each.
   pub readonly unseen_faults: Map<Version, Int> = Map(),
   pub readonly gaps: List<Gap> = [],
   pub readonly last_seq: Int = 0,
@@ -114,11 +115,13 @@ fn Ledger.apply(edit self, step: Step) {
 // no limit, one car that lost a year's log would block every verdict.
 const max_unseen_per_gap = 10
 
-// A missing event may be an install, so the version is unknown until the next one.
+// A missing event may be an install, so the version is unknown until the next one. But it may well
+// be the same, so a second gap counts against it too.
 fn Ledger.cross_gap(edit self, gap: Gap) {
   claim @running is none and @mileage.stretch is some(:uncertain(_))
 
-  if @running.take() is some(version) {
+  @running = none
+  if @last_named is some(version) {
     @unseen_faults.get_or_insert(version, 0) += min(gap.through - gap.from + 1, max_unseen_per_gap)
   }
 
@@ -138,6 +141,7 @@ fn Ledger.record(edit self, event: Event) {
   claim every source: Source {
     begins = event.kind == :fault(source.code)
       and source.version == old @running
+      and source.suspect == (if old @running is none { old @last_named } else { none })
       and not (old @episodes).covers(source, event.at)
     @episodes.total(source) == (old @episodes).total(source) + if begins { 1 } else { 0 }
   }
@@ -153,8 +157,13 @@ fn Ledger.record(edit self, event: Event) {
       if @running is some(left) and left != version { @rollbacks_from.increment(left) }
       @running = version
     }
-    :fault(code) => @episodes.report(Source { version: @running, code }, event.at)
+    :fault(code) => {
+      suspect = if @running is none { @last_named } else { none }
+      @episodes.report(Source { version: @running, code, suspect }, event.at)
+    }
   }
+
+  if event.kind is :install(version) | :rollback(version) { @last_named = version }
 
   km = event.km else return
   match @mileage.close_stretch(Reading { at: event.at, km }) {

@@ -113,5 +113,6 @@ test "a wrong reading gives a version distance if it's believable when it's made
 test "another code's fault places a gap by its time, as any event does" {
   (hour, version) = each((100, some(Version("a"))), (10, none))
   ledger = Ledger.of([start, event(2, hour, :fault("U1")), event(4, 50, :fault("C1"))])
-  expect ledger.episodes.counts().any(((source, _)) => source == Source { version, code: "C1" })
+  expect ledger.episodes.counts()
+    .any(((source, _)) => source.version == version and source.code == "C1")
 }

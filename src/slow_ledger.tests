@@ -18,8 +18,12 @@ fn gaps(log: [Event]) -> List<Gap> {
 }
 
 // A gap comes as early as it can while following every event that's numbered before it.
+fn place_of(log: [Event], gap: Gap) -> Int {
+  (log.find_last_where(it => it.seq < gap.from) else -1) + 1
+}
+
 fn gap_before(log: [Event], at: Int) -> Gap? {
-  gaps(log).first_where(gap => (log.find_last_where(it => it.seq < gap.from) else -1) == at - 1)
+  gaps(log).first_where(gap => place_of(log, gap) == at)
 }
 
 fn version_before(log: [Event], at: Int) -> Version? {
@@ -29,6 +33,10 @@ fn version_before(log: [Event], at: Int) -> Version? {
 fn version_after(log: [Event], at: Int) -> Version? {
   if (try log.get(at)).kind is :install(version) | :rollback(version) { return version }
   version_before(log, at)
+}
+
+fn last_named_before(log: [Event], at: Int) -> Version? {
+  version_after(log, try log[..at].find_last_where(it => it.kind is :install(_) | :rollback(_)))
 }
 
 // The driving up to the reading at `to`, from the one before it.
@@ -73,7 +81,8 @@ fn Stretch.owner(self, log: [Event]) -> Owner {
 
 fn source_at(log: [Event], at: Int) -> Source? {
   :fault(code) = log[at].kind else return none
-  Source { version: version_before(log, at), code }
+  version = version_before(log, at)
+  Source { version, code, suspect: if version is none { last_named_before(log, at) } else { none } }
 }
 
 // Returns the position and the source of each fault that begins an episode.
@@ -113,9 +122,8 @@ fn counts(log: [Event]) -> Map<Source, Count> {
 
 fn unseen_faults(log: [Event]) -> Map<Version, Int> {
   var found = Map<Version, Int>()
-  for at in 0..=log.size {
-    gap = gap_before(log, at) else continue
-    version = version_after(log, at - 1) else continue
+  for gap in gaps(log) {
+    version = last_named_before(log, place_of(log, gap)) else continue
     found.get_or_insert(version, 0) += min(gap.through + 1 - gap.from, 10)
   }
 
