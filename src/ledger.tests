@@ -1,4 +1,4 @@
-import ./logs { assigned, episodes_on, event, uncertain }
+import ./logs { assigned, episodes_on, event, saved_size, uncertain }
 import ./mileage { Km }
 
 const start = event(1, 0, :install("a"), km: 0)
@@ -115,4 +115,12 @@ test "another code's fault places a gap by its time, as any event does" {
   ledger = Ledger.of([start, event(2, hour, :fault("U1")), event(4, 50, :fault("C1"))])
   expect ledger.episodes.counts()
     .any(((source, _)) => source.version == version and source.code == "C1")
+}
+
+test "a ledger doesn't grow with each episode while its car sends no reading" {
+  after_days = [100, 1000].map(days => {
+    saved_size(Ledger.of([start] + List.filled_by(days, i => event(i + 2, 24 * i, :fault("P1")))))
+  })
+
+  expect after_days[1] < 2 * after_days[0]
 }

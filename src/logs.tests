@@ -1,4 +1,5 @@
 // Helpers that build a vehicle's log, with times in hours.
+import bytes
 import ./events { Event, Kind }
 import ./ledger { Ledger }
 import ./mileage { Doubt, Km, Odometer }
@@ -20,4 +21,10 @@ pub fn uncertain(ledger: Ledger, reason: Doubt) -> Km {
 pub fn episodes_on(ledger: Ledger, version: Version?) -> (Int, Int) {
   counts = ledger.episodes.counts().filter(((source, _)) => source.version == version)
   (counts.sum(((_, count)) => count.episodes), counts.sum(((_, count)) => count.rated))
+}
+
+pub fn saved_size(ledger: Ledger) -> Int {
+  var row = List<u8>()
+  bytes.write_row(ledger, edit row)
+  row.size
 }
