@@ -2,7 +2,7 @@
 import sim
 import ./events { Event, Kind }
 import ./ledger { Ledger }
-import ./logs { assigned, episodes_on, event }
+import ./logs { assigned, episodes_on, event, saved_size }
 import ./mileage { Km }
 import ./names { Version }
 import ./slow_ledger { expect_model_agrees }
@@ -143,4 +143,22 @@ test "it agrees where faults are old, an odometer goes backward or a car goes to
 ) {
   set_time_limit(120s)
   expect_model_agrees(flawed_log(actions))
+}
+
+type Habits = List<Action> where 1 <= it.size <= 4
+
+test "whatever a car keeps doing, its ledger only grows by what the quota counts" (habits: Habits) {
+  set_time_limit(120s)
+  for daily_km in [none, some(Km(-1)), some(Km(0)), some(Km(1))] {
+    for seq_step in [1, 2] {
+      ledger = Ledger.of(List.filled_by(1000, day => {
+        var sent = event(1 + seq_step * day, 24 * day, kind_of(habits[day % habits.size]))
+        if daily_km is some(km) { sent.km = 1000 + km * day }
+        sent
+      }))
+
+      // These sizes are for names of a letter or two.
+      expect saved_size(ledger) <= 200 + 100 * ledger.entry_count()
+    }
+  }
 }
