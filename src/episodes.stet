@@ -12,15 +12,20 @@ const episode_length = 24h
 // that was known, if there was one.
 pub data Source { version: Version?, code: Code, suspect: Version? = none }
 
+spec fn Source.is_on(self, owner: Version?) -> Bool { owner is not none and @version == owner }
+
 // An episode is rated if it began in distance that's assigned to its version. Only those enter a
 // rate, so that faults and distance cover the same driving.
 pub data Count { episodes: Int = 0, rated: Int = 0 }
 
 data Series { count: Count, latest_began: Moment }
 
-pub type Episodes { series: Map<Source, Series> = Map(), in_open_stretch: List<Source> = [] }
+pub type Episodes {
+  series: Map<Source, Series> = Map(),
+  since_reading: Map<Source, Int> = Map(),  // how many began in the open stretch
+}
 
-pub Episodes is store.Row
+pub Episodes is store.Row { removed = ["in_open_stretch"] }
 
 pub fn Episodes.new() -> Episodes { Episodes {} }
 
@@ -34,18 +39,22 @@ pub spec fn Episodes.covers(self, source: Source, at: Moment) -> Bool {
 
 spec fn Episodes.count(self, source: Source) -> Count { @series.get(source)?.count else Count {} }
 
+spec fn Episodes.open_count(self, source: Source) -> Int { @since_reading.get(source) else 0 }
+
 // A report changes nothing if it's part of an episode. Otherwise it begins one, which is unrated.
 pub spec fn Episodes.is_after_report(self, before: Episodes, source: Source, at: Moment) -> Bool {
   opaque
   if before.covers(source, at) { return identical(self, before) }
   sources = before.series.keys()
   identical(@series.keys(), if before.series.has(source) { sources } else { sources + [source] })
-    and identical(@in_open_stretch, before.in_open_stretch + [source])
+    and @open_count(source) == before.open_count(source) + 1
     and @series.get(source)?.latest_began == some(at)
     and @count(source).episodes == before.count(source).episodes + 1
     and @count(source).rated == before.count(source).rated
     and every other: Source {
-      other == source or @series.get(other) == before.series.get(other)
+      other == source
+        or (@series.get(other) == before.series.get(other)
+          and @open_count(other) == before.open_count(other))
     }
 }
 
@@ -54,25 +63,20 @@ pub spec fn Episodes.is_after_report(self, before: Episodes, source: Source, at:
 pub spec fn Episodes.is_after_closing(self, before: Episodes, owner: Version?) -> Bool {
   opaque
   identical(@series.keys(), before.series.keys())
-    and @in_open_stretch.is_empty()
-    and are_rated(before.in_open_stretch, owner, before.series, @series)
+    and @since_reading.is_empty()
+    and every source: Source {
+      gained = if source.is_on(owner) { before.open_count(source) } else { 0 }
+      has_more_rated(before.series.get(source), @series.get(source), gained)
+    }
 }
 
-spec fn are_rated(
-  begun: [Source],
-  owner: Version?,
-  before: Map<Source, Series>,
-  after: Map<Source, Series>,
-) -> Bool {
-  every source: Source {
-    gained = if owner is not none and source.version == owner { begun.count_of(source) } else { 0 }
-    match (before.get(source), after.get(source)) {
-      (some(was), some(now)) => now.count.rated == was.count.rated + gained
-        and now.count.episodes == was.count.episodes
-        and now.latest_began == was.latest_began
-      (none, none) => true
-      else => false
-    }
+spec fn has_more_rated(before: Series?, after: Series?, gained: Int) -> Bool {
+  match (before, after) {
+    (some(was), some(now)) => now.count.rated == was.count.rated + gained
+      and now.count.episodes == was.count.episodes
+      and now.latest_began == was.latest_began
+    (none, none) => true
+    else => false
   }
 }
 
@@ -89,7 +93,7 @@ pub fn Episodes.report(edit self, source: Source, at: Moment) {
   var count = earlier?.count else Count {}
   count.episodes += 1
   @series[source] = Series { count, latest_began: at }
-  @in_open_stretch.push(source)
+  @since_reading.get_or_insert(source, 0) += 1
 }
 
 // `owner` is the version that the stretch's distance went to, or none if that's uncertain.
@@ -97,14 +101,19 @@ pub fn Episodes.close_stretch(edit self, owner: Version?) {
   claim every source: Source { @total(source) == (old self).total(source) }
   claim @is_after_closing(old self, owner)
 
-  begun = replace(edit @in_open_stretch, [])
-  for done, source in begun {
-    invariant are_rated(begun[..done], owner, old @series, @series)
+  begun = replace(edit @since_reading, Map())
+  for source, count in begun {
+    invariant every each_source: Source {
+      is_rated = each_source.is_on(owner) and not _rest.has(each_source)
+      gained = if is_rated { begun.get(each_source) else 0 } else { 0 }
+      has_more_rated((old @series).get(each_source), @series.get(each_source), gained)
+    }
+
     invariant identical(@series.keys(), (old @series).keys())
 
     if owner is none or source.version != owner { continue }
     edit series = @series.get(source) else panic("each episode has a series")
-    series.count.rated += 1
+    series.count.rated += count
   }
 }
 

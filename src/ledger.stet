@@ -10,7 +10,7 @@ import ./names { Code, Version }
 import ./timeline { Frontier, Gap, Step, is_timeline }
 
 // Add 1 to this whenever events are counted differently, so that saved ledgers are counted again.
-pub const counting_edition = 2
+pub const counting_edition = 3
 
 pub type Ledger {
   pub readonly mileage: Mileage = Mileage(),

@@ -8,7 +8,7 @@ pub spec fn Episodes.agrees(self, other: Episodes, codes: Set<Code>) -> Bool {
     and every source: Source {
       if codes.has(source.code) {
         @series.get(source) == other.series.get(source)
-          and @in_open_stretch.count_of(source) == other.in_open_stretch.count_of(source)
+          and @open_count(source) == other.open_count(source)
       }
     }
 }
