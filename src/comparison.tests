@@ -54,6 +54,21 @@ test "a new version isn't called better until it has been driven enough" {
   })
 }
 
+test "a wrong reading that the car goes on to contradict doesn't supply that distance" {
+  (first, second) = each((Km(120_000), Km(60_010)), (Km(0), Km(0)))
+  with_server(() => {
+    _ = add_cars("A", 5, "mild", drive("old", 10))
+    _ = add_cars("B", 1, "mild", [
+      install(1, 0, "new", 60_000),
+      reading(2, 240, first),
+      reading(3, 241, second),
+      reading(4, 480, 60_020),
+    ])
+
+    expect compared().text_at("verdict") == "not_enough_distance"
+  })
+}
+
 test "a version that mild climates got first loses, though its crude rate is lower" {
   with_server(() => {
     _ = add_cars("A", 1, "mild", drive("old", 1))

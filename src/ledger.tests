@@ -1,5 +1,4 @@
 import ./logs { assigned, episodes_on, event, saved_size, uncertain }
-import ./mileage { Km }
 
 const start = event(1, 0, :install("a"), km: 0)
 
@@ -96,20 +95,7 @@ test "a wrong low reading that comes with two events gives a version no distance
   expect assigned(ledger, "a") == 0 and uncertain(ledger, :bad_reading) == 60_100
 }
 
-// NOTES.md asks whether these two should be so.
-test "a wrong reading gives a version distance if it's believable when it's made" {
-  (first, second) = each((Km(0), Km(0)), (Km(120_000), Km(60_000)))
-  ledger = Ledger.of([
-    event(1, 0, :install("a"), km: 60_000),
-    event(2, 240, :odometer, km: first),
-    event(3, 241, :odometer, km: second),
-    event(4, 480, :odometer, km: 60_000),
-  ])
-
-  expect assigned(ledger, "a") == 60_000
-}
-
-// And whether this should.
+// NOTES.md asks whether this should be so.
 test "another code's fault places a gap by its time, as any event does" {
   (hour, version) = each((100, some(Version("a"))), (10, none))
   ledger = Ledger.of([start, event(2, hour, :fault("U1")), event(4, 50, :fault("C1"))])
