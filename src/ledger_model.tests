@@ -88,6 +88,35 @@ test "whatever is missing, no version gets distance or faults that weren't its o
   }
 }
 
+// A day's driving, which ends with an install and a reading.
+data Leg { km: Speed, next: Build }
+
+test "a wrong reading that's contradicted gives no version distance, however long it sticks" (
+  legs: List<Leg>,
+) {
+  var log: List<Event> = [event(1, 0, :install("a"), km: 5000)], true_km = Map<Build, Km>()
+  var odometer: Km = 5000, running = Build.a
+  for leg in legs + List.filled(2, Leg { km: 0, next: :a }) {
+    odometer += Km(leg.km)
+    true_km.get_or_insert(running, 0) += Km(leg.km)
+    running = leg.next
+    log.push(event(log.size + 1, 24 * log.size, :install(running.name), km: odometer))
+  }
+
+  // It's below the right reading before it, or above the right one after it.
+  first = 1 + Sim.below(log.size - 2)
+  end = first + 1 + Sim.below(log.size - 1 - first)
+  (some(before), some(after)) = (log[first - 1].km, log[end].km) else panic("each has a reading")
+  error = sim.one_of<Km>([0.1, 50, 5000])
+  wrong = sim.one_of<Km>([before - error, after + error])
+  for at in first..end { log[at].km = wrong }
+
+  ledger = Ledger.of(log)
+  for build in Build.all {
+    expect assigned(ledger, build.name) <= (true_km.get(build) else 0)
+  }
+}
+
 // These contradict each other freely: clocks and odometers jump both ways.
 data Wild { skipped: Hours, hour: Chance, action: Action, km: Speed? }
 
