@@ -1,7 +1,7 @@
 # Notes
 
 ## Open questions
-- **Should a version lose distance that a later reading casts doubt on?** It doesn't. A wrong high reading counts if it averages under 300 km/h, even though the next one goes back down. The way back up from a wrong low reading counts if the car sent a second low one at a later moment, since that looks like a new odometer. Either lets one car that's silent for a week supply a verdict's 50,000 km. Rule 9 is read as being about the distance that's supposed in short groups.
+- **Should one car be able to supply a verdict's distance?** It can. A wrong reading counts if it averages under 300 km/h and the next different one doesn't contradict it, as when it's the car's first or latest, or the odometer counts on from too high a figure. So a car that's silent for a week can still supply 50,000 km that nobody drove, against rule 9. The alternative is a limit on what one car or one stretch adds, which needs a number.
 - **May the time of another code's fault affect a supplier's reply?** It can, since a gap goes after the latest event that's numbered before it, of whatever kind. That can leave the supplier's own old fault with no version until the gap is filled. Rule 6 is read as treating an event's time like its `km` and its number.
 - **Should one short group be able to offset another?** It can, since they're made comparable together. So a version's first fault in a group where its rival does very badly can turn `uncompared_faults` back into a win, by way of the distance that's supposed there. It only gets back a win that it has in the comparable groups, and rule 9 is read as being about those.
 - **Should missing events alone make a group short?** They don't, since that takes an episode. So if all of a version's faults in such a group are still in gaps, it wins until one arrives. The group is listed with its `possibly_missing`. Rule 4 is read as being about the comparable and the short groups.
@@ -28,6 +28,7 @@
 - A vehicle has one climate, and correcting it moves the vehicle's whole history.
 - The distance between two readings goes to a version only if that version ran for all of it, with no event missing. Otherwise all of it is uncertain.
 - Also uncertain are the distance before the first reading, a stretch that averages over 300 km/h, and the stretch after an odometer goes backward. Repeating the lower reading at the same moment doesn't end that stretch.
+- A stretch is uncertain too if the next different reading falls back into it, by however little, or if it's the first to regain a reading that the odometer fell from.
 - After a gap in the numbers, the version is unknown until the gap is filled, or an install or a rollback names one. A vehicle may send an install of the version that it already has.
 - A fault with no known version is listed with a null version, and moves when the missing events arrive. Until then its episode is among the `possibly_missing` of the last version that was named.
 - An episode enters a rate (`rated_episodes`) only once the distance that it began in has gone to its version.
@@ -35,7 +36,7 @@
 - A group is listed in a comparison even if all that it has of either version is unrated episodes.
 - Events at the same moment are taken in order of number.
 - An upload is refused whole if an event is dated before 2001 or over an hour ahead (`bad_time`), or has another event's number (`seq_reused`).
-- A vehicle may have 200,000 events, and about 10,000 gaps, versions and pairs of version and code in all (`over_quota`).
+- A vehicle may have 200,000 events, and about 10,000 in all of gaps, versions, pairs of version and code, and readings that its odometer has yet to regain (`over_quota`).
 - Names are compared exactly. They have 1 to 64 letters, digits or `. _ - +`, and don't begin with a dot.
 - Versions aren't registered, so comparing an unknown one gives `not_enough_distance`.
 - A code belongs to at most one component. No supplier sees a code that has none.

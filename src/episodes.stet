@@ -23,6 +23,7 @@ data Series { count: Count, latest_began: Moment }
 pub type Episodes {
   series: Map<Source, Series> = Map(),
   since_reading: Map<Source, Int> = Map(),  // how many began in the open stretch
+  in_last_rise: Map<Source, Int> = Map(),   // how many were rated by the odometer's latest movement
 }
 
 pub Episodes is store.Row { removed = ["in_open_stretch"] }
@@ -41,6 +42,8 @@ spec fn Episodes.count(self, source: Source) -> Count { @series.get(source)?.cou
 
 spec fn Episodes.open_count(self, source: Source) -> Int { @since_reading.get(source) else 0 }
 
+spec fn Episodes.rise_count(self, source: Source) -> Int { @in_last_rise.get(source) else 0 }
+
 // A report changes nothing if it's part of an episode. Otherwise it begins one, which is unrated.
 pub spec fn Episodes.is_after_report(self, before: Episodes, source: Source, at: Moment) -> Bool {
   opaque
@@ -48,6 +51,7 @@ pub spec fn Episodes.is_after_report(self, before: Episodes, source: Source, at:
   sources = before.series.keys()
   identical(@series.keys(), if before.series.has(source) { sources } else { sources + [source] })
     and @open_count(source) == before.open_count(source) + 1
+    and identical(@in_last_rise, before.in_last_rise)
     and @series.get(source)?.latest_began == some(at)
     and @count(source).episodes == before.count(source).episodes + 1
     and @count(source).rated == before.count(source).rated
@@ -60,13 +64,29 @@ pub spec fn Episodes.is_after_report(self, before: Episodes, source: Source, at:
 
 // The episodes that began in the stretch become rated if it went to their version, and no others
 // do.
-pub spec fn Episodes.is_after_closing(self, before: Episodes, owner: Version?) -> Bool {
+pub spec fn Episodes.is_after_closing(
+  self,
+  before: Episodes,
+  owner: Version?,
+  has_moved: Bool,
+) -> Bool {
   opaque
   identical(@series.keys(), before.series.keys())
     and @since_reading.is_empty()
     and every source: Source {
       gained = if source.is_on(owner) { before.open_count(source) } else { 0 }
       has_more_rated(before.series.get(source), @series.get(source), gained)
+        and @rise_count(source) == (if has_moved { gained } else { before.rise_count(source) })
+    }
+}
+
+pub spec fn Episodes.is_after_unrating(self, before: Episodes) -> Bool {
+  opaque
+  identical(@series.keys(), before.series.keys())
+    and identical(@since_reading, before.since_reading)
+    and @in_last_rise.is_empty()
+    and every source: Source {
+      has_more_rated(before.series.get(source), @series.get(source), -before.rise_count(source))
     }
 }
 
@@ -97,23 +117,45 @@ pub fn Episodes.report(edit self, source: Source, at: Moment) {
 }
 
 // `owner` is the version that the stretch's distance went to, or none if that's uncertain.
-pub fn Episodes.close_stretch(edit self, owner: Version?) {
+pub fn Episodes.close_stretch(edit self, owner: Version?, has_moved: Bool) {
   claim every source: Source { @total(source) == (old self).total(source) }
-  claim @is_after_closing(old self, owner)
+  claim @is_after_closing(old self, owner, has_moved)
 
-  begun = replace(edit @since_reading, Map())
-  for source, count in begun {
-    invariant every each_source: Source {
-      is_rated = each_source.is_on(owner) and not _rest.has(each_source)
-      gained = if is_rated { begun.get(each_source) else 0 } else { 0 }
-      has_more_rated((old @series).get(each_source), @series.get(each_source), gained)
+  var begun = replace(edit @since_reading, Map())
+  begun.retain((source, _) => owner is not none and source.version == owner)
+  @add_to_rated(begun, sign: 1)
+  if has_moved { @in_last_rise = begun }
+}
+
+// This is for when the odometer's last rise is taken back from its version.
+pub fn Episodes.unrate_last_rise(edit self) {
+  claim every source: Source { @total(source) == (old self).total(source) }
+  claim @is_after_unrating(old self)
+
+  rated = replace(edit @in_last_rise, Map())
+  @add_to_rated(rated, sign: -1)
+}
+
+fn Episodes.add_to_rated(edit self, counts: Map<Source, Int>, sign: Int) {
+  claim identical(@series.keys(), (old @series).keys())
+  claim every source: Source {
+    has_more_rated(
+      (old @series).get(source),
+      @series.get(source),
+      sign * (counts.get(source) else 0),
+    )
+  }
+
+  for source, count in counts {
+    invariant every other: Source {
+      gained = if _rest.has(other) { 0 } else { sign * (counts.get(other) else 0) }
+      has_more_rated((old @series).get(other), @series.get(other), gained)
     }
 
     invariant identical(@series.keys(), (old @series).keys())
 
-    if owner is none or source.version != owner { continue }
     edit series = @series.get(source) else panic("each episode has a series")
-    series.count.rated += count
+    series.count.rated += sign * count
   }
 }
 

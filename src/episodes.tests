@@ -27,14 +27,14 @@ test "another code or version begins an episode of its own" {
 test "an episode is rated once, if its own stretch goes to its version" {
   var episodes = reported_after([0s])
   owner: Version? = each(some("a"), some("b"), none)
-  episodes.close_stretch(owner)
-  episodes.close_stretch("a")
+  episodes.close_stretch(owner, has_moved: true)
+  episodes.close_stretch("a", has_moved: true)
   expect episodes.counts()[0].1.rated == if owner == some("a") { 1 } else { 0 }
 }
 
 test "an episode with no known version is never rated" {
   var episodes = Episodes {}
   episodes.report(Source { version: none, code: "P0300" }, Moment.epoch())
-  episodes.close_stretch(none)
+  episodes.close_stretch(none, has_moved: true)
   expect episodes.counts()[0].1 == Count { episodes: 1, rated: 0 }
 }

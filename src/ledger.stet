@@ -10,7 +10,7 @@ import ./names { Code, Version }
 import ./timeline { Frontier, Gap, Step, is_timeline }
 
 // Add 1 to this whenever events are counted differently, so that saved ledgers are counted again.
-pub const counting_edition = 3
+pub const counting_edition = 4
 
 pub type Ledger {
   pub readonly mileage: Mileage = Mileage(),
@@ -70,9 +70,10 @@ pub fn Ledger.of(events: [Event]) -> Ledger {
   ledger
 }
 
-// Counts what makes a ledger grow: its gaps, its versions, and its pairs of version and code.
+// Counts what makes a ledger grow: its gaps, its versions, its pairs of version and code, and the
+// readings that its odometer has yet to regain.
 pub fn Ledger.entry_count(self) -> Int {
-  @gaps.size + @mileage.shares.size + @rollbacks_from.size + @episodes.source_count()
+  @gaps.size + @mileage.entry_count() + @rollbacks_from.size + @episodes.source_count()
 }
 
 // If this is false, the events change the past, and the ledger has to be made again from all of
@@ -166,9 +167,12 @@ fn Ledger.record(edit self, event: Event) {
   if event.kind is :install(version) | :rollback(version) { @last_named = version }
 
   km = event.km else return
+  if @mileage.doubt_last_rise(km) { @episodes.unrate_last_rise() }
+
+  has_moved = km != @mileage.odometer
   match @mileage.close_stretch(Reading { at: event.at, km }) {
-    some(:version(owner)) => @episodes.close_stretch(owner)
-    some(:uncertain(_)) => @episodes.close_stretch(none)
+    some(:version(owner)) => @episodes.close_stretch(owner, has_moved)
+    some(:uncertain(_)) => @episodes.close_stretch(none, has_moved)
     none => {}
   }
 }

@@ -95,7 +95,30 @@ test "a wrong low reading that comes with two events gives a version no distance
   expect assigned(ledger, "a") == 0 and uncertain(ledger, :bad_reading) == 60_100
 }
 
+test "a stretch that's taken back takes its episodes out of the rate, and no others" {
+  ledger = Ledger.of([
+    start,
+    event(2, 24, :fault("P1"), km: 100),
+    event(3, 48, :fault("P1"), km: 5000),
+    event(4, 72, :odometer, km: 300),
+  ])
+
+  expect assigned(ledger, "a") == 100 and episodes_on(ledger, "a") == (2, 1)
+}
+
 // NOTES.md asks whether this should be so.
+test "a wrong high reading gives a version distance if the next one is higher still" {
+  ledger = Ledger.of([
+    start,
+    event(2, 240, :odometer, km: 60_000),
+    event(3, 241, :odometer, km: 60_010),
+    event(4, 480, :odometer, km: 20),
+  ])
+
+  expect assigned(ledger, "a") == 60_010
+}
+
+// And whether this should.
 test "another code's fault places a gap by its time, as any event does" {
   (hour, version) = each((100, some(Version("a"))), (10, none))
   ledger = Ledger.of([start, event(2, hour, :fault("U1")), event(4, 50, :fault("C1"))])

@@ -20,20 +20,33 @@ pub type Doubt =
 
 pub type Owner = version(Version) | uncertain(Doubt)
 
+// The odometer's latest movement, if that went to a version.
+data Rise { version: Version, from: Odometer }
+
 pub type Mileage {
   pub readonly shares: Map<Owner, Km> = Map(),
   pub readonly odometer: Odometer = 0,
   pub readonly wound_back: Km = 0,  // how far the odometer has gone backward, in all
   read_at: Moment? = none,
+  last_rise: Rise? = none,
+  fell_from: List<Odometer> = [],  // the readings that it has yet to regain, highest first
   // Who gets the open stretch, going by what's known so far. It's none until some time has passed.
   pub readonly stretch: Owner? = some(:uncertain(:before_first_reading)),
 }
   // Every kilometer has exactly one owner.
   claim @shares.values().sum() == @odometer + @wound_back
+  claim every _, km in @shares { km >= 0 }
+  claim if @last_rise is some(rise) {
+    0 < @odometer - rise.from <= (@shares.get(:version(rise.version)) else 0)
+  }
 
 pub Mileage is store.Row
 
 pub fn Mileage.new() -> Mileage { Mileage {} }
+
+pub spec fn Mileage.assigned_to(self, version: Version) -> Km {
+  @shares.get(:version(version)) else 0
+}
 
 // Notes that time has passed while `running` was installed, which is none if that isn't known.
 pub fn Mileage.pass_time(edit self, running: Version?) {
@@ -57,6 +70,28 @@ pub fn Mileage.doubt(edit self, reason: Doubt) {
   claim @stretch is some(:uncertain(_))
 
   if @stretch is not some(:uncertain(_)) { @stretch = some(:uncertain(reason)) }
+}
+
+// A reading that falls back into the odometer's last rise suggests that the rise was wrong, so this
+// makes all of that uncertain. Returns whether it did.
+pub fn Mileage.doubt_last_rise(edit self, next_km: Odometer) -> Bool {
+  claim result == (old @last_rise is some(rise) and rise.from <= next_km < @odometer)
+  claim every version: Version {
+    @assigned_to(version)
+      == (old self).assigned_to(version) - match old @last_rise {
+        some(rise) if result and rise.version == version => @odometer - rise.from
+        else => 0
+      }
+  }
+
+  rise = @last_rise else return false
+  if not (rise.from <= next_km < @odometer) { return false }
+
+  risen = @odometer - rise.from
+  @shares.get_or_insert(:version(rise.version), 0) -= risen
+  @shares.get_or_insert(:uncertain(:bad_reading), 0) += risen
+  @last_rise = none
+  true
 }
 
 // Closes the open stretch, and returns who got it. Returns none, and leaves the stretch open, if
@@ -93,6 +128,12 @@ pub fn Mileage.close_stretch(edit self, reading: Reading) -> Owner? {
     @doubt(:bad_reading)
   }
 
+  // Regaining a reading may be the way back up from wrong ones, however many of those there were.
+  while @fell_from.last() is some(high) and high <= reading.km {
+    _ = @fell_from.pop()
+    @doubt(:bad_reading)
+  }
+
   // With no owner yet, the odometer has moved in no time at all.
   owner = @stretch else :uncertain(:bad_reading)
   if driven >= 0 {
@@ -101,13 +142,19 @@ pub fn Mileage.close_stretch(edit self, reading: Reading) -> Owner? {
   } else {
     // If this reading is the wrong one of the two, the next stretch will be too long.
     @wound_back -= driven
+    @fell_from.push(@odometer)
     @stretch = some(:uncertain(:bad_reading))
   }
+
+  if driven != 0 { @last_rise = none }
+  if driven > 0 and owner is :version(version) { @last_rise = Rise { version, from: @odometer } }
 
   @odometer = reading.km
   @read_at = reading.at
   owner
 }
+
+pub fn Mileage.entry_count(self) -> Int { @shares.size + @fell_from.size }
 
 // One wild reading could otherwise give a version all the distance that a verdict needs.
 const top_speed_kmh = 300

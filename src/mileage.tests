@@ -1,4 +1,5 @@
 fn Mileage.read(edit self, hour: Int, km: Odometer) {
+  _ = @doubt_last_rise(km)
   _ = @close_stretch(Reading { at: Moment.from_seconds(hour * 3600), km })
 }
 
@@ -53,6 +54,11 @@ test "distance is assigned again after an odometer is replaced" {
   mileage = hourly([1000, 1010, 0, 20, 50])
   expect mileage.assigned("a") == 40 and mileage.uncertain(:bad_reading) == 20
   expect mileage.wound_back == 1010
+}
+
+test "a new odometer loses just the stretch in which it passes the old one" {
+  mileage = hourly([100, 110, 0, 20, 100, 130, 150])
+  expect mileage.assigned("a") == 110 and mileage.uncertain(:bad_reading) == 50
 }
 
 test "a repeated reading changes nothing, and another at that moment is bad" {

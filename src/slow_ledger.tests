@@ -40,18 +40,41 @@ fn last_named_before(log: [Event], at: Int) -> Version? {
 }
 
 // The driving up to the reading at `to`, from the one before it.
-data Stretch { from: Int?, to: Int, km: Km, follows_drop: Bool }
+data Stretch { from: Int?, to: Int, end: Km, km: Km, follows_drop: Bool, regains: Bool }
 
 fn stretches(log: [Event]) -> List<Stretch> {
   var found = List<Stretch>()
   for to, event in log {
-    km = (event.km else continue) - found.sum(it => it.km)
+    end = event.km else continue
+    km = end - found.sum(it => it.km)
     follows_drop = found.last() is some(last) and last.km < 0
-    stretch = Stretch { from: found.last()?.to, to, km, follows_drop }
+    stretch = Stretch {
+      from: found.last()?.to,
+      to,
+      end,
+      km,
+      follows_drop,
+      regains: regains(end, found),
+    }
+
     if not stretch.is_repeat(log) { found.push(stretch) }
   }
 
   found
+}
+
+// Whether this is the first reading to get back to one that the odometer fell from.
+fn regains(reading: Km, earlier: [Stretch]) -> Bool {
+  any at in 0..earlier.size {
+    start = earlier[at].end - earlier[at].km
+    start <= reading and earlier[at..].all(it => it.end < start)
+  }
+}
+
+// Whether the next reading that differs falls back into this stretch.
+fn Stretch.is_undone(self, log: [Event]) -> Bool {
+  later = log[@to..].filter_map(it => it.km)
+  later.first_where(km => km != @end) is some(next) and @end - @km <= next < @end
 }
 
 // One reading may come with several events.
@@ -61,8 +84,13 @@ fn Stretch.is_repeat(self, log: [Event]) -> Bool {
   @km == 0 and log[from].at == log[@to].at and (@follows_drop or not has_gap)
 }
 
-// An uncertain stretch has the first of its reasons.
 fn Stretch.owner(self, log: [Event]) -> Owner {
+  first = @first_owner(log)
+  if first is :version(_) and @is_undone(log) { :uncertain(:bad_reading) } else { first }
+}
+
+// Who got it as it ended. An uncertain stretch has the first of its reasons.
+fn Stretch.first_owner(self, log: [Event]) -> Owner {
   from = @from else return :uncertain(:before_first_reading)
   if @follows_drop { return :uncertain(:bad_reading) }
 
@@ -75,7 +103,7 @@ fn Stretch.owner(self, log: [Event]) -> Owner {
   }
 
   ms = (log[@to].at - log[from].at).ms()
-  if @km < 0 or @km * 3_600_000 > Km(300) * ms { return :uncertain(:bad_reading) }
+  if @km < 0 or @regains or @km * 3_600_000 > Km(300) * ms { return :uncertain(:bad_reading) }
   :version(ran.keys()[0])
 }
 
@@ -101,7 +129,11 @@ fn beginnings(log: [Event]) -> List<(Int, Source)> {
 fn shares(log: [Event]) -> Map<Owner, Km> {
   var found = Map<Owner, Km>()
   for stretch in stretches(log) {
-    if stretch.km >= 0 { found.get_or_insert(stretch.owner(log), 0) += stretch.km }
+    if stretch.km < 0 { continue }
+
+    // It stays listed if it loses the stretch.
+    _ = found.get_or_insert(stretch.first_owner(log), 0)
+    found.get_or_insert(stretch.owner(log), 0) += stretch.km
   }
 
   found

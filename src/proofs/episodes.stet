@@ -9,6 +9,7 @@ pub spec fn Episodes.agrees(self, other: Episodes, codes: Set<Code>) -> Bool {
       if codes.has(source.code) {
         @series.get(source) == other.series.get(source)
           and @open_count(source) == other.open_count(source)
+          and @rise_count(source) == other.rise_count(source)
       }
     }
 }
@@ -60,11 +61,29 @@ pub proof fn closing_keeps_agreement(
   next_a: Episodes,
   next_b: Episodes,
   owner: Version?,
+  has_moved: Bool,
   codes: Set<Code>,
 ) {
-  require a.agrees(b, codes), next_a.is_after_closing(a, owner), next_b.is_after_closing(b, owner)
+  require a.agrees(b, codes),
+    next_a.is_after_closing(a, owner, has_moved),
+    next_b.is_after_closing(b, owner, has_moved)
 
-  about a.agrees(b, codes), next_a.is_after_closing(a, owner), next_b.is_after_closing(b, owner)
+  about a.agrees(b, codes),
+    next_a.is_after_closing(a, owner, has_moved),
+    next_b.is_after_closing(b, owner, has_moved)
+  claim next_a.agrees(next_b, codes)
+}
+
+pub proof fn unrating_keeps_agreement(
+  a: Episodes,
+  b: Episodes,
+  next_a: Episodes,
+  next_b: Episodes,
+  codes: Set<Code>,
+) {
+  require a.agrees(b, codes), next_a.is_after_unrating(a), next_b.is_after_unrating(b)
+
+  about a.agrees(b, codes), next_a.is_after_unrating(a), next_b.is_after_unrating(b)
   claim next_a.agrees(next_b, codes)
 }
 
