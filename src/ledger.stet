@@ -105,6 +105,14 @@ fn Ledger.apply(edit self, step: Step) {
     :gap(_, _) => (old self).frontier()
   }
 
+  claim if step is :gap(_, _) { @running is none and @mileage.stretch is some(:uncertain(_)) }
+
+  // Each missing event may be a fault of the version that was named last, up to ten for a gap.
+  claim if step is :gap(gap, _) and old @last_named is some(version) {
+    (@unseen_faults.get(version) else 0)
+      == ((old @unseen_faults).get(version) else 0) + min(gap.through - gap.from + 1, 10)
+  }
+
   match step {
     :event(event) => @record(event)
     :gap(gap, _) => @cross_gap(gap)
@@ -132,9 +140,9 @@ fn Ledger.cross_gap(edit self, gap: Gap) {
 
 fn Ledger.record(edit self, event: Event) {
   // Only an install or a rollback changes the version.
-  claim @running == match event.kind {
-    :install(version) | :rollback(version) => some(version)
-    :odometer | :fault(_) => old @running
+  claim (@running, @last_named) == match event.kind {
+    :install(version) | :rollback(version) => (some(version), some(version))
+    :odometer | :fault(_) => (old @running, old @last_named)
   }
 
   // A fault begins an episode for the version that's installed, unless it's part of one already.
@@ -146,6 +154,28 @@ fn Ledger.record(edit self, event: Event) {
       and not (old @episodes).covers(source, event.at)
     @episodes.total(source) == (old @episodes).total(source) + if begins { 1 } else { 0 }
   }
+
+  // A version only keeps the open stretch, or gains its distance, if it ran for all of it.
+  spec time_passed = old @last_at is some(previous) and event.at > previous
+  claim every version: Version {
+    had_stretch = old @mileage.stretch == some(:version(version))
+    ran_throughout = if time_passed {
+      old @running == some(version) and (had_stretch or old @mileage.stretch is none)
+    } else {
+      had_stretch
+    }
+
+    ran_throughout
+      or (@mileage.stretch != some(:version(version))
+        and @mileage.assigned_to(version) <= (old @mileage).assigned_to(version))
+  }
+
+  // Only a reading ends a stretch.
+  claim if event.km is none and (time_passed or old @mileage.stretch is not none) {
+    @mileage.stretch is not none
+  }
+
+  claim @mileage.odometer == (event.km else old @mileage.odometer)
 
   if @last_at is some(last) and event.at > last { @mileage.pass_time(@running) }
   @last_at = event.at
