@@ -133,3 +133,10 @@ test "a ledger doesn't grow with each episode while its car sends no reading" {
 
   expect after_days[1] < 2 * after_days[0]
 }
+
+// And this.
+test "a gap that hides an install counts against the version before it" {
+  ledger = Ledger.of([start, event(3, 20, :fault("P1")), event(4, 21, :rollback("a"), km: 10)])
+  expect ledger.unseen_faults.keys() == ["a"]
+  expect ledger.episodes.counts()[0].0 == Source { version: none, code: "P1", suspect: "a" }
+}
