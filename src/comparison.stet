@@ -44,7 +44,9 @@ fn service_on(version: Version, ledger: Ledger, counts: [(Source, Count)]) -> Se
   // Every episode and missing event of the version reaches the verdict, even with no distance.
   spec passed = result else Service { km: 0, rated: 0, unrated: 0, unseen: 0 }
   claim passed.km == (ledger.mileage.shares.get(:version(version)) else 0)
-  claim passed.unseen == (ledger.unseen_faults.get(version) else 0) + suspected_of(version, counts)
+  claim passed.unseen
+    == (ledger.unseen_faults.get(version) else 0)
+      + counts.filter(((source, _)) => source.suspect == some(version)).sum(it => it.1.episodes)
   claim passed.rated == total_on(version, counts, it => it.rated)
   claim passed.rated + passed.unrated == total_on(version, counts, it => it.episodes)
 
