@@ -9,8 +9,9 @@ import ./timeline { Gap }
 
 fn gaps(log: [Event]) -> List<Gap> {
   var found = List<Gap>()
-  for seq in log.map(it => Int(it.seq)).sorted() {
-    previous = log.map(it => Int(it.seq)).filter(other => other < seq).max() else 0
+  numbers = log.map(it => Int(it.seq)).sorted()
+  for at, seq in numbers {
+    previous = numbers.get(at - 1) else 0
     if previous + 1 < seq { found.push(Gap { from: previous + 1, through: seq - 1 }) }
   }
 
