@@ -28,6 +28,14 @@ fn cold_cars(climates: Int = 1) -> List<Car> {
   cars
 }
 
+// Each has 38 episodes in 400 km on 1.0, and installs 2.0 as event 40.
+fn hot_cars() -> List<Car> {
+  cars = List.filled_by(50, i => vehicle("H{i}", climate: "hot"))
+  faults = List.filled_by(38, i => fault(2 + i, -60 * 24 + 1 + 25 * i, "P3"))
+  send(cars, [install(1, -60 * 24, "1.0", 0)] + faults + [install(40, update_hour, "2.0", 400)])
+  cars
+}
+
 fn strand(cars: [Car]) { send(cars, [fault(3, update_hour + 1, "P2")]) }
 
 fn fault_and_roll_back(cars: [Car], km: Km) {
@@ -37,6 +45,8 @@ fn fault_and_roll_back(cars: [Car], km: Km) {
 const path = "/comparison?baseline=1.0&candidate=2.0"
 
 fn compared() -> Reply { admin().get(path) }
+
+fn swapped() -> Reply { admin().get("/comparison?baseline=2.0&candidate=1.0") }
 
 fn expect_counts(place: Str, km: Int, episodes: Int, unrated: Int) {
   reply = compared()
@@ -52,9 +62,7 @@ test "a version that strands every cold car isn't called better" {
     expect_counts("candidate", km: 100_000, episodes: 0, unrated: 0)
     expect compared().json_at("groups.0.comparable") == "false"
     expect_counts("groups.0.candidate", km: 0, episodes: 0, unrated: 60)
-
-    swapped = admin().get("/comparison?baseline=2.0&candidate=1.0")
-    expect swapped.text_at("verdict") == "uncompared_faults"
+    expect swapped().text_at("verdict") == "uncompared_faults"
   })
 }
 
@@ -124,5 +132,30 @@ test "stranded cold cars only count in a reply that covers their code" {
     strand(cold)
     expect acme.get(path).body == before.body and before.text_at("verdict") == "candidate_better"
     expect client("engineer", "eve").get("{path}&code=P1").text_at("verdict") == "candidate_better"
+  })
+}
+
+test "a fault in a hot car, where the other version does badly, doesn't rescue a win" {
+  with_server(() => {
+    _ = define_component("engine", "acme", ["P1"])
+    acme = client("supplier", "acme")
+    _ = mild_cars()
+    hot = hot_cars()
+    strand(cold_cars()[..10])
+    for faulty in [0, 1] {
+      send(hot[..faulty], [fault(41, update_hour + 1, "P3")])
+      expect compared().text_at("verdict") == "uncompared_faults"
+      expect swapped().text_at("verdict") == "uncompared_faults"
+      expect acme.get(path).text_at("verdict") == "candidate_better"
+    }
+  })
+}
+
+test "nor does that fault undo a win" {
+  with_server(() => {
+    _ = mild_cars()
+    send(hot_cars()[..1], [fault(41, update_hour + 1, "P3")])
+    expect compared().text_at("verdict") == "candidate_better"
+    expect swapped().text_at("verdict") == "baseline_better"
   })
 }
