@@ -130,22 +130,14 @@ test "it doesn't matter which version is called the baseline" (drawn: List<(Draw
   }
 }
 
-fn Drawn.is_short_only_by_unrated(self, other: Drawn) -> Bool {
-  @km < 1000 <= other.km and @episodes == 0 and @unrated > 0
-}
-
-test "unrated episodes never make a winner, unless they add a short group that offsets another" (
-  drawn: List<(Drawn, Drawn)>,
-) {
+test "unrated episodes never make a winner" (drawn: List<(Drawn, Drawn)>) {
   verdict = verdict_of(drawn.map(((a, b)) => (a.side(), b.side())))
   without = verdict_of(
     drawn.map(((a, b)) => (Drawn { ..a, unrated: 0 }.side(), Drawn { ..b, unrated: 0 }.side()))
   )
   if without is :not_enough_distance | :no_clear_difference
       or verdict is :baseline_better | :candidate_better {
-    adds_short_group =
-      drawn.any(((a, b)) => a.is_short_only_by_unrated(b) or b.is_short_only_by_unrated(a))
-    expect verdict == without or (without == :uncompared_faults and adds_short_group)
+    expect verdict == without
   }
 }
 

@@ -1,0 +1,50 @@
+// Draws fleets in which a version wins where it's comparable, so that its short groups decide.
+// Fleets of arbitrary numbers are hardly ever that close.
+import random
+import ./mileage { Km }
+import ./verdict { Service }
+import ./zones { Zone, wins, without_favoring, without_unrated }
+
+fn pick(edit rng: random.Rng, choices: [Int]) -> Int { choices[rng.below(choices.size)] }
+
+fn sound_cars(count: Int, km: Int, rated: Int) -> List<Service> {
+  List.filled(count, Service { km: Km(km), rated, unrated: 0, unseen: 0 })
+}
+
+fn outpost(edit rng: random.Rng) -> Zone {
+  stopped = Service {
+    km: Km(pick(edit rng, [0, 30, 490])),
+    rated: pick(edit rng, [0, 0, 1, 5]),
+    unrated: pick(edit rng, [0, 0, 1, 3]),
+    unseen: pick(edit rng, [0, 0, 1, 3]),
+  }
+
+  own = List.filled(pick(edit rng, [1, 2]), stopped)
+  rivals = pick(edit rng, [1, 10])
+  km = pick(edit rng, [1000, 2000])
+  Zone { own, rival: sound_cars(rivals, km, pick(edit rng, [0, 1, 3, 30, 95])) }
+}
+
+fn close_calls(seed: u64) -> List<List<Zone>> {
+  var rng = random.new(seed), fleets = List<List<Zone>>()
+  for _ in 0..200 {
+    rival = sound_cars(2, 100_000, 15 + rng.below(25))
+    var fleet: List<Zone> = [Zone { own: sound_cars(2, 50_000, 0), rival }]
+    for _ in 0..=rng.below(3) { fleet.push(outpost(edit rng)) }
+    fleets.push(fleet)
+  }
+
+  fleets
+}
+
+test "a winner also wins without the short groups that favor it" (seed: u64, is_candidate: Bool) {
+  for fleet in close_calls(seed) {
+    if wins(fleet, is_candidate) { expect wins(without_favoring(fleet), is_candidate) }
+  }
+}
+
+test "a winner also wins without the unrated episodes" (seed: u64, is_candidate: Bool) {
+  for fleet in close_calls(seed) {
+    if wins(fleet, is_candidate) { expect wins(without_unrated(fleet), is_candidate) }
+  }
+}
