@@ -3,13 +3,9 @@
 import random
 import ./mileage { Km }
 import ./verdict { Service }
-import ./zones { Zone, wins, without_favoring, without_unrated }
+import ./zones { Zone, should_win, sound_cars, wins, without_favoring, without_unrated }
 
 fn pick(edit rng: random.Rng, choices: [Int]) -> Int { choices[rng.below(choices.size)] }
-
-fn sound_cars(count: Int, km: Int, rated: Int) -> List<Service> {
-  List.filled(count, Service { km: Km(km), rated, unrated: 0, unseen: 0 })
-}
 
 fn outpost(edit rng: random.Rng) -> Zone {
   stopped = Service {
@@ -21,7 +17,7 @@ fn outpost(edit rng: random.Rng) -> Zone {
 
   own = List.filled(pick(edit rng, [1, 2]), stopped)
   rivals = pick(edit rng, [1, 10])
-  km = pick(edit rng, [1000, 2000])
+  km = Km(pick(edit rng, [1000, 2000]))
   Zone { own, rival: sound_cars(rivals, km, pick(edit rng, [0, 1, 3, 30, 95])) }
 }
 
@@ -47,4 +43,8 @@ test "a winner also wins without the unrated episodes" (seed: u64, is_candidate:
   for fleet in close_calls(seed) {
     if wins(fleet, is_candidate) { expect wins(without_unrated(fleet), is_candidate) }
   }
+}
+
+test "a version wins just when the slow model says so" (seed: u64, is_candidate: Bool) {
+  for fleet in close_calls(seed) { expect wins(fleet, is_candidate) == should_win(fleet) }
 }

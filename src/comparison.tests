@@ -5,6 +5,7 @@ import ./scenes {
   Car, admin, client, define_component, fault, install, reading, register, send, vehicle,
   with_server,
 }
+import ./zones { Zone, should_win, sound_cars }
 
 with scenarios
 
@@ -322,6 +323,18 @@ fn Outpost.add(self, climate: Str) {
   _ = add_cars("{climate}-other", 1, climate, drive(other, @other_episodes, km: @other_reach.km))
 }
 
+// What "new" and "old" have there.
+fn Outpost.zone(self) -> Zone {
+  stopped =
+    @stints.map(it => Service { km: it.km, rated: it.rated, unrated: it.unrated, unseen: it.lost })
+  other = sound_cars(1, @other_reach.km, @other_episodes)
+  if @are_on_old {
+    Zone { own: other, rival: stopped }
+  } else {
+    Zone { own: stopped, rival: other }
+  }
+}
+
 // In each group that the reply shows to be short for "new", a real car drives the rest.
 fn fill_short_groups() {
   for group in json.parse(compared().body).at("groups").items() {
@@ -334,7 +347,7 @@ fn fill_short_groups() {
   }
 }
 
-test "wherever its cars stop, a winner keeps its win just if it does when others drive the rest" (
+test "wherever its cars stop, a version wins as the model says, and still does when others drive the rest" (
   outposts: Outposts,
   rival_episodes: Few,
 ) {
@@ -349,10 +362,13 @@ test "wherever its cars stop, a winner keeps its win just if it does when others
     swapped = admin().get("/comparison?baseline=new&candidate=old").text_at("verdict")
     expect swapped == verdict.replace("candidate", "baseline")
 
-    fill_short_groups()
-    is_undone =
-      where_comparable == "candidate_better" and compared().text_at("verdict") != "candidate_better"
+    mild = Zone { own: sound_cars(5, 10_000, 0), rival: sound_cars(5, 10_000, rival_episodes) }
+    is_undone = where_comparable == "candidate_better"
+      and not should_win([mild] + outposts.map(it => it.zone()))
     expect verdict == if is_undone { "uncompared_faults" } else { where_comparable }
+
+    fill_short_groups()
+    if verdict == "candidate_better" { expect compared().text_at("verdict") == verdict }
   })
 }
 

@@ -51,11 +51,33 @@ pub fn Side.unrated(self) -> Int { @with_unrated.episodes - @seen.episodes }
 
 pub fn Side.possibly_missing(self) -> Int { @with_missing.episodes - @seen.episodes }
 
+fn Side.without_unrated(self) -> Side {
+  claim result.vehicles.value == @vehicles.map(it => Service { ..it, unrated: 0 })
+  claim identical(result.seen, @seen) and identical(result.with_unrated, @seen)
+  claim identical(result.with_missing, @with_missing) and identical(result.with_both, @with_missing)
+
+  Side {
+    ..self,
+    vehicles: Frozen.of(@vehicles.map(it => Service { ..it, unrated: 0 })),
+    with_unrated: @seen,
+    with_both: @with_missing,
+  }
+}
+
 fn Side.has_threshold(self, required: Required) -> Bool { @seen.km >= required.group_km }
 
 // Whether this version's own faults may be what keeps the group from being comparable.
 fn Side.is_short(self, other: Side, required: Required) -> Bool {
   other.has_threshold(required) and not @has_threshold(required) and @with_unrated.episodes > 0
+}
+
+// Whether the group is short, and topping it up gives this version the lower rate even at worst.
+fn Side.is_favored(self, other: Side, required: Required) -> Bool {
+  claim result == favors(self, other, required)
+
+  @is_short(other, required)
+    and i128(@with_both.episodes) * i128(other.seen.km.units)
+      < i128(other.seen.episodes) * i128(required.group_km.units)
 }
 
 // Supposes that one more vehicle drove the rest of the group's threshold, without a fault.
@@ -118,19 +140,15 @@ pub fn judge(pairs: [Pair], required: Required) -> Judgment {
   }
 
   // A version wins just if it's clearly ahead with its unrated episodes and its missing events
-  // counted against it, both in the comparable groups and with its short groups too.
+  // counted against it, both in the comparable groups and in each trial of its short groups.
   spec for_candidate = candidate_sides(matched(pairs, required))
   spec for_baseline = baseline_sides(matched(pairs, required))
   claim if has_enough_distance(pairs, required) {
     result.verdict
       == if leads(for_candidate) {
-        outcome(
-          for_candidate,
-          with_short_groups(candidate_sides(pairs), required),
-          :candidate_better,
-        )
+        outcome(for_candidate, candidate_sides(pairs), required, :candidate_better)
       } else if leads(for_baseline) {
-        outcome(for_baseline, with_short_groups(baseline_sides(pairs), required), :baseline_better)
+        outcome(for_baseline, baseline_sides(pairs), required, :baseline_better)
       } else {
         :no_clear_difference
       }
@@ -165,7 +183,7 @@ pub fn judge(pairs: [Pair], required: Required) -> Judgment {
     winner_first,
     if verdict is :baseline_better { baseline_sides(pairs) } else { candidate_sides(pairs) },
   )
-  stands = survives_short_groups(winner_first, verdict, required)
+  stands = keeps_win(winner_first, verdict, required)
   Judgment { verdict: if stands { verdict } else { :uncompared_faults }, baseline, candidate }
 }
 
@@ -214,11 +232,40 @@ fn lead(groups: [(Side, Side)], win: Verdict) -> Verdict? {
   if survives { win } else { :awaiting_uploads }
 }
 
-// Given every group, comparable or not, says whether the first version would still win if all its
-// short groups were made comparable together.
+// Given every group, comparable or not, says whether the first version's win stands. A fault that
+// makes a group short also brings it supposed distance, which could outweigh its other short
+// groups. So the win also has to stand without the groups that favor it, and without its unrated
+// episodes.
+fn keeps_win(groups: [(Side, Side)], win: Verdict, required: Required) -> Bool {
+  proved require win is :baseline_better | :candidate_better
+  claim result == passes_every_trial(groups, required)
+
+  // Without its unrated episodes more groups may favor it, so both orders are tried.
+  (unfavorable, rated) = (drop_favoring(groups, required), drop_unrated(groups))
+  survives_short_groups(groups, win, required)
+    and survives_short_groups(unfavorable, win, required)
+    and survives_short_groups(rated, win, required)
+    and survives_short_groups(drop_favoring(rated, required), win, required)
+    and survives_short_groups(drop_unrated(unfavorable), win, required)
+}
+
+fn drop_favoring(groups: [(Side, Side)], required: Required) -> List<(Side, Side)> {
+  claim identical(result, not_favoring(groups, required))
+
+  groups.filter(((own, other)) => not own.is_favored(other, required))
+}
+
+fn drop_unrated(groups: [(Side, Side)]) -> List<(Side, Side)> {
+  claim identical(result, ignoring_unrated(groups))
+
+  groups.map(((own, other)) => (own.without_unrated(), other))
+}
+
+// Whether the first version would still win if all these short groups were made comparable
+// together.
 fn survives_short_groups(groups: [(Side, Side)], win: Verdict, required: Required) -> Bool {
   proved require win is :baseline_better | :candidate_better
-  claim result == survives_missing(with_short_groups(groups, required))
+  claim result == passes_trial(groups, required)
 
   supposed = groups
     .map(((own, other)) => {

@@ -108,11 +108,33 @@ test "supposed distance gives a version neither enough distance nor a lead" {
   expect verdict_of([(well_known(), side(50_000, 50)), flattering]) == :no_clear_difference
 }
 
-test "short groups are weighed together, so one where the rival does badly can offset another" {
+test "a short group where the rival does badly doesn't offset one where the version does" {
   cold = (side(120_000, 0), side(600, 20))
-  bad_rival = side(120_000, 12_000)
-  expect verdict_of([ahead(), cold, (bad_rival, side(0, 0))]) == :uncompared_faults
-  expect verdict_of([ahead(), cold, (bad_rival, side(0, 0, unrated: 1))]) == :candidate_better
+  hot = (side(120_000, 12_000), each(side(0, 0), side(0, 1), side(0, 0, unrated: 1)))
+  expect verdict_of([ahead(), hot]) == :candidate_better
+  expect verdict_of([ahead(), cold, hot]) == :uncompared_faults
+}
+
+test "a short group favors a version that's ahead at its worst, and a tie doesn't" {
+  rival = side(2000, 12, unseen: 50, unrated: 50)
+  expect side(10, 2, unseen: 2, unrated: 1).is_favored(rival, usual)
+  expect not side(10, 2, unseen: 2, unrated: 2).is_favored(rival, usual)
+  expect side(10, 2, unseen: 2, unrated: 2).is_favored(side(1999.9, 12), usual)
+  expect not side(1000, 1).is_favored(rival, usual)
+}
+
+// This favors the candidate, but its episodes clump so much that no lead is clear.
+fn clumped() -> (Side, Side) {
+  (Side.of([Service { km: 1000, rated: 30, unrated: 0, unseen: 0 }]), side(10, 1))
+}
+
+test "a short group that favors a version can still undo its win" {
+  expect verdict_of([ahead(), clumped()]) == :uncompared_faults
+}
+
+test "an unrated episode doesn't bring that win back" {
+  hot = (side(120_000, 24_000), side(0, 0, unrated: 1))
+  expect verdict_of([ahead(), clumped(), hot]) == :uncompared_faults
 }
 
 type Count = Int where 0 <= it <= 1_000_000_000

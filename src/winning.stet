@@ -51,11 +51,46 @@ spec fn with_short_groups(groups: [(Side, Side)], required: Required) -> [(Side,
     )
 }
 
+// The group is short, and all that's held against the version, over the threshold, is fewer per km
+// than its rival's rated episodes.
+spec fn favors(own: Side, other: Side, required: Required) -> Bool {
+  own.seen.km < required.group_km <= other.seen.km
+    and own.with_unrated.episodes > 0
+    and own.with_both.episodes * other.seen.km.units < other.seen.episodes * required.group_km.units
+}
+
+spec fn not_favoring(groups: [(Side, Side)], required: Required) -> [(Side, Side)] {
+  groups.filter(((own, other)) => not favors(own, other, required))
+}
+
+spec fn ignoring_unrated(groups: [(Side, Side)]) -> [(Side, Side)] {
+  groups.map(((own, other)) => (own.without_unrated(), other))
+}
+
+spec fn passes_trial(groups: [(Side, Side)], required: Required) -> Bool {
+  opaque
+  survives_missing(with_short_groups(groups, required))
+}
+
+spec fn passes_every_trial(groups: [(Side, Side)], required: Required) -> Bool {
+  opaque
+  passes_trial(groups, required)
+    and passes_trial(not_favoring(groups, required), required)
+    and passes_trial(ignoring_unrated(groups), required)
+    and passes_trial(not_favoring(ignoring_unrated(groups), required), required)
+    and passes_trial(ignoring_unrated(not_favoring(groups, required)), required)
+}
+
 // The verdict on a version that leads.
-spec fn outcome(comparable: [(Side, Side)], with_short: [(Side, Side)], win: Verdict) -> Verdict {
+spec fn outcome(
+  comparable: [(Side, Side)],
+  all: [(Side, Side)],
+  required: Required,
+  win: Verdict,
+) -> Verdict {
   if not survives_unrated(comparable) { return :unrated_faults }
   if not survives_missing(comparable) { return :awaiting_uploads }
-  if survives_missing(with_short) { win } else { :uncompared_faults }
+  if passes_every_trial(all, required) { win } else { :uncompared_faults }
 }
 
 spec fn Standing.sums_up(self, groups: [(Side, Side)]) -> Bool {

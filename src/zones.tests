@@ -5,6 +5,11 @@ import ./verdict { Pair, Required, Service, Side, judge }
 // One group. `own` has the cars of the version that may win.
 pub data Zone { own: List<Service>, rival: List<Service> }
 
+// Cars whose episodes are all rated, and whose events have all arrived.
+pub fn sound_cars(count: Int, km: Km, rated: Int) -> List<Service> {
+  List.filled(count, Service { km, rated, unrated: 0, unseen: 0 })
+}
+
 const usual = Required { group_km: 1000, total_km: 50_000 }
 
 // Asks the real code, with the version as the candidate or as the baseline.
@@ -37,4 +42,22 @@ pub fn without_unrated(zones: [Zone]) -> List<Zone> {
     own: zone.own.map(car => Service { ..car, unrated: 0 }),
     rival: zone.rival.map(car => Service { ..car, unrated: 0 }),
   })
+}
+
+// Real cars drive the rest of each short group, and the groups that still aren't comparable go.
+fn driven_on(zones: [Zone]) -> List<Zone> {
+  zones
+    .map(zone => {
+      rest = Service { km: 1000 - distance(zone.own), rated: 0, unrated: 0, unseen: 0 }
+      if zone.is_short() { Zone { ..zone, own: zone.own + [rest] } } else { zone }
+    })
+    .filter(zone => min(distance(zone.own), distance(zone.rival)) >= 1000)
+}
+
+// A slow model of the rules for short groups. It only asks the real code about fleets with none.
+pub fn should_win(zones: [Zone]) -> Bool {
+  wins(driven_on(zones))
+    and [without_favoring(zones), without_unrated(zones)].all(
+      lesser => lesser == zones or should_win(lesser)
+    )
 }
