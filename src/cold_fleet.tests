@@ -159,3 +159,33 @@ test "nor does that fault undo a win" {
     expect swapped().text_at("verdict") == "baseline_better"
   })
 }
+
+// Event 3 is missing from a car that rolls back as event 4.
+fn roll_back(cars: [Car], seq: Int) { send(cars, [rollback(seq, update_hour + 2, "1.0", 2000)]) }
+
+test "a version isn't called better while every cold car's fault is still in a gap" {
+  with_server(() => {
+    _ = define_component("engine", "acme", ["P1"])
+    _ = mild_cars()
+    cold = cold_cars()
+    roll_back(cold, seq: 4)
+    expect compared().text_at("verdict") == "uncompared_faults"
+    expect swapped().text_at("verdict") == "uncompared_faults"
+    expect client("supplier", "acme").get(path).text_at("verdict") == "uncompared_faults"
+    expect_counts("groups.0.candidate", km: 0, episodes: 0, unrated: 0)
+    expect compared().int_at("groups.0.candidate.possibly_missing") == 60
+
+    strand(cold[..1])
+    expect compared().text_at("verdict") == "uncompared_faults"
+  })
+}
+
+test "a lead survives a gap in one cold car" {
+  with_server(() => {
+    _ = mild_cars()
+    cold = cold_cars()
+    roll_back(cold[..1], seq: 4)
+    roll_back(cold[1..], seq: 3)
+    expect compared().text_at("verdict") == "candidate_better"
+  })
+}
