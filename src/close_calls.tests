@@ -3,7 +3,7 @@
 import random
 import ./mileage { Km }
 import ./verdict { Service }
-import ./zones { Zone, should_win, sound_cars, wins, without_favoring, without_unrated }
+import ./zones { Zone, driven_on, should_win, sound_cars, wins, without_favoring, without_unrated }
 
 fn pick(edit rng: random.Rng, choices: [Int]) -> Int { choices[rng.below(choices.size)] }
 
@@ -42,6 +42,15 @@ test "a winner also wins without the short groups that favor it" (seed: u64, is_
 test "a winner also wins without the unrated episodes" (seed: u64, is_candidate: Bool) {
   for fleet in close_calls(seed) {
     if wins(fleet, is_candidate) { expect wins(without_unrated(fleet), is_candidate) }
+  }
+}
+
+test "a winner still wins when others drive on wherever it has faults, arrived or not" (
+  seed: u64,
+  is_candidate: Bool,
+) {
+  for fleet in close_calls(seed) {
+    if wins(fleet, is_candidate) { expect wins(driven_on(fleet), is_candidate) }
   }
 }
 

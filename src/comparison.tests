@@ -340,8 +340,8 @@ fn fill_short_groups() {
   for group in json.parse(compared().body).at("groups").items() {
     (own, climate) = (group.at("candidate"), group.at("climate").text())
     rest = 1000 - own.at("km").decode<Km>()
-    episodes = own.at("episodes").int() + own.at("unrated_episodes").int()
-    if rest > 0 and episodes > 0 and group.at("baseline").at("km").decode<Km>() >= 1000 {
+    faults = ["episodes", "unrated_episodes", "possibly_missing"].sum(it => own.at(it).int())
+    if rest > 0 and faults > 0 and group.at("baseline").at("km").decode<Km>() >= 1000 {
       _ = add_cars("{climate}-rest", 1, climate, drive("new", 0, km: rest))
     }
   }

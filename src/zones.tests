@@ -28,7 +28,7 @@ fn distance(cars: [Service]) -> Km { cars.sum(car => car.km) }
 fn Zone.held_against(self) -> Int { @own.sum(car => car.rated + car.unrated + car.unseen) }
 
 fn Zone.is_short(self) -> Bool {
-  distance(@own) < 1000 <= distance(@rival) and @own.any(car => car.rated + car.unrated > 0)
+  distance(@own) < 1000 <= distance(@rival) and @held_against() > 0
 }
 
 fn Zone.favors(self) -> Bool {
@@ -45,7 +45,7 @@ pub fn without_unrated(zones: [Zone]) -> List<Zone> {
 }
 
 // Real cars drive the rest of each short group, and the groups that still aren't comparable go.
-fn driven_on(zones: [Zone]) -> List<Zone> {
+pub fn driven_on(zones: [Zone]) -> List<Zone> {
   zones
     .map(zone => {
       rest = Service { km: 1000 - distance(zone.own), rated: 0, unrated: 0, unseen: 0 }
