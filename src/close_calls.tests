@@ -3,7 +3,10 @@
 import random
 import ./mileage { Km }
 import ./verdict { Service }
-import ./zones { Zone, driven_on, should_win, sound_cars, wins, without_favoring, without_unrated }
+import ./zones {
+  Zone, driven_on, should_win, sound_cars, wins, without_favoring, without_suspect_groups,
+  without_unrated,
+}
 
 fn pick(edit rng: random.Rng, choices: [Int]) -> Int { choices[rng.below(choices.size)] }
 
@@ -51,6 +54,17 @@ test "a winner still wins when others drive on wherever it has faults, arrived o
 ) {
   for fleet in close_calls(seed) {
     if wins(fleet, is_candidate) { expect wins(driven_on(fleet), is_candidate) }
+  }
+}
+
+test "a winner also wins if it takes an episode to make a group short" (
+  seed: u64,
+  is_candidate: Bool,
+) {
+  for fleet in close_calls(seed) {
+    if wins(fleet, is_candidate) {
+      expect wins(driven_on(without_suspect_groups(fleet)), is_candidate)
+    }
   }
 }
 

@@ -66,9 +66,10 @@ fn Side.without_unrated(self) -> Side {
 
 fn Side.has_threshold(self, required: Required) -> Bool { @seen.km >= required.group_km }
 
-// Whether this version's own faults may be what keeps the group from being comparable.
+// Whether this version's own faults, arrived or not, may be what keeps the group from being
+// comparable.
 fn Side.is_short(self, other: Side, required: Required) -> Bool {
-  other.has_threshold(required) and not @has_threshold(required) and @with_unrated.episodes > 0
+  other.has_threshold(required) and not @has_threshold(required) and @with_both.episodes > 0
 }
 
 // Whether the group is short, and topping it up gives this version the lower rate even at worst.
@@ -261,9 +262,19 @@ fn drop_unrated(groups: [(Side, Side)]) -> List<(Side, Side)> {
   groups.map(((own, other)) => (own.without_unrated(), other))
 }
 
+// A group that's short only by its missing events may take a win away, but mustn't give one.
+fn survives_short_groups(groups: [(Side, Side)], win: Verdict, required: Required) -> Bool {
+  proved require win is :baseline_better | :candidate_better
+  claim result == passes_both_trials(groups, required)
+
+  known = groups.filter(((own, _)) => own.has_threshold(required) or own.with_unrated.episodes > 0)
+  prove identical(known, driven_or_faulty(groups, required))
+  wins_topped_up(groups, win, required) and wins_topped_up(known, win, required)
+}
+
 // Whether the first version would still win if all these short groups were made comparable
 // together.
-fn survives_short_groups(groups: [(Side, Side)], win: Verdict, required: Required) -> Bool {
+fn wins_topped_up(groups: [(Side, Side)], win: Verdict, required: Required) -> Bool {
   proved require win is :baseline_better | :candidate_better
   claim result == passes_trial(groups, required)
 

@@ -95,11 +95,12 @@ test "the group threshold is the one that's set" {
   expect verdict_of([ahead(), (side(3000, 0), side(2000, 200))], required) == expected
 }
 
-test "missing events count in a short group, but don't make one" {
+test "missing events count in a short group, and are enough to make one" {
   cold = side(120_000, 0)
   expect verdict_of([ahead(), (cold, side(0, 0, unrated: 1))]) == :candidate_better
   expect verdict_of([ahead(), (cold, side(0, 0, unseen: 59, unrated: 1))]) == :uncompared_faults
-  expect verdict_of([ahead(), (cold, side(0, 0, unseen: 60))]) == :candidate_better
+  expect verdict_of([ahead(), (cold, side(0, 0, unseen: 60))]) == :uncompared_faults
+  expect verdict_of([ahead(), (cold, side(0, 0, unseen: 1))]) == :candidate_better
 }
 
 test "supposed distance gives a version neither enough distance nor a lead" {
@@ -132,8 +133,8 @@ test "a short group that favors a version can still undo its win" {
   expect verdict_of([ahead(), clumped()]) == :uncompared_faults
 }
 
-test "an unrated episode doesn't bring that win back" {
-  hot = (side(120_000, 24_000), side(0, 0, unrated: 1))
+test "neither an unrated episode nor a missing event brings that win back" {
+  hot = (side(120_000, 24_000), each(side(0, 0, unrated: 1), side(0, 0, unseen: 1)))
   expect verdict_of([ahead(), clumped(), hot]) == :uncompared_faults
 }
 

@@ -43,7 +43,7 @@ spec fn survives_missing(groups: [(Side, Side)]) -> Bool {
 spec fn with_short_groups(groups: [(Side, Side)], required: Required) -> [(Side, Side)] {
   groups
     .map(((own, other)) => {
-      is_short = own.seen.km < required.group_km <= other.seen.km and own.with_unrated.episodes > 0
+      is_short = own.seen.km < required.group_km <= other.seen.km and own.with_both.episodes > 0
       (if is_short { own.topped_up(required) } else { own }, other)
     })
     .filter(
@@ -55,7 +55,7 @@ spec fn with_short_groups(groups: [(Side, Side)], required: Required) -> [(Side,
 // than its rival's rated episodes.
 spec fn favors(own: Side, other: Side, required: Required) -> Bool {
   own.seen.km < required.group_km <= other.seen.km
-    and own.with_unrated.episodes > 0
+    and own.with_both.episodes > 0
     and own.with_both.episodes * other.seen.km.units < other.seen.episodes * required.group_km.units
 }
 
@@ -67,18 +67,28 @@ spec fn ignoring_unrated(groups: [(Side, Side)]) -> [(Side, Side)] {
   groups.map(((own, other)) => (own.without_unrated(), other))
 }
 
+spec fn driven_or_faulty(groups: [(Side, Side)], required: Required) -> [(Side, Side)] {
+  groups.filter(((own, _)) => own.seen.km >= required.group_km or own.with_unrated.episodes > 0)
+}
+
+// Every real list is within the size that this tests, but a proof's needn't be.
 spec fn passes_trial(groups: [(Side, Side)], required: Required) -> Bool {
   opaque
-  survives_missing(with_short_groups(groups, required))
+  groups.size <= Size.max_items() and survives_missing(with_short_groups(groups, required))
+}
+
+spec fn passes_both_trials(groups: [(Side, Side)], required: Required) -> Bool {
+  opaque
+  passes_trial(groups, required) and passes_trial(driven_or_faulty(groups, required), required)
 }
 
 spec fn passes_every_trial(groups: [(Side, Side)], required: Required) -> Bool {
   opaque
-  passes_trial(groups, required)
-    and passes_trial(not_favoring(groups, required), required)
-    and passes_trial(ignoring_unrated(groups), required)
-    and passes_trial(not_favoring(ignoring_unrated(groups), required), required)
-    and passes_trial(ignoring_unrated(not_favoring(groups, required)), required)
+  passes_both_trials(groups, required)
+    and passes_both_trials(not_favoring(groups, required), required)
+    and passes_both_trials(ignoring_unrated(groups), required)
+    and passes_both_trials(not_favoring(ignoring_unrated(groups), required), required)
+    and passes_both_trials(ignoring_unrated(not_favoring(groups, required)), required)
 }
 
 // The verdict on a version that leads.

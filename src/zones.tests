@@ -44,6 +44,11 @@ pub fn without_unrated(zones: [Zone]) -> List<Zone> {
   })
 }
 
+// Leaves out the groups that are short only by their missing events.
+pub fn without_suspect_groups(zones: [Zone]) -> List<Zone> {
+  zones.filter(zone => not zone.is_short() or zone.own.any(car => car.rated + car.unrated > 0))
+}
+
 // Real cars drive the rest of each short group, and the groups that still aren't comparable go.
 pub fn driven_on(zones: [Zone]) -> List<Zone> {
   zones
@@ -57,7 +62,7 @@ pub fn driven_on(zones: [Zone]) -> List<Zone> {
 // A slow model of the rules for short groups. It only asks the real code about fleets with none.
 pub fn should_win(zones: [Zone]) -> Bool {
   wins(driven_on(zones))
-    and [without_favoring(zones), without_unrated(zones)].all(
+    and [without_favoring(zones), without_unrated(zones), without_suspect_groups(zones)].all(
       lesser => lesser == zones or should_win(lesser)
     )
 }
