@@ -1,7 +1,6 @@
 # Notes
 
 ## Open questions
-- **Should one car be able to supply a verdict's distance?** It can. A wrong reading counts if it averages under 300 km/h and the next different one doesn't contradict it, as when it's the car's first or latest, or the odometer counts on from too high a figure. So a car that's silent for a week can still supply 50,000 km that nobody drove, against rule 9. The alternative is a limit on what one car or one stretch adds, which needs a number.
 - **Should a gap count against a version that it may hide the install of?** It doesn't, since nothing names that version. If 60 cars install 2.0, fault and roll back, and only the installs are late, 2.0 wins until they arrive and then loses, against rule 4. The alternative is to count every gap in a group against whichever version leads, and then an event that's lost for good would hold up all later versions.
 - **May the time of another code's fault affect a supplier's reply?** It can, since a gap goes after the latest event that's numbered before it, of whatever kind. That can leave the supplier's own old fault with no version until the gap is filled. Rule 6 is read as treating an event's time like its `km` and its number.
 - **Should the fleet have a limit on distinct codes?** Only each vehicle has one. If 60 cars each fill their quota with long codes of their own, the whole fault list gets 507 from then on, and has to be narrowed to a component or a code. The alternative is to refuse codes that no component has, which would lose real faults.
@@ -9,15 +8,15 @@
 ## Rules that must always hold
 1. A fault belongs to the version that was installed when it happened, whenever it was uploaded.
 2. Every kilometer is assigned to one version or marked uncertain. None is lost, and none is counted twice.
-3. No version is called better until both have enough distance in comparable groups.
+3. No version is called better unless each has enough distance in comparable groups, with no vehicle counting for more than `MAX_VEHICLE_KM`.
 4. A version never looks better because its faults are late, or because easier cars got it first.
 5. No version is called better because faults that it's known to have had were left out.
 6. A supplier sees only the codes of its own components, and nothing in its comparison depends on faults in other codes.
 7. An upload that was acknowledged is never lost, changed or counted twice, and only the vehicle itself adds to its log.
 8. No version is called better because its faults stopped its cars short of a group's threshold, where the other version has reached it.
-9. Distance that nobody drove never makes a winner.
+9. Distance that's supposed, or that the car's readings contradict, never makes a winner.
 10. A short group that favors a version never rescues its win, and unrated episodes never make a winner.
-11. The conditions on short groups only take wins away. A winner wins in the comparable groups alone, and with just the short groups in which it has an episode.
+11. The limit on a vehicle and the conditions on short groups only take wins away. A winner wins in the comparable groups alone, and with just the short groups in which it has an episode.
 
 ## Other rules
 - A group of model and climate is comparable once each version has 1,000 km in it, and a verdict needs 50,000 km of each version in such groups. Both are settings.

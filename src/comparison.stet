@@ -122,6 +122,7 @@ fn pairs_of(take cohorts: Cohorts) -> List<(Group, Pair)> {
 pub data VersionReply {
   version: Version,
   km: Km,
+  counted_km: Km,  // toward the required total
   episodes: Int,
   unrated_episodes: Int,
   per_1000_km: Rate?,
@@ -133,6 +134,7 @@ fn VersionReply.of(version: Version, standing: Standing) -> VersionReply {
   VersionReply {
     version,
     km: standing.km,
+    counted_km: standing.counted_km,
     episodes: standing.episodes,
     unrated_episodes: standing.unrated,
     per_1000_km: standing.rate,
@@ -174,6 +176,8 @@ fn Comparison.of(wanted: Wanted, pairs: [(Group, Pair)], required: Required) -> 
   claim result.verdict == judged.verdict
   claim result.baseline.version == wanted.baseline and result.candidate.version == wanted.candidate
   claim result.baseline.km == judged.baseline.km and result.candidate.km == judged.candidate.km
+  claim result.baseline.counted_km == judged.baseline.counted_km
+  claim result.candidate.counted_km == judged.candidate.counted_km
   claim identical(result.baseline.per_1000_km, judged.baseline.rate)
   claim identical(result.candidate.per_1000_km, judged.candidate.rate)
 

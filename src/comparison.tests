@@ -1,13 +1,19 @@
 import json
 import server/scenarios { Reply, kill, start }
+import ./main
 import ./mileage { Km }
 import ./scenes {
-  Car, admin, client, define_component, fault, install, reading, register, send, vehicle,
-  with_server,
+  Car, admin, admin_setting, client, define_component, fault, install, reading, register, send,
+  vehicle,
 }
 import ./zones { Zone, should_win, sound_cars }
 
 with scenarios
+
+// A few cars stand for a whole fleet here, so each may count for any distance.
+fn with_server(scene: fn()) {
+  scenarios.run(main.main, settings: [admin_setting, "MAX_VEHICLE_KM=10000000"], scene)
+}
 
 // A log of one stretch on one version, with an episode on each of the first days.
 fn drive(version: Str, episodes: Int, code: Str = "P1", km: Km = 10_000) -> List<Text> {

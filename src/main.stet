@@ -36,6 +36,7 @@ fn required_distance() -> Required {
   Required {
     group_km: Km(settings.int("MIN_GROUP_KM", 1, 1_000_000_000_000) else 1000),
     total_km: Km(settings.int("MIN_TOTAL_KM", 1, 1_000_000_000_000) else 50_000),
+    max_vehicle_km: Km(settings.int("MAX_VEHICLE_KM", 1, 1_000_000_000_000) else 5000),
   }
 }
 

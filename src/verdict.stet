@@ -8,8 +8,9 @@ import ./rates { Exposure, Rate, Sample, adjusted_rate }
 pub type Threshold = Km where it > 0
 
 // Each version needs `group_km` in a group for it to be comparable, and `total_km` in all of the
-// comparable groups for there to be a verdict.
-pub data Required is Json { group_km: Threshold, total_km: Threshold }
+// comparable groups for there to be a verdict. A vehicle counts toward that total for at most
+// `max_vehicle_km` on each version.
+pub data Required is Json { group_km: Threshold, total_km: Threshold, max_vehicle_km: Threshold }
 
 // What one vehicle did on one version.
 pub data Service { km: Km, rated: Int, unrated: Int, unseen: Int }
@@ -64,6 +65,10 @@ fn Side.without_unrated(self) -> Side {
   }
 }
 
+fn Side.counted_km(self, required: Required) -> Km {
+  @vehicles.sum(it => min(it.km, required.max_vehicle_km))
+}
+
 fn Side.has_threshold(self, required: Required) -> Bool { @seen.km >= required.group_km }
 
 // Whether this version's own faults, arrived or not, may be what keeps the group from being
@@ -108,7 +113,7 @@ pub type Verdict =
   | candidate_better
 
 // A version's totals in the comparable groups. It has no rate if there are none.
-pub data Standing { km: Km, episodes: Int, unrated: Int, rate: Rate? }
+pub data Standing { km: Km, counted_km: Km, episodes: Int, unrated: Int, rate: Rate? }
 
 pub data Judgment { verdict: Verdict, baseline: Standing, candidate: Standing }
 
@@ -122,8 +127,8 @@ spec fn matched(pairs: [Pair], required: Required) -> [Pair] {
 }
 
 spec fn has_enough_distance(pairs: [Pair], required: Required) -> Bool {
-  matched(pairs, required).sum(pair => pair.baseline.seen.km) >= required.total_km
-    and matched(pairs, required).sum(pair => pair.candidate.seen.km) >= required.total_km
+  countable_km(baseline_sides(matched(pairs, required)), required) >= required.total_km
+    and countable_km(candidate_sides(matched(pairs, required)), required) >= required.total_km
 }
 
 pub fn judge(pairs: [Pair], required: Required) -> Judgment {
@@ -133,6 +138,12 @@ pub fn judge(pairs: [Pair], required: Required) -> Judgment {
   claim if result.verdict is :baseline_better | :candidate_better {
     pairs.sum(pair => pair.baseline.seen.km) >= required.total_km
       and pairs.sum(pair => pair.candidate.seen.km) >= required.total_km
+  }
+
+  // Nor does one that too few vehicles have run, whatever their odometers say.
+  claim if result.verdict is :baseline_better | :candidate_better {
+    has_enough_vehicles(baseline_sides(matched(pairs, required)), required)
+      and has_enough_vehicles(candidate_sides(matched(pairs, required)), required)
   }
 
   // Nor does one that was never driven in the same kind of car and climate as the other.
@@ -157,17 +168,19 @@ pub fn judge(pairs: [Pair], required: Required) -> Judgment {
 
   // The totals and the rates are those of the comparable groups, with no supposed distance.
   claim result.baseline.sums_up(for_baseline) and result.candidate.sums_up(for_candidate)
+  claim result.baseline.counted_km == countable_km(for_baseline, required)
+  claim result.candidate.counted_km == countable_km(for_candidate, required)
 
   comparable = pairs.filter(pair => pair.is_comparable(required))
   prove identical(comparable, matched(pairs, required))
   baseline_first = comparable.map(pair => (pair.baseline, pair.candidate))
   candidate_first = comparable.map(pair => (pair.candidate, pair.baseline))
   prove identical(baseline_first, for_baseline) and identical(candidate_first, for_candidate)
-  baseline = standing(baseline_first)
-  candidate = standing(candidate_first)
-  prove (min(baseline.km, candidate.km) >= required.total_km)
+  baseline = standing(baseline_first, required)
+  candidate = standing(candidate_first, required)
+  prove (min(baseline.counted_km, candidate.counted_km) >= required.total_km)
     == has_enough_distance(pairs, required)
-  if min(baseline.km, candidate.km) < required.total_km {
+  if min(baseline.counted_km, candidate.counted_km) < required.total_km {
     return Judgment { verdict: :not_enough_distance, baseline, candidate }
   }
 
@@ -189,13 +202,18 @@ pub fn judge(pairs: [Pair], required: Required) -> Judgment {
 }
 
 // These are about the first version of each group's two.
-fn standing(groups: [(Side, Side)]) -> Standing {
+fn standing(groups: [(Side, Side)], required: Required) -> Standing {
   claim result.sums_up(groups)
   claim result.km == groups.sum(((own, _)) => own.seen.km)
+  claim result.counted_km == countable_km(groups, required)
+  claim result.counted_km <= result.km
+  claim if result.counted_km >= required.total_km { has_enough_vehicles(groups, required) }
 
+  proof count_is_limited(groups, required)
   seen = groups.map(((own, other)) => (own.seen, other.seen))
   Standing {
     km: groups.sum(((own, _)) => own.seen.km),
+    counted_km: groups.sum(((own, _)) => own.counted_km(required)),
     episodes: groups.sum(((own, _)) => own.seen.episodes),
     unrated: groups.sum(((own, _)) => own.unrated()),
     rate: if groups.is_empty() { none } else { adjusted_rate(seen) },

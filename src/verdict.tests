@@ -1,4 +1,5 @@
-const usual = Required { group_km: 1000, total_km: 50_000 }
+// Two vehicles stand for a whole fleet here, so each may count for any distance.
+const usual = Required { group_km: 1000, total_km: 50_000, max_vehicle_km: 1_000_000_000_000 }
 
 // Two vehicles share it all evenly, so the episodes count as independent.
 fn side(km: Km, episodes: Int, unseen: Int = 0, unrated: Int = 0) -> Side {
@@ -36,6 +37,13 @@ test "distance counts only in a group where both versions have enough" {
   shared = (well_known(), side(40_000, 0))
   expect verdict_of([shared, (side(999.9, 1), side(500_000, 0))]) == :not_enough_distance
   expect verdict_of([shared, (side(1000, 1), side(500_000, 0))]) == :candidate_better
+}
+
+test "the limit on a vehicle applies to each version's total, and not to a group's threshold" {
+  required = Required { group_km: 1000, total_km: 1600, max_vehicle_km: 400 }
+  groups = [(side(1000, 50), side(1000, 0)), (side(9000, 450), side(2000, 0))]
+  expect verdict_of(groups, required) == :candidate_better
+  expect verdict_of(groups, Required { ..required, total_km: 1600.1 }) == :not_enough_distance
 }
 
 test "a difference that could be chance isn't called" {
@@ -174,6 +182,19 @@ test "groups that aren't comparable only ever take a win away" (drawn: List<(Dra
   } else {
     expect judgment.verdict == without.verdict
   }
+}
+
+type Limit = Km where 1 <= it <= 1_000_000_000_000
+
+test "the limit on a vehicle changes no rate, and only ever withholds a verdict" (
+  drawn: List<(Drawn, Drawn)>,
+  limit: Limit,
+) {
+  pairs = drawn.map(((a, b)) => Pair { baseline: a.side(), candidate: b.side() })
+  (limited, full) = (judge(pairs, Required { ..usual, max_vehicle_km: limit }), judge(pairs, usual))
+  expect limited.verdict == full.verdict or limited.verdict == :not_enough_distance
+  expect Standing { ..limited.baseline, counted_km: full.baseline.counted_km } == full.baseline
+  expect Standing { ..limited.candidate, counted_km: full.candidate.counted_km } == full.candidate
 }
 
 type Multiple = Int where 0 <= it <= 1000

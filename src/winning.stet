@@ -10,6 +10,14 @@ spec fn baseline_sides(pairs: [Pair]) -> [(Side, Side)] {
   pairs.map(pair => (pair.baseline, pair.candidate))
 }
 
+spec fn countable_km(groups: [(Side, Side)], required: Required) -> Km {
+  groups.sum(((own, _)) => own.vehicles.sum(it => min(it.km, required.max_vehicle_km)))
+}
+
+spec fn has_enough_vehicles(groups: [(Side, Side)], required: Required) -> Bool {
+  required.max_vehicle_km * groups.sum(((own, _)) => own.vehicles.size) >= required.total_km
+}
+
 // The version's rate is clearly below its rival's, with the episodes in `counted` against it, and
 // only rated ones against the rival. Just those in `known` affect the rival's interval.
 spec fn is_ahead(
@@ -158,4 +166,16 @@ proof fn leader_beats_rival(
   )
   prove rival.rate is some(rate) and rate.estimate.abs() > 0.0
   prove any (own, _) in swapped.map(((own, other)) => (own.seen, other.seen)) { own.episodes != 0 }
+}
+
+proof fn count_is_limited(groups: [(Side, Side)], required: Required) {
+  claim countable_km(groups, required)
+    <= required.max_vehicle_km * groups.sum(((own, _)) => own.vehicles.size)
+
+  if groups.size > 0 {
+    count_is_limited(groups[..groups.size - 1], required)
+    last = groups[groups.size - 1].0
+    prove last.vehicles.sum(it => min(it.km, required.max_vehicle_km))
+      <= required.max_vehicle_km * last.vehicles.size
+  }
 }

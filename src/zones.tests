@@ -10,7 +10,8 @@ pub fn sound_cars(count: Int, km: Km, rated: Int) -> List<Service> {
   List.filled(count, Service { km, rated, unrated: 0, unseen: 0 })
 }
 
-const usual = Required { group_km: 1000, total_km: 50_000 }
+// A few cars stand for a whole fleet here, so each may count for any distance.
+const usual = Required { group_km: 1000, total_km: 50_000, max_vehicle_km: 10_000_000 }
 
 // Asks the real code, with the version as the candidate or as the baseline.
 pub fn wins(zones: [Zone], is_candidate: Bool = true) -> Bool {
