@@ -1,8 +1,8 @@
 // Brings saved ledgers up to date, after a change to how events are counted.
 import server/rules
-import ./ledger { counting_edition }
+import ./ledger { Ledger, counting_edition }
 import ./names { Vin }
-import ./state { State, database }
+import ./state { State, are_filed_by_number, database, saved_log }
 
 // This runs before the server takes requests. If it's cut short, the next start does it again.
 pub fn update_ledgers() {
@@ -16,6 +16,16 @@ pub fn update_ledgers() {
 
 fn update_ledger(edit state: State, vin: Vin) {
   claim if (old state).totals_match_logs() { state.totals_match_logs() }
+
+  // Whatever an older build saved, it now equals the total of the log. Only its maps' order may
+  // differ.
+  claim if succeeds
+      and are_filed_by_number(state.events)
+      and (old state).ledgers.row(vin) is not none {
+    any total: Ledger {
+      total.is_total_of(saved_log(state.events, vin)) and state.ledgers.row(vin) == some(total)
+    }
+  }
 
   saved = state.ledgers.get(vin) else return
   recounted = state.recounted(vin)
