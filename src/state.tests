@@ -30,6 +30,27 @@ test "a change with no caller may only alter a ledger until the recount is over"
   expect not allows(before, with_fault("P1"), "")
 }
 
+// V1 has this log, and a ledger that counts another. A recount is due.
+fn miscounted(log: [Event], counted: [Event]) -> State {
+  var state = State {}
+  for event in log { state.events.insert(("V1", event.seq), event) }
+  state.ledgers.insert("V1", Ledger.of(counted))
+  state
+}
+
+fn may_recount(before: State, vin: Vin, totals: Ledger) -> Bool {
+  var after = copy before
+  after.ledgers.put(vin, totals)
+  allows(before, after, "")
+}
+
+test "a recount may write the total of a car's log, but not empty totals" {
+  log = [event(1, 0, :install("a"), 0), event(2, 5, :odometer, 70)]
+  before = miscounted(log, counted: log[..1])
+  expect may_recount(before, "V1", Ledger.of(log))
+  expect not may_recount(before, "V1", Ledger.of([]))
+}
+
 test "not even its vehicle changes or removes an event" {
   expect not allows(with_fault("P1"), with_fault("P2"), "vehicle:V1")
   expect not allows(with_fault("P1"), State {}, "vehicle:V1")
