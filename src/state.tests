@@ -51,6 +51,30 @@ test "a recount may write the total of a car's log, but not empty totals" {
   expect not may_recount(before, "V1", Ledger.of([]))
 }
 
+type DrawnLog = List<Event> where it.size <= 8
+
+fn with_distinct_numbers(events: [Event]) -> List<Event> {
+  Map.of(events, it => (it.seq, it)).values()
+}
+
+test "whatever a recount writes, it's allowed just if it's the total of that car's log" (
+  drawn: DrawnLog,
+  other: DrawnLog,
+) {
+  log = with_distinct_numbers(drawn)
+  before = miscounted(log, counted: [event(1, 0, :install("miscounted"), 7)])
+  for events in [log, log.filter(it => it.kind is not :fault(_)), with_distinct_numbers(other)] {
+    totals = Ledger.of(events)
+    is_unchanged = totals == before.ledger("V1")
+    expect may_recount(before, "V1", totals) == (totals == Ledger.of(log) or is_unchanged)
+    expect may_recount(before, "V2", totals) == events.is_empty()
+  }
+
+  var emptied = copy before
+  _ = emptied.ledgers.remove("V1")
+  expect not allows(before, emptied, "")
+}
+
 test "not even its vehicle changes or removes an event" {
   expect not allows(with_fault("P1"), with_fault("P2"), "vehicle:V1")
   expect not allows(with_fault("P1"), State {}, "vehicle:V1")
