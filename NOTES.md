@@ -17,6 +17,7 @@
 9. Distance that's supposed, or that the car's readings contradict, never makes a winner.
 10. A short group that favors a version never rescues its win, and unrated episodes never make a winner.
 11. The limit on a vehicle and the conditions on short groups only take wins away. A winner wins in the comparable groups alone, and with just the short groups in which it has an episode.
+12. After a recount, each vehicle's saved totals are those of its saved log. A change with no caller may write no others.
 
 ## Other rules
 - A group of model and climate is comparable once each version has 1,000 km in it, and a verdict needs 50,000 km of each version in such groups. Both are settings.

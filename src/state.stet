@@ -79,6 +79,14 @@ pub State is saved_state.Stored {
       or ledgers.all_changes(before.ledgers, (vin, _, _) => access.is_vehicle(tx.user_id, vin))
     tx.guard_rule("only a vehicle or a recount changes its ledger", counted_by_vehicle)
 
+    if is_recount {
+      counted_from_log = ledgers.all_changes(
+        before.ledgers,
+        (vin, _, totals) => totals == some(after.recounted(vin)),
+      )
+      tx.guard_rule("a recount writes only the total of the vehicle's log", counted_from_log)
+    }
+
     if not tx.skips_proof {
       proved require if before.totals_match_logs() { after.totals_match_logs() }
     }
