@@ -1,15 +1,13 @@
 # Notes
 
 ## Open questions
-- **Should a gap count against a version that it may hide the install of?** It doesn't, since nothing names that version. If 60 cars install 2.0, fault and roll back, and only the installs are late, 2.0 wins until they arrive and then loses, against rule 4. The alternative is to count every gap in a group against whichever version leads, and then an event that's lost for good would hold up all later versions.
-- **May the time of another code's fault affect a supplier's reply?** It can, since a gap goes after the latest event that's numbered before it, of whatever kind. That can leave the supplier's own old fault with no version until the gap is filled. Rule 6 is read as treating an event's time like its `km` and its number.
-- **Should the fleet have a limit on distinct codes?** Only each vehicle has one. If 60 cars each fill their quota with long codes of their own, the whole fault list gets 507 from then on, and has to be narrowed to a component or a code. The alternative is to refuse codes that no component has, which would lose real faults.
+- **May one favoring group bring back a win that another took away?** It can, by a rated episode. A favoring group whose episodes all come from a car or two can widen the intervals enough for `uncompared_faults`, and a first rated episode in a second one can then restore the win. The version also wins with neither, so rule 10 is read as being about the favoring groups together, as the conditions in README.md are. The alternatives are to try every subset of them, which is too slow, or to leave them out of every trial, which would give some versions a win that they lack today.
 
 ## Rules that must always hold
 1. A fault belongs to the version that was installed when it happened, whenever it was uploaded.
 2. Every kilometer is assigned to one version or marked uncertain. None is lost, and none is counted twice.
 3. No version is called better unless each has enough distance in comparable groups, with no vehicle counting for more than `MAX_VEHICLE_KM`.
-4. A version never looks better because its faults are late, or because easier cars got it first.
+4. A version never looks better because its faults are late, or because easier cars got it first. But a gap doesn't count against a version whose install it may hide. So a version can win while its installs are late, and its faults are then listed with no version.
 5. No version is called better because faults that it's known to have had were left out.
 6. A supplier sees only the codes of its own components, and nothing in its comparison depends on faults in other codes.
 7. An upload that was acknowledged is never lost, changed or counted twice, and only the vehicle itself adds to its log.
@@ -20,7 +18,6 @@
 12. After a recount, each vehicle's saved totals are those of its saved log. A change with no caller may write no others.
 
 ## Other rules
-- A group of model and climate is comparable once each version has 1,000 km in it, and a verdict needs 50,000 km of each version in such groups. Both are settings.
 - A group where the other version lacks the threshold has no rate to compare with, so a version's faults there hold nothing up. Rule 5 doesn't reach them.
 - A win that wouldn't survive its short groups is `uncompared_faults`, even if it's the missing events in them that undo it.
 - An episode is the reports of one code by one vehicle in the 24 hours from the first of them, on one version. Later reports don't extend it.
@@ -42,5 +39,5 @@
 - Versions aren't registered, so comparing an unknown one gives `not_enough_distance`.
 - A code belongs to at most one component. No supplier sees a code that has none.
 - A component's whole history goes to its current supplier. Asking for another's component or code gets the same 404 as for one that doesn't exist.
-- The `km` and the number of any fault event count for every reader alike. Only the fault itself is hidden from other suppliers, and that's what rule 6 is about.
+- The `km`, the time and the number of any fault event count for every reader alike. Only the fault itself is hidden from other suppliers, and that's what rule 6 is about.
 - A supplier's comparison shows each group's distance and missing events, which aren't about any one code. The episodes that it adds to `possibly_missing` are only those of its own codes.

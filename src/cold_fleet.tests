@@ -189,3 +189,20 @@ test "a lead survives a gap in one cold car" {
     expect compared().text_at("verdict") == "candidate_better"
   })
 }
+
+test "a version wins while its installs are late, and its faults have no version until then" {
+  with_server(() => {
+    _ = mild_cars()
+    cold = List.filled_by(60, i => vehicle("C{i}", climate: "cold"))
+    send(cold, [
+      install(1, -60 * 24, "1.0", 0),
+      reading(2, update_hour, 2000),
+      fault(4, update_hour + 1, "P2"),
+    ])
+    expect compared().text_at("verdict") == "candidate_better"
+    expect admin().get("/faults?code=P2").json_at("faults.0.version") == "null"
+
+    send(cold, [install(3, update_hour, "2.0", 2000)])
+    expect compared().text_at("verdict") == "uncompared_faults"
+  })
+}
