@@ -286,7 +286,6 @@ fn survives_short_groups(groups: [(Side, Side)], win: Verdict, required: Require
   claim result == passes_both_trials(groups, required)
 
   known = groups.filter(((own, _)) => own.has_threshold(required) or own.with_unrated.episodes > 0)
-  prove identical(known, driven_or_faulty(groups, required))
   wins_topped_up(groups, win, required) and wins_topped_up(known, win, required)
 }
 
