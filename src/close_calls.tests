@@ -71,3 +71,19 @@ test "a winner also wins if it takes an episode to make a group short" (
 test "a version wins just when the slow model says so" (seed: u64, is_candidate: Bool) {
   for fleet in close_calls(seed) { expect wins(fleet, is_candidate) == should_win(fleet) }
 }
+
+// It would lose without the first short group and its unrated episodes, which no rule asks.
+test "a group that's short only by missing events still counts when unrated episodes are ignored" {
+  hot = sound_cars(10, 2000, 95)
+  fleet = [
+    Zone { own: sound_cars(2, 50_000, 0), rival: sound_cars(2, 100_000, 21) },
+    Zone { own: [Service { km: 490, rated: 0, unrated: 0, unseen: 3 }], rival: hot },
+    Zone {
+      own: [Service { km: 30, rated: 0, unrated: 1, unseen: 3 }],
+      rival: sound_cars(1, 1000, 30),
+    },
+    Zone { own: [Service { km: 490, rated: 0, unrated: 3, unseen: 0 }], rival: hot },
+  ]
+
+  expect wins(fleet) and should_win(fleet)
+}

@@ -63,7 +63,6 @@ pub fn driven_on(zones: [Zone]) -> List<Zone> {
 // A slow model of the rules for short groups. It only asks the real code about fleets with none.
 pub fn should_win(zones: [Zone]) -> Bool {
   wins(driven_on(zones))
-    and [without_favoring(zones), without_unrated(zones), without_suspect_groups(zones)].all(
-      lesser => lesser == zones or should_win(lesser)
-    )
+    and wins(driven_on(without_suspect_groups(zones)))
+    and [without_favoring(zones), without_unrated(zones)].all(it => it == zones or should_win(it))
 }
