@@ -1,24 +1,26 @@
 # Notes
 
 ## Open questions
-- **May one favoring group bring back a win that another took away?** It can, by a rated episode. A favoring group whose episodes all come from a car or two can widen the intervals enough for `uncompared_faults`, and a first rated episode in a second one can then restore the win. The version also wins with neither, so rule 10 is read as being about the favoring groups together, as the conditions in README.md are. The alternatives are to try every subset of them, which is too slow, or to leave them out of every trial, which would give some versions a win that they lack today.
+- **Should another code's fault end a gap's months?** A gap touches the months through that of the next event, and that may be a fault that a supplier can't see. So that fault's time can change which months show a supplier `possibly_missing`, and with that its verdict. Rule 6 is read as it was before, since a fault's time and reading already count for every reader alike. The alternative is to give each reader its own gaps and distances.
 
 ## Rules that must always hold
 1. A fault belongs to the version that was installed when it happened, whenever it was uploaded.
 2. Every kilometer is assigned to one version or marked uncertain. None is lost, and none is counted twice.
-3. No version is called better unless each has enough distance in comparable groups, with no vehicle counting for more than `MAX_VEHICLE_KM`.
+3. No version is called better unless each has enough distance in comparable groups, with no vehicle counting for more than `MAX_VEHICLE_KM`, however many months it drove.
 4. A version never looks better because its faults are late, or because easier cars got it first. But a gap doesn't count against a version whose install it may hide. So a version can win while its installs are late, and its faults are then listed with no version.
 5. No version is called better because faults that it's known to have had were left out.
-6. A supplier sees only the codes of its own components, and nothing in its comparison depends on faults in other codes.
+6. A supplier sees only the codes of its own components, and nothing in its replies depends on faults in other codes, with or without a period or matching.
 7. An upload that was acknowledged is never lost, changed or counted twice, and only the vehicle itself adds to its log.
 8. No version is called better because its faults stopped its cars short of a group's threshold, where the other version has reached it.
 9. Distance that's supposed, or that the car's readings contradict, never makes a winner.
-10. A short group that favors a version never rescues its win, and unrated episodes never make a winner.
+10. The short groups that favor a version never rescue its win: it also wins with all of them left out together, though they aren't left out one at a time. Unrated episodes never make a winner.
 11. The limit on a vehicle and the conditions on short groups only take wins away. A winner wins in the comparable groups alone, and with just the short groups in which it has an episode.
 12. After a recount, each vehicle's saved totals are those of its saved log. A change with no caller may write no others.
+13. A version's distance and episodes in each month add up exactly to its totals, however late or out of order the uploads came. A period that covers everything gives the same figures and verdict as none.
+14. With matching, a month enters the shown rates and `counted_km` only where both versions have the group threshold in it. Other months can only take a win away.
 
 ## Other rules
-- A group where the other version lacks the threshold has no rate to compare with, so a version's faults there hold nothing up. Rule 5 doesn't reach them.
+- A group where the other version lacks the threshold has no rate to compare with, so a version's faults there hold nothing up, unless it's a month that can join an earlier one. Rule 5 doesn't reach them, nor faults outside the period that was asked for.
 - A win that wouldn't survive its short groups is `uncompared_faults`, even if it's the missing events in them that undo it.
 - An episode is the reports of one code by one vehicle in the 24 hours from the first of them, on one version. Later reports don't extend it.
 - Vehicles number their events. Each missing number may be a fault of the last version that was named before its gap, up to ten for a gap.
@@ -41,3 +43,7 @@
 - A component's whole history goes to its current supplier. Asking for another's component or code gets the same 404 as for one that doesn't exist.
 - The `km`, the time and the number of any fault event count for every reader alike. Only the fault itself is hidden from other suppliers, and that's what rule 6 is about.
 - A supplier's comparison shows each group's distance and missing events, which aren't about any one code. The episodes that it adds to `possibly_missing` are only those of its own codes.
+- An empty `first_month`, `last_month` or `match` gets 400, though an empty `code` or `component` is ignored. `GET /faults` ignores `match`.
+- With a period and no matching, a group whose figures are all zero is listed only if the period covers every month that one of its cars has on a version.
+- A gap with no event after it in time touches one month, until a later event arrives.
+- Months don't count toward a vehicle's quota.
