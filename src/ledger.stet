@@ -10,7 +10,7 @@ import ./names { Code, Version }
 import ./timeline { Frontier, Gap, Step, is_timeline }
 
 // Add 1 to this whenever events are counted differently, so that saved ledgers are counted again.
-pub const counting_edition = 4
+pub const counting_edition = 5
 
 pub type Ledger {
   pub readonly mileage: Mileage = Mileage(),
@@ -71,7 +71,8 @@ pub fn Ledger.of(events: [Event]) -> Ledger {
 }
 
 // Counts what makes a ledger grow: its gaps, its versions, its pairs of version and code, and the
-// readings that its odometer has yet to regain.
+// readings that its odometer has yet to regain. Months aren't counted, since each takes a few
+// bytes, and the calendar and the limit on events bound them.
 pub fn Ledger.entry_count(self) -> Int {
   @gaps.size + @mileage.entry_count() + @rollbacks_from.size + @episodes.source_count()
 }

@@ -149,14 +149,19 @@ test "appending gives the same ledger as starting again" (wild: List<Wild>, is_i
   }
 }
 
-// A log that's mostly sound, so that each flaw has distance to spoil. Its pauses and distances fall
-// on both sides of an episode's length and of the top speed.
-fn flawed_log(actions: [Action]) -> List<Event> {
+// With the distances below, these fall on both sides of an episode's length and of the top speed.
+const short_pauses: List<Duration> = [0s, 0s, 0s, 1199ms, 1200ms, 1h, 1h, 23h, 24h - 1ms, 24h]
+
+// The log begins with a January, which has 744 hours.
+const long_pauses: List<Duration> = [0s, 1us, 2h, 200h, 743h, 744h - 1us, 744h, 1500h]
+
+// A log that's mostly sound, so that each flaw has distance to spoil.
+fn flawed_log(actions: [Action], pauses: [Duration]) -> List<Event> {
   var log: List<Event> = [event(1, 0, :install("a"), km: 1000)]
   var seq = 1, now = Moment.epoch(), odometer: Km = 1000
   for action in actions {
     seq += if Sim.below(10) == 9 { sim.one_of([2, 11, 12]) } else { 1 }
-    now += sim.one_of([0s, 0s, 0s, 1199ms, 1200ms, 1h, 1h, 23h, 24h - 1ms, 24h])
+    now += sim.one_of(pauses)
     odometer = max(odometer + sim.one_of<Km>([0, 0, 0.1, 50, 300, 300.1, -0.1, -200]), 0)
     var sent = Event { seq, at: now, kind: kind_of(action) }
     if action is :fault(_) { sent.at -= sim.one_of([0s, 0s, 0s, 1h, 30h]) }
@@ -171,7 +176,12 @@ test "it agrees where faults are old, an odometer goes backward or a car goes to
   actions: List<Action>,
 ) {
   set_time_limit(120s)
-  expect_model_agrees(flawed_log(actions))
+  expect_model_agrees(flawed_log(actions, short_pauses))
+}
+
+test "it agrees on each month of such a log" (actions: List<Action>) {
+  set_time_limit(120s)
+  expect_model_agrees(flawed_log(actions, long_pauses))
 }
 
 type Habits = List<Action> where 1 <= it.size <= 4

@@ -2,8 +2,9 @@
 //
 // A stretch is the driving between two odometer readings. It goes to a version only if that version
 // was running for all of it. Otherwise the whole stretch is uncertain, and is never split by a
-// guess.
+// guess. A version's own stretch is shared out among its months by time.
 import server/store
+import ./months { Month, Period, month_of }
 import ./names { Version }
 
 pub type Km = Decimal(1)
@@ -20,11 +21,15 @@ pub type Doubt =
 
 pub type Owner = version(Version) | uncertain(Doubt)
 
+// The distance that falls in one month.
+pub data Part { month: Month, km: Km }
+
 // The odometer's latest movement, if that went to a version.
-data Rise { version: Version, from: Odometer }
+data Rise { version: Version, from: Odometer, parts: List<Part> = [] }
 
 pub type Mileage {
   pub readonly shares: Map<Owner, Km> = Map(),
+  by_month: Map<Version, List<Part>> = Map(),  // each version's share, with each month once
   pub readonly odometer: Odometer = 0,
   pub readonly wound_back: Km = 0,  // how far the odometer has gone backward, in all
   read_at: Moment? = none,
@@ -46,6 +51,14 @@ pub fn Mileage.new() -> Mileage { Mileage {} }
 
 pub spec fn Mileage.assigned_to(self, version: Version) -> Km {
   @shares.get(:version(version)) else 0
+}
+
+// A month is listed if a stretch that reaches it has gone to the version, even one of no distance
+// or one that was taken back.
+pub fn Mileage.months_on(self, version: Version) -> [Part] {
+  from self
+
+  if @by_month.get(version) is some(parts) { parts } else { [] }
 }
 
 // Notes that time has passed while `running` was installed, which is none if that isn't known.
@@ -90,6 +103,7 @@ pub fn Mileage.doubt_last_rise(edit self, next_km: Odometer) -> Bool {
   risen = @odometer - rise.from
   @shares.get_or_insert(:version(rise.version), 0) -= risen
   @shares.get_or_insert(:uncertain(:bad_reading), 0) += risen
+  add_parts(edit @by_month.get_or_insert(rise.version, []), rise.parts, sign: -1)
   @last_rise = none
   true
 }
@@ -147,11 +161,43 @@ pub fn Mileage.close_stretch(edit self, reading: Reading) -> Owner? {
   }
 
   if driven != 0 { @last_rise = none }
-  if driven > 0 and owner is :version(version) { @last_rise = Rise { version, from: @odometer } }
+  if driven >= 0 and owner is :version(version) {
+    since = @read_at else panic("a version's stretch begins with a reading")
+    parts = share_out(driven, since, reading.at)
+    add_parts(edit @by_month.get_or_insert(version, []), parts, sign: 1)
+    if driven > 0 { @last_rise = Rise { version, from: @odometer, parts } }
+  }
 
   @odometer = reading.km
   @read_at = reading.at
   owner
+}
+
+// The odometer at each month's start is estimated in proportion to the time, and rounded down.
+fn share_out(km: Km, since: Moment, until: Moment) -> List<Part> {
+  claim result.sum(part => part.km) == km
+
+  last = month_of(until)
+  var parts = List<Part>(), given: Km = 0
+  for month in month_of(since)..last {
+    elapsed = months.start_of(month + 1) - since
+    reached = km.mul_div(elapsed.micros(), (until - since).micros(), :down)
+      else panic("the month ends within the stretch")
+    parts.push(Part { month, km: reached - given })
+    given = reached
+  }
+
+  parts.push(Part { month: last, km: km - given })
+  parts
+}
+
+fn add_parts(edit totals: List<Part>, parts: [Part], sign: Int) {
+  for part in parts {
+    match totals.find_last_where(it => it.month == part.month) {
+      some(at) => totals[at].km += part.km * sign
+      none => totals.push(Part { month: part.month, km: part.km * sign })
+    }
+  }
 }
 
 pub fn Mileage.entry_count(self) -> Int { @shares.size + @fell_from.size }

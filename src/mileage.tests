@@ -68,3 +68,22 @@ test "a repeated reading changes nothing, and another at that moment is bad" {
   mileage.read(1, 11)
   expect mileage.uncertain(:bad_reading) == 1
 }
+
+fn Mileage.monthly_km(self) -> List<Km> { @months_on("a").map(it => it.km) }
+
+test "a stretch is shared out by time, and leaves all its months if it's taken back" {
+  var mileage = hourly([0])
+  for (day, km) in [(30, Km(7)), (60, Km(107))] {  // 31 January and 2 March
+    mileage.pass_time("a")
+    mileage.read(24 * day, km)
+  }
+
+  expect mileage.monthly_km() == [10.3, 93.3, 3.4]
+  mileage.read(24 * 61, 97)
+  expect mileage.monthly_km() == [7, 0, 0]
+}
+
+test "the farthest reading is shared out over thirty years" {
+  parts = share_out(10_000_000, months.start_of(12 * 2001), months.start_of(12 * 2031) - 1us)
+  expect parts.size == 360 and parts.all(it => 25_554 < it.km < 28_293)
+}

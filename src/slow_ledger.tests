@@ -1,9 +1,11 @@
 // A slow model of a ledger, written from NOTES.md. It keeps no running state, and finds each answer
 // by searching the whole log. Here a log is in order of time, and `at` is a position in it.
+import time
 import ./episodes { Count, Source }
 import ./events { Event }
 import ./ledger { Ledger }
 import ./mileage { Km, Owner }
+import ./months { Month }
 import ./names { Version }
 import ./timeline { Gap }
 
@@ -140,6 +142,28 @@ fn shares(log: [Event]) -> Map<Owner, Km> {
   found
 }
 
+fn month_at(at: Moment) -> Month { 12 * time.date(at).year + time.date(at).month - 1 }
+
+// How much of it was driven before the month began.
+fn Stretch.driven_before(self, log: [Event], month: Int) -> Km {
+  (since, until) = (log[@from else panic("it's a version's")].at, log[@to].at)
+  first_day = time.Date.of(month / 12, month % 12 + 1, 1) else panic("it's a month")
+  elapsed = max(since, min(first_day.start_of_day(), until)) - since
+  Km.units(Int(i128(@km.units) * i128(elapsed.micros()) / i128((until - since).micros())))
+}
+
+fn monthly_km(log: [Event], version: Version) -> Map<Month, Km> {
+  var found = Map<Month, Km>()
+  for stretch in stretches(log).filter(it => it.owner(log) == :version(version)) {
+    for month in month_at(log[0].at)..=month_at(log[stretch.to].at) {
+      km = stretch.driven_before(log, month + 1) - stretch.driven_before(log, month)
+      if km != 0 { found.get_or_insert(month, 0) += km }
+    }
+  }
+
+  found
+}
+
 fn counts(log: [Event]) -> Map<Source, Count> {
   var found = Map<Source, Count>()
   closed = stretches(log)
@@ -177,6 +201,13 @@ pub fn expect_model_agrees(events: [Event]) {
   log = events.sorted_by(it => (it.at, it.seq))
   ledger = Ledger.of(events.reversed())
   expect ledger.mileage.shares == shares(log)
+  for owner, _ in ledger.mileage.shares {
+    :version(version) = owner else continue
+    driven = ledger.mileage.months_on(version).filter(it => it.km != 0)
+    expect driven.map(it => (it.month, it.km))
+      == monthly_km(log, version).map((month, km) => (month, km))
+  }
+
   expect ledger.mileage.wound_back == stretches(log).sum(it => max(-it.km, 0))
   expect Map.of_pairs(ledger.episodes.counts()) == counts(log)
   expect ledger.running == version_before(log, log.size)

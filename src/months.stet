@@ -1,0 +1,23 @@
+// Calendar months in UTC, and periods that are made of them.
+import time { YearMonth }
+
+// Months are counted from January of the year 0, through the end of 9999.
+const latest = 12 * 9999 + 11
+pub type Month = Int where 0 <= it <= latest
+
+fn number_of(name: YearMonth) -> Month { 12 * name.year + name.month - 1 }
+
+pub fn name_of(month: Month) -> YearMonth { YearMonth { year: month / 12, month: month % 12 + 1 } }
+
+pub fn month_of(at: Moment) -> Month { number_of(time.date(at).year_month()) }
+
+pub fn start_of(month: Month) -> Moment { name_of(month).first_day().start_of_day() }
+
+// Both ends are included.
+pub data Period { first: Month, last: Month }
+
+pub const all_time = Period { first: 0, last: latest }
+
+pub fn Period.just(month: Month) -> Period { Period { first: month, last: month } }
+
+pub fn Period.has(self, month: Month) -> Bool { @first <= month <= @last }
