@@ -85,7 +85,7 @@ fn episodes_on(version: Version, counts: [(Source, Count)]) -> (Int, Int) {
 
 // In this and in `Cohorts`, the baseline comes first.
 fn services(ledger: Ledger, scope: Scope, wanted: Wanted) -> (Service?, Service?) {
-  counts = scope.counts(ledger.episodes)
+  counts = scope.counts(ledger.episodes).flat_map(((source, all)) => all.map(it => (source, it)))
   (service_on(wanted.baseline, ledger, counts), service_on(wanted.candidate, ledger, counts))
 }
 

@@ -1,7 +1,9 @@
-// Groups one vehicle's fault reports into episodes, and counts those for each version and code.
+// Groups one vehicle's fault reports into episodes, and counts those for each version, code and
+// month.
 part proofs/episodes
 
 import server/store
+import ./months { Month, Period, month_of }
 import ./names { Code, Version }
 
 // This runs from an episode's first report. If each report extended it, a version that failed on
@@ -16,33 +18,35 @@ spec fn Source.is_on(self, owner: Version?) -> Bool { owner is not none and @ver
 
 // An episode is rated if it began in distance that's assigned to its version. Only those enter a
 // rate, so that faults and distance cover the same driving.
-pub data Count { episodes: Int = 0, rated: Int = 0 }
+pub data Count { month: Month, episodes: Int = 0, rated: Int = 0 }  // of those that began then
 
-data Series { count: Count, latest_began: Moment }
+data Series { latest_began: Moment, counts: List<Count> = [] }
+
+Series is store.Row { removed = ["count"] }
 
 pub type Episodes {
   series: Map<Source, Series> = Map(),
-  since_reading: Map<Source, Int> = Map(),  // how many began in the open stretch
-  in_last_rise: Map<Source, Int> = Map(),   // how many were rated by the odometer's latest movement
+  open: Map<Source, List<Count>> = Map(),       // those that began in the open stretch
+  last_rise: Map<Source, List<Count>> = Map(),  // those that the odometer's latest movement rated
 }
 
-pub Episodes is store.Row { removed = ["in_open_stretch"] }
+pub Episodes is store.Row {
+  removed = ["in_open_stretch", "since_reading", "in_last_rise"]
+}
 
 pub fn Episodes.new() -> Episodes { Episodes {} }
 
 pub spec fn Episodes.total(self, source: Source) -> Int {
-  @series.get(source)?.count.episodes else 0
+  @counts_of(source).sum(it => it.episodes)
 }
 
 pub spec fn Episodes.covers(self, source: Source, at: Moment) -> Bool {
   @series.get(source) is some(series) and at - series.latest_began < 24h
 }
 
-spec fn Episodes.count(self, source: Source) -> Count { @series.get(source)?.count else Count {} }
-
-spec fn Episodes.open_count(self, source: Source) -> Int { @since_reading.get(source) else 0 }
-
-spec fn Episodes.rise_count(self, source: Source) -> Int { @in_last_rise.get(source) else 0 }
+spec fn Episodes.counts_of(self, source: Source) -> [Count] {
+  if @series.get(source) is some(series) { series.counts } else { [] }
+}
 
 // A report changes nothing if it's part of an episode. Otherwise it begins one, which is unrated.
 pub spec fn Episodes.is_after_report(self, before: Episodes, source: Source, at: Moment) -> Bool {
@@ -50,16 +54,20 @@ pub spec fn Episodes.is_after_report(self, before: Episodes, source: Source, at:
   if before.covers(source, at) { return identical(self, before) }
   sources = before.series.keys()
   identical(@series.keys(), if before.series.has(source) { sources } else { sources + [source] })
-    and @open_count(source) == before.open_count(source) + 1
-    and identical(@in_last_rise, before.in_last_rise)
+    and @open.get(source) is some(open)
+    and has_one_more(before.open.get(source) else [], open, month_of(at))
+    and identical(@last_rise, before.last_rise)
     and @series.get(source)?.latest_began == some(at)
-    and @count(source).episodes == before.count(source).episodes + 1
-    and @count(source).rated == before.count(source).rated
+    and has_one_more(before.counts_of(source), @counts_of(source), month_of(at))
     and every other: Source {
       other == source
         or (@series.get(other) == before.series.get(other)
-          and @open_count(other) == before.open_count(other))
+          and @open.get(other) == before.open.get(other))
     }
+}
+
+spec fn has_one_more(before: [Count], after: [Count], month: Month) -> Bool {
+  with_one_more(before, month) returns _ and after == with_one_more(before, month)
 }
 
 // The episodes that began in the stretch become rated if it went to their version, and no others
@@ -71,33 +79,35 @@ pub spec fn Episodes.is_after_closing(
   has_moved: Bool,
 ) -> Bool {
   opaque
-  identical(@series.keys(), before.series.keys())
-    and @since_reading.is_empty()
-    and every source: Source {
-      gained = if source.is_on(owner) { before.open_count(source) } else { 0 }
-      has_more_rated(before.series.get(source), @series.get(source), gained)
-        and @rise_count(source) == (if has_moved { gained } else { before.rise_count(source) })
-    }
+  identical(@series.keys(), before.series.keys()) and @open.is_empty() and every source: Source {
+    gained = if source.is_on(owner) { before.open.get(source) } else { none }
+    has_more_rated(before.series.get(source), @series.get(source), gained, 1)
+      and @last_rise.get(source) == (if has_moved { gained } else { before.last_rise.get(source) })
+  }
 }
 
 pub spec fn Episodes.is_after_unrating(self, before: Episodes) -> Bool {
   opaque
   identical(@series.keys(), before.series.keys())
-    and identical(@since_reading, before.since_reading)
-    and @in_last_rise.is_empty()
+    and identical(@open, before.open)
+    and @last_rise.is_empty()
     and every source: Source {
-      has_more_rated(before.series.get(source), @series.get(source), -before.rise_count(source))
+      has_more_rated(
+        before.series.get(source),
+        @series.get(source),
+        before.last_rise.get(source),
+        -1,
+      )
     }
 }
 
-spec fn has_more_rated(before: Series?, after: Series?, gained: Int) -> Bool {
-  match (before, after) {
-    (some(was), some(now)) => now.count.rated == was.count.rated + gained
-      and now.count.episodes == was.count.episodes
-      and now.latest_began == was.latest_began
-    (none, none) => true
-    else => false
-  }
+spec fn has_more_rated(before: Series?, after: Series?, gained: List<Count>?, sign: Int) -> Bool {
+  begun = gained else return after == before
+  before is some(was)
+    and after is some(now)
+    and now.latest_began == was.latest_began
+    and with_rated(was.counts, begun, sign) returns _
+    and now.counts == with_rated(was.counts, begun, sign)
 }
 
 // Reports have to come in order of time.
@@ -107,13 +117,20 @@ pub fn Episodes.report(edit self, source: Source, at: Moment) {
   claim every other: Source { other == source or @total(other) == (old self).total(other) }
   claim @is_after_report(old self, source, at)
 
-  earlier = @series.get(source)
-  if earlier is some(series) and at - series.latest_began < episode_length { return }
+  if @series.get(source) is some(earlier) and at - earlier.latest_began < episode_length { return }
 
-  var count = earlier?.count else Count {}
-  count.episodes += 1
-  @series[source] = Series { count, latest_began: at }
-  @since_reading.get_or_insert(source, 0) += 1
+  month = month_of(at)
+  edit series = @series.get_or_insert(source, Series { latest_began: at })
+  series.latest_began = at
+  series.counts = with_one_more(replace(edit series.counts, []), month)
+  edit open = @open.get_or_insert(source, [])
+  open = with_one_more(replace(edit open, []), month)
+}
+
+fn with_one_more(take counts: List<Count>, month: Month) -> List<Count> {
+  if counts.last()?.month != some(month) { counts.push(Count { month }) }
+  counts[counts.size - 1].episodes += 1
+  counts
 }
 
 // `owner` is the version that the stretch's distance went to, or none if that's uncertain.
@@ -121,10 +138,10 @@ pub fn Episodes.close_stretch(edit self, owner: Version?, has_moved: Bool) {
   claim every source: Source { @total(source) == (old self).total(source) }
   claim @is_after_closing(old self, owner, has_moved)
 
-  var begun = replace(edit @since_reading, Map())
+  var begun = replace(edit @open, Map())
   begun.retain((source, _) => owner is not none and source.version == owner)
   @add_to_rated(begun, sign: 1)
-  if has_moved { @in_last_rise = begun }
+  if has_moved { @last_rise = begun }
 }
 
 // This is for when the odometer's last rise is taken back from its version.
@@ -132,45 +149,55 @@ pub fn Episodes.unrate_last_rise(edit self) {
   claim every source: Source { @total(source) == (old self).total(source) }
   claim @is_after_unrating(old self)
 
-  rated = replace(edit @in_last_rise, Map())
+  rated = replace(edit @last_rise, Map())
   @add_to_rated(rated, sign: -1)
 }
 
-fn Episodes.add_to_rated(edit self, counts: Map<Source, Int>, sign: Int) {
+fn Episodes.add_to_rated(edit self, gains: Map<Source, List<Count>>, sign: Int) {
   claim identical(@series.keys(), (old @series).keys())
   claim every source: Source {
-    has_more_rated(
-      (old @series).get(source),
-      @series.get(source),
-      sign * (counts.get(source) else 0),
-    )
+    has_more_rated((old @series).get(source), @series.get(source), gains.get(source), sign)
   }
 
-  for source, count in counts {
+  for source, begun in gains {
     invariant every other: Source {
-      gained = if _rest.has(other) { 0 } else { sign * (counts.get(other) else 0) }
-      has_more_rated((old @series).get(other), @series.get(other), gained)
+      gained = if _rest.has(other) { none } else { gains.get(other) }
+      has_more_rated((old @series).get(other), @series.get(other), gained, sign)
     }
 
     invariant identical(@series.keys(), (old @series).keys())
 
     edit series = @series.get(source) else panic("each episode has a series")
-    series.count.rated += sign * count
+    series.counts = with_rated(replace(edit series.counts, []), begun, sign)
   }
+}
+
+fn with_rated(take counts: List<Count>, begun: [Count], sign: Int) -> List<Count> {
+  for gain in begun {
+    at = counts.find_last_where(it => it.month == gain.month) else panic("its month has a count")
+    counts[at].rated += sign * gain.episodes
+  }
+
+  counts
 }
 
 pub fn Episodes.source_count(self) -> Int { @series.size }
 
-pub spec fn Episodes.all_counts(self) -> [(Source, Count)] {
-  @series.keys().map(source => (source, @count(source)))
+// A source, and a count for each month in which it began an episode.
+pub type Counts = (Source, [Count])
+
+pub spec fn Episodes.all_counts(self) -> [Counts] {
+  @series.keys().map(source => (source, @counts_of(source)))
 }
 
-pub spec fn Episodes.counts_in(self, codes: Set<Code>) -> [(Source, Count)] {
+pub spec fn Episodes.counts_in(self, codes: Set<Code>) -> [Counts] {
   @all_counts().filter(((source, _)) => codes.has(source.code))
 }
 
-pub fn Episodes.counts(self) -> List<(Source, Count)> {
+pub fn Episodes.counts(self) -> List<Counts> {
   claim identical(result, @all_counts())
 
-  @series.map((source, series) => (source, series.count))
+  var counts = List<Counts>()
+  for source, series in @series { counts.push((source, series.counts[..])) }
+  counts
 }

@@ -5,7 +5,8 @@ import json { Json }
 import server/http { Request }
 import server/verbs { Verbs }
 import ./access { Reader }
-import ./episodes { Count, Source }
+import ./episodes { Counts, Source }
+import ./months { Period }
 import ./names { Code, Name, Version }
 import ./paging { PageSize }
 import ./scope { Scope }
@@ -17,6 +18,8 @@ pub data Wanted is http.Query {
   version: Version?,
   component: Name?,
   code: Code?,
+  first_month: months.End,
+  last_month: months.End,
   skip: Size = 0,
   limit: PageSize = 100,
 }
@@ -39,8 +42,9 @@ fn list(reader: Reader, request: Request, wanted: Wanted) -> FaultsReply {
 }
 
 pub fn report(state: State, reader: Reader, wanted: Wanted) -> FaultsReply {
+  period = Period.asked(wanted.first_month, wanted.last_month)
   scope = Scope.of(state.components, reader, wanted.component, wanted.code)
-  page_of(tally(state, scope, wanted.version), wanted)
+  page_of(tally(state, scope, wanted.version, period), wanted)
 }
 
 type Tally = Map<(Version?, Code), Row>
@@ -51,32 +55,47 @@ fn page_of(tallied: Tally, wanted: Wanted) -> FaultsReply {
   FaultsReply { faults: copy rest.first_items(wanted.limit), total: rows.size }
 }
 
-fn tally(state: State, scope: Scope, only_version: Version?) -> Tally {
+fn tally(state: State, scope: Scope, only_version: Version?, period: Period) -> Tally {
   var rows: Tally = Map()
   for vin in state.reporting_vins() {
-    counts =
-      state.ledgers.read(vin, ledger => scope.counts(ledger.episodes)) else panic("it has a ledger")
-    add_vehicle(edit rows, counts, only_version, state.components)
+    totals = state.ledgers.read(vin, ledger => totals_in(period, scope.counts(ledger.episodes)))
+      else panic("it has a ledger")
+    add_vehicle(edit rows, totals, only_version, state.components)
   }
 
   rows
 }
 
+// One vehicle's episodes of one source.
+data Total { source: Source, episodes: Int, rated: Int }
+
+fn totals_in(period: Period, take by_source: List<Counts>) -> List<Total> {
+  var totals = List<Total>()
+  for (source, counts) in take by_source {
+    episodes = counts.sum(it => if period.has(it.month) { it.episodes } else { 0 })
+    rated = counts.sum(it => if period.has(it.month) { it.rated } else { 0 })
+    if episodes > 0 { totals.push(Total { source, episodes, rated }) }
+  }
+
+  totals
+}
+
 fn add_vehicle(
   edit rows: Tally,
-  counts: [(Source, Count)],
+  totals: [Total],
   only_version: Version?,
   components: ComponentTable,
 ) {
   // A code with no version has a source for each suspect, and they share a row.
   var without_version = Set<Code>()
-  for (source, count) in counts {
+  for total in totals {
+    source = total.source
     if only_version is not none and source.version != only_version { continue }
     edit row =
       rows.get_or_insert_by((source.version, source.code), () => empty_row(components, source))
     if source.version is not none or without_version.add(source.code) { row.vehicles += 1 }
-    row.episodes += count.episodes
-    row.rated_episodes += count.rated
+    row.episodes += total.episodes
+    row.rated_episodes += total.rated
   }
 }
 

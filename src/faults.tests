@@ -1,5 +1,5 @@
 import server/scenarios { day, move_clock }
-import ./scenes { client, define_component, fault, install, reading, vehicle, with_server }
+import ./scenes { client, define_component, fault, install, on, reading, vehicle, with_server }
 
 with scenarios
 
@@ -71,5 +71,28 @@ test "a car's faults with no version share a row, whichever versions their gaps 
     _ = vehicle("V1").upload(log)
     expect client("engineer", "ann").get("/faults").json_at("faults")
       == `[{"version":null,"code":"P1","component":null,"vehicles":1,"episodes":2,"rated_episodes":0}]`
+  })
+}
+
+test "a period lists the episodes that began in it, and counts each car once" {
+  with_server(() => {
+    _ = vehicle("V1").upload([install(1, on("01-01"), "a", 0), fault(2, on("01-10"), "P1")])
+    _ = vehicle("V2").upload([
+      install(1, on("01-01"), "a", 0),
+      fault(2, on("02-01") - 1, "P2"),
+      fault(3, on("02-01"), "P1"),
+      fault(4, on("02-01") + 1, "P2"),
+      reading(5, on("03-05"), 900),
+      fault(6, on("04-01") - 1, "P1"),
+      fault(7, on("04-01"), "P3"),
+    ])
+
+    ann = client("engineer", "ann")
+    expect ann.get("/faults?first_month=2026-02&last_month=2026-03").json_at("faults")
+      == `[{"version":"a","code":"P1","component":null,"vehicles":1,"episodes":2,"rated_episodes":1}]`
+    expect ann.get("/faults?last_month=2026-01").int_at("total") == 2
+    expect ann.get("/faults?first_month=2026-02&code=P3").int_at("total") == 1
+    expect ann.get("/faults?first_month=2026-05").body == `{"faults":[],"total":0}`
+    expect ann.get("/faults?first_month=0000-01&last_month=9999-12").body == ann.get("/faults").body
   })
 }

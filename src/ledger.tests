@@ -127,11 +127,13 @@ test "another code's fault places a gap by its time, as any event does" {
 }
 
 test "a ledger doesn't grow with each episode while its car sends no reading" {
-  after_days = [100, 1000].map(days => {
-    saved_size(Ledger.of([start] + List.filled_by(days, i => event(i + 2, 24 * i, :fault("P1")))))
+  // Both logs have episodes in the same 33 months.
+  sizes = [25, 1].map(days_apart => {
+    faults = List.filled_by(1000 / days_apart, i => event(i + 2, 24 * days_apart * i, :fault("P1")))
+    saved_size(Ledger.of([start] + faults))
   })
 
-  expect after_days[1] < 2 * after_days[0]
+  expect sizes[1] < 2 * sizes[0]
 }
 
 // And this.

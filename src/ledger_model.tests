@@ -186,7 +186,9 @@ test "it agrees on each month of such a log" (actions: List<Action>) {
 
 type Habits = List<Action> where 1 <= it.size <= 4
 
-test "whatever a car keeps doing, its ledger only grows by what the quota counts" (habits: Habits) {
+test "whatever a car keeps doing, its ledger only grows by its months and what the quota counts" (
+  habits: Habits,
+) {
   set_time_limit(120s)
   for daily_km in [none, some(Km(-1)), some(Km(0)), some(Km(1))] {
     for seq_step in [1, 2] {
@@ -196,8 +198,12 @@ test "whatever a car keeps doing, its ledger only grows by what the quota counts
         sent
       }))
 
+      month_counts = ledger.episodes.counts().map(it => it.1.size)
+        + Build.all.map(build => ledger.mileage.months_on(build.name).size)
+      expect month_counts.all(it => it <= 33)
+
       // These sizes are for names of a letter or two.
-      expect saved_size(ledger) <= 200 + 100 * ledger.entry_count()
+      expect saved_size(ledger) <= 200 + 100 * ledger.entry_count() + 12 * month_counts.sum()
     }
   }
 }

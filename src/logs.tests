@@ -20,7 +20,7 @@ pub fn uncertain(ledger: Ledger, reason: Doubt) -> Km {
 // Returns the number of episodes, and how many of those are rated.
 pub fn episodes_on(ledger: Ledger, version: Version?) -> (Int, Int) {
   counts = ledger.episodes.counts().filter(((source, _)) => source.version == version)
-  (counts.sum(((_, count)) => count.episodes), counts.sum(((_, count)) => count.rated))
+  (counts.sum(all => all.1.sum(it => it.episodes)), counts.sum(all => all.1.sum(it => it.rated)))
 }
 
 pub fn saved_size(ledger: Ledger) -> Int {

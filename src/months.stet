@@ -1,4 +1,5 @@
 // Calendar months in UTC, and periods that are made of them.
+import error
 import time { YearMonth }
 
 // Months are counted from January of the year 0, through the end of 9999.
@@ -21,3 +22,18 @@ pub const all_time = Period { first: 0, last: latest }
 pub fn Period.just(month: Month) -> Period { Period { first: month, last: month } }
 
 pub fn Period.has(self, month: Month) -> Bool { @first <= month <= @last }
+
+// An end of a period, as a query gives it. It's `some(none)` if it was sent with no value.
+pub type End = YearMonth??
+
+// With no first month or no last one, the period is open at that end.
+pub fn Period.asked(first: End, last: End) -> Period {
+  period = Period { first: month_at(first) else 0, last: month_at(last) else latest }
+  error.check(period.first <= period.last, "first_month is after last_month.", code: "bad_period")
+  period
+}
+
+fn month_at(end: End) -> Month? {
+  name = (try end) else fail error.bad_request("Write a month as 2026-02.", code: "bad_period")
+  number_of(name)
+}

@@ -5,7 +5,7 @@ import error
 import ./access { Reader }
 import ./comparison { Comparison }
 import ./components { ComponentsReply }
-import ./episodes { Count, Source }
+import ./episodes { Counts }
 import ./events { Event, are_alike }
 import ./faults { FaultsReply }
 import ./ledger { Ledger }

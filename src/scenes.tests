@@ -1,5 +1,6 @@
 // Helpers for the tests that run the real server on a simulated network, disk and clock.
 import json
+import time
 import server/scenarios { Reply, TestClient, as_user }
 import ./main
 import ./mileage { Km }
@@ -47,10 +48,18 @@ pub fn send(cars: [Car], events: [Text]) {
   for car in cars { expect car.upload(events).status() == 200 }
 }
 
+const start_of_2027 = 1_798_761_600
+
 // These write an event as JSON. Hours count from the start of 2027, and a scene begins in March.
 fn event(seq: Int, hour: Int, kind: Str) -> json.Writer {
-  at = Moment.from_seconds(1_798_761_600) + 1h * hour
+  at = Moment.from_seconds(start_of_2027) + 1h * hour
   json.object().put("type", kind).put("seq", seq).put("at", at)
+}
+
+// The hour at which a day of 2026 begins, given as "02-10".
+pub fn on(day: Str) -> Int {
+  at = time.parse("2026-{day}T00:00:00Z") else panic("that's no day")
+  (at.seconds() - start_of_2027) / 3600
 }
 
 pub fn reading(seq: Int, hour: Int, km: Km) -> Text {

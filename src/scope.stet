@@ -1,7 +1,7 @@
 // The fault codes that a report covers. Reports can only read episodes through a scope.
 import error
 import ./access { Reader }
-import ./episodes { Count, Episodes, Source }
+import ./episodes { Counts, Episodes }
 import ./names { Code, Name, Vin }
 import ./state { ComponentTable, State }
 
@@ -66,14 +66,14 @@ fn visible_to(components: ComponentTable, reader: Reader) -> Scope {
   Scope { codes }
 }
 
-pub fn Scope.counts(self, episodes: Episodes) -> List<(Source, Count)> {
+pub fn Scope.counts(self, episodes: Episodes) -> List<Counts> {
   claim every entry in result { @has(entry.0.code) }
   claim identical(result, @shown(episodes))
 
   episodes.counts().filter(((source, _)) => @has(source.code))
 }
 
-pub spec fn Scope.shown(self, episodes: Episodes) -> [(Source, Count)] {
+pub spec fn Scope.shown(self, episodes: Episodes) -> [Counts] {
   episodes.all_counts().filter(((source, _)) => @has(source.code))
 }
 

@@ -164,11 +164,12 @@ fn monthly_km(log: [Event], version: Version) -> Map<Month, Km> {
   found
 }
 
-fn counts(log: [Event]) -> Map<Source, Count> {
-  var found = Map<Source, Count>()
+fn counts(log: [Event]) -> Map<Source, Map<Month, Count>> {
+  var found = Map<Source, Map<Month, Count>>()
   closed = stretches(log)
   for (at, source) in beginnings(log) {
-    edit count = found.get_or_insert(source, Count {})
+    month = month_at(log[at].at)
+    edit count = found.get_or_insert(source, Map()).get_or_insert(month, Count { month })
     count.episodes += 1
     stretch = closed.first_where(it => at <= it.to) else continue
     if stretch.owner(log) is :version(owner) and source.version == some(owner) { count.rated += 1 }
@@ -209,7 +210,8 @@ pub fn expect_model_agrees(events: [Event]) {
   }
 
   expect ledger.mileage.wound_back == stretches(log).sum(it => max(-it.km, 0))
-  expect Map.of_pairs(ledger.episodes.counts()) == counts(log)
+  expect ledger.episodes.counts().map(((source, monthly)) => (source, copy monthly))
+    == counts(log).map((source, monthly) => (source, monthly.values()))
   expect ledger.running == version_before(log, log.size)
   expect ledger.gaps == gaps(log)
   expect ledger.unseen_faults == unseen_faults(log)

@@ -8,8 +8,8 @@ pub spec fn Episodes.agrees(self, other: Episodes, codes: Set<Code>) -> Bool {
     and every source: Source {
       if codes.has(source.code) {
         @series.get(source) == other.series.get(source)
-          and @open_count(source) == other.open_count(source)
-          and @rise_count(source) == other.rise_count(source)
+          and @open.get(source) == other.open.get(source)
+          and @last_rise.get(source) == other.last_rise.get(source)
       }
     }
 }
@@ -98,12 +98,12 @@ pub proof fn agreeing_counts(a: Episodes, b: Episodes, codes: Set<Code>) {
 proof fn counts_go_by_sources(
   episodes: Episodes,
   sources: [Source],
-  counts: [(Source, Count)],
+  counts: [Counts],
   codes: Set<Code>,
 ) {
-  require identical(counts, sources.map(source => (source, episodes.count(source))))
+  require identical(counts, sources.map(source => (source, episodes.counts_of(source))))
   claim identical(
     counts.filter(((source, _)) => codes.has(source.code)),
-    in_codes(sources, codes).map(source => (source, episodes.count(source))),
+    in_codes(sources, codes).map(source => (source, episodes.counts_of(source))),
   )
 }

@@ -13,18 +13,20 @@ pub proof fn depends_only_on_scope(
   require report(a, reader, wanted) returns _, report(b, reader, wanted) returns _
   claim identical(report(a, reader, wanted), report(b, reader, wanted))
 
-  tallies_agree(a, b, scope, wanted.version)
+  if Period.asked(wanted.first_month, wanted.last_month) returns period {
+    tallies_agree(a, b, scope, wanted.version, period)
+  }
 }
 
-proof fn tallies_agree(a: State, b: State, scope: Scope, version: Version?) {
+proof fn tallies_agree(a: State, b: State, scope: Scope, version: Version?, period: Period) {
   require scope.sees_alike(a, b)
-  require tally(a, scope, version) returns _, tally(b, scope, version) returns _
-  claim identical(tally(a, scope, version), tally(b, scope, version))
+  require tally(a, scope, version, period) returns _, tally(b, scope, version, period) returns _
+  claim identical(tally(a, scope, version, period), tally(b, scope, version, period))
 
   prove every done in 0..a.vins_with_ledgers().size + 1 {
     identical(
-      tally.given(a, scope, version).after(done).rows,
-      tally.given(b, scope, version).after(done).rows,
+      tally.given(a, scope, version, period).after(done).rows,
+      tally.given(b, scope, version, period).after(done).rows,
     )
   }
 }

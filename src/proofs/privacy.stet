@@ -56,7 +56,7 @@ proof fn ledgers_look_alike(
   }
 }
 
-proof fn narrower_filter_decides(counts: [(Source, Count)], scope: Scope, codes: Set<Code>) {
+proof fn narrower_filter_decides(counts: [Counts], scope: Scope, codes: Set<Code>) {
   require every code: Code {
     if scope.has(code) { codes.has(code) }
   }
