@@ -7,9 +7,10 @@ import settings
 import server/http { Request }
 import server/verbs { Verbs }
 import ./access { Reader }
-import ./episodes { Count, Source }
+import ./history { History }
 import ./ledger { Ledger }
 import ./mileage { Km }
+import ./months { Period }
 import ./names { Code, Name, Version }
 import ./rates { Rate, Ratio }
 import ./scope { Scope }
@@ -23,6 +24,8 @@ pub data Wanted is http.Query {
   candidate: Version,
   component: Name?,
   code: Code?,
+  first_month: months.End,
+  last_month: months.End,
 }
 
 fn compare(reader: Reader, request: Request, wanted: Wanted) -> Comparison {
@@ -32,72 +35,29 @@ fn compare(reader: Reader, request: Request, wanted: Wanted) -> Comparison {
 }
 
 pub fn report(state: State, reader: Reader, wanted: Wanted, required: Required) -> Comparison {
+  period = Period.asked(wanted.first_month, wanted.last_month)
   scope = Scope.of(state.components, reader, wanted.component, wanted.code)
-  Comparison.of(wanted, pairs_of(cohorts_by_group(state, scope, wanted)), required)
+  Comparison.of(wanted, pairs_of(cohorts_by_group(state, scope, wanted, period)), required)
 }
 
 // The vehicles of one group that have run one version.
 data Cohort { vehicles: List<Service> = [] }
 
-// Returns none if the vehicle has nothing to show for this version.
-fn service_on(version: Version, ledger: Ledger, counts: [(Source, Count)]) -> Service? {
-  // Every episode and missing event of the version reaches the verdict, even with no distance.
-  spec passed = result else Service { km: 0, rated: 0, unrated: 0, unseen: 0 }
-  claim passed.km == (ledger.mileage.shares.get(:version(version)) else 0)
-  claim passed.unseen
-    == (ledger.unseen_faults.get(version) else 0)
-      + counts.filter(((source, _)) => source.suspect == some(version)).sum(it => it.1.episodes)
-  claim passed.rated == total_on(version, counts, it => it.rated)
-  claim passed.rated + passed.unrated == total_on(version, counts, it => it.episodes)
-
-  (rated, unrated) = episodes_on(version, counts)
-  driven = ledger.mileage.shares.get(:version(version))
-  unseen = (ledger.unseen_faults.get(version) else 0) + suspected_of(version, counts)
-  if driven is none and rated == 0 and unrated == 0 and unseen == 0 { return none }
-
-  Service { km: driven else 0, rated, unrated, unseen }
-}
-
-spec fn total_on(version: Version, counts: [(Source, Count)], amount: fn(Count) -> Int) -> Int {
-  counts.sum(((source, count)) => if source.version == some(version) { amount(count) } else { 0 })
-}
-
-// These episodes came after a gap, and are the version's unless that hides an install or a
-// rollback.
-fn suspected_of(version: Version, counts: [(Source, Count)]) -> Int {
-  counts.sum(((source, count)) => if source.suspect == some(version) { count.episodes } else { 0 })
-}
-
-// Returns how many are rated, and how many aren't.
-fn episodes_on(version: Version, counts: [(Source, Count)]) -> (Int, Int) {
-  claim result.0 == total_on(version, counts, it => it.rated)
-  claim result.0 + result.1 == total_on(version, counts, it => it.episodes)
-
-  var rated = 0, unrated = 0
-  for (source, count) in counts {
-    if source.version != some(version) { continue }
-    rated += count.rated
-    unrated += count.episodes - count.rated
-  }
-
-  (rated, unrated)
-}
-
 // In this and in `Cohorts`, the baseline comes first.
-fn services(ledger: Ledger, scope: Scope, wanted: Wanted) -> (Service?, Service?) {
-  counts = scope.counts(ledger.episodes).flat_map(((source, all)) => all.map(it => (source, it)))
-  (service_on(wanted.baseline, ledger, counts), service_on(wanted.candidate, ledger, counts))
+fn histories(ledger: Ledger, scope: Scope, wanted: Wanted) -> (History, History) {
+  counts = scope.counts(ledger.episodes)
+  (History.of(wanted.baseline, ledger, counts), History.of(wanted.candidate, ledger, counts))
 }
 
 type Cohorts = Map<Group, (Cohort, Cohort)>
 
-fn cohorts_by_group(state: State, scope: Scope, wanted: Wanted) -> Cohorts {
+fn cohorts_by_group(state: State, scope: Scope, wanted: Wanted, period: Period) -> Cohorts {
   var cohorts: Cohorts = Map()
   for vin in state.reporting_vins() {
     group = state.vehicles.get(vin) else panic("a vehicle is registered before it has a key")
-    both = state.ledgers.read(vin, ledger => services(ledger, scope, wanted))
+    both = state.ledgers.read(vin, ledger => histories(ledger, scope, wanted))
       else panic("it has a ledger")
-    add_vehicle(edit cohorts, group, both.0, both.1)
+    add_vehicle(edit cohorts, group, both.0.service_in(period), both.1.service_in(period))
   }
 
   cohorts

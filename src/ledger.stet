@@ -6,11 +6,18 @@ import server/store
 import ./episodes { Episodes, Source }
 import ./events { Event, are_alike }
 import ./mileage { Mileage, Reading }
+import ./months { Month, Period, month_of }
 import ./names { Code, Version }
 import ./timeline { Frontier, Gap, Step, is_timeline }
 
 // Add 1 to this whenever events are counted differently, so that saved ledgers are counted again.
 pub const counting_edition = 5
+
+// The faults that one gap could be hiding, and the last version that was named before it. The
+// months are those of the events on either side of it in time, and there may be none after it yet.
+pub data Unseen { version: Version, faults: Int, since: Month, until: Month? = none }
+
+pub fn Unseen.months(self) -> Period { Period { first: @since, last: @until else @since } }
 
 pub type Ledger {
   pub readonly mileage: Mileage = Mileage(),
@@ -18,14 +25,13 @@ pub type Ledger {
   pub readonly running: Version? = none,
   last_named: Version? = none,  // by an install or a rollback, even if a gap has followed
   pub readonly rollbacks_from: Map<Version, Int> = Map(),
-  // How many faults could be hiding in the gaps, by the last version that was named before each.
-  pub readonly unseen_faults: Map<Version, Int> = Map(),
+  pub readonly unseen: List<Unseen> = [],
   pub readonly gaps: List<Gap> = [],
   pub readonly last_seq: Int = 0,
   pub readonly last_at: Moment? = none,
 }
 
-pub Ledger is store.Row
+pub Ledger is store.Row { removed = ["unseen_faults"] }
 
 spec data Replay { steps: List<Step> }
 
@@ -100,6 +106,10 @@ fn Ledger.frontier(self) -> Frontier {
   Frontier { seq: @last_seq, at: @last_at else timeline.dawn }
 }
 
+spec fn Ledger.unseen_faults(self, version: Version) -> Int {
+  @unseen.sum(it => if it.version == version { it.faults } else { 0 })
+}
+
 fn Ledger.apply(edit self, step: Step) {
   claim @frontier() == match step {
     :event(event) => Frontier { seq: max(old @last_seq, event.seq), at: event.at }
@@ -110,13 +120,23 @@ fn Ledger.apply(edit self, step: Step) {
 
   // Each missing event may be a fault of the version that was named last, up to ten for a gap.
   claim if step is :gap(gap, _) and old @last_named is some(version) {
-    (@unseen_faults.get(version) else 0)
-      == ((old @unseen_faults).get(version) else 0) + min(gap.through - gap.from + 1, 10)
+    @unseen_faults(version)
+      == (old self).unseen_faults(version) + min(gap.through - gap.from + 1, 10)
   }
 
   match step {
-    :event(event) => @record(event)
-    :gap(gap, _) => @cross_gap(gap)
+    :event(event) => {
+      end_gaps(edit @unseen, event.at)
+      @record(event)
+    }
+    :gap(gap, at) => @cross_gap(gap, at)
+  }
+}
+
+fn end_gaps(edit unseen: List<Unseen>, next_event_at: Moment) {
+  for at in reverse 0..unseen.size {
+    if unseen[at].until is not none { break }
+    unseen[at].until = month_of(next_event_at)
   }
 }
 
@@ -127,12 +147,13 @@ const max_unseen_per_gap = 10
 
 // A missing event may be an install, so the version is unknown until the next one. But it may well
 // be the same, so a second gap counts against it too.
-fn Ledger.cross_gap(edit self, gap: Gap) {
+fn Ledger.cross_gap(edit self, gap: Gap, at: Moment) {
   claim @running is none and @mileage.stretch is some(:uncertain(_))
 
   @running = none
   if @last_named is some(version) {
-    @unseen_faults.get_or_insert(version, 0) += min(gap.through - gap.from + 1, max_unseen_per_gap)
+    faults = min(gap.through - gap.from + 1, max_unseen_per_gap)
+    @unseen.push(Unseen { version, faults, since: month_of(at) })
   }
 
   @gaps.push(gap)

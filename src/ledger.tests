@@ -2,6 +2,8 @@ import ./logs { assigned, episodes_on, event, saved_size, uncertain }
 
 const start = event(1, 0, :install("a"), km: 0)
 
+fn Ledger.held_against(self) -> List<(Version, Int)> { @unseen.map(it => (it.version, it.faults)) }
+
 test "a fault that's found late belongs to the version that it happened on" {
   ledger = Ledger.of([
     start,
@@ -55,7 +57,7 @@ test "after a gap, nothing is assigned until the vehicle names its version again
     event(7, 30, :odometer, km: 200),
   ])
 
-  expect ledger.gaps == [Gap { from: 2, through: 3 }] and ledger.unseen_faults.get("a") == 2
+  expect ledger.gaps == [Gap { from: 2, through: 3 }] and ledger.held_against() == [("a", 2)]
   expect uncertain(ledger, :missing_events) == 100 and uncertain(ledger, :unknown_version) == 30
   expect assigned(ledger, "a") == 70 and episodes_on(ledger, none) == (1, 0)
 }
@@ -81,7 +83,7 @@ test "an old fault that's numbered after a gap doesn't move the gap into the pas
 
 test "each missing event could be a fault, up to ten for a gap" {
   (next, unseen) = each((3, 1), (12, 10), (5000, 10))
-  expect Ledger.of([start, event(next, 10, :odometer, km: 100)]).unseen_faults.get("a") == unseen
+  expect Ledger.of([start, event(next, 10, :odometer, km: 100)]).held_against() == [("a", unseen)]
 }
 
 test "a wrong low reading that comes with two events gives a version no distance" {
@@ -139,6 +141,20 @@ test "a ledger doesn't grow with each episode while its car sends no reading" {
 // And this.
 test "a gap that hides an install counts against the version before it" {
   ledger = Ledger.of([start, event(3, 20, :fault("P1")), event(4, 21, :rollback("a"), km: 10)])
-  expect ledger.unseen_faults.keys() == ["a"]
+  expect ledger.held_against() == [("a", 1)]
   expect ledger.episodes.counts()[0].0 == Source { version: none, code: "P1", suspect: "a" }
+}
+
+test "gaps with no event after them touch one month, until one arrives" {
+  var ledger = Ledger.of([
+    start,
+    event(2, 10, :odometer, km: 9),
+    event(4, 5, :fault("P1")),
+    event(6, 5, :fault("P2")),
+  ])
+  january = 12 * 1970
+  expect ledger.unseen.map(it => it.months()) == List.filled(2, Period.just(january))
+  ledger.append([event(7, 24 * 70, :odometer, km: 900)])
+  expect ledger.unseen.map(it => it.months())
+    == List.filled(2, Period { first: january, last: january + 2 })
 }

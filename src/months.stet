@@ -23,6 +23,8 @@ pub fn Period.just(month: Month) -> Period { Period { first: month, last: month 
 
 pub fn Period.has(self, month: Month) -> Bool { @first <= month <= @last }
 
+pub fn Period.touches(self, other: Period) -> Bool { @first <= other.last and other.first <= @last }
+
 // An end of a period, as a query gives it. It's `some(none)` if it was sent with no value.
 pub type End = YearMonth??
 

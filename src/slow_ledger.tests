@@ -3,7 +3,7 @@
 import time
 import ./episodes { Count, Source }
 import ./events { Event }
-import ./ledger { Ledger }
+import ./ledger { Ledger, Unseen }
 import ./mileage { Km, Owner }
 import ./months { Month }
 import ./names { Version }
@@ -178,14 +178,17 @@ fn counts(log: [Event]) -> Map<Source, Map<Month, Count>> {
   found
 }
 
-fn unseen_faults(log: [Event]) -> Map<Version, Int> {
-  var found = Map<Version, Int>()
-  for gap in gaps(log) {
-    version = last_named_before(log, place_of(log, gap)) else continue
-    found.get_or_insert(version, 0) += min(gap.through + 1 - gap.from, 10)
-  }
-
-  found
+fn unseen(log: [Event]) -> List<Unseen> {
+  gaps(log).filter_map(gap => {
+    at = place_of(log, gap)
+    version = try last_named_before(log, at)
+    some(Unseen {
+      version,
+      faults: min(gap.through + 1 - gap.from, 10),
+      since: month_at(log[at - 1].at),
+      until: log.get(at).map(next => month_at(next.at)),
+    })
+  })
 }
 
 fn rollbacks_from(log: [Event]) -> Map<Version, Int> {
@@ -214,7 +217,7 @@ pub fn expect_model_agrees(events: [Event]) {
     == counts(log).map((source, monthly) => (source, monthly.values()))
   expect ledger.running == version_before(log, log.size)
   expect ledger.gaps == gaps(log)
-  expect ledger.unseen_faults == unseen_faults(log)
+  expect ledger.unseen == unseen(log)
   expect ledger.rollbacks_from == rollbacks_from(log)
   expect ledger.last_seq == (log.map(it => Int(it.seq)).max() else 0)
   expect ledger.last_at == log.last()?.at

@@ -15,32 +15,38 @@ pub proof fn depends_only_on_scope(
     report(b, reader, wanted, required) returns _
   claim identical(report(a, reader, wanted, required), report(b, reader, wanted, required))
 
-  cohorts_agree(a, b, scope, wanted)
+  if Period.asked(wanted.first_month, wanted.last_month) returns period {
+    cohorts_agree(a, b, scope, wanted, period)
+  }
 }
 
-proof fn cohorts_agree(a: State, b: State, scope: Scope, wanted: Wanted) {
+proof fn cohorts_agree(a: State, b: State, scope: Scope, wanted: Wanted, period: Period) {
   require scope.sees_alike(a, b)
-  require cohorts_by_group(a, scope, wanted) returns _, cohorts_by_group(b, scope, wanted) returns _
-  claim identical(cohorts_by_group(a, scope, wanted), cohorts_by_group(b, scope, wanted))
+  require cohorts_by_group(a, scope, wanted, period) returns _,
+    cohorts_by_group(b, scope, wanted, period) returns _
+  claim identical(
+    cohorts_by_group(a, scope, wanted, period),
+    cohorts_by_group(b, scope, wanted, period),
+  )
 
-  passes_agree(a, b, scope, wanted, a.vins_with_ledgers().size)
+  passes_agree(a, b, scope, wanted, period, a.vins_with_ledgers().size)
 }
 
-proof fn passes_agree(a: State, b: State, scope: Scope, wanted: Wanted, done: Int) {
+proof fn passes_agree(a: State, b: State, scope: Scope, wanted: Wanted, period: Period, done: Int) {
   require scope.sees_alike(a, b), 0 <= done <= a.vins_with_ledgers().size
-  require cohorts_by_group.given(a, scope, wanted).reaches(done)
-  require cohorts_by_group.given(b, scope, wanted).reaches(done)
+  require cohorts_by_group.given(a, scope, wanted, period).reaches(done)
+  require cohorts_by_group.given(b, scope, wanted, period).reaches(done)
   claim identical(
-    cohorts_by_group.given(a, scope, wanted).after(done).cohorts,
-    cohorts_by_group.given(b, scope, wanted).after(done).cohorts,
+    cohorts_by_group.given(a, scope, wanted, period).after(done).cohorts,
+    cohorts_by_group.given(b, scope, wanted, period).after(done).cohorts,
   )
 
   if done == 0 { return }
-  passes_agree(a, b, scope, wanted, done - 1)
+  passes_agree(a, b, scope, wanted, period, done - 1)
   vin = a.vins_with_ledgers()[done - 1]
   if a.ledgers.row(vin) is some(one) and b.ledgers.row(vin) is some(other) {
     prove one.has_same_driving(other)
     prove identical(scope.shown(one.episodes), scope.shown(other.episodes))
-    prove identical(services(one, scope, wanted), services(other, scope, wanted))
+    prove identical(histories(one, scope, wanted), histories(other, scope, wanted))
   }
 }
