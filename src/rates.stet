@@ -2,11 +2,18 @@
 import json { Json }
 import ./mileage { Km }
 
-// What one vehicle did on one version.
-pub data Exposure { km: Km, episodes: Int }
+// Where a vehicle can be in several groups, it has the same number in each. Numbers count from 0.
+pub type VehicleNumber = u32
+
+// What one vehicle did on one version. One with no number is in no other group.
+pub data Exposure { km: Km, episodes: Int, vehicle: VehicleNumber? = none }
+
+// How many more episodes a numbered vehicle had than its distance accounts for.
+pub data Residual { vehicle: VehicleNumber, excess: F64 }
 
 // What the vehicles of one group did on one version. `variance` is that of `episodes`.
-pub data Sample { km: Km, episodes: Int, variance: F64 } where km >= 0
+pub data Sample { km: Km, episodes: Int, variance: F64, residuals: Frozen<List<Residual>>? = none }
+  where km >= 0
 
 // Fifty episodes in one car say less about a version than one in each of fifty cars. So the
 // variance comes from how much the vehicles differ (the HC2 sandwich estimate). It's kept between
@@ -20,14 +27,30 @@ pub fn Sample.of(vehicles: [Exposure]) -> Sample {
   count = F64(episodes)
 
   // One vehicle can't show how much vehicles differ.
-  if vehicles.any(it => it.km == km) { return Sample { km, episodes, variance: count * count } }
+  if vehicles.any(it => it.km == km) {
+    residuals = residuals_of(vehicles, it => F64(it.episodes))
+    return Sample { km, episodes, variance: count * count, residuals }
+  }
 
-  spread = vehicles.sum(vehicle => {
-    share = F64(vehicle.km) / F64(km)
-    (F64(vehicle.episodes) - share * count).powi(2) / (1.0 - share)
-  })
+  spread = vehicles.sum(it => it.excess(km, count).powi(2) / it.others_share(km))
+  variance = spread.clamp(count, count * count)
+  kept = if spread > variance { variance / spread } else { 1.0 }
+  residuals =
+    residuals_of(vehicles, it => it.excess(km, count) * (kept / it.others_share(km)).sqrt())
+  Sample { km, episodes, variance, residuals }
+}
 
-  Sample { km, episodes, variance: spread.clamp(count, count * count) }
+fn Exposure.excess(self, group_km: Km, group_episodes: F64) -> F64 {
+  F64(@episodes) - F64(@km) / F64(group_km) * group_episodes
+}
+
+fn Exposure.others_share(self, group_km: Km) -> F64 { 1.0 - F64(@km) / F64(group_km) }
+
+// Returns none if no vehicle has a number.
+fn residuals_of(vehicles: [Exposure], excess: fn(Exposure) -> F64) -> Frozen<List<Residual>>? {
+  residuals =
+    vehicles.filter_map(it => it.vehicle.map(vehicle => Residual { vehicle, excess: excess(it) }))
+  if residuals.is_empty() { none } else { Frozen.of(residuals) }
 }
 
 pub data Rate is Json { estimate: F64, low: F64, high: F64 }
@@ -44,22 +67,56 @@ pub fn adjusted_rate(groups: [(Sample, Sample)]) -> Rate {
   }
 
   total_weight = groups.sum(((own, other)) => weight(own.km, other.km))
-  var estimate = 0.0, variance = 0.0, largest_step = 0.0
-  for (own, other) in groups {
-    // How much one more episode in this group would add to the rate.
-    step = weight(own.km, other.km) / total_weight * 1000.0 / F64(own.km)
+
+  // How much one more episode in each group would add to the rate.
+  steps =
+    groups.map(((own, other)) => weight(own.km, other.km) / total_weight * 1000.0 / F64(own.km))
+  var estimate = 0.0
+  for at, (own, _) in groups { estimate += steps[at] * F64(own.episodes) }
+
+  own_shared = covariances(groups.map(((own, _)) => own.residuals), steps)
+  other_shared = covariances(groups.map(((_, other)) => other.residuals), steps)
+  var variance = 0.0, largest_step = 0.0, seen_covariance = 0.0, likely_covariance = 0.0
+  for at, (own, other) in groups {
+    step = steps[at]
     count = F64(own.episodes)
     clump = clump_size(own, other)
-    estimate += step * count
     variance += step * step * max(own.variance, count * min(clump, count))
-    largest_step = max(largest_step, step * clump)
+
+    // How much of the rate, in other groups, tends to come with an episode in this one. Like the
+    // clump's size, it's taken from both versions.
+    both = own.episodes + other.episodes
+    echo = if both == 0 { 0.0 } else { (own_shared[at] + other_shared[at]) / F64(both) }
+    seen_covariance += step * own_shared[at]
+    likely_covariance += step * count * min(echo, estimate - step * count)
+    largest_step = max(largest_step, step * clump + max(echo, 0.0))
   }
 
+  // Vehicles that are in several groups may widen the interval, but never narrow it.
+  variance += max(0.0, max(seen_covariance, likely_covariance))
   Rate {
     estimate,
     low: if estimate == 0.0 { 0.0 } else { gamma_quantile(estimate, variance, -z_95) },
     high: gamma_quantile(estimate + largest_step, variance + largest_step.powi(2), z_95),
   }
+}
+
+// For each group, returns the covariance of its episodes with what the other groups add to the
+// rate. That's large if the same vehicles have more than their share month after month.
+fn covariances(groups: [Frozen<List<Residual>>?], steps: [F64]) -> List<F64> {
+  var by_vehicle = List<F64>()
+  for at, group in groups {
+    residuals = group else continue
+    for residual in residuals.value {
+      by_vehicle.grow_to(Int(residual.vehicle) + 1, 0.0)
+      by_vehicle[residual.vehicle] += steps[at] * residual.excess
+    }
+  }
+
+  List.filled_by(groups.size, at => {
+    residuals = groups[at] else return 0.0
+    residuals.sum(it => it.excess * (by_vehicle[it.vehicle] - steps[at] * it.excess))
+  })
 }
 
 fn weight(a: Km, b: Km) -> F64 { F64(a) * F64(b) / (F64(a) + F64(b)) }

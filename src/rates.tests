@@ -60,19 +60,23 @@ test "a ratio is defined as far as it can be when a side has no episodes" {
   expect Ratio.of(none_yet, many).high is some(high) and high < 1.0
 }
 
+fn poisson(edit rng: random.Rng, mean: F64) -> Int {
+  var left = mean, count = -1
+  while left > 0.0 {
+    left += (1.0 - rng.float()).ln()
+    count += 1
+  }
+
+  count
+}
+
 // One car in ten has `lemon_factor` times the usual rate.
 fn drive(edit rng: random.Rng, vehicles: Int, rate: F64, lemon_factor: F64) -> Sample {
   var fleet = List<Exposure>()
   for _ in 0..vehicles {
     km = 100 + rng.below(3000)
     own_rate = if rng.below(10) == 0 { rate * lemon_factor } else { rate }
-    var left = own_rate * F64(km) / 1000.0, episodes = -1
-    while left > 0.0 {
-      left += (1.0 - rng.float()).ln()
-      episodes += 1
-    }
-
-    fleet.push(Exposure { km: Km(km), episodes })
+    fleet.push(Exposure { km: Km(km), episodes: poisson(edit rng, own_rate * F64(km) / 1000.0) })
   }
 
   Sample.of(fleet)
@@ -89,6 +93,66 @@ test "two equal versions, in opposite mixes of groups, differ in under 5% of fle
     )
     a = adjusted_rate([easy, harsh])
     b = adjusted_rate([(easy.1, easy.0), (harsh.1, harsh.0)])
+    if a.is_clearly_below(b) or b.is_clearly_below(a) { false_calls += 1 }
+  }
+
+  expect false_calls < 50
+}
+
+// In each month, each of the cars drives this far.
+fn by_month(months: Int, cars: Int, km: Km, episodes: fn(Int, Int) -> Int) -> List<Sample> {
+  List.filled_by(months, month => {
+    Sample.of(List.filled_by(cars, car => Exposure {
+      km,
+      episodes: episodes(month, car),
+      vehicle: u32(car),
+    }))
+  })
+}
+
+fn rate_against(own: [Sample], other: [Sample]) -> Rate {
+  adjusted_rate(List.filled_by(own.size, at => (own[at], other[at])))
+}
+
+test "bad cars widen both versions' intervals as much over twelve months as in one" {
+  (cars, lemons) = each((100, 1), (100, 5), (1, 1))
+  rates = [1, 12].map(months => {
+    km = Km(12_000 / months)
+    bad = by_month(months, cars, km, (_, car) => if car < lemons { 24 / months } else { 0 })
+    good = by_month(months, 100, km, (_, _) => 0)
+    (rate_against(bad, good), rate_against(good, bad))
+  })
+
+  expect is_near(rates[1].0.low, rates[0].0.low) and is_near(rates[1].0.high, rates[0].0.high)
+  expect is_near(rates[1].1.high, rates[0].1.high)
+}
+
+test "cars that each have one episode are as independent over ten months as in one" {
+  months = by_month(10, 100, 100, (month, car) => if car / 10 == month { 1 } else { 0 })
+  (rate, at_once) = (rate_against(months, months), rate_of(even(100, 100)))
+  expect is_near(rate.low, at_once.low) and is_near(rate.high, at_once.high)
+}
+
+// Cars join as the months pass, and the rate falls. One in ten is a lemon all year.
+fn drive_year(edit rng: random.Rng, cars: Int, rate: F64, lemon_factor: F64) -> List<Sample> {
+  rates = List.filled_by(cars, _ => if rng.below(10) == 0 { rate * lemon_factor } else { rate })
+  List.filled_by(12, month => {
+    Sample.of(List.filled_by(cars * (month + 5) / 16, car => {
+      km = 100 + rng.below(3000)
+      episodes = poisson(edit rng, rates[car] * F64(km) / 1000.0 / F64(1 + month / 3))
+      Exposure { km: Km(km), episodes, vehicle: u32(car) }
+    }))
+  })
+}
+
+test "two equal versions, whose bad cars stay bad all year, differ in under 5% of fleets" {
+  set_time_limit(120s)
+  (rate, lemon_factor) = (each(0.02, 0.5), each(1.0, 10.0))
+  var rng = random.new(1), false_calls = 0
+  for _ in 0..1000 {
+    many = drive_year(edit rng, 100, rate, lemon_factor)
+    few = drive_year(edit rng, 25, rate, lemon_factor)
+    (a, b) = (rate_against(many, few), rate_against(few, many))
     if a.is_clearly_below(b) or b.is_clearly_below(a) { false_calls += 1 }
   }
 

@@ -3,7 +3,7 @@ part winning
 
 import json { Json }
 import ./mileage { Km }
-import ./rates { Exposure, Rate, Sample, adjusted_rate }
+import ./rates { Exposure, Rate, Sample, VehicleNumber, adjusted_rate }
 
 pub type Threshold = Km where it > 0
 
@@ -12,8 +12,8 @@ pub type Threshold = Km where it > 0
 // `max_vehicle_km` on each version.
 pub data Required is Json { group_km: Threshold, total_km: Threshold, max_vehicle_km: Threshold }
 
-// What one vehicle did on one version.
-pub data Service { km: Km, rated: Int, unrated: Int, unseen: Int }
+// What one vehicle did on one version. One with no number is in no other group.
+pub data Service { km: Km, rated: Int, unrated: Int, unseen: Int, vehicle: VehicleNumber? = none }
 
 // One version in one group. Its rate comes from `seen`. The other samples have the same distance,
 // and add its unrated episodes, the faults that missing uploads could be hiding, or both.
@@ -45,7 +45,7 @@ pub fn Side.of(take vehicles: List<Service>) -> Side {
 fn sample(vehicles: [Service], episodes: fn(Service) -> Int) -> Sample {
   claim result.km == vehicles.sum(it => it.km) and result.episodes == vehicles.sum(episodes)
 
-  Sample.of(vehicles.map(vehicle => Exposure { km: vehicle.km, episodes: episodes(vehicle) }))
+  Sample.of(vehicles.map(it => Exposure { km: it.km, episodes: episodes(it), vehicle: it.vehicle }))
 }
 
 pub fn Side.unrated(self) -> Int { @with_unrated.episodes - @seen.episodes }
@@ -63,10 +63,6 @@ fn Side.without_unrated(self) -> Side {
     with_unrated: @seen,
     with_both: @with_missing,
   }
-}
-
-fn Side.counted_km(self, required: Required) -> Km {
-  @vehicles.sum(it => min(it.km, required.max_vehicle_km))
 }
 
 fn Side.has_threshold(self, required: Required) -> Bool { @seen.km >= required.group_km }
@@ -213,11 +209,28 @@ fn standing(groups: [(Side, Side)], required: Required) -> Standing {
   seen = groups.map(((own, other)) => (own.seen, other.seen))
   Standing {
     km: groups.sum(((own, _)) => own.seen.km),
-    counted_km: groups.sum(((own, _)) => own.counted_km(required)),
+    counted_km: vehicle_distances(groups).sum(km => min(km, required.max_vehicle_km)),
     episodes: groups.sum(((own, _)) => own.seen.episodes),
     unrated: groups.sum(((own, _)) => own.unrated()),
     rate: if groups.is_empty() { none } else { adjusted_rate(seen) },
   }
+}
+
+// Each vehicle's distance over all of these groups.
+fn vehicle_distances(groups: [(Side, Side)]) -> List<Km> {
+  var unnumbered = List<Km>(), by_number = List<Km>()
+  for (own, _) in groups {
+    for service in own.vehicles.value {
+      if service.vehicle is some(number) {
+        by_number.grow_to(Int(number) + 1, 0)
+        by_number[number] += service.km
+      } else {
+        unnumbered.push(service.km)
+      }
+    }
+  }
+
+  unnumbered + by_number
 }
 
 // Returns none unless that version is clearly ahead. It only wins if it would stay ahead with its

@@ -46,6 +46,15 @@ test "the limit on a vehicle applies to each version's total, and not to a group
   expect verdict_of(groups, Required { ..required, total_km: 1600.1 }) == :not_enough_distance
 }
 
+test "that limit is on a vehicle's sum over its comparable groups" {
+  cars =
+    List.filled_by(3, i => Service { km: 1000, rated: 0, unrated: 0, unseen: 0, vehicle: u32(i) })
+  month = Pair { baseline: Side.of(cars), candidate: Side.of(cars[..2]) }
+  alone = Pair { baseline: Side.of([]), candidate: Side.of(cars) }
+  judgment = judge([month, alone, month], Required { ..usual, max_vehicle_km: 1500 })
+  expect judgment.baseline.counted_km == 4500 and judgment.candidate.counted_km == 3000
+}
+
 test "a difference that could be chance isn't called" {
   expect verdict_of([(well_known(), side(50_000, 42))]) == :no_clear_difference
 }
