@@ -1,35 +1,42 @@
-// Compares two versions within each group of model and climate.
+// Compares two versions within each group of model and climate, and of month if that's asked for.
 part proofs/comparison
 
 import error
 import json { Json }
 import settings
+import time { YearMonth }
 import server/http { Request }
 import server/verbs { Verbs }
 import ./access { Reader }
 import ./history { History }
 import ./ledger { Ledger }
 import ./mileage { Km }
-import ./months { Period }
+import ./months { Month, Period }
 import ./names { Code, Name, Version }
-import ./rates { Rate, Ratio }
+import ./rates { Rate, Ratio, VehicleNumber }
 import ./scope { Scope }
 import ./state { Group, State, database }
 import ./verdict { Pair, Required, Service, Side, Standing, Verdict, judge }
 
 pub fn add_routes(edit router: http.Router<Text>) { router.read("GET /comparison", compare) }
 
-pub data Wanted is http.Query {
+pub type Matching = | month
+
+pub data Wanted {
   baseline: Version,
   candidate: Version,
   component: Name?,
   code: Code?,
   first_month: months.End,
   last_month: months.End,
+  matching: Matching??,  // `some(none)` if it was sent with no value
 }
+
+pub Wanted is http.Query { matching as "match" }
 
 fn compare(reader: Reader, request: Request, wanted: Wanted) -> Comparison {
   error.check(wanted.baseline != wanted.candidate, "Name two versions.", code: "same_version")
+  error.check(wanted.matching is not some(none), "Only months can be matched.", code: "bad_match")
   required = settings.Given<Required>.get()
   database.read(request, state => report(state, reader, wanted, required))
 }
@@ -40,7 +47,10 @@ pub fn report(state: State, reader: Reader, wanted: Wanted, required: Required) 
   Comparison.of(wanted, pairs_of(cohorts_by_group(state, scope, wanted, period)), required)
 }
 
-// The vehicles of one group that have run one version.
+// What the reply calls a group. It has a month only if months are matched.
+data Stratum { group: Group, month: Month? }
+
+// The vehicles of one stratum that have run one version.
 data Cohort { vehicles: List<Service> = [] }
 
 // In this and in `Cohorts`, the baseline comes first.
@@ -49,34 +59,54 @@ fn histories(ledger: Ledger, scope: Scope, wanted: Wanted) -> (History, History)
   (History.of(wanted.baseline, ledger, counts), History.of(wanted.candidate, ledger, counts))
 }
 
-type Cohorts = Map<Group, (Cohort, Cohort)>
+type Cohorts = Map<Stratum, (Cohort, Cohort)>
 
 fn cohorts_by_group(state: State, scope: Scope, wanted: Wanted, period: Period) -> Cohorts {
   var cohorts: Cohorts = Map()
-  for vin in state.reporting_vins() {
+  for number, vin in state.reporting_vins() {
     group = state.vehicles.get(vin) else panic("a vehicle is registered before it has a key")
     both = state.ledgers.read(vin, ledger => histories(ledger, scope, wanted))
       else panic("it has a ledger")
-    add_vehicle(edit cohorts, group, both.0.service_in(period), both.1.service_in(period))
+    if wanted.matching is none {
+      add_vehicle(edit cohorts, group, both.0.service_in(period), both.1.service_in(period))
+    } else {
+      add_months(edit cohorts, group, both, period, u32(number))
+    }
   }
 
   cohorts
 }
 
 fn add_vehicle(edit cohorts: Cohorts, group: Group, on_baseline: Service?, on_candidate: Service?) {
-  edit both = cohorts.get_or_insert(group, (Cohort {}, Cohort {}))
+  edit both = cohorts.get_or_insert(Stratum { group, month: none }, (Cohort {}, Cohort {}))
   if on_baseline is some(service) { both.0.vehicles.push(service) }
   if on_candidate is some(service) { both.1.vehicles.push(service) }
 }
 
-// Returns each group in which either version has run, in order of name.
-fn pairs_of(take cohorts: Cohorts) -> List<(Group, Pair)> {
+fn add_months(
+  edit cohorts: Cohorts,
+  group: Group,
+  both: (History, History),
+  period: Period,
+  vehicle: VehicleNumber,
+) {
+  for (month, service) in both.0.by_month(period, vehicle) {
+    cohorts.get_or_insert(Stratum { group, month }, (Cohort {}, Cohort {})).0.vehicles.push(service)
+  }
+
+  for (month, service) in both.1.by_month(period, vehicle) {
+    cohorts.get_or_insert(Stratum { group, month }, (Cohort {}, Cohort {})).1.vehicles.push(service)
+  }
+}
+
+// Returns each stratum in which either version has run, in order of name and then of month.
+fn pairs_of(take cohorts: Cohorts) -> List<(Stratum, Pair)> {
   cohorts.retain((_, both) => not both.0.vehicles.is_empty() or not both.1.vehicles.is_empty())
   cohorts
-    .map((group, both) => {
-      (group, Pair { baseline: Side.of(both.0.vehicles), candidate: Side.of(both.1.vehicles) })
+    .map((stratum, both) => {
+      (stratum, Pair { baseline: Side.of(both.0.vehicles), candidate: Side.of(both.1.vehicles) })
     })
-    .sorted_by(((group, _)) => (group.model, group.climate))
+    .sorted_by(((it, _)) => (it.group.model, it.group.climate, it.month else 0))
 }
 
 pub data VersionReply {
@@ -115,6 +145,7 @@ fn SideReply.of(side: Side) -> SideReply {
 pub data GroupReply {
   model: Name,
   climate: Name,
+  month: YearMonth?,
   comparable: Bool,
   baseline: SideReply,
   candidate: SideReply,
@@ -131,7 +162,7 @@ pub data Comparison {
 
 Comparison is Json { writes_null = true }
 
-fn Comparison.of(wanted: Wanted, pairs: [(Group, Pair)], required: Required) -> Comparison {
+fn Comparison.of(wanted: Wanted, pairs: [(Stratum, Pair)], required: Required) -> Comparison {
   spec judged = judge(pairs.map(((_, pair)) => pair), required)
   claim result.verdict == judged.verdict
   claim result.baseline.version == wanted.baseline and result.candidate.version == wanted.candidate
@@ -151,9 +182,10 @@ fn Comparison.of(wanted: Wanted, pairs: [(Group, Pair)], required: Required) -> 
       else => none
     },
     required,
-    groups: pairs.map(((group, pair)) => GroupReply {
-      model: group.model,
-      climate: group.climate,
+    groups: pairs.map(((stratum, pair)) => GroupReply {
+      model: stratum.group.model,
+      climate: stratum.group.climate,
+      month: stratum.month.map(months.name_of),
       comparable: pair.is_comparable(required),
       baseline: SideReply.of(pair.baseline),
       candidate: SideReply.of(pair.candidate),

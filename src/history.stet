@@ -2,8 +2,9 @@
 import ./episodes { Count, Counts, Source }
 import ./ledger { Ledger }
 import ./mileage { Km }
-import ./months { Period }
+import ./months { Month, Period }
 import ./names { Version }
+import ./rates { VehicleNumber }
 import ./verdict { Service }
 
 // This counts once, in full, in any period that touches its months. Only a gap's has several.
@@ -47,6 +48,23 @@ pub fn History.service_in(self, period: Period) -> Service? {
   total = @total_in(period)
   has_run = not @entries.is_empty() and @entries.all(it => it.months.touches(period))
   if has_run or total != blank { total } else { none }
+}
+
+// Returns each month of the period in which the vehicle has something to show.
+pub fn History.by_month(self, period: Period, vehicle: VehicleNumber) -> List<(Month, Service)> {
+  var first = period.last, last = period.first
+  for entry in @entries {
+    first = min(first, entry.months.first)
+    last = max(last, entry.months.last)
+  }
+
+  var services = List<(Month, Service)>()
+  for month in max(first, period.first)..=min(last, period.last) {
+    total = @total_in(Period.just(month))
+    if total != blank { services.push((month, Service { ..total, vehicle })) }
+  }
+
+  services
 }
 
 const blank = Service { km: 0, rated: 0, unrated: 0, unseen: 0 }

@@ -31,7 +31,13 @@ test "no route tells a supplier whether a car has had faults in other codes" wit
     )
 
     for filter in ["", "&code=C1", "&code=U1", "&component=brakes", "&component=radio"] {
-      worlds.also_get(["/comparison?baseline=old&candidate=new{filter}", "/faults?limit=1{filter}"])
+      for months in ["", "&match=month", "&first_month=2027-01"] {
+        options = "{filter}{months}"
+        worlds.also_get([
+          "/comparison?baseline=old&candidate=new{options}",
+          "/faults?limit=1{options}",
+        ])
+      }
     }
   })
 }

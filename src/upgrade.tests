@@ -42,7 +42,7 @@ fn save_old_rows(_name: Str) -> u8 {
 test "older data gets its months with nothing uploaded again" with scenarios {
   scenarios.run(main.main, settings: [admin_setting], other_programs: save_old_rows, () => {
     _ = roll_out(50)
-    options = ["", "&first_month=2026-02", "&last_month=2026-01"]
+    options = ["", "&match=month", "&first_month=2026-02", "&last_month=2026-01"]
     answers = options.map(it => compared(it).body)
     kill()
     expect run_command("", program: "old").exit_code == 0
