@@ -10,6 +10,7 @@ import server/verbs { Verbs }
 import ./access { Reader }
 import ./history { History }
 import ./ledger { Ledger }
+import ./matching { judge_by_month }
 import ./mileage { Km }
 import ./months { Month, Period }
 import ./names { Code, Name, Version }
@@ -172,7 +173,12 @@ fn Comparison.of(wanted: Wanted, pairs: [(Stratum, Pair)], required: Required) -
   claim identical(result.baseline.per_1000_km, judged.baseline.rate)
   claim identical(result.candidate.per_1000_km, judged.candidate.rate)
 
-  judgment = judge(pairs.map(((_, pair)) => pair), required)
+  judgment = if wanted.matching is none {
+    judge(pairs.map(((_, pair)) => pair), required)
+  } else {
+    judge_by_month(pairs.map(((stratum, pair)) => (stratum.group, pair)), required)
+  }
+
   Comparison {
     verdict: judgment.verdict,
     baseline: VersionReply.of(wanted.baseline, judgment.baseline),

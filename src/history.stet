@@ -77,6 +77,7 @@ fn History.total_in(self, period: Period) -> Service {
     total.rated += entry.rated
     total.unrated += entry.unrated
     total.unseen += entry.unseen
+    if entry.months.first < period.first { total.carried += entry.unseen }
   }
 
   total

@@ -13,12 +13,19 @@ pub type Threshold = Km where it > 0
 pub data Required is Json { group_km: Threshold, total_km: Threshold, max_vehicle_km: Threshold }
 
 // What one vehicle did on one version. One with no number is in no other group.
-pub data Service { km: Km, rated: Int, unrated: Int, unseen: Int, vehicle: VehicleNumber? = none }
+pub data Service {
+  km: Km,
+  rated: Int,
+  unrated: Int,
+  unseen: Int,
+  carried: Int = 0,  // how many of the unseen are in gaps that began in an earlier month
+  vehicle: VehicleNumber? = none,
+}
 
 // One version in one group. Its rate comes from `seen`. The other samples have the same distance,
 // and add its unrated episodes, the faults that missing uploads could be hiding, or both.
 pub type Side {
-  vehicles: Frozen<List<Service>>,
+  pub readonly vehicles: Frozen<List<Service>>,
   pub readonly seen: Sample,
   with_unrated: Sample,
   with_missing: Sample,
@@ -65,7 +72,7 @@ fn Side.without_unrated(self) -> Side {
   }
 }
 
-fn Side.has_threshold(self, required: Required) -> Bool { @seen.km >= required.group_km }
+pub fn Side.has_threshold(self, required: Required) -> Bool { @seen.km >= required.group_km }
 
 // Whether this version's own faults, arrived or not, may be what keeps the group from being
 // comparable.
@@ -105,6 +112,7 @@ pub type Verdict =
   | unrated_faults
   | awaiting_uploads
   | uncompared_faults
+  | unmatched_faults
   | baseline_better
   | candidate_better
 
