@@ -1,0 +1,124 @@
+// Draws small fleets with gaps and wrong readings, and checks their months against a slow model.
+import random
+import ./events { Event, Kind }
+import ./history { History }
+import ./ledger { Ledger }
+import ./logs { assigned, episodes_on, event }
+import ./matching { judge_by_month }
+import ./mileage { Km }
+import ./months { Period, all_time }
+import ./names { Version }
+import ./state { Group }
+import ./verdict { Pair, Required, Service, Side, Verdict, judge }
+
+const required = Required { group_km: 600, total_km: 1000, max_vehicle_km: 500 }
+
+// Every log is within this year.
+const january = 12 * 1970
+const december = january + 11
+
+// Every car is on "b" by June, which has fewer faults until then, and more afterward.
+fn drawn_ledger(edit rng: random.Rng) -> Ledger {
+  var on_a = rng.below(3) > 0, seq = 1, hour = rng.below(500), km: Km = 5000
+  var log: List<Event> = [event(1, hour, :install(if on_a { "a" } else { "b" }), km)]
+  while hour < 6000 {
+    is_after_gap = rng.below(40) == 0
+    seq += if is_after_gap { 2 } else { 1 }
+    hour += rng.below(if is_after_gap { 2500 } else { 300 })
+    km += Km(if rng.below(40) == 0 { -1 } else { rng.below(200) })
+    var kind = Kind.odometer
+    if is_after_gap or rng.below(15) == 0 or (on_a and hour > 3500) {
+      (kind, on_a) = (:install("b"), false)
+    } else if rng.below(100) < (if on_a { 50 } else if hour > 4000 { 70 } else { 3 }) {
+      kind = :fault("P1")
+    }
+
+    log.push(event(seq, hour, kind, km))
+  }
+
+  Ledger.of(log)
+}
+
+fn drawn_fleets(seed: u64) -> List<List<Ledger>> {
+  var rng = random.new(seed)
+  List.filled_by(10, _ => List.filled_by(12, _ => drawn_ledger(edit rng)))
+}
+
+fn history_of(car: Ledger, version: Version) -> History {
+  History.of(version, car, car.episodes.counts())
+}
+
+test "a car's months add up to its totals, and each is what that month's period gives" (seed: u64) {
+  for car in drawn_fleets(seed)[0] {
+    for version in [Version("a"), "b"] {
+      history = history_of(car, version)
+      monthly = history.by_month(all_time, 0)
+      expect monthly.sum(it => it.1.km) == assigned(car, version)
+      expect (monthly.sum(it => it.1.rated + it.1.unrated), monthly.sum(it => it.1.rated))
+        == episodes_on(car, version)
+      for (month, service) in monthly {
+        expect history.service_in(Period.just(month)) == Service { ..service, vehicle: none }
+      }
+    }
+  }
+}
+
+fn side_in(period: Period, histories: [History]) -> Side {
+  var services = List<Service>()
+  for number, history in histories {
+    if history.service_in(period) is some(service) {
+      services.push(Service { ..service, vehicle: u32(number) })
+    }
+  }
+
+  Side.of(services)
+}
+
+// A slow model of the second judgment. It merges no months, and asks each car about longer periods.
+fn wins_again(winner: [History], rival: [History]) -> Bool {
+  var pairs = List<Pair>(), last = december
+  for first in reverse january..december + 1 {
+    baseline = side_in(Period.just(first), rival)
+    if baseline.seen.km < required.group_km { continue }
+    pairs.insert(0, Pair { baseline, candidate: side_in(Period { first, last }, winner) })
+    last = first - 1
+  }
+
+  judge(pairs, required).verdict is :candidate_better
+}
+
+// Returns the verdict, having checked it against the model.
+fn checked_verdict(fleet: [Ledger], baseline: Version, candidate: Version) -> Verdict {
+  (on_baseline, on_candidate) =
+    (fleet.map(car => history_of(car, baseline)), fleet.map(car => history_of(car, candidate)))
+  pairs = List.filled_by(12, i => {
+    month = Period.just(january + i)
+    Pair { baseline: side_in(month, on_baseline), candidate: side_in(month, on_candidate) }
+  })
+
+  var expected = judge(pairs, required)
+  if (expected.verdict is :candidate_better and not wins_again(on_candidate, on_baseline))
+      or (expected.verdict is :baseline_better and not wins_again(on_baseline, on_candidate)) {
+    expected.verdict = :unmatched_faults
+  }
+
+  group = Group { model: "hatch", climate: "mild" }
+  expect judge_by_month(pairs.map(pair => (group, pair)), required) == expected
+  expected.verdict
+}
+
+test "a matched winner keeps its win just when the slow model says so" (seed: u64) {
+  set_time_limit(120s)
+  for fleet in drawn_fleets(seed) {
+    swapped = checked_verdict(fleet, "b", "a")
+    expect (checked_verdict(fleet, "a", "b") is :candidate_better) == (swapped is :baseline_better)
+  }
+}
+
+test "the drawn fleets both keep wins and lose them" {
+  verdicts = List
+    .filled_by(10, seed => drawn_fleets(u64(seed)))
+    .flat_map(fleets => fleets.map(it => checked_verdict(it, "a", "b")))
+  expect verdicts.count(it => it is :candidate_better) >= 10
+  expect verdicts.count(it => it is :unmatched_faults) >= 10
+}
