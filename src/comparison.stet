@@ -38,12 +38,18 @@ pub Wanted is http.Query { matching as "match" }
 fn compare(reader: Reader, request: Request, wanted: Wanted) -> Comparison {
   error.check(wanted.baseline != wanted.candidate, "Name two versions.", code: "same_version")
   error.check(wanted.matching is not some(none), "Only months can be matched.", code: "bad_match")
+  period = Period.asked(wanted.first_month, wanted.last_month)
   required = settings.Given<Required>.get()
-  database.read(request, state => report(state, reader, wanted, required))
+  database.read(request, state => report(state, reader, wanted, period, required))
 }
 
-pub fn report(state: State, reader: Reader, wanted: Wanted, required: Required) -> Comparison {
-  period = Period.asked(wanted.first_month, wanted.last_month)
+pub fn report(
+  state: State,
+  reader: Reader,
+  wanted: Wanted,
+  period: Period,
+  required: Required,
+) -> Comparison {
   scope = Scope.of(state.components, reader, wanted.component, wanted.code)
   Comparison.of(wanted, pairs_of(cohorts_by_group(state, scope, wanted, period)), required)
 }
@@ -166,6 +172,9 @@ Comparison is Json { writes_null = true }
 fn Comparison.of(wanted: Wanted, pairs: [(Stratum, Pair)], required: Required) -> Comparison {
   spec judged = judge(pairs.map(((_, pair)) => pair), required)
   claim result.verdict == judged.verdict
+    or (wanted.matching is not none
+      and result.verdict is :unmatched_faults
+      and judged.verdict is :baseline_better | :candidate_better)
   claim result.baseline.version == wanted.baseline and result.candidate.version == wanted.candidate
   claim result.baseline.km == judged.baseline.km and result.candidate.km == judged.candidate.km
   claim result.baseline.counted_km == judged.baseline.counted_km

@@ -128,6 +128,8 @@ pub fn Episodes.report(edit self, source: Source, at: Moment) {
 }
 
 fn with_one_more(take counts: List<Count>, month: Month) -> List<Count> {
+  claim result.sum(it => it.episodes) == (old counts).sum(it => it.episodes) + 1
+
   if counts.last()?.month != some(month) { counts.push(Count { month }) }
   counts[counts.size - 1].episodes += 1
   counts
@@ -173,6 +175,8 @@ fn Episodes.add_to_rated(edit self, gains: Map<Source, List<Count>>, sign: Int) 
 }
 
 fn with_rated(take counts: List<Count>, begun: [Count], sign: Int) -> List<Count> {
+  claim result.sum(it => it.episodes) == (old counts).sum(it => it.episodes)
+
   for gain in begun {
     at = counts.find_last_where(it => it.month == gain.month) else panic("its month has a count")
     counts[at].rated += sign * gain.episodes

@@ -38,11 +38,11 @@ Row is Json { writes_null = true }
 pub data FaultsReply is Json { faults: List<Row>, total: Int }
 
 fn list(reader: Reader, request: Request, wanted: Wanted) -> FaultsReply {
-  database.read(request, state => report(state, reader, wanted))
+  period = Period.asked(wanted.first_month, wanted.last_month)
+  database.read(request, state => report(state, reader, wanted, period))
 }
 
-pub fn report(state: State, reader: Reader, wanted: Wanted) -> FaultsReply {
-  period = Period.asked(wanted.first_month, wanted.last_month)
+pub fn report(state: State, reader: Reader, wanted: Wanted, period: Period) -> FaultsReply {
   scope = Scope.of(state.components, reader, wanted.component, wanted.code)
   page_of(tally(state, scope, wanted.version, period), wanted)
 }

@@ -12,7 +12,66 @@ data Entry { months: Period, km: Km = 0, rated: Int = 0, unrated: Int = 0, unsee
 
 pub type History { entries: List<Entry> }
 
+spec fn History.km_in(self, period: Period) -> Km {
+  @entries.sum(it => if it.months.touches(period) { it.km } else { 0 })
+}
+
+spec fn History.sum_in(self, period: Period, amount: fn(Entry) -> Int) -> Int {
+  @entries.sum(it => if it.months.touches(period) { amount(it) } else { 0 })
+}
+
+spec fn History.adds_up_to(self, service: Service, period: Period) -> Bool {
+  service.km == @km_in(period)
+    and service.rated == @sum_in(period, it => it.rated)
+    and service.unrated == @sum_in(period, it => it.unrated)
+    and service.unseen == @sum_in(period, it => it.unseen)
+}
+
+spec fn counted_in(
+  period: Period,
+  by_source: [Counts],
+  is_wanted: fn(Source) -> Bool,
+  amount: fn(Count) -> Int,
+) -> Int {
+  by_source.sum(((source, counts)) => {
+    if is_wanted(source) {
+      counts.sum(it => if period.has(it.month) { amount(it) } else { 0 })
+    } else {
+      0
+    }
+  })
+}
+
 pub fn History.of(version: Version, ledger: Ledger, by_source: [Counts]) -> History {
+  // All the version's distance, episodes and missing events in a period reach it, and no others.
+  claim every period: Period {
+    result.km_in(period)
+      == ledger.mileage.months_on(version).sum(it => if period.has(it.month) { it.km } else { 0 })
+  }
+
+  claim every period: Period {
+    result.sum_in(period, it => it.rated)
+      == counted_in(period, by_source, it => it.version == some(version), it => it.rated)
+  }
+
+  claim every period: Period {
+    result.sum_in(period, it => it.unrated) == counted_in(
+      period,
+      by_source,
+      it => it.version == some(version),
+      it => it.episodes - it.rated,
+    )
+  }
+
+  claim every period: Period {
+    result.sum_in(period, it => it.unseen)
+      == ledger.unseen.sum(it => if it.version == version and it.months().touches(period) {
+        it.faults
+      } else {
+        0
+      }) + counted_in(period, by_source, it => it.suspect == some(version), it => it.episodes)
+  }
+
   var entries = List<Entry>()
   for part in ledger.mileage.months_on(version) {
     entries.push(Entry { months: Period.just(part.month), km: part.km })
@@ -24,27 +83,65 @@ pub fn History.of(version: Version, ledger: Ledger, by_source: [Counts]) -> Hist
     }
   }
 
-  for (source, counts) in by_source {
-    if source.version == some(version) {
-      for count in counts {
-        unrated = count.episodes - count.rated
-        entries.push(Entry { months: Period.just(count.month), rated: count.rated, unrated })
-      }
-    }
+  spec before = History { entries }
+  var history = History { entries }
+  for at, (source, counts) in by_source {
+    invariant every period: Period { history.has_gained(before, by_source[..at], version, period) }
 
-    // These came after a gap, and are the version's unless that hides an install or a rollback.
-    if source.suspect == some(version) {
-      for count in counts {
-        entries.push(Entry { months: Period.just(count.month), unseen: count.episodes })
-      }
-    }
+    history.add_episodes(version, source, counts)
   }
 
-  History { entries }
+  history
+}
+
+fn History.add_episodes(edit self, version: Version, source: Source, counts: [Count]) {
+  claim every period: Period { @has_gained(old self, [(source, counts)], version, period) }
+
+  // A suspect's episodes came after a gap, and are its own unless that hides an install or a
+  // rollback.
+  (is_own, is_suspected) = (source.version == some(version), source.suspect == some(version))
+  if not is_own and not is_suspected { return }
+  for at, count in counts {
+    invariant every period: Period {
+      @has_gained(old self, [(source, counts[..at])], version, period)
+    }
+
+    @entries.push(Entry {
+      months: Period.just(count.month),
+      rated: if is_own { count.rated } else { 0 },
+      unrated: if is_own { count.episodes - count.rated } else { 0 },
+      unseen: if is_suspected { count.episodes } else { 0 },
+    })
+  }
+}
+
+spec fn History.has_gained(
+  self,
+  before: History,
+  by_source: [Counts],
+  version: Version,
+  period: Period,
+) -> Bool {
+  @km_in(period) == before.km_in(period)
+    and @sum_in(period, it => it.rated)
+      == before.sum_in(period, it => it.rated)
+        + counted_in(period, by_source, it => it.version == some(version), it => it.rated)
+    and @sum_in(period, it => it.unrated)
+      == before.sum_in(period, it => it.unrated) + counted_in(
+        period,
+        by_source,
+        it => it.version == some(version),
+        it => it.episodes - it.rated,
+      )
+    and @sum_in(period, it => it.unseen)
+      == before.sum_in(period, it => it.unseen)
+        + counted_in(period, by_source, it => it.suspect == some(version), it => it.episodes)
 }
 
 // Returns none if the vehicle has nothing to show for the period.
 pub fn History.service_in(self, period: Period) -> Service? {
+  claim @adds_up_to(result else blank, period)
+
   total = @total_in(period)
   has_run = not @entries.is_empty() and @entries.all(it => it.months.touches(period))
   if has_run or total != blank { total } else { none }
@@ -52,14 +149,36 @@ pub fn History.service_in(self, period: Period) -> Service? {
 
 // Returns each month of the period in which the vehicle has something to show.
 pub fn History.by_month(self, period: Period, vehicle: VehicleNumber) -> List<(Month, Service)> {
+  claim every (month, service) in result {
+    period.has(month)
+      and @adds_up_to(service, Period.just(month))
+      and service.vehicle == some(vehicle)
+  }
+
+  claim every month: Month {
+    if period.has(month) and not @adds_up_to(blank, Period.just(month)) {
+      result.any(it => it.0 == month)
+    }
+  }
+
   var first = period.last, last = period.first
-  for entry in @entries {
+  for at, entry in @entries {
+    invariant every done in @entries[..at] {
+      first <= done.months.first and done.months.last <= last
+    }
+
     first = min(first, entry.months.first)
     last = max(last, entry.months.last)
   }
 
   var services = List<(Month, Service)>()
-  for month in max(first, period.first)..=min(last, period.last) {
+  for month in max(first, period.first)..min(last, period.last) + 1 {
+    invariant every done: Month {
+      if max(first, period.first) <= done < month and not @adds_up_to(blank, Period.just(done)) {
+        services.any(it => it.0 == done)
+      }
+    }
+
     total = @total_in(Period.just(month))
     if total != blank { services.push((month, Service { ..total, vehicle })) }
   }
@@ -70,6 +189,8 @@ pub fn History.by_month(self, period: Period, vehicle: VehicleNumber) -> List<(M
 const blank = Service { km: 0, rated: 0, unrated: 0, unseen: 0 }
 
 fn History.total_in(self, period: Period) -> Service {
+  claim @adds_up_to(result, period)
+
   var total = blank
   for entry in @entries {
     if not entry.months.touches(period) { continue }

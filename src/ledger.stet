@@ -116,6 +116,7 @@ fn Ledger.apply(edit self, step: Step) {
     :gap(_, _) => (old self).frontier()
   }
 
+  claim if (old @mileage).months_add_up() { @mileage.months_add_up() }
   claim if step is :gap(_, _) { @running is none and @mileage.stretch is some(:uncertain(_)) }
 
   // Each missing event may be a fault of the version that was named last, up to ten for a gap.
@@ -134,6 +135,11 @@ fn Ledger.apply(edit self, step: Step) {
 }
 
 fn end_gaps(edit unseen: List<Unseen>, next_event_at: Moment) {
+  claim unseen.size == old unseen.size
+  claim every at in 0..unseen.size {
+    unseen[at] == Unseen { ..(old unseen)[at], until: unseen[at].until }
+  }
+
   for at in reverse 0..unseen.size {
     if unseen[at].until is not none { break }
     unseen[at].until = month_of(next_event_at)
@@ -198,6 +204,7 @@ fn Ledger.record(edit self, event: Event) {
   }
 
   claim @mileage.odometer == (event.km else old @mileage.odometer)
+  claim if (old @mileage).months_add_up() { @mileage.months_add_up() }
 
   if @last_at is some(last) and event.at > last { @mileage.pass_time(@running) }
   @last_at = event.at

@@ -61,6 +61,20 @@ pub fn Mileage.months_on(self, version: Version) -> [Part] {
   if @by_month.get(version) is some(parts) { parts } else { [] }
 }
 
+// This can't be a claim of the type, since an older build's totals have no months until they're
+// counted again.
+pub spec fn Mileage.months_add_up(self) -> Bool {
+  opaque
+  every version: Version {
+    @months_on(version).sum(it => it.km) == @assigned_to(version)
+  }
+    and if @last_rise is some(rise) {
+      rise.parts.sum(it => it.km) == @odometer - rise.from
+    } else {
+      true
+    }
+}
+
 // Notes that time has passed while `running` was installed, which is none if that isn't known.
 pub fn Mileage.pass_time(edit self, running: Version?) {
   // A version keeps a stretch only for as long as nothing else has run in it.
@@ -97,6 +111,8 @@ pub fn Mileage.doubt_last_rise(edit self, next_km: Odometer) -> Bool {
       }
   }
 
+  claim if (old self).months_add_up() { @months_add_up() }
+
   rise = @last_rise else return false
   if not (rise.from <= next_km < @odometer) { return false }
 
@@ -117,6 +133,8 @@ pub fn Mileage.close_stretch(edit self, reading: Reading) -> Owner? {
   claim every other: Owner {
     result == some(other) or @shares.get(other) == (old @shares).get(other)
   }
+
+  claim if (old self).months_add_up() { @months_add_up() }
 
   // A version never gets a stretch that went backward, or averaged over 300 km/h.
   claim if result is some(:version(_)) and old @read_at is some(since) {
@@ -192,6 +210,8 @@ fn share_out(km: Km, since: Moment, until: Moment) -> List<Part> {
 }
 
 fn add_parts(edit totals: List<Part>, parts: [Part], sign: Int) {
+  claim totals.sum(it => it.km) == (old totals).sum(it => it.km) + parts.sum(it => it.km) * sign
+
   for part in parts {
     match totals.find_last_where(it => it.month == part.month) {
       some(at) => totals[at].km += part.km * sign

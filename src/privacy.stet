@@ -9,6 +9,7 @@ import ./episodes { Counts }
 import ./events { Event, are_alike }
 import ./faults { FaultsReply }
 import ./ledger { Ledger }
+import ./months { Period }
 import ./names { Code, Vin }
 import ./paging { Page }
 import ./scope { Scope, supplies }
@@ -16,7 +17,10 @@ import ./state { State, ledger_matches_log, saved_log }
 import ./verdict { Required }
 
 // Every route that a supplier may call. Add a case for each new one.
-pub type Get = comparison(comparison.Wanted, Required) | faults(faults.Wanted) | components(Page)
+pub type Get =
+  | comparison(comparison.Wanted, Period, Required)
+  | faults(faults.Wanted, Period)
+  | components(Page)
 
 pub type Outcome =
   | comparison(Comparison)
@@ -30,8 +34,9 @@ pub fn outcome(state: State, reader: Reader, get: Get) -> Outcome {
 
 fn reply_to(state: State, reader: Reader, get: Get) -> Outcome {
   match get {
-    :comparison(wanted, required) => :comparison(comparison.report(state, reader, wanted, required))
-    :faults(wanted) => :faults(faults.report(state, reader, wanted))
+    :comparison(wanted, period, required) =>
+      :comparison(comparison.report(state, reader, wanted, period, required))
+    :faults(wanted, period) => :faults(faults.report(state, reader, wanted, period))
     :components(wanted) => :components(components.report(state.components, reader, wanted))
   }
 }
@@ -56,16 +61,16 @@ pub proof fn other_faults_change_no_reply(
   claim identical(outcome(a, reader, get), outcome(b, reader, get))
 
   // A scope is made from the components alone, and sees the same in both fleets.
-  if get is :comparison(wanted, required)
+  if get is :comparison(wanted, period, required)
       and Scope.of(a.components, reader, wanted.component, wanted.code) returns scope {
     scope_sees_alike(scope, codes, a, b)
-    comparison.depends_only_on_scope(a, b, reader, wanted, required, scope)
+    comparison.depends_only_on_scope(a, b, reader, wanted, period, required, scope)
   }
 
-  if get is :faults(wanted)
+  if get is :faults(wanted, period)
       and Scope.of(a.components, reader, wanted.component, wanted.code) returns scope {
     scope_sees_alike(scope, codes, a, b)
-    faults.depends_only_on_scope(a, b, reader, wanted, scope)
+    faults.depends_only_on_scope(a, b, reader, wanted, period, scope)
   }
 }
 

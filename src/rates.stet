@@ -104,10 +104,24 @@ pub fn adjusted_rate(groups: [(Sample, Sample)]) -> Rate {
 // For each group, returns the covariance of its episodes with what the other groups add to the
 // rate. That's large if the same vehicles have more than their share month after month.
 fn covariances(groups: [Frozen<List<Residual>>?], steps: [F64]) -> List<F64> {
+  require steps.size == groups.size
+  claim result.size == groups.size
+  claim never panics
+
   var by_vehicle = List<F64>()
   for at, group in groups {
+    invariant every done in 0..at {
+      if groups[done] is some(earlier) {
+        every it in earlier.value { it.vehicle < by_vehicle.size }
+      }
+    }
+
     residuals = group else continue
-    for residual in residuals.value {
+    spec size_before = by_vehicle.size
+    for next, residual in residuals.value {
+      invariant by_vehicle.size >= size_before
+      invariant every done in 0..next { residuals[done].vehicle < by_vehicle.size }
+
       by_vehicle.grow_to(Int(residual.vehicle) + 1, 0.0)
       by_vehicle[residual.vehicle] += steps[at] * residual.excess
     }

@@ -213,28 +213,38 @@ fn standing(groups: [(Side, Side)], required: Required) -> Standing {
   claim result.counted_km <= result.km
   claim if result.counted_km >= required.total_km { has_enough_vehicles(groups, required) }
 
-  proof count_is_limited(groups, required)
+  driven = vehicle_distances(groups.flat_map(((own, _)) => own.vehicles.value))
+  prove driven.sum() == groups.sum(((own, _)) => own.vehicles.sum(it => it.km))
+  proof count_is_limited(driven, required.max_vehicle_km)
   seen = groups.map(((own, other)) => (own.seen, other.seen))
   Standing {
     km: groups.sum(((own, _)) => own.seen.km),
-    counted_km: vehicle_distances(groups).sum(km => min(km, required.max_vehicle_km)),
+    counted_km: driven.sum(km => min(km, required.max_vehicle_km)),
     episodes: groups.sum(((own, _)) => own.seen.episodes),
     unrated: groups.sum(((own, _)) => own.unrated()),
     rate: if groups.is_empty() { none } else { adjusted_rate(seen) },
   }
 }
 
-// Each vehicle's distance over all of these groups.
-fn vehicle_distances(groups: [(Side, Side)]) -> List<Km> {
+fn vehicle_distances(services: [Service]) -> List<Km> {
+  claim result == distances(services)
+  claim result.sum() == services.sum(it => it.km)
+
   var unnumbered = List<Km>(), by_number = List<Km>()
-  for (own, _) in groups {
-    for service in own.vehicles.value {
-      if service.vehicle is some(number) {
-        by_number.grow_to(Int(number) + 1, 0)
-        by_number[number] += service.km
-      } else {
-        unnumbered.push(service.km)
-      }
+  for at, service in services {
+    invariant unnumbered == services[..at].filter(it => it.vehicle is none).map(it => it.km)
+    invariant by_number.size == numbers_used(services[..at])
+    invariant every number: Int {
+      (by_number.get(number) else 0) == distance_of(number, services[..at])
+    }
+
+    invariant unnumbered.sum() + by_number.sum() == services[..at].sum(it => it.km)
+
+    if service.vehicle is some(number) {
+      by_number.grow_to(Int(number) + 1, 0)
+      by_number[number] += service.km
+    } else {
+      unnumbered.push(service.km)
     }
   }
 

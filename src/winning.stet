@@ -10,12 +10,41 @@ spec fn baseline_sides(pairs: [Pair]) -> [(Side, Side)] {
   pairs.map(pair => (pair.baseline, pair.candidate))
 }
 
+spec fn services_in(groups: [(Side, Side)]) -> [Service] {
+  groups.flat_map(((own, _)) => own.vehicles.value)
+}
+
+// One more than the highest number of a vehicle.
+spec fn numbers_used(services: [Service]) -> Int {
+  claim result >= 0
+  claim every service in services {
+    if service.vehicle is some(number) { number < result }
+  }
+
+  last = services.last() else return 0
+  earlier = numbers_used(services[..services.size - 1])
+  if last.vehicle is some(number) { max(earlier, Int(number) + 1) } else { earlier }
+}
+
+spec fn distance_of(number: Int, services: [Service]) -> Km {
+  services.sum(it => if it.vehicle is some(own) and own == number { it.km } else { 0 })
+}
+
+// Each vehicle's whole distance. A number that isn't among these has none.
+spec fn distances(services: [Service]) -> [Km] {
+  opaque
+  services.filter(it => it.vehicle is none).map(it => it.km)
+    + range_list(0, numbers_used(services)).map(number => distance_of(number, services))
+}
+
 spec fn countable_km(groups: [(Side, Side)], required: Required) -> Km {
-  groups.sum(((own, _)) => own.vehicles.sum(it => min(it.km, required.max_vehicle_km)))
+  opaque
+  distances(services_in(groups)).sum(km => min(km, required.max_vehicle_km))
 }
 
 spec fn has_enough_vehicles(groups: [(Side, Side)], required: Required) -> Bool {
-  required.max_vehicle_km * groups.sum(((own, _)) => own.vehicles.size) >= required.total_km
+  opaque
+  required.max_vehicle_km * distances(services_in(groups)).count(km => km > 0) >= required.total_km
 }
 
 // The version's rate is clearly below its rival's, with the episodes in `counted` against it, and
@@ -168,14 +197,10 @@ proof fn leader_beats_rival(
   prove any (own, _) in swapped.map(((own, other)) => (own.seen, other.seen)) { own.episodes != 0 }
 }
 
-proof fn count_is_limited(groups: [(Side, Side)], required: Required) {
-  claim countable_km(groups, required)
-    <= required.max_vehicle_km * groups.sum(((own, _)) => own.vehicles.size)
+proof fn count_is_limited(driven: [Km], limit: Km) {
+  require limit > 0
+  claim driven.sum(km => min(km, limit)) <= limit * driven.count(km => km > 0)
+  claim driven.sum(km => min(km, limit)) <= driven.sum()
 
-  if groups.size > 0 {
-    count_is_limited(groups[..groups.size - 1], required)
-    last = groups[groups.size - 1].0
-    prove last.vehicles.sum(it => min(it.km, required.max_vehicle_km))
-      <= required.max_vehicle_km * last.vehicles.size
-  }
+  if driven.size > 0 { count_is_limited(driven[..driven.size - 1], limit) }
 }

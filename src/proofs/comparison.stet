@@ -5,19 +5,21 @@ pub proof fn depends_only_on_scope(
   b: State,
   reader: Reader,
   wanted: Wanted,
+  period: Period,
   required: Required,
   scope: Scope,
 ) {
   require Scope.of(a.components, reader, wanted.component, wanted.code) returns found
     and identical(found, scope)
   require scope.sees_alike(a, b)
-  require report(a, reader, wanted, required) returns _,
-    report(b, reader, wanted, required) returns _
-  claim identical(report(a, reader, wanted, required), report(b, reader, wanted, required))
+  require report(a, reader, wanted, period, required) returns _,
+    report(b, reader, wanted, period, required) returns _
+  claim identical(
+    report(a, reader, wanted, period, required),
+    report(b, reader, wanted, period, required),
+  )
 
-  if Period.asked(wanted.first_month, wanted.last_month) returns period {
-    cohorts_agree(a, b, scope, wanted, period)
-  }
+  cohorts_agree(a, b, scope, wanted, period)
 }
 
 proof fn cohorts_agree(a: State, b: State, scope: Scope, wanted: Wanted, period: Period) {

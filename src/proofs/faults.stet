@@ -5,17 +5,16 @@ pub proof fn depends_only_on_scope(
   b: State,
   reader: Reader,
   wanted: Wanted,
+  period: Period,
   scope: Scope,
 ) {
   require Scope.of(a.components, reader, wanted.component, wanted.code) returns found
     and identical(found, scope)
   require scope.sees_alike(a, b)
-  require report(a, reader, wanted) returns _, report(b, reader, wanted) returns _
-  claim identical(report(a, reader, wanted), report(b, reader, wanted))
+  require report(a, reader, wanted, period) returns _, report(b, reader, wanted, period) returns _
+  claim identical(report(a, reader, wanted, period), report(b, reader, wanted, period))
 
-  if Period.asked(wanted.first_month, wanted.last_month) returns period {
-    tallies_agree(a, b, scope, wanted.version, period)
-  }
+  tallies_agree(a, b, scope, wanted.version, period)
 }
 
 proof fn tallies_agree(a: State, b: State, scope: Scope, version: Version?, period: Period) {

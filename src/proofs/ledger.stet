@@ -18,6 +18,29 @@ pub proof fn a_log_has_one_total(a: Ledger, a_log: [Event], b: Ledger, b_log: [E
   }
 }
 
+// Whatever the log, each version's distance is the sum of its months.
+pub proof fn months_add_up(ledger: Ledger, log: [Event], version: Version) {
+  require ledger.is_total_of(log)
+  claim ledger.mileage.months_on(version).sum(it => it.km) == ledger.mileage.assigned_to(version)
+
+  prove every replay: Replay {
+    if identical(Ledger {}.after_all(replay.steps), some(ledger)) { ledger.mileage.months_add_up() }
+  } by {
+    replay_keeps_months(ledger, replay.steps)
+  }
+}
+
+proof fn replay_keeps_months(ledger: Ledger, steps: [Step]) {
+  require identical(Ledger {}.after_all(steps), some(ledger))
+  decreases steps.size
+  claim ledger.mileage.months_add_up()
+
+  if steps.size > 0 { last_step_comes_last(Ledger {}, steps) }
+  if steps.size > 0 and Ledger {}.after_all(steps[..steps.size - 1]) is some(earlier) {
+    replay_keeps_months(earlier, steps[..steps.size - 1])
+  }
+}
+
 pub proof fn order_is_ignored(ledger: Ledger, a: [Event], b: [Event]) {
   require ledger.is_total_of(a), every event: Event { a.has(event) == b.has(event) }
   claim ledger.is_total_of(b)
