@@ -108,7 +108,6 @@ test "a stretch that's taken back takes its episodes out of the rate, and no oth
   expect assigned(ledger, "a") == 100 and episodes_on(ledger, "a") == (2, 1)
 }
 
-// NOTES.md asks whether this should be so.
 test "a wrong high reading gives a version distance if the next one is higher still" {
   ledger = Ledger.of([
     start,
@@ -120,7 +119,6 @@ test "a wrong high reading gives a version distance if the next one is higher st
   expect assigned(ledger, "a") == 60_010
 }
 
-// And whether this should.
 test "another code's fault places a gap by its time, as any event does" {
   (hour, version) = each((100, some(Version("a"))), (10, none))
   ledger = Ledger.of([start, event(2, hour, :fault("U1")), event(4, 50, :fault("C1"))])
@@ -138,7 +136,6 @@ test "a ledger doesn't grow with each episode while its car sends no reading" {
   expect sizes[1] < 2 * sizes[0]
 }
 
-// And this.
 test "a gap that hides an install counts against the version before it" {
   ledger = Ledger.of([start, event(3, 20, :fault("P1")), event(4, 21, :rollback("a"), km: 10)])
   expect ledger.held_against() == [("a", 1)]
@@ -157,4 +154,10 @@ test "gaps with no event after them touch one month, until one arrives" {
   ledger.append([event(7, 24 * 70, :odometer, km: 900)])
   expect ledger.unseen.map(it => it.months())
     == List.filled(2, Period { first: january, last: january + 2 })
+}
+
+// NOTES.md asks whether this should be so.
+test "another code's fault ends a gap's months by its time, as any event does" {
+  ledger = Ledger.of([start, event(3, 24 * 40, :fault("U1")), event(4, 24 * 70, :odometer, km: 9)])
+  expect ledger.unseen[0].months() == Period { first: 12 * 1970, last: 12 * 1970 + 1 }
 }

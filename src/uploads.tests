@@ -1,4 +1,5 @@
 import server/scenarios
+import ./mileage { Km }
 import ./scenes { Car, admin, client, fault, install, reading, rollback, vehicle, with_server }
 
 with scenarios
@@ -96,5 +97,16 @@ test "a vehicle that's out of quota for new codes and gaps can still fill a gap"
     }
 
     expect car.upload([reading(3, 0, 0)]).int_at("added") == 1
+  })
+}
+
+test "a car fits its quota with 20 codes and an update every month for 15 years" {
+  with_server(() => {
+    car = vehicle("V1")
+    for month in 0..180 {
+      (seq, hour) = (21 * month + 1, 731 * (month - 180))
+      faults = List.filled_by(20, i => fault(seq + 1 + i, hour + 1, "P{i}"))
+      expect car.upload([install(seq, hour, "v{month}", Km(1000 * month))] + faults).status() == 200
+    }
   })
 }
