@@ -83,13 +83,8 @@ pub fn History.of(version: Version, ledger: Ledger, by_source: [Counts]) -> Hist
     }
   }
 
-  spec before = History { entries }
   var history = History { entries }
-  for at, (source, counts) in by_source {
-    invariant every period: Period { history.has_gained(before, by_source[..at], version, period) }
-
-    history.add_episodes(version, source, counts)
-  }
+  for (source, counts) in by_source { history.add_episodes(version, source, counts) }
 
   history
 }

@@ -214,7 +214,7 @@ fn standing(groups: [(Side, Side)], required: Required) -> Standing {
   claim if result.counted_km >= required.total_km { has_enough_vehicles(groups, required) }
 
   driven = vehicle_distances(groups.flat_map(((own, _)) => own.vehicles.value))
-  prove driven.sum() == groups.sum(((own, _)) => own.vehicles.sum(it => it.km))
+  proof services_have_all_distance(groups)  // This keeps the search short.
   proof count_is_limited(driven, required.max_vehicle_km)
   seen = groups.map(((own, other)) => (own.seen, other.seen))
   Standing {

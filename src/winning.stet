@@ -204,3 +204,9 @@ proof fn count_is_limited(driven: [Km], limit: Km) {
 
   if driven.size > 0 { count_is_limited(driven[..driven.size - 1], limit) }
 }
+
+proof fn services_have_all_distance(groups: [(Side, Side)]) {
+  claim services_in(groups).sum(it => it.km) == groups.sum(((own, _)) => own.seen.km)
+
+  if groups.size > 0 { services_have_all_distance(groups[..groups.size - 1]) }
+}

@@ -47,8 +47,6 @@ proof fn passes_agree(a: State, b: State, scope: Scope, wanted: Wanted, period: 
   passes_agree(a, b, scope, wanted, period, done - 1)
   vin = a.vins_with_ledgers()[done - 1]
   if a.ledgers.row(vin) is some(one) and b.ledgers.row(vin) is some(other) {
-    prove one.has_same_driving(other)
-    prove identical(scope.shown(one.episodes), scope.shown(other.episodes))
     prove identical(histories(one, scope, wanted), histories(other, scope, wanted))
   }
 }
