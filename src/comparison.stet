@@ -175,6 +175,11 @@ fn Comparison.of(wanted: Wanted, pairs: [(Stratum, Pair)], required: Required) -
     or (wanted.matching is not none
       and result.verdict is :unmatched_faults
       and judged.verdict is :baseline_better | :candidate_better)
+  claim if wanted.matching is not none {
+    result.verdict
+      == judge_by_month(pairs.map(((stratum, pair)) => (stratum.group, pair)), required).verdict
+  }
+
   claim result.baseline.version == wanted.baseline and result.candidate.version == wanted.candidate
   claim result.baseline.km == judged.baseline.km and result.candidate.km == judged.candidate.km
   claim result.baseline.counted_km == judged.baseline.counted_km

@@ -127,8 +127,21 @@ pub fn Episodes.report(edit self, source: Source, at: Moment) {
   open = with_one_more(replace(edit open, []), month)
 }
 
+spec fn episodes_in(period: Period, counts: [Count]) -> Int {
+  counts.sum(it => if period.has(it.month) { it.episodes } else { 0 })
+}
+
+spec fn rated_in(period: Period, counts: [Count]) -> Int {
+  counts.sum(it => if period.has(it.month) { it.rated } else { 0 })
+}
+
 fn with_one_more(take counts: List<Count>, month: Month) -> List<Count> {
   claim result.sum(it => it.episodes) == (old counts).sum(it => it.episodes) + 1
+  claim every period: Period {
+    episodes_in(period, result)
+        == episodes_in(period, old counts) + (if period.has(month) { 1 } else { 0 })
+      and rated_in(period, result) == rated_in(period, old counts)
+  }
 
   if counts.last()?.month != some(month) { counts.push(Count { month }) }
   counts[counts.size - 1].episodes += 1
@@ -176,8 +189,20 @@ fn Episodes.add_to_rated(edit self, gains: Map<Source, List<Count>>, sign: Int) 
 
 fn with_rated(take counts: List<Count>, begun: [Count], sign: Int) -> List<Count> {
   claim result.sum(it => it.episodes) == (old counts).sum(it => it.episodes)
+  claim every period: Period {
+    episodes_in(period, result) == episodes_in(period, old counts)
+  }
 
-  for gain in begun {
+  claim every period: Period {
+    rated_in(period, result) == rated_in(period, old counts) + sign * episodes_in(period, begun)
+  }
+
+  for done, gain in begun {
+    invariant every period: Period {
+      rated_in(period, counts)
+        == rated_in(period, old counts) + sign * episodes_in(period, begun[..done])
+    }
+
     at = counts.find_last_where(it => it.month == gain.month) else panic("its month has a count")
     counts[at].rated += sign * gain.episodes
   }
