@@ -29,7 +29,7 @@ data Rise { version: Version, from: Odometer, parts: List<Part> = [] }
 
 pub type Mileage {
   pub readonly shares: Map<Owner, Km> = Map(),
-  by_month: Map<Version, List<Part>> = Map(),  // each version's share, with each month once
+  by_month: Map<Version, List<Part>> = Map(),  // each version's share, in order of month
   pub readonly odometer: Odometer = 0,
   pub readonly wound_back: Km = 0,  // how far the odometer has gone backward, in all
   read_at: Moment? = none,
@@ -213,10 +213,12 @@ fn add_parts(edit totals: List<Part>, parts: [Part], sign: Int) {
   claim totals.sum(it => it.km) == (old totals).sum(it => it.km) + parts.sum(it => it.km) * sign
 
   for part in parts {
-    match totals.find_last_where(it => it.month == part.month) {
-      some(at) => totals[at].km += part.km * sign
-      none => totals.push(Part { month: part.month, km: part.km * sign })
+    at = totals.partition_point(it => it.month < part.month)
+    if totals.get(at)?.month != some(part.month) {
+      totals.insert(at, Part { month: part.month, km: 0 })
     }
+
+    totals[at].km += part.km * sign
   }
 }
 

@@ -87,3 +87,11 @@ test "the farthest reading is shared out over thirty years" {
   parts = share_out(10_000_000, months.start_of(12 * 2001), months.start_of(12 * 2031) - 1us)
   expect parts.size == 360 and parts.all(it => 25_554 < it.km < 28_293)
 }
+
+test "a stretch of thousands of years is quick to give and to take back" {
+  var mileage = hourly([0])
+  mileage.pass_time("a")
+  mileage.read(70_000_000, 100)
+  mileage.read(70_000_001, 90)
+  expect mileage.monthly_km().size > 90_000 and mileage.monthly_km().all(km => km == 0)
+}
