@@ -19,6 +19,7 @@ PATH = "/comparison?baseline=old&candidate=new"
 
 def live(number):
     rng = random.Random(number)
+    group = rng.choice(["hatch", "van"]), rng.choice(["mild", "cold"])
     update_week = rng.randrange(13, 60)
     log, odometer, version, truth = [], 0, "old", Counter()
 
@@ -35,14 +36,14 @@ def live(number):
         for day in range(7 * week, 7 * week + 7):
             month = DATES[day][:7]
             odometer += daily_km
-            truth[version, month, "km"] += daily_km
+            truth[version, (*group, month), "km"] += daily_km
             rate = (0.003 if month <= "2021-03" else 0.0005) * (1.5 if version == "new" else 1)
             if rng.random() < daily_km * rate:
-                truth[version, month, "episodes"] += 1
+                truth[version, (*group, month), "episodes"] += 1
                 record(day, "fault", hour=12, code=f"P{rng.randrange(50)}")
         record(7 * week + 7, "odometer", km=odometer)
 
-    upload = add_vehicle(f"V{number}", rng.choice(["hatch", "van"]), rng.choice(["mild", "cold"]))
+    upload = add_vehicle(f"V{number}", *group)
     rng.shuffle(log)
     for part in range(2):
         upload(log[part::2])
@@ -62,11 +63,23 @@ with running():
 
 shown = Counter()
 for group in matched["groups"]:
+    stratum = group["model"], group["climate"], group["month"]
     for side, version in [("baseline", "old"), ("candidate", "new")]:
         for figure in ["km", "episodes"]:
-            shown[version, group["month"], figure] += group[side][figure]
+            shown[version, stratum, figure] += group[side][figure]
 
+
+def weighted_episodes(version, other):
+    """Mantel and Haenszel's sum, over what really happened."""
+    return sum(
+        count * truth[other, at, "km"] / (truth[version, at, "km"] + truth[other, at, "km"])
+        for (owner, at, figure), count in truth.items()
+        if (owner, figure) == (version, "episodes")
+    )
+
+
+true_ratio = weighted_episodes("new", "old") / weighted_episodes("old", "new")
 assert +shown == truth
 assert covering == whole and whole["verdict"] == "candidate_better", whole
 assert matched["verdict"] == "baseline_better", matched
-assert matched["ratio"]["low"] < 1.5 < matched["ratio"]["high"], matched
+assert abs(matched["ratio"]["estimate"] - true_ratio) < 1e-9, (matched["ratio"], true_ratio)
