@@ -1,7 +1,7 @@
 # Notes
 
 ## Open questions
-- **Should another code's fault end a gap's months?** A gap touches the months through that of the next event, and that may be a fault that a supplier can't see. So that fault's time can change which months show a supplier `possibly_missing`, and with that its verdict. Rule 6 is read as it was before, since a fault's time and reading already count for every reader alike. The alternative is to give each reader its own gaps and distances.
+- **May a supplier learn a version's episodes in all codes?** `version_episodes` was asked for "whatever their code", but that would tell a supplier how many faults other codes have, as would `share_percent`. Rule 6 forbids it, so a supplier's two numbers cover the codes of all its own components, and differ from an engineer's. The alternatives are an exception to rule 6, or not sending suppliers the numbers.
 
 ## Rules that must always hold
 1. A fault belongs to the version that was installed when it happened, whenever it was uploaded.
@@ -18,6 +18,8 @@
 12. After a recount, each vehicle's saved totals are those of its saved log. A change with no caller may write no others.
 13. A version's distance and episodes in each month add up exactly to its totals, however late or out of order the uploads came. A period that covers everything gives the same figures and verdict as none.
 14. With matching, a month enters the shown rates and `counted_km` only where both versions have the group threshold in it. Other months can only take a win away.
+15. For a given reader and period, a row of the fault list has the same `version_episodes` and `share_percent` however the list is narrowed or paged.
+16. In a reader's whole fault list, the `episodes` of a version's rows add up exactly to its `version_episodes`. The rows with no version count as one more version.
 
 ## Other rules
 - A group where the other version lacks the threshold has no rate to compare with, so a version's faults there hold nothing up, unless it's a month that can join an earlier one. Rule 5 doesn't reach them, nor faults outside the period that was asked for.
@@ -45,5 +47,6 @@
 - A supplier's comparison shows each group's distance and missing events, which aren't about any one code. The episodes that it adds to `possibly_missing` are only those of its own codes.
 - An empty `first_month`, `last_month` or `match` gets 400, though an empty `code` or `component` is ignored. `GET /faults` ignores `match`.
 - With a period and no matching, a group whose figures are all zero is listed only if the period covers every month that one of its cars has on a version.
+- The next event ends a gap's months, whatever its type or code. So the time of a fault that a supplier can't see may change its `possibly_missing`, and with that its verdict.
 - A gap with no event after it in time touches one month, until a later event arrives.
 - Months don't count toward a vehicle's quota.
