@@ -17,9 +17,9 @@ test "an engineer sees every code, even with no version or component" {
     set_up_faults()
     ann = client("engineer", "ann")
     expect ann.get("/faults").json_at("faults.0")
-      == `{"version":"a","code":"U7","component":"radio","vehicles":2,"episodes":2,"rated_episodes":1}`
+      == `{"version":"a","code":"U7","component":"radio","vehicles":2,"episodes":2,"rated_episodes":1,"version_episodes":3,"share_percent":66.7}`
     expect ann.get("/faults?skip=2&limit=1").json_at("faults")
-      == `[{"version":null,"code":"P9","component":null,"vehicles":1,"episodes":1,"rated_episodes":0}]`
+      == `[{"version":null,"code":"P9","component":null,"vehicles":1,"episodes":1,"rated_episodes":0,"version_episodes":1,"share_percent":100.0}]`
     expect ann.get("/faults?skip=9").body == `{"faults":[],"total":3}`
     for (filter, total) in [("version=a", 2), ("component=brakes", 1), ("code=P9", 1)] {
       expect ann.get("/faults?{filter}").int_at("total") == total
@@ -70,7 +70,7 @@ test "a car's faults with no version share a row, whichever versions their gaps 
     log = [install(1, 0, "a", 0), fault(3, 1, "P1"), install(4, 50, "b", 9), fault(6, 51, "P1")]
     _ = vehicle("V1").upload(log)
     expect client("engineer", "ann").get("/faults").json_at("faults")
-      == `[{"version":null,"code":"P1","component":null,"vehicles":1,"episodes":2,"rated_episodes":0}]`
+      == `[{"version":null,"code":"P1","component":null,"vehicles":1,"episodes":2,"rated_episodes":0,"version_episodes":2,"share_percent":100.0}]`
   })
 }
 
@@ -89,7 +89,7 @@ test "a period lists the episodes that began in it, and counts each car once" {
 
     ann = client("engineer", "ann")
     expect ann.get("/faults?first_month=2026-02&last_month=2026-03").json_at("faults")
-      == `[{"version":"a","code":"P1","component":null,"vehicles":1,"episodes":2,"rated_episodes":1}]`
+      == `[{"version":"a","code":"P1","component":null,"vehicles":1,"episodes":2,"rated_episodes":1,"version_episodes":2,"share_percent":100.0}]`
     expect ann.get("/faults?last_month=2026-01").int_at("total") == 2
     expect ann.get("/faults?first_month=2026-02&code=P3").int_at("total") == 1
     expect ann.get("/faults?first_month=2026-05").body == `{"faults":[],"total":0}`

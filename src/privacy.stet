@@ -12,7 +12,7 @@ import ./ledger { Ledger }
 import ./months { Period }
 import ./names { Code, Vin }
 import ./paging { Page }
-import ./scope { Scope, supplies }
+import ./scope { Scope, supplies, visible_to }
 import ./state { State, ledger_matches_log, saved_log }
 import ./verdict { Required }
 
@@ -68,7 +68,8 @@ pub proof fn other_faults_change_no_reply(
   }
 
   if get is :faults(wanted, period)
-      and Scope.of(a.components, reader, wanted.component, wanted.code) returns scope {
+      and Scope.of(a.components, reader, wanted.component, wanted.code) returns _
+      and visible_to(a.components, reader) returns scope {
     scope_sees_alike(scope, codes, a, b)
     faults.depends_only_on_scope(a, b, reader, wanted, period, scope)
   }

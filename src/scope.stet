@@ -45,7 +45,7 @@ pub fn Scope.of(
   Scope { codes: Set.of([wanted]) }
 }
 
-fn visible_to(components: ComponentTable, reader: Reader) -> Scope {
+pub fn visible_to(components: ComponentTable, reader: Reader) -> Scope {
   claim every code: Code {
     result.has(code)
       == if reader.supplier is some(name) { supplies(components, name, code) } else { true }

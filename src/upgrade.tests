@@ -50,6 +50,6 @@ test "older data gets its months with nothing uploaded again" with scenarios {
 
     expect options.map(it => compared(it).body) == answers
     expect admin().get("/faults?first_month=2026-02&version=1.0").json_at("faults")
-      == `[{"version":"1.0","code":"P1","component":null,"vehicles":20,"episodes":20,"rated_episodes":20}]`
+      == `[{"version":"1.0","code":"P1","component":null,"vehicles":20,"episodes":20,"rated_episodes":20,"version_episodes":20,"share_percent":100.0}]`
   })
 }

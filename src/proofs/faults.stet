@@ -6,26 +6,39 @@ pub proof fn depends_only_on_scope(
   reader: Reader,
   wanted: Wanted,
   period: Period,
-  scope: Scope,
+  visible: Scope,
 ) {
-  require Scope.of(a.components, reader, wanted.component, wanted.code) returns found
-    and identical(found, scope)
-  require scope.sees_alike(a, b)
+  require visible_to(a.components, reader) returns _,
+    identical(visible_to(a.components, reader), visible)
+  require visible.sees_alike(a, b)
   require report(a, reader, wanted, period) returns _, report(b, reader, wanted, period) returns _
   claim identical(report(a, reader, wanted, period), report(b, reader, wanted, period))
 
-  tallies_agree(a, b, scope, wanted.version, period)
+  if Scope.of(a.components, reader, wanted.component, wanted.code) returns listed {
+    tallies_agree(a, b, visible, listed, wanted.version, period)
+  }
 }
 
-proof fn tallies_agree(a: State, b: State, scope: Scope, version: Version?, period: Period) {
-  require scope.sees_alike(a, b)
-  require tally(a, scope, version, period) returns _, tally(b, scope, version, period) returns _
-  claim identical(tally(a, scope, version, period), tally(b, scope, version, period))
+proof fn tallies_agree(
+  a: State,
+  b: State,
+  visible: Scope,
+  listed: Scope,
+  version: Version?,
+  period: Period,
+) {
+  require visible.sees_alike(a, b)
+  require tally(a, visible, listed, version, period) returns _,
+    tally(b, visible, listed, version, period) returns _
+  claim identical(
+    tally(a, visible, listed, version, period),
+    tally(b, visible, listed, version, period),
+  )
 
   prove every done in 0..a.vins_with_ledgers().size + 1 {
     identical(
-      tally.given(a, scope, version, period).after(done).rows,
-      tally.given(b, scope, version, period).after(done).rows,
+      tally.given(a, visible, listed, version, period).after(done).tallied,
+      tally.given(b, visible, listed, version, period).after(done).tallied,
     )
   }
 }
