@@ -130,3 +130,63 @@ test "a supplier's shares are of the episodes in all its own components, and no 
     expect shares(acme, "component=doors") == ["B1 on 1.0: 2 of 7, 28.6"]
   })
 }
+
+type Choice = Int where 0 <= it < 3
+data Drawn { car: Choice, version: Choice, code: Choice, month: Choice }
+type Draws = List<Drawn> where it.size <= 12
+
+const versions: List<Text> = ["a", "b", "null"]
+const months: List<Text> = ["01", "02", "03"]
+
+// Each is one episode, after an install of its own. A gap hides the version of a "null" one.
+fn upload(faults: [Drawn]) {
+  for number in 0..3 {
+    var log = List<Text>(), seq = 0
+    for at, drawn in faults.filter(it => it.car == number).sorted_by(it => it.month) {
+      hour = on("{months[drawn.month]}-01") + 48 * at
+      has_gap = versions[drawn.version] == "null"
+      log.push(install(seq + 1, hour, versions[if has_gap { at % 2 } else { drawn.version }], 0))
+      seq += if has_gap { 3 } else { 2 }
+      log.push(fault(seq, hour + 1, "P{drawn.code}"))
+    }
+
+    if not log.is_empty() { send([vehicle("V{number}")], log) }
+  }
+}
+
+fn slow_share(row: Drawn, counted: [Drawn]) -> Text {
+  part = counted.count(it => it.version == row.version and it.code == row.code)
+  whole = counted.count(it => it.version == row.version)
+  tenths = (2000 * part + whole) / (2 * whole)
+  "P{row.code} on {versions[row.version]}: {part} of {whole}, {tenths / 10}.{tenths % 10}"
+}
+
+test "each reader's shares are a slow model's, however the list is narrowed" (
+  faults: Draws,
+  first: Choice,
+  last: Choice,
+) {
+  set_time_limit(120s)
+  (from, through) = (min(first, last), max(first, last))
+  period = "first_month=2026-{months[from]}&last_month=2026-{months[through]}"
+  with_server(() => {
+    _ = define_component("engine", "acme", ["P0"])
+    _ = define_component("doors", "acme", ["P1"])
+    upload(faults)
+    for (reader, last_code) in [(client("engineer", "ann"), 2), (client("supplier", "acme"), 1)] {
+      counted = faults.filter(it => from <= it.month <= through and it.code <= last_code)
+      for (options, listed) in [
+        ("", counted),
+        ("&version=b", counted.filter(it => it.version == 1)),
+        ("&component=doors", counted.filter(it => it.code == 1)),
+        ("&code=P0&version=a", counted.filter(it => it.code == 0 and it.version == 0)),
+      ] {
+        expect Set.of(shares(reader, "{period}{options}"))
+          == Set.of(listed.map(row => slow_share(row, counted)))
+      }
+
+      expect shares(reader, "{period}&limit=2") + shares(reader, "{period}&skip=2")
+        == shares(reader, period)
+    }
+  })
+}
