@@ -8,7 +8,7 @@ import server/verbs { Verbs }
 import ./access { Reader }
 import ./episodes { Counts, Source }
 import ./months { Period }
-import ./names { Code, Name, Version }
+import ./names { Code, Name, Version, Vin }
 import ./paging { PageSize }
 import ./scope { Scope, visible_to }
 import ./state { ComponentTable, State, database }
@@ -48,52 +48,76 @@ fn list(reader: Reader, request: Request, wanted: Wanted) -> FaultsReply {
 }
 
 pub fn report(state: State, reader: Reader, wanted: Wanted, period: Period) -> FaultsReply {
-  listed = Scope.of(state.components, reader, wanted.component, wanted.code)
-
-  // A total over every code would tell a supplier about the faults that are hidden from it.
-  visible = visible_to(state.components, reader)
-  page_of(tally(state, visible, listed, wanted.version, period), wanted)
-}
-
-type Tally {
-  rows: Map<(Version?, Code), Row> = Map(),
-  // in every visible code, whether it's listed or not
-  version_episodes: Map<Version?, Int> = Map(),
-}
-
-fn page_of(tallied: Tally, wanted: Wanted) -> FaultsReply {
-  rows = tallied.rows.values().sorted_by(row => (-row.episodes, row.code, row.version else ""))
-  rest = rows[min(wanted.skip, rows.size)..]
-  faults = rest.first_items(wanted.limit).map(row => tallied.with_share(row))
-  FaultsReply { faults, total: rows.size }
-}
-
-fn Tally.with_share(self, row: Row) -> RowWithShare {
-  version_episodes = @version_episodes.get(row.version) else panic("a row's version has a total")
-  share_percent = Percent.from_ratio(100 * row.episodes, version_episodes, :half_up)
-    else panic("a version's total includes the row's episodes")
-  RowWithShare { row: Flat(row), version_episodes, share_percent }
-}
-
-fn tally(
-  state: State,
-  visible: Scope,
-  listed: Scope,
-  only_version: Version?,
-  period: Period,
-) -> Tally {
-  var tallied = Tally {}
-  for vin in state.reporting_vins() {
-    totals = state.ledgers.read(vin, ledger => totals_in(period, visible.counts(ledger.episodes)))
-      else panic("it has a ledger")
-    tallied.add_vehicle(totals, listed, only_version, state.components)
+  scope = Scope.of(state.components, reader, wanted.component, wanted.code)
+  rows = in_order(tally(state, scope, wanted.version, period))
+  page = rows[min(wanted.skip, rows.size)..].first_items(wanted.limit)
+  by_version = if wanted.component is none and wanted.code is none {
+    sum_rows(rows, page)  // They have all the reader's codes, which saves a second pass.
+  } else {
+    // A total over every code would tell a supplier about the faults that are hidden from it.
+    sum_fleet(state, visible_to(state.components, reader), period, page)
   }
 
-  tallied
+  FaultsReply { faults: with_shares(page, by_version), total: rows.size }
+}
+
+// The episodes of just the versions on a page, since the fleet's may not all fit in memory.
+type ByVersion = Map<Version?, Int>
+
+fn zeros_for(page: [Row]) -> ByVersion { Map.of(page, row => (row.version, 0)) }
+
+fn sum_rows(rows: [Row], page: [Row]) -> ByVersion {
+  var sums = zeros_for(page)
+  for row in rows {
+    if edit sums.get(row.version) is some(sum) { sum += row.episodes }
+  }
+
+  sums
+}
+
+fn sum_fleet(state: State, scope: Scope, period: Period, page: [Row]) -> ByVersion {
+  var sums = zeros_for(page)
+  for vin in state.reporting_vins() { add_totals(edit sums, totals_of(state, vin, scope, period)) }
+  sums
+}
+
+fn add_totals(edit sums: ByVersion, totals: [Total]) {
+  for total in totals {
+    if edit sums.get(total.source.version) is some(sum) { sum += total.episodes }
+  }
+}
+
+fn with_shares(page: [Row], by_version: ByVersion) -> List<RowWithShare> {
+  page.map(row => {
+    version_episodes = by_version.get(row.version) else panic("a row's version has a total")
+    share_percent = Percent.from_ratio(100 * row.episodes, version_episodes, :half_up)
+      else panic("a version's total includes the row's episodes")
+    RowWithShare { row: Flat(row), version_episodes, share_percent }
+  })
+}
+
+type Tally = Map<(Version?, Code), Row>
+
+fn in_order(tallied: Tally) -> List<Row> {
+  tallied.values().sorted_by(row => (-row.episodes, row.code, row.version else ""))
+}
+
+fn tally(state: State, scope: Scope, only_version: Version?, period: Period) -> Tally {
+  var rows: Tally = Map()
+  for vin in state.reporting_vins() {
+    add_vehicle(edit rows, totals_of(state, vin, scope, period), only_version, state.components)
+  }
+
+  rows
 }
 
 // One vehicle's episodes of one source.
 data Total { source: Source, episodes: Int, rated: Int }
+
+fn totals_of(state: State, vin: Vin, scope: Scope, period: Period) -> List<Total> {
+  state.ledgers.read(vin, ledger => totals_in(period, scope.counts(ledger.episodes)))
+    else panic("it has a ledger")
+}
 
 fn totals_in(period: Period, take by_source: List<Counts>) -> List<Total> {
   var totals = List<Total>()
@@ -106,10 +130,9 @@ fn totals_in(period: Period, take by_source: List<Counts>) -> List<Total> {
   totals
 }
 
-fn Tally.add_vehicle(
-  edit self,
+fn add_vehicle(
+  edit rows: Tally,
   totals: [Total],
-  listed: Scope,
   only_version: Version?,
   components: ComponentTable,
 ) {
@@ -118,11 +141,8 @@ fn Tally.add_vehicle(
   for total in totals {
     source = total.source
     if only_version is not none and source.version != only_version { continue }
-    @version_episodes.get_or_insert(source.version, 0) += total.episodes
-    if not listed.has(source.code) { continue }
-
     edit row =
-      @rows.get_or_insert_by((source.version, source.code), () => empty_row(components, source))
+      rows.get_or_insert_by((source.version, source.code), () => empty_row(components, source))
     if source.version is not none or without_version.add(source.code) { row.vehicles += 1 }
     row.episodes += total.episodes
     row.rated_episodes += total.rated

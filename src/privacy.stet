@@ -68,10 +68,11 @@ pub proof fn other_faults_change_no_reply(
   }
 
   if get is :faults(wanted, period)
-      and Scope.of(a.components, reader, wanted.component, wanted.code) returns _
-      and visible_to(a.components, reader) returns scope {
+      and Scope.of(a.components, reader, wanted.component, wanted.code) returns scope
+      and visible_to(a.components, reader) returns visible {
     scope_sees_alike(scope, codes, a, b)
-    faults.depends_only_on_scope(a, b, reader, wanted, period, scope)
+    scope_sees_alike(visible, codes, a, b)
+    faults.depends_only_on_scope(a, b, reader, wanted, period, scope, visible)
   }
 }
 
