@@ -40,6 +40,12 @@ pub type Percent = Decimal(1)
 
 pub data RowWithShare is Json { row: Flat<Row>, version_episodes: Int, share_percent: Percent }
 
+// Whether its share is the nearest tenth of a percent, or the higher of two that are as near.
+spec fn RowWithShare.is_rounded_half_up(self) -> Bool {
+  excess = @share_percent.units * @version_episodes - 1000 * @row.value.episodes
+  -@version_episodes < 2 * excess <= @version_episodes
+}
+
 pub data FaultsReply is Json { faults: List<RowWithShare>, total: Int }
 
 fn list(reader: Reader, request: Request, wanted: Wanted) -> FaultsReply {
@@ -66,9 +72,21 @@ type ByVersion = Map<Version?, Int>
 
 fn zeros_for(page: [Row]) -> ByVersion { Map.of(page, row => (row.version, 0)) }
 
+spec fn episodes_on(version: Version?, rows: [Row]) -> Int {
+  rows.sum(row => if row.version == version { row.episodes } else { 0 })
+}
+
 fn sum_rows(rows: [Row], page: [Row]) -> ByVersion {
+  claim every row in page {
+    result.get(row.version) is some(sum) and sum == episodes_on(row.version, rows)
+  }
+
   var sums = zeros_for(page)
-  for row in rows {
+  for at, row in rows {
+    invariant every shown in page {
+      sums.get(shown.version) is some(sum) and sum == episodes_on(shown.version, rows[..at])
+    }
+
     if edit sums.get(row.version) is some(sum) { sum += row.episodes }
   }
 
@@ -88,6 +106,10 @@ fn add_totals(edit sums: ByVersion, totals: [Total]) {
 }
 
 fn with_shares(page: [Row], by_version: ByVersion) -> List<RowWithShare> {
+  claim every shown in result {
+    if 0 < shown.row.value.episodes <= shown.version_episodes { shown.is_rounded_half_up() }
+  }
+
   page.map(row => {
     version_episodes = by_version.get(row.version) else panic("a row's version has a total")
     share_percent = Percent.from_ratio(100 * row.episodes, version_episodes, :half_up)

@@ -57,6 +57,7 @@ with running():
 for side, version in [("baseline", "old"), ("candidate", "new")]:
     listed = sum(row["episodes"] for row in faults if row["version"] == version)
     assert comparison[side]["episodes"] == listed == truth[version, "episodes"]
+    assert {row["version_episodes"] for row in faults if row["version"] == version} == {listed}
     assert comparison[side]["km"] == distance["assigned_km"][version] == truth[version, "km"]
 
 assert distance["total_km"] == truth["old", "km"] + truth["new", "km"]
