@@ -12,13 +12,11 @@ pub type Kind = odometer | install(Version) | rollback(Version) | fault(Code)
 // Any kind of event may carry an odometer reading.
 pub data Event { seq: Seq, at: Moment, kind: Kind, km: Odometer? = none }
 
-// What's left of an event without the faults in other codes. Its number, time and reading stay.
+// All of an event that a report on these codes may depend on. That's never a fault's `km`, and of a
+// fault in another code it's just the number and the time.
 pub spec fn Event.limited_to(self, codes: Set<Code>) -> Event {
-  if @kind is :fault(code) and not codes.has(code) {
-    Event { ..self, kind: :odometer }
-  } else {
-    self
-  }
+  :fault(code) = @kind else return self
+  Event { ..self, kind: if codes.has(code) { @kind } else { :odometer }, km: none }
 }
 
 pub spec fn are_alike(a: [Event], b: [Event], codes: Set<Code>) -> Bool {

@@ -43,7 +43,8 @@ fn reply_to(state: State, reader: Reader, get: Get) -> Outcome {
 
 // Take two fleets whose logs are the same but for faults outside `codes`, which has all of the
 // supplier's own. It gets the same reply or refusal from both, whatever it asks.
-// - Each event's number, time and reading are the same in both, since those count for every reader.
+// - Each event's number and time are the same in both, since those count for every reader. A
+//   fault's `km` needn't be.
 // - This trusts each handler to send what its `report` returns for the real caller.
 pub proof fn other_faults_change_no_reply(
   a: State,

@@ -1,4 +1,5 @@
-// Shows that faults in other codes change nothing in a ledger but those codes' episodes.
+// Shows that faults in other codes change nothing in a ledger but those codes' episodes, and that a
+// fault's `km` changes nothing at all.
 part of ledger
 
 pub spec fn Ledger.has_same_driving(self, other: Ledger) -> Bool {
@@ -7,6 +8,31 @@ pub spec fn Ledger.has_same_driving(self, other: Ledger) -> Bool {
 
 pub spec fn Ledger.agrees(self, other: Ledger, codes: Set<Code>) -> Bool {
   @has_same_driving(other) and @episodes.agrees(other.episodes, codes)
+}
+
+// Reports read only ledgers, so no distance, count or verdict depends on a fault's `km`.
+pub proof fn km_of_faults_is_ignored(
+  a: Ledger,
+  a_log: [Event],
+  b: Ledger,
+  b_log: [Event],
+  codes: Set<Code>,
+) {
+  require a.is_total_of(a_log), b.is_total_of(b_log), a_log.size == b_log.size
+  require every i in 0..a_log.size {
+    b_log[i] == Event {
+      ..a_log[i],
+      km: if a_log[i].kind is :fault(_) { b_log[i].km } else { a_log[i].km },
+    }
+  }
+
+  claim a.has_same_driving(b)
+  claim identical(a.episodes.counts_in(codes), b.episodes.counts_in(codes))
+
+  prove identical(a_log.map(it => it.limited_to(codes)), b_log.map(it => it.limited_to(codes)))
+
+  alike_logs_have_agreeing_totals(a, a_log, b, b_log, codes)
+  episodes.agreeing_counts(a.episodes, b.episodes, codes)
 }
 
 pub proof fn alike_logs_have_agreeing_totals(
