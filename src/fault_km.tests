@@ -1,7 +1,10 @@
 // Fleets whose faults come with `km`.
 import server/scenarios
-import ./rollout { compared }
-import ./scenes { admin, fault, on_day, reading, send, start_cars, with_server }
+import ./rollout { compared, path }
+import ./scenes {
+  admin, client, define_component, fault, install, on_day, reading, rollback, send, start_cars,
+  with_server,
+}
 
 with scenarios
 
@@ -26,5 +29,33 @@ test "a worse version doesn't win while its rival's routine readings are late" {
       expect reply.text_at("verdict") == "baseline_better"
         and reply.json_at("ratio.estimate") == "5.0"
     }
+  })
+}
+
+test "two faults that are logged with a rollback are both rated, whichever comes first" {
+  (first, second) = each(("U1", "P1"), ("P1", "U1"))
+  with_server(() => {
+    _ = define_component("engine", "acme", ["P1"])
+    cars = start_cars("V", 100, "1.0")
+    send(cars[..10], [fault(2, on_day(4), "P1")])
+    for i, car in cars {
+      seq = if i < 10 { 3 } else { 2 }
+      var log: List<Text> = [install(seq, on_day(40), "2.0", 2000)]
+      if i < 60 {
+        log.push(fault(seq + 1, on_day(50), first, 2500))
+        log.push(fault(seq + 2, on_day(50), second, 2500))
+        log.push(rollback(seq + 3, on_day(50), "1.0", 2500))
+      }
+
+      send([car], log + [reading(seq + log.size, on_day(60), 3000)])
+    }
+
+    for reply in [compared("&code=P1"), client("supplier", "acme").get(path)] {
+      expect reply.text_at("verdict") == "baseline_better"
+      expect reply.json_at("groups.0.candidate")
+        == `{"km":70000.0,"episodes":60,"unrated_episodes":0,"possibly_missing":0}`
+    }
+
+    expect compared().int_at("candidate.episodes") == 120
   })
 }
