@@ -1,5 +1,6 @@
 // Tries the ledger on generated logs, against a slow model and against what really happened.
 import sim
+import ./episodes { Source }
 import ./events { Event, Kind }
 import ./ledger { Ledger }
 import ./logs { assigned, episodes_on, event, saved_size }
@@ -182,6 +183,28 @@ test "it agrees where faults are old, an odometer goes backward or a car goes to
 test "it agrees on each month of such a log" (actions: List<Action>) {
   set_time_limit(120s)
   expect_model_agrees(flawed_log(actions, long_pauses))
+}
+
+// Follows each fault with one of another code, which has the same time and `km`.
+fn with_twin_faults(log: [Event]) -> List<Event> {
+  var twinned = List<Event>()
+  for at, sent in log {
+    seq = sent.seq + twinned.size - at
+    twinned.push(Event { ..sent, seq })
+    :fault(code) = sent.kind else continue
+    twinned.push(Event { ..sent, seq: seq + 1, kind: :fault("twin-{code}") })
+  }
+
+  twinned
+}
+
+test "consecutive faults at the same moment are counted and rated alike" (actions: List<Action>) {
+  set_time_limit(120s)
+  counts = Ledger.of(with_twin_faults(flawed_log(actions, short_pauses))).episodes.counts()
+  twins = counts.filter(((source, _)) => source.code.starts_with("twin-"))
+  expect twins == counts
+    .filter(((source, _)) => not source.code.starts_with("twin-"))
+    .map(((source, monthly)) => (Source { ..source, code: "twin-{source.code}" }, monthly))
 }
 
 type Habits = List<Action> where 1 <= it.size <= 4
