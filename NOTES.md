@@ -20,6 +20,7 @@
 14. With matching, a month enters the shown rates and `counted_km` only where both versions have the group threshold in it. Other months can only take a win away.
 15. For a given reader and period, a row of the fault list has the same `version_episodes` and `share_percent` however the list is narrowed or paged.
 16. In a reader's whole fault list, the `episodes` of a version's rows add up exactly to its `version_episodes`. The rows with no version count as one more version.
+17. No distance, count or verdict depends on a fault's `km`.
 
 ## Other rules
 - A group where the other version lacks the threshold has no rate to compare with, so a version's faults there hold nothing up, unless it's a month that can join an earlier one. Rule 5 doesn't reach them, nor faults outside the period that was asked for.
@@ -36,14 +37,14 @@
 - A fault with no known version is listed with a null version, and moves when the missing events arrive. Until then its episode is among the `possibly_missing` of the last version that was named.
 - An episode enters a rate (`rated_episodes`) only once the distance that it began in has gone to its version.
 - A group is listed in a comparison even if all that it has of either version is unrated episodes.
-- Events at the same moment are taken in order of number.
+- Events at the same moment are taken in order of number. So consecutive faults of one moment are rated alike, by the distance before that moment only if they're numbered before its reading.
 - An upload is refused whole if an event is dated before 2001 or over an hour ahead (`bad_time`), or has another event's number (`seq_reused`).
 - A vehicle may have 200,000 events, and about 10,000 in all of gaps, versions, pairs of version and code, and readings that its odometer has yet to regain (`over_quota`).
 - Names are compared exactly. They have 1 to 64 letters, digits or `. _ - +`, and don't begin with a dot.
 - Versions aren't registered, so comparing an unknown one gives `not_enough_distance`.
 - A code belongs to at most one component. No supplier sees a code that has none.
 - A component's whole history goes to its current supplier. Asking for another's component or code gets the same 404 as for one that doesn't exist.
-- The `km`, the time and the number of any fault event count for every reader alike. Only the fault itself is hidden from other suppliers, and that's what rule 6 is about.
+- The time and the number of any fault event count for every reader alike. Only the fault itself is hidden from other suppliers, and that's what rule 6 is about.
 - A supplier's comparison shows each group's distance and missing events, which aren't about any one code. The episodes that it adds to `possibly_missing` are only those of its own codes.
 - An empty `first_month`, `last_month` or `match` gets 400, though an empty `code` or `component` is ignored. `GET /faults` ignores `match`.
 - With a period and no matching, a group whose figures are all zero is listed only if the period covers every month that one of its cars has on a version.

@@ -9,8 +9,13 @@ pub type Seq = Int where 1 <= it <= 200_000
 // An install or a rollback names the version that runs from then on.
 pub type Kind = odometer | install(Version) | rollback(Version) | fault(Code)
 
-// Any kind of event may carry an odometer reading.
 pub data Event { seq: Seq, at: Moment, kind: Kind, km: Odometer? = none }
+
+// A fault's `km` is only kept for the log. As a reading, it would give a version the driving that
+// led up to its faults before any of the driving that went well.
+pub fn Event.reading(self) -> Odometer? {
+  if @kind is :fault(_) { none } else { @km }
+}
 
 // All of an event that a report on these codes may depend on. That's never a fault's `km`, and of a
 // fault in another code it's just the number and the time.

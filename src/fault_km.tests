@@ -27,7 +27,7 @@ test "a worse version doesn't win while its rival's routine readings are late" {
     send(on_old[100..], [reading(2, on_day(20), 1000)])
     for reply in [compared(), compared("&match=month")] {
       expect reply.text_at("verdict") == "baseline_better"
-        and reply.json_at("ratio.estimate") == "5.0"
+        and reply.json_at("ratio.estimate").to_float() == 5.0
     }
   })
 }

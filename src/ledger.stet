@@ -11,7 +11,7 @@ import ./names { Code, Version }
 import ./timeline { Frontier, Gap, Step, is_timeline }
 
 // Add 1 to this whenever events are counted differently, so that saved ledgers are counted again.
-pub const counting_edition = 5
+pub const counting_edition = 6
 
 // The faults that one gap could be hiding, and the last version that was named before it. The
 // months are those of the events on either side of it in time, and there may be none after it yet.
@@ -199,11 +199,11 @@ fn Ledger.record(edit self, event: Event) {
   }
 
   // Only a reading ends a stretch.
-  claim if event.km is none and (time_passed or old @mileage.stretch is not none) {
+  claim if event.reading() is none and (time_passed or old @mileage.stretch is not none) {
     @mileage.stretch is not none
   }
 
-  claim @mileage.odometer == (event.km else old @mileage.odometer)
+  claim @mileage.odometer == (event.reading() else old @mileage.odometer)
   claim if (old @mileage).months_add_up() { @mileage.months_add_up() }
 
   if @last_at is some(last) and event.at > last { @mileage.pass_time(@running) }
@@ -225,7 +225,7 @@ fn Ledger.record(edit self, event: Event) {
 
   if event.kind is :install(version) | :rollback(version) { @last_named = version }
 
-  km = event.km else return
+  km = event.reading() else return
   if @mileage.doubt_last_rise(km) { @episodes.unrate_last_rise() }
 
   has_moved = km != @mileage.odometer

@@ -89,8 +89,8 @@ test "each missing event could be a fault, up to ten for a gap" {
 test "a wrong low reading that comes with two events gives a version no distance" {
   ledger = Ledger.of([
     event(1, 0, :install("a"), km: 60_000),
-    event(2, 1, :fault("P1"), km: 0),
-    event(3, 1, :fault("P2"), km: 0),
+    event(2, 1, :odometer, km: 0),
+    event(3, 1, :install("a"), km: 0),
     event(4, 240, :odometer, km: 60_100),
   ])
 
@@ -100,9 +100,11 @@ test "a wrong low reading that comes with two events gives a version no distance
 test "a stretch that's taken back takes its episodes out of the rate, and no others" {
   ledger = Ledger.of([
     start,
-    event(2, 24, :fault("P1"), km: 100),
-    event(3, 48, :fault("P1"), km: 5000),
-    event(4, 72, :odometer, km: 300),
+    event(2, 24, :fault("P1")),
+    event(3, 24, :odometer, km: 100),
+    event(4, 48, :fault("P1")),
+    event(5, 48, :odometer, km: 5000),
+    event(6, 72, :odometer, km: 300),
   ])
 
   expect assigned(ledger, "a") == 100 and episodes_on(ledger, "a") == (2, 1)

@@ -27,7 +27,11 @@ test "no route tells a supplier whether a car has had faults in other codes" wit
         fault(5, 110, "P9", 2050),
         fault(8, 210, "U1", 4050),
       ]),
-      () => car.upload([reading(2, 10, 50), reading(5, 110, 2050), reading(8, 210, 4050)]),
+      () => car.upload([
+        install(2, 10, "old", none),
+        install(5, 110, "new", none),
+        install(8, 210, "new", none),
+      ]),
     )
 
     for filter in ["", "&code=C1", "&code=U1", "&component=brakes", "&component=radio"] {

@@ -42,13 +42,17 @@ fn last_named_before(log: [Event], at: Int) -> Version? {
   version_after(log, try log[..at].find_last_where(it => it.kind is :install(_) | :rollback(_)))
 }
 
+fn reading_in(event: Event) -> Km? {
+  if event.kind is :odometer | :install(_) | :rollback(_) { Km(try event.km) } else { none }
+}
+
 // The driving up to the reading at `to`, from the one before it.
 data Stretch { from: Int?, to: Int, end: Km, km: Km, follows_drop: Bool, regains: Bool }
 
 fn stretches(log: [Event]) -> List<Stretch> {
   var found = List<Stretch>()
   for to, event in log {
-    end = event.km else continue
+    end = reading_in(event) else continue
     km = end - found.sum(it => it.km)
     follows_drop = found.last() is some(last) and last.km < 0
     stretch = Stretch {
@@ -76,7 +80,7 @@ fn regains(reading: Km, earlier: [Stretch]) -> Bool {
 
 // Whether the next reading that differs falls back into this stretch.
 fn Stretch.is_undone(self, log: [Event]) -> Bool {
-  later = log[@to..].filter_map(it => it.km)
+  later = log[@to..].filter_map(reading_in)
   later.first_where(km => km != @end) is some(next) and @end - @km <= next < @end
 }
 

@@ -65,6 +65,7 @@ test "a malformed event is refused" {
       `"seq":1,"type":"odometer","km":1,"version":"a"`,
       `"seq":1,"type":"install"`,
       `"seq":1,"type":"fault","code":"P1","version":"a"`,
+      `"seq":1,"type":"fault","code":"P1","km":-1`,
       `"seq":1,"type":"wash"`,
     ] {
       expect car.upload([`{"at":"2027-01-01T00:00:00Z",` + fields + `}`]).status() == 400

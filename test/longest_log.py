@@ -6,7 +6,11 @@ from support.service import ADMIN, add_vehicle, call, event, running, timed
 QUOTA, CODES, BATCH = 200_000, 9990, 1000
 VIN, VERSION = "V" * 64, "a" * 64
 
-log = [event(seq, seq, "fault", code=f"{seq % CODES:064}", km=seq) for seq in range(2, QUOTA + 1)]
+log = []
+for seq in range(2, QUOTA, 2):
+    log.append(event(seq, seq, "fault", code=f"{seq // 2 % CODES:064}", km=seq))
+    log.append(event(seq + 1, seq + 1, "odometer", km=seq + 1))
+log.append(event(QUOTA, QUOTA, "odometer", km=QUOTA))
 
 with running():
     upload = add_vehicle(VIN)
@@ -20,4 +24,4 @@ with running():
         assert call(ADMIN, "GET", "/faults?limit=1000")["total"] == CODES
         assert len(call(ADMIN, "GET", f"/vehicles/{VIN}/events?limit=1000")["events"]) == 1000
         comparison = call(ADMIN, "GET", f"/comparison?baseline={VERSION}&candidate=b")
-        assert comparison["groups"][0]["baseline"]["episodes"] == QUOTA - 1
+        assert comparison["groups"][0]["baseline"]["episodes"] == QUOTA // 2 - 1
