@@ -6,7 +6,7 @@ import ./ledger { Ledger }
 import ./logs { assigned, episodes_on, event }
 import ./matching { judge_by_month }
 import ./mileage { Km }
-import ./months { Period, all_time }
+import ./months { Month, Period, all_time }
 import ./names { Version }
 import ./state { Group }
 import ./verdict { Pair, Required, Service, Side, Verdict, judge }
@@ -74,17 +74,38 @@ fn side_in(period: Period, histories: [History]) -> Side {
   Side.of(services)
 }
 
+// Each car's distance and rated episodes in these months, which is all that counts for a rival.
+fn rival_side(chosen: [Month], histories: [History]) -> Side {
+  Side.of(List.filled_by(histories.size, number => {
+    services = chosen.filter_map(month => histories[number].service_in(Period.just(month)))
+    Service {
+      km: services.sum(it => it.km),
+      rated: services.sum(it => it.rated),
+      unrated: 0,
+      unseen: 0,
+      vehicle: u32(number),
+    }
+  }))
+}
+
 // A slow model of the second judgment. It merges no months, and asks each car about longer periods.
 fn wins_again(winner: [History], rival: [History]) -> Bool {
+  driven = List
+    .filled_by(12, i => Month(january + i))
+    .filter(month => km_in(month, rival) >= required.group_km)
   var pairs = List<Pair>(), last = december
-  for first in reverse january..december + 1 {
-    baseline = side_in(Period.just(first), rival)
-    if baseline.seen.km < required.group_km { continue }
+  for at, first in reverse driven {
+    if at > 0 and km_in(first, rival) * 10 < km_in(first, winner) { continue }
+    baseline = rival_side(driven.filter(month => first <= month <= last), rival)
     pairs.insert(0, Pair { baseline, candidate: side_in(Period { first, last }, winner) })
     last = first - 1
   }
 
   judge(pairs, required).verdict is :candidate_better
+}
+
+fn km_in(month: Month, histories: [History]) -> Km {
+  side_in(Period.just(month), histories).seen.km
 }
 
 // Returns the verdict, having checked it against the model.
@@ -115,9 +136,43 @@ test "a matched winner keeps its win just when the slow model says so" (seed: u6
   }
 }
 
+// A car that stays on "a". In each 30 days it stands still, or drives about a tenth as far as the
+// fleet, and it has a fault in some of them.
+fn slow_updater(edit rng: random.Rng) -> Ledger {
+  var log: List<Event> = [event(1, 0, :install("a"), km: 0)], km: Km = 0
+  for month in 1..=10 {
+    if rng.below(3) == 0 { log.push(event(log.size + 1, 720 * month - 1, :fault("P1"))) }
+    if rng.below(4) > 0 { km += Km(500 + rng.below(1000)) }
+    log.push(event(log.size + 1, 720 * month, :odometer, km))
+  }
+
+  Ledger.of(log)
+}
+
+fn fleets_with_slow_updater(seed: u64) -> List<List<Ledger>> {
+  var rng = random.new(seed)
+  List.filled_by(
+    10,
+    _ => List.filled_by(24, _ => drawn_ledger(edit rng)) + [slow_updater(edit rng)],
+  )
+}
+
+test "it also agrees where a slow updater makes some months thin" (seed: u64) {
+  set_time_limit(120s)
+  for fleet in fleets_with_slow_updater(seed) {
+    swapped = checked_verdict(fleet, "b", "a")
+    expect (checked_verdict(fleet, "a", "b") is :candidate_better) == (swapped is :baseline_better)
+  }
+}
+
 test "the drawn fleets both keep wins and lose them" {
+  has_slow_updater = each(false, true)
   verdicts = List
-    .filled_by(10, seed => drawn_fleets(u64(seed)))
+    .filled_by(10, seed => if has_slow_updater {
+      fleets_with_slow_updater(u64(seed))
+    } else {
+      drawn_fleets(u64(seed))
+    })
     .flat_map(fleets => fleets.map(it => checked_verdict(it, "a", "b")))
   expect verdicts.count(it => it is :candidate_better) >= 10
   expect verdicts.count(it => it is :unmatched_faults) >= 10
