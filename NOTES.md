@@ -21,6 +21,7 @@
 15. For a given reader and period, a row of the fault list has the same `version_episodes` and `share_percent` however the list is narrowed or paged.
 16. In a reader's whole fault list, the `episodes` of a version's rows add up exactly to its `version_episodes`. The rows with no version count as one more version.
 17. No distance, count or verdict depends on a fault's `km`.
+18. With matching, a version wins only if it also wins with its thin months joined.
 
 ## Other rules
 - A group where the other version lacks the threshold has no rate to compare with, so a version's faults there hold nothing up, unless it's a month that can join an earlier one. Rule 5 doesn't reach them, nor faults outside the period that was asked for.

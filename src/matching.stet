@@ -1,5 +1,6 @@
-// Judges versions month by month. A winner's months that its rival didn't drive are in no rate, so
-// it also has to win with those joined to earlier ones.
+// Judges versions month by month. A winner's months that its rival didn't drive are in no rate, and
+// those that it hardly drove have little weight. So it also has to win with both kinds joined to
+// earlier ones.
 import ./rates { VehicleNumber }
 import ./state { Group }
 import ./verdict { Judgment, Pair, Required, Service, Side, judge }
@@ -43,21 +44,55 @@ fn wins_joined(months: [(Group, Pair)], required: Required) -> Bool {
   judge(joined(months, required), required).verdict is :candidate_better
 }
 
-// Returns the months in which the baseline has the threshold. In each, the candidate also has the
-// figures of its group's later months, up to the next such month.
+// Returns each month that stands alone, with the figures of those that join it. The baseline only
+// brings months in which it has the threshold. It may lose a gap that began in one of the others,
+// but a rival's gaps are never counted.
 fn joined(months: [(Group, Pair)], required: Required) -> List<Pair> {
-  var pairs = List<Pair>()
-  for at, (group, pair) in months {
-    if not pair.baseline.has_threshold(required) { continue }
-    later = months[at + 1..]
-    joining =
-      later.find_where(it => it.0 != group or it.1.baseline.has_threshold(required)) else later.size
-    sides = months[at..at + 1 + joining].map(it => it.1.candidate)
-    pairs.push(if joining == 0 { pair } else { Pair { ..pair, candidate: merged(sides) } })
+  runs_of(months, required).map(run => {
+    if run.later.is_empty() { return run.first }
+    pairs = [run.first] + run.later
+    Pair {
+      baseline: merged(pairs.map(it => it.baseline).filter(it => it.has_threshold(required))),
+      candidate: merged(pairs.map(it => it.candidate)),
+    }
+  })
+}
+
+// A month that stands alone, and the later ones that join it.
+data Run { group: Group, first: Pair, later: List<Pair> = [] }
+
+fn runs_of(months: [(Group, Pair)], required: Required) -> List<Run> {
+  // A month only stands alone if the baseline has the threshold there. If it's thin, it also has to
+  // be the first of its group that does.
+  claim every at, run in result {
+    run.first.baseline.seen.km >= required.group_km
+      and (run.first.baseline.seen.km * 10 >= run.first.candidate.seen.km
+        or at == 0
+        or result[at - 1].group != run.group)
   }
 
-  pairs
+  claim every run in result {
+    every pair in run.later {
+      pair.baseline.seen.km < required.group_km
+        or pair.baseline.seen.km * 10 < pair.candidate.seen.km
+    }
+  }
+
+  var runs = List<Run>()
+  for (group, pair) in months {
+    is_driven = pair.baseline.has_threshold(required)
+    if runs.last()?.group == some(group) and (not is_driven or is_thin(pair)) {
+      runs[runs.size - 1].later.push(pair)
+    } else if is_driven {
+      runs.push(Run { group, first: pair })
+    }
+  }
+
+  runs
 }
+
+// Such a month has so little weight that the candidate's faults would hardly count in it.
+fn is_thin(month: Pair) -> Bool { month.baseline.seen.km * 10 < month.candidate.seen.km }
 
 // Makes one side of consecutive months, in which each vehicle and each gap counts once.
 fn merged(sides: [Side]) -> Side {

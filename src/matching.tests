@@ -124,3 +124,36 @@ test "a car's episodes are one car's in months that are joined" {
     expect_verdict(verdict)
   })
 }
+
+// Adds a car that drives 1,000 km on 1.0 in the month, and has this many episodes.
+fn drive_slowly(month: Str, episodes: Int, climate: Str = "mild") {
+  faults = List.filled_by(episodes, i => fault(2 + i, on("{month}-10"), "P{i}"))
+  log = [install(1, on("{month}-01"), "1.0", 0)]
+    + faults
+    + [reading(2 + episodes, on("{month}-28"), 1000)]
+  send([vehicle("slow-{climate}-{month}", climate: climate)], log)
+}
+
+test "a thin month only joins an earlier one, of its own model and climate" {
+  (month, climate, verdict) = each(
+    ("01", "mild", "candidate_better"),
+    ("05", "polar", "candidate_better"),
+    ("05", "mild", "unmatched_faults"),
+  )
+
+  after_february(() => {
+    drive_slowly(month, 0, climate)
+    drive("2.0", month, 6, climate)
+    expect_verdict(verdict)
+  })
+}
+
+test "a thin month that stands alone is joined by later months" {
+  after_february(() => {
+    drive_slowly("03", 0, "polar")
+    drive("2.0", "03", 0, "polar")
+    expect_verdict("candidate_better")
+    drive("2.0", "04", 300, "polar")
+    expect_verdict("unmatched_faults")
+  })
+}

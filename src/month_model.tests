@@ -136,25 +136,29 @@ test "a matched winner keeps its win just when the slow model says so" (seed: u6
   }
 }
 
-// A car that stays on "a". In each 30 days it stands still, or drives about a tenth as far as the
-// fleet, and it has a fault in some of them.
-fn slow_updater(edit rng: random.Rng) -> Ledger {
-  var log: List<Event> = [event(1, 0, :install("a"), km: 0)], km: Km = 0
-  for month in 1..=10 {
-    if rng.below(3) == 0 { log.push(event(log.size + 1, 720 * month - 1, :fault("P1"))) }
+// A car that stays on one version. In each 30 days it stands still or drives 500 to 1,500 km, and
+// has a fault with the chance that `percent` gives for that time.
+fn steady_car(edit rng: random.Rng, version: Version, percent: [Int]) -> Ledger {
+  var log: List<Event> = [event(1, 0, :install(version), km: 0)], km: Km = 0
+  for at, chance in percent {
+    end = 720 * (at + 1)
+    if rng.below(100) < chance { log.push(event(log.size + 1, end - 1, :fault("P1"))) }
     if rng.below(4) > 0 { km += Km(500 + rng.below(1000)) }
-    log.push(event(log.size + 1, 720 * month, :odometer, km))
+    log.push(event(log.size + 1, end, :odometer, km))
   }
 
   Ledger.of(log)
 }
 
+// After two months, one car is left on "a", with about a tenth of the distance on "b".
 fn fleets_with_slow_updater(seed: u64) -> List<List<Ledger>> {
   var rng = random.new(seed)
-  List.filled_by(
-    10,
-    _ => List.filled_by(24, _ => drawn_ledger(edit rng)) + [slow_updater(edit rng)],
-  )
+  List.filled_by(10, _ => {
+    on_b = [0, 0] + List.filled(6, rng.below(100))
+    List.filled_by(18, _ => steady_car(edit rng, "a", [80, 80]))
+      + List.filled_by(18, _ => steady_car(edit rng, "b", on_b))
+      + [steady_car(edit rng, "a", List.filled(8, 50))]
+  })
 }
 
 test "it also agrees where a slow updater makes some months thin" (seed: u64) {
