@@ -158,3 +158,66 @@ test "two equal versions, whose bad cars stay bad all year, differ in under 5% o
 
   expect false_calls < 50
 }
+
+// What one car does in a month.
+type MonthKm = Int where 0 <= it <= 100_000
+type Repeats = Int where 1 <= it <= 60
+type BadCars = List<(MonthKm, Repeats)> where 1 <= it.size <= 3
+type SoundCars = List<MonthKm> where it.size <= 5
+type Months = Int where 1 <= it <= 12
+
+fn over_months(months: Int, cars: [(Int, Int)]) -> List<Sample> {
+  List.filled(months, Sample.of(List.filled_by(cars.size, at => {
+    Exposure { km: Km(cars[at].0), episodes: cars[at].1, vehicle: u32(at) }
+  })))
+}
+
+// One bad car may pass for two independent episodes, two for five, and three for ten.
+test "however far they drove, a few cars' episodes are no stronger evidence than a few episodes" (
+  bad: BadCars,
+  sound: SoundCars,
+  months: Months,
+) {
+  cars = bad.map(((km, episodes)) => (1 + km, Int(episodes))) + sound.map(km => (Int(km), 0))
+  rate = rate_against(over_months(months, cars), over_months(months, List.filled(100, (1000, 0))))
+  few = rate_of(even(100, bad.size * bad.size + 1))
+  expect rate.low / rate.estimate <= few.low / few.estimate
+  expect rate.high / rate.estimate >= few.high / few.estimate
+}
+
+test "episodes that are spread over ten cars or more count as independent" {
+  (cars, each_has, months) = (each(10, 11, 200), each(1, 2, 50), each(1, 12))
+  spread = over_months(months, List.filled(cars, (1000, each_has)))
+  (rate, episodes) = (rate_against(spread, spread), cars * each_has * months)
+  independent = rate_of(even(episodes, episodes))
+  expect is_near(rate.low / rate.estimate, independent.low)
+  expect is_near(rate.high / rate.estimate, independent.high)
+}
+
+// Up to six cars drive each month, often very unevenly. Each has at most one episode in all.
+fn with_single_episodes(edit rng: random.Rng, months: Int) -> List<Sample> {
+  faulty_in = List.filled_by(1 + rng.below(6), _ => rng.below(months + 1))
+  List.filled_by(months, month => Sample.of(List.filled_by(faulty_in.size, car => Exposure {
+    km: Km(10.pow(rng.below(5))),
+    episodes: if faulty_in[car] == month { 1 } else { 0 },
+    vehicle: u32(car),
+  })))
+}
+
+// The sums come from the formula with no floor for the cars that drove most.
+test "where no car has more than one episode, the intervals stay as they were" {
+  var rng = random.new(1)
+  rates = List.filled_by(1000, _ => {
+    months = 1 + rng.below(4)
+    rate_against(with_single_episodes(edit rng, months), with_single_episodes(edit rng, months))
+  })
+
+  expect rates.sum(it => it.low).to_fixed(6) == "257.431607"
+  expect rates.sum(it => it.high).to_fixed(6) == "96317.959674"
+}
+
+test "so do those of twenty cars that take turns to have a month's only episode" {
+  months = by_month(40, 20, 1000, (month, car) => if month % 20 == car { 1 } else { 0 })
+  (rate, independent) = (rate_against(months, months), rate_of(even(800, 40)))
+  expect is_near(rate.low, independent.low) and is_near(rate.high, independent.high)
+}
