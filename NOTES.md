@@ -38,6 +38,7 @@
 - A fault with no known version is listed with a null version, and moves when the missing events arrive. Until then its episode is among the `possibly_missing` of the last version that was named.
 - An episode enters a rate (`rated_episodes`) only once the distance that it began in has gone to its version.
 - A group is listed in a comparison even if all that it has of either version is unrated episodes.
+- The intervals take a car's repeats to have had one cause in part once it has over a tenth of its version's distance in a group, and in full from a quarter. So ten cars that drove alike can show that episodes are independent, and four can't.
 - Events at the same moment are taken in order of number. So consecutive faults of one moment are rated alike, by the distance before that moment only if they're numbered before its reading.
 - An upload is refused whole if an event is dated before 2001 or over an hour ahead (`bad_time`), or has another event's number (`seq_reused`).
 - A vehicle may have 200,000 events, and about 10,000 in all of gaps, versions, pairs of version and code, and readings that its odometer has yet to regain (`over_quota`).

@@ -4,8 +4,8 @@ import random
 import ./mileage { Km }
 import ./verdict { Service }
 import ./zones {
-  Zone, driven_on, should_win, sound_cars, wins, without_favoring, without_suspect_groups,
-  without_unrated,
+  Zone, driven_on, many_cars, should_win, sound_cars, wins, without_favoring,
+  without_suspect_groups, without_unrated,
 }
 
 fn pick(edit rng: random.Rng, choices: [Int]) -> Int { choices[rng.below(choices.size)] }
@@ -27,8 +27,8 @@ fn outpost(edit rng: random.Rng) -> Zone {
 fn close_calls(seed: u64) -> List<List<Zone>> {
   var rng = random.new(seed), fleets = List<List<Zone>>()
   for _ in 0..200 {
-    rival = sound_cars(2, 100_000, 15 + rng.below(25))
-    var fleet: List<Zone> = [Zone { own: sound_cars(2, 50_000, 0), rival }]
+    rival = many_cars(200_000, 2 * (15 + rng.below(25)))
+    var fleet: List<Zone> = [Zone { own: many_cars(100_000, 0), rival }]
     for _ in 0..=rng.below(3) { fleet.push(outpost(edit rng)) }
     fleets.push(fleet)
   }
@@ -76,7 +76,7 @@ test "a version wins just when the slow model says so" (seed: u64, is_candidate:
 test "a group that's short only by missing events still counts when unrated episodes are ignored" {
   hot = sound_cars(10, 2000, 95)
   fleet = [
-    Zone { own: sound_cars(2, 50_000, 0), rival: sound_cars(2, 100_000, 21) },
+    Zone { own: many_cars(100_000, 0), rival: many_cars(200_000, 42) },
     Zone { own: [Service { km: 490, rated: 0, unrated: 0, unseen: 3 }], rival: hot },
     Zone {
       own: [Service { km: 30, rated: 0, unrated: 1, unseen: 3 }],

@@ -78,15 +78,15 @@ test "a wrong reading that the car goes on to contradict doesn't supply that dis
 
 test "a version that mild climates got first loses, though its crude rate is lower" {
   with_server(() => {
-    _ = add_cars("A", 1, "mild", drive("old", 1))
-    _ = add_cars("B", 5, "cold", drive("old", 12))
-    _ = add_cars("C", 10, "mild", drive("new", 3))
-    _ = add_cars("D", 2, "cold", drive("new", 36))
+    _ = add_cars("A", 5, "mild", drive("old", 1))
+    _ = add_cars("B", 25, "cold", drive("old", 12))
+    _ = add_cars("C", 50, "mild", drive("new", 3))
+    _ = add_cars("D", 10, "cold", drive("new", 36))
 
     // The crude rates are 1.02 and 0.85.
     reply = compared()
-    expect reply.int_at("baseline.episodes") == 61 and is_near(reply, "baseline.km", 60_000.0)
-    expect reply.int_at("candidate.episodes") == 102 and is_near(reply, "candidate.km", 120_000.0)
+    expect reply.int_at("baseline.episodes") == 305 and is_near(reply, "baseline.km", 300_000.0)
+    expect reply.int_at("candidate.episodes") == 510 and is_near(reply, "candidate.km", 600_000.0)
     expect is_near(reply, "ratio.estimate", 3.0) and reply.text_at("verdict") == "baseline_better"
   })
 }
@@ -137,8 +137,8 @@ test "an episode enters a rate along with the distance that it happened in" {
 test "other suppliers' faults make no difference to a supplier's comparison" {
   with_server(() => {
     _ = define_component("brakes", "acme", ["C1"])
-    _ = add_cars("A", 5, "mild", drive("old", 10, "C1"))
-    cars = add_cars("B", 5, "mild", drive("new", 1, "C1"))
+    _ = add_cars("A", 10, "mild", drive("old", 10, "C1"))
+    cars = add_cars("B", 10, "mild", drive("new", 1, "C1"))
     acme = client("supplier", "acme")
     before = acme.get(path)
     expect before.text_at("verdict") == "candidate_better"

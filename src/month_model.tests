@@ -41,7 +41,7 @@ fn drawn_ledger(edit rng: random.Rng) -> Ledger {
 
 fn drawn_fleets(seed: u64) -> List<List<Ledger>> {
   var rng = random.new(seed)
-  List.filled_by(10, _ => List.filled_by(12, _ => drawn_ledger(edit rng)))
+  List.filled_by(10, _ => List.filled_by(16, _ => drawn_ledger(edit rng)))
 }
 
 fn history_of(car: Ledger, version: Version) -> History {

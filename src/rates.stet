@@ -11,13 +11,24 @@ pub data Exposure { km: Km, episodes: Int, vehicle: VehicleNumber? = none }
 // How many more episodes a numbered vehicle had than its distance accounts for.
 pub data Residual { vehicle: VehicleNumber, excess: F64 }
 
+pub type Residuals = Frozen<List<Residual>>?
+
 // What the vehicles of one group did on one version. `variance` is that of `episodes`.
-pub data Sample { km: Km, episodes: Int, variance: F64, residuals: Frozen<List<Residual>>? = none }
-  where km >= 0
+pub data Sample {
+  km: Km,
+  episodes: Int,
+  variance: F64,
+  residuals: Residuals = none,
+  of_dominant: Residuals = none,  // as if their distance accounted for none of their episodes
+} where km >= 0
 
 // Fifty episodes in one car say less about a version than one in each of fifty cars. So the
 // variance comes from how much the vehicles differ (the HC2 sandwich estimate). It's kept between
 // that of independent episodes, and that of episodes which all had one cause.
+//
+// A vehicle that did much of the driving sets the rate that it's measured against, so it hardly
+// seems to differ, however bad it is. Such dominant vehicles give the variance a floor, in which
+// each one's episodes had one cause.
 pub fn Sample.of(vehicles: [Exposure]) -> Sample {
   claim result.km == vehicles.sum(it => it.km)
   claim result.episodes == vehicles.sum(it => it.episodes)
@@ -26,10 +37,13 @@ pub fn Sample.of(vehicles: [Exposure]) -> Sample {
   episodes = vehicles.sum(it => it.episodes)
   count = F64(episodes)
 
+  dominant = vehicles.filter(it => it.dominance(km) > 0.0)
+  of_dominant = residuals_of(dominant, it => F64(it.episodes) * it.dominance(km).sqrt())
+
   // One vehicle can't show how much vehicles differ.
   if vehicles.any(it => it.km == km) {
     residuals = residuals_of(vehicles, it => F64(it.episodes))
-    return Sample { km, episodes, variance: count * count, residuals }
+    return Sample { km, episodes, variance: count * count, residuals, of_dominant }
   }
 
   spread = vehicles.sum(it => it.excess(km, count).powi(2) / it.others_share(km))
@@ -37,7 +51,15 @@ pub fn Sample.of(vehicles: [Exposure]) -> Sample {
   kept = if spread > variance { variance / spread } else { 1.0 }
   residuals =
     residuals_of(vehicles, it => it.excess(km, count) * (kept / it.others_share(km)).sqrt())
-  Sample { km, episodes, variance, residuals }
+  floor = count + dominant.sum(it => it.dominance(km) * F64(it.episodes) * F64(it.episodes - 1))
+  Sample { km, episodes, variance: max(variance, floor), residuals, of_dominant }
+}
+
+// This rises from 0 at a tenth of the group's distance to 1 at a quarter. So ten vehicles can show
+// that episodes are independent, and four can't.
+fn Exposure.dominance(self, group_km: Km) -> F64 {
+  if @km * 10 <= group_km { return 0.0 }
+  min((F64(@km) / F64(group_km) - 0.1) / 0.15, 1.0)
 }
 
 fn Exposure.excess(self, group_km: Km, group_episodes: F64) -> F64 {
@@ -47,7 +69,7 @@ fn Exposure.excess(self, group_km: Km, group_episodes: F64) -> F64 {
 fn Exposure.others_share(self, group_km: Km) -> F64 { 1.0 - F64(@km) / F64(group_km) }
 
 // Returns none if no vehicle has a number.
-fn residuals_of(vehicles: [Exposure], excess: fn(Exposure) -> F64) -> Frozen<List<Residual>>? {
+fn residuals_of(vehicles: [Exposure], excess: fn(Exposure) -> F64) -> Residuals {
   residuals =
     vehicles.filter_map(it => it.vehicle.map(vehicle => Residual { vehicle, excess: excess(it) }))
   if residuals.is_empty() { none } else { Frozen.of(residuals) }
@@ -74,26 +96,18 @@ pub fn adjusted_rate(groups: [(Sample, Sample)]) -> Rate {
   var estimate = 0.0
   for at, (own, _) in groups { estimate += steps[at] * F64(own.episodes) }
 
-  own_shared = covariances(groups.map(((own, _)) => own.residuals), steps)
-  other_shared = covariances(groups.map(((_, other)) => other.residuals), steps)
-  var variance = 0.0, largest_step = 0.0, seen_covariance = 0.0, likely_covariance = 0.0
+  var variance = 0.0
   for at, (own, other) in groups {
-    step = steps[at]
     count = F64(own.episodes)
-    clump = clump_size(own, other)
-    variance += step * step * max(own.variance, count * min(clump, count))
-
-    // How much of the rate, in other groups, tends to come with an episode in this one. Like the
-    // clump's size, it's taken from both versions.
-    both = own.episodes + other.episodes
-    echo = if both == 0 { 0.0 } else { (own_shared[at] + other_shared[at]) / F64(both) }
-    seen_covariance += step * own_shared[at]
-    likely_covariance += step * count * min(echo, estimate - step * count)
-    largest_step = max(largest_step, step * clump + max(echo, 0.0))
+    variance += steps[at] * steps[at]
+      * max(own.variance, count * min(clump_size(own, other), count))
   }
 
   // Vehicles that are in several groups may widen the interval, but never narrow it.
-  variance += max(0.0, max(seen_covariance, likely_covariance))
+  by_all = Spillover.of(groups, steps, estimate, it => it.residuals)
+  by_dominant = Spillover.of(groups, steps, estimate, it => it.of_dominant)
+  variance += max(0.0, max(by_all.covariance, by_dominant.covariance))
+  largest_step = max(by_all.largest_step, by_dominant.largest_step)
   Rate {
     estimate,
     low: if estimate == 0.0 { 0.0 } else { gamma_quantile(estimate, variance, -z_95) },
@@ -101,9 +115,38 @@ pub fn adjusted_rate(groups: [(Sample, Sample)]) -> Rate {
   }
 }
 
+// What vehicles that are in several groups add to a rate's variance, and the most that one more
+// clump would add to the rate, with what tends to follow it in other groups.
+data Spillover { covariance: F64, largest_step: F64 }
+
+fn Spillover.of(
+  groups: [(Sample, Sample)],
+  steps: [F64],
+  estimate: F64,
+  residuals: fn(Sample) -> Residuals,
+) -> Spillover {
+  own_shared = covariances(groups.map(((own, _)) => residuals(own)), steps)
+  other_shared = covariances(groups.map(((_, other)) => residuals(other)), steps)
+  var largest_step = 0.0, seen_covariance = 0.0, likely_covariance = 0.0
+  for at, (own, other) in groups {
+    step = steps[at]
+    count = F64(own.episodes)
+
+    // How much of the rate, in other groups, tends to come with an episode in this one. Like the
+    // clump's size, it's taken from both versions.
+    both = own.episodes + other.episodes
+    echo = if both == 0 { 0.0 } else { (own_shared[at] + other_shared[at]) / F64(both) }
+    seen_covariance += step * own_shared[at]
+    likely_covariance += step * count * min(echo, estimate - step * count)
+    largest_step = max(largest_step, step * clump_size(own, other) + max(echo, 0.0))
+  }
+
+  Spillover { covariance: max(seen_covariance, likely_covariance), largest_step }
+}
+
 // For each group, returns the covariance of its episodes with what the other groups add to the
 // rate. That's large if the same vehicles have more than their share month after month.
-fn covariances(groups: [Frozen<List<Residual>>?], steps: [F64]) -> List<F64> {
+fn covariances(groups: [Residuals], steps: [F64]) -> List<F64> {
   require steps.size == groups.size
   claim result.size == groups.size
   claim never panics

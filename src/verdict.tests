@@ -1,23 +1,10 @@
-// Two vehicles stand for a whole fleet here, so each may count for any distance.
+import ./zones { many_cars }
+
+// Twenty vehicles stand for a whole fleet here, so each may count for any distance.
 const usual = Required { group_km: 1000, total_km: 50_000, max_vehicle_km: 1_000_000_000_000 }
 
-// Two vehicles share it all evenly, so the episodes count as independent.
 fn side(km: Km, episodes: Int, unseen: Int = 0, unrated: Int = 0) -> Side {
-  half = Service {
-    km: km.div(2, :down),
-    rated: episodes / 2,
-    unrated: unrated / 2,
-    unseen: unseen / 2,
-  }
-
-  rest = Service {
-    km: km - half.km,
-    rated: episodes - half.rated,
-    unrated: unrated - half.unrated,
-    unseen: unseen - half.unseen,
-  }
-
-  Side.of([half, rest])
+  Side.of(many_cars(km, episodes, unseen, unrated))
 }
 
 fn verdict_of(groups: [(Side, Side)], required: Required = usual) -> Verdict {
@@ -40,7 +27,7 @@ test "distance counts only in a group where both versions have enough" {
 }
 
 test "the limit on a vehicle applies to each version's total, and not to a group's threshold" {
-  required = Required { group_km: 1000, total_km: 1600, max_vehicle_km: 400 }
+  required = Required { group_km: 1000, total_km: 1600, max_vehicle_km: 40 }
   groups = [(side(1000, 50), side(1000, 0)), (side(9000, 450), side(2000, 0))]
   expect verdict_of(groups, required) == :candidate_better
   expect verdict_of(groups, Required { ..required, total_km: 1600.1 }) == :not_enough_distance

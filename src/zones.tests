@@ -10,6 +10,16 @@ pub fn sound_cars(count: Int, km: Km, rated: Int) -> List<Service> {
   List.filled(count, Service { km, rated, unrated: 0, unseen: 0 })
 }
 
+// Twenty cars share all of this as evenly as they can, so the episodes count as independent.
+pub fn many_cars(km: Km, rated: Int, unseen: Int = 0, unrated: Int = 0) -> List<Service> {
+  List.filled_by(20, i => Service {
+    km: Km.units((km.units + i) / 20),
+    rated: (rated + i) / 20,
+    unrated: (unrated + i) / 20,
+    unseen: (unseen + i) / 20,
+  })
+}
+
 // A few cars stand for a whole fleet here, so each may count for any distance.
 const usual = Required { group_km: 1000, total_km: 50_000, max_vehicle_km: 10_000_000 }
 
