@@ -1,6 +1,6 @@
 import server/scenarios { anonymous }
 import ./rollout { path }
-import ./scenes { admin, client, with_server }
+import ./scenes { admin, client, vehicle, with_server }
 
 with scenarios
 
@@ -27,5 +27,72 @@ test "the fault list ignores match, and the health check ignores every option" {
     }
 
     expect anonymous().get("/healthz?x=1").status() == 200
+  })
+}
+
+// Every GET route but the health check, with what README.md says that it takes.
+const routes: List<(Text, List<Text>)> = [
+  (
+    "/comparison",
+    [
+      "baseline=a", "candidate=b", "component=", "code=P1", "first_month=2026-01",
+      "last_month=2026-02", "match=month",
+    ],
+  ),
+  (
+    "/faults",
+    [
+      "version=a", "component=", "code=P1", "first_month=2026-01", "last_month=2026-02", "skip=1",
+      "limit=1", "match=month",
+    ],
+  ),
+  ("/components", ["from=", "limit=1"]),
+  ("/keys", ["from=", "limit=1"]),
+  ("/vehicles/V1/events", ["from=", "limit=1"]),
+  ("/vehicles/V1", []),
+  ("/fleet", []),
+]
+
+fn expect_refused(target: Str, name: Str) {
+  reply = admin().get(target)
+  expect reply.status() == 400 and reply.text_at("error") == "unknown_option"
+  expect reply.text_at("field") == name and reply.text_at("message").contains(name)
+}
+
+test "each route takes its own options, and refuses every other route's" {
+  with_server(() => {
+    _ = vehicle("V1")
+    for (route, taken) in routes {
+      own = taken.join("&")
+      expect admin().get("{route}?{own}").status() == 200
+      for option in routes.flat_map(it => it.1).filter(it => not taken.has(it)) {
+        expect_refused("{route}?{own}&{option}", option.cut('=').0)
+      }
+    }
+  })
+}
+
+type Letter = Int where 0 <= it < 26
+type Word = List<Letter> where 1 <= it.size <= 12
+
+test "a made-up option is named wherever it stands, even if others are missing or wrong" (
+  word: Word,
+) {
+  set_time_limit(120s)
+  name = "X" + word.map(it => "{Char(u8(Int('a') + it))}").join("")
+  with_server(() => {
+    for (route, taken) in routes {
+      own = taken.join("&")
+      for query in ["{name}", "{name}=", "{name}=1&{own}", "%58{name[1..]}=1&limit=0&{name}=2"] {
+        expect_refused("{route}?{query}", name)
+      }
+    }
+  })
+}
+
+test "an option's name may be percent-encoded, and is then still applied" {
+  with_server(() => {
+    expect admin().get("/faults?%6Cimit=1&&").status() == 200
+    expect admin().get("/faults?%6Cimit=0").text_at("field") == "limit"
   })
 }
