@@ -22,6 +22,7 @@
 16. In a reader's whole fault list, the `episodes` of a version's rows add up exactly to its `version_episodes`. The rows with no version count as one more version.
 17. No distance, count or verdict depends on a fault's `km`.
 18. With matching, a version wins only if it also wins with its thin months joined.
+19. No report answers a request that has an option it doesn't know.
 
 ## Other rules
 - A group where the other version lacks the threshold has no rate to compare with, so a version's faults there hold nothing up, unless it's a month that can join an earlier one. Rule 5 doesn't reach them, nor faults outside the period that was asked for.
@@ -48,6 +49,7 @@
 - A component's whole history goes to its current supplier. Asking for another's component or code gets the same 404 as for one that doesn't exist.
 - The time and the number of any fault event count for every reader alike. Only the fault itself is hidden from other suppliers, and that's what rule 6 is about.
 - A supplier's comparison shows each group's distance and missing events, which aren't about any one code. The episodes that it adds to `possibly_missing` are only those of its own codes.
+- An unknown option is refused before a missing or wrong one, and before a vehicle, component or code that doesn't exist. Only the first is named. Routes that write ignore their query.
 - An empty `first_month`, `last_month` or `match` gets 400, though an empty `code` or `component` is ignored. `GET /faults` ignores `match`.
 - With a period and no matching, a group whose figures are all zero is listed only if the period covers every month that one of its cars has on a version.
 - The next event ends a gap's months, whatever its type or code. So the time of a fault that a supplier can't see may change its `possibly_missing`, and with that its verdict.

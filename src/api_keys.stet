@@ -3,9 +3,10 @@ import codec
 import error
 import json { Json }
 import server/auth
-import server/http { Created, Reply, Request, Response }
+import server/http { Created, Later, Reply, Request, Response }
 import server/verbs { Verbs }
 import ./access { Admin, Holder, Role }
+import ./options
 import ./paging { Page }
 import ./state { ApiKey, database }
 
@@ -38,7 +39,8 @@ fn issue(admin: Admin, request: Request, holder: Holder) -> Response {
 data KeysReply { keys: List<KeyReply>, next: Text? }
 KeysReply is Json { writes_null = true }
 
-fn list(_: Admin, request: Request, wanted: Page) -> KeysReply {
+fn list(_: Admin, request: Request, sent: Later<Page>) -> KeysReply {
+  wanted = options.read(request, sent)
   database.read(request, state => {
     page = state.keys.all().page(wanted.from, wanted.limit, (id, key) => reply_for(id, key.holder))
     KeysReply { keys: page.items, next: page.next }

@@ -5,7 +5,7 @@ import error
 import json { Json }
 import settings
 import time { YearMonth }
-import server/http { Request }
+import server/http { Later, Request }
 import server/verbs { Verbs }
 import ./access { Reader }
 import ./history { History }
@@ -14,6 +14,7 @@ import ./matching { judge_by_month }
 import ./mileage { Km }
 import ./months { Month, Period }
 import ./names { Code, Name, Version }
+import ./options
 import ./rates { Rate, Ratio, VehicleNumber }
 import ./scope { Scope }
 import ./state { Group, State, database }
@@ -35,7 +36,8 @@ pub data Wanted {
 
 pub Wanted is http.Query { matching as "match" }
 
-fn compare(reader: Reader, request: Request, wanted: Wanted) -> Comparison {
+fn compare(reader: Reader, request: Request, sent: Later<Wanted>) -> Comparison {
+  wanted = options.read(request, sent)
   error.check(wanted.baseline != wanted.candidate, "Name two versions.", code: "same_version")
   error.check(wanted.matching is not some(none), "Only months can be matched.", code: "bad_match")
   period = Period.asked(wanted.first_month, wanted.last_month)

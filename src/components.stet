@@ -1,10 +1,11 @@
 // Which fault codes belong to each component, and who supplies it.
 import error
 import json { Json }
-import server/http { Request, Response }
+import server/http { Later, Request, Response }
 import server/verbs { Verbs }
 import ./access { Admin, Reader }
 import ./names { Code, Name }
+import ./options
 import ./paging { Page }
 import ./state { Component, ComponentTable, database }
 
@@ -46,7 +47,8 @@ fn reply_for(name: Str, component: Component) -> ComponentReply {
 pub data ComponentsReply { components: List<ComponentReply>, next: Text? }
 ComponentsReply is Json { writes_null = true }
 
-fn list(reader: Reader, request: Request, wanted: Page) -> ComponentsReply {
+fn list(reader: Reader, request: Request, sent: Later<Page>) -> ComponentsReply {
+  wanted = options.read(request, sent)
   database.read(request, state => report(state.components, reader, wanted))
 }
 

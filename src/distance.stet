@@ -6,6 +6,7 @@ import server/verbs { Verbs }
 import ./access { Engineer }
 import ./mileage { Km, Mileage, Owner }
 import ./names { Version, Vin }
+import ./options
 import ./state { database }
 import ./timeline { Gap }
 
@@ -58,6 +59,7 @@ data VehicleReply {
 VehicleReply is Json { writes_null = true }
 
 fn show_vehicle(_: Engineer, request: Request, vin: Vin) -> VehicleReply {
+  options.allow_only(request, [])
   database.read(request, state => {
     group = error.found(state.vehicles.get(vin))
     ledger = state.ledger(vin)
@@ -84,6 +86,7 @@ data FleetReply is Json {
 }
 
 fn show_fleet(_: Engineer, request: Request) -> FleetReply {
+  options.allow_only(request, [])
   database.read(request, state => {
     var fleet = FleetReply { vehicles: state.vehicles.size(), distance: Distance {} }
     for row in state.ledgers.all() {

@@ -3,12 +3,13 @@ part proofs/faults
 
 import format { Flat }
 import json { Json }
-import server/http { Request }
+import server/http { Later, Request }
 import server/verbs { Verbs }
 import ./access { Reader }
 import ./episodes { Counts, Source }
 import ./months { Period }
 import ./names { Code, Name, Version, Vin }
+import ./options
 import ./paging { PageSize }
 import ./scope { Scope, visible_to }
 import ./state { ComponentTable, State, database }
@@ -48,7 +49,8 @@ spec fn RowWithShare.is_rounded_half_up(self) -> Bool {
 
 pub data FaultsReply is Json { faults: List<RowWithShare>, total: Int }
 
-fn list(reader: Reader, request: Request, wanted: Wanted) -> FaultsReply {
+fn list(reader: Reader, request: Request, sent: Later<Wanted>) -> FaultsReply {
+  wanted = options.read(request, sent, ignored: ["match"])
   period = Period.asked(wanted.first_month, wanted.last_month)
   database.read(request, state => report(state, reader, wanted, period))
 }

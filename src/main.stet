@@ -14,12 +14,20 @@ import ./components
 import ./distance
 import ./faults
 import ./mileage { Km }
+import ./options
 import ./privacy
 import ./recount
 import ./state { database }
 import ./uploads
 import ./vehicles
 import ./verdict { Required }
+
+// Unless it writes, a route only answers once it has checked the names of the request's options.
+claim before http.route_answers(_, _, answer) inside http.run_route {
+  if answer is :passed(_) {
+    options.allow_only returned _ or saved_state.Database.write called
+  }
+}
 
 fn add_routes(edit router: http.Router<Text>) {
   api_keys.add_routes(edit router)

@@ -4,13 +4,14 @@ part proofs/uploads
 import error
 import format
 import json { Json }
-import server/http { Request, Response }
+import server/http { Later, Request, Response }
 import server/verbs { Verbs }
 import ./access { Engineer, Vehicle }
 import ./events { Event, Kind, Seq }
 import ./ledger { Ledger }
 import ./mileage { Odometer }
 import ./names { Code, Version, Vin }
+import ./options
 import ./paging { Page }
 import ./state { State, are_filed_by_number, database, ledger_matches_log, saved_log }
 import ./timeline { Gap }
@@ -144,7 +145,8 @@ fn ledger_after(state: State, vin: Vin, added: [Event]) -> Ledger {
 data EventsReply { events: List<EventJson>, next: Text? }
 EventsReply is Json { writes_null = true }
 
-fn list(_: Engineer, request: Request, vin: Vin, wanted: Page) -> EventsReply {
+fn list(_: Engineer, request: Request, vin: Vin, sent: Later<Page>) -> EventsReply {
+  wanted = options.read(request, sent)
   database.read(request, state => {
     if not state.vehicles.has(vin) { fail error.not_found() }
     log = state.events.all().under(vin)
