@@ -125,6 +125,8 @@ fn Spillover.of(
   estimate: F64,
   residuals: fn(Sample) -> Residuals,
 ) -> Spillover {
+  require steps.size == groups.size
+
   own_shared = covariances(groups.map(((own, _)) => residuals(own)), steps)
   other_shared = covariances(groups.map(((_, other)) => residuals(other)), steps)
   var largest_step = 0.0, seen_covariance = 0.0, likely_covariance = 0.0
@@ -134,8 +136,8 @@ fn Spillover.of(
 
     // How much of the rate, in other groups, tends to come with an episode in this one. Like the
     // clump's size, it's taken from both versions.
-    both = own.episodes + other.episodes
-    echo = if both == 0 { 0.0 } else { (own_shared[at] + other_shared[at]) / F64(both) }
+    both = count + F64(other.episodes)
+    echo = if both == 0.0 { 0.0 } else { (own_shared[at] + other_shared[at]) / both }
     seen_covariance += step * own_shared[at]
     likely_covariance += step * count * min(echo, estimate - step * count)
     largest_step = max(largest_step, step * clump_size(own, other) + max(echo, 0.0))
@@ -181,8 +183,8 @@ fn weight(a: Km, b: Km) -> F64 { F64(a) * F64(b) / (F64(a) + F64(b)) }
 // How many episodes tend to come together in a group. It's taken from both versions, since a small
 // sample that has no bad cars by luck would otherwise look both good and certain.
 fn clump_size(a: Sample, b: Sample) -> F64 {
-  episodes = a.episodes + b.episodes
-  if episodes == 0 { 1.0 } else { (a.variance + b.variance) / F64(episodes) }
+  episodes = F64(a.episodes) + F64(b.episodes)
+  if episodes == 0.0 { 1.0 } else { (a.variance + b.variance) / episodes }
 }
 
 const z_95 = 1.959964
