@@ -1,18 +1,18 @@
 # Notes
 
 ## Open questions
-- **May a supplier learn a version's episodes in all codes?** `version_episodes` was asked for "whatever their code", but that would tell a supplier how many faults other codes have, as would `share_percent`. Rule 6 forbids it, so a supplier's two numbers cover the codes of all its own components, and differ from an engineer's. The alternatives are an exception to rule 6, or not sending suppliers the numbers.
+None.
 
 ## Rules that must always hold
 1. A fault belongs to the version that was installed when it happened, whenever it was uploaded.
 2. Every kilometer is assigned to one version or marked uncertain. None is lost, and none is counted twice.
 3. No version is called better unless each has enough distance in comparable groups, with no vehicle counting for more than `MAX_VEHICLE_KM`, however many months it drove.
-4. A version never looks better because its faults are late, or because easier cars got it first. But a gap doesn't count against a version whose install it may hide. So a version can win while its installs are late, and its faults are then listed with no version.
+4. A version never looks better because its faults are late, if each was numbered when it happened, or because cars of an easier model or climate got it first. But a gap doesn't count against a version whose install it may hide. So a version can win while its installs are late, and its faults are then listed with no version. It can also win while its rival's routine readings are late, if faults prompted the rollbacks or readings that have arrived.
 5. No version is called better because faults that it's known to have had were left out.
 6. A supplier sees only the codes of its own components, and nothing in its replies depends on faults in other codes, with or without a period or matching.
 7. An upload that was acknowledged is never lost, changed or counted twice, and only the vehicle itself adds to its log.
 8. No version is called better because its faults stopped its cars short of a group's threshold, where the other version has reached it.
-9. Distance that's supposed, or that the car's readings contradict, never makes a winner.
+9. Distance that's supposed, or that the car's next different reading contradicts, never makes a winner.
 10. The short groups that favor a version never rescue its win: it also wins with all of them left out together, though they aren't left out one at a time. Unrated episodes never make a winner.
 11. The limit on a vehicle and the conditions on short groups only take wins away. A winner wins in the comparable groups alone, and with just the short groups in which it has an episode.
 12. After a recount, each vehicle's saved totals are those of its saved log. A change with no caller may write no others.

@@ -1,4 +1,5 @@
 # Reviews
+Each describes the build that it names. Bugs 1 to 3 and the owner's cases 5 and 6 have since been fixed, and README.md gives cases 1 to 3, 7 and 8 among its limits.
 
 ## 2027-01-08, at 7e82c8b
 One bug was found. Unless it's said otherwise, a case has the default settings and one model and climate, and compares baseline 1.0 with candidate 2.0. Day 0 is 1 January 2026 at 00:00 UTC.

@@ -158,7 +158,6 @@ test "gaps with no event after them touch one month, until one arrives" {
     == List.filled(2, Period { first: january, last: january + 2 })
 }
 
-// NOTES.md asks whether this should be so.
 test "another code's fault ends a gap's months by its time, as any event does" {
   ledger = Ledger.of([start, event(3, 24 * 40, :fault("U1")), event(4, 24 * 70, :odometer, km: 9)])
   expect ledger.unseen[0].months() == Period { first: 12 * 1970, last: 12 * 1970 + 1 }
