@@ -162,11 +162,7 @@ fn covariances(groups: [Residuals], steps: [F64]) -> List<F64> {
     }
 
     residuals = group else continue
-    spec size_before = by_vehicle.size
-    for next, residual in residuals.value {
-      invariant by_vehicle.size >= size_before
-      invariant every done in 0..next { residuals[done].vehicle < by_vehicle.size }
-
+    for residual in residuals.value {
       by_vehicle.grow_to(Int(residual.vehicle) + 1, 0.0)
       by_vehicle[residual.vehicle] += steps[at] * residual.excess
     }

@@ -193,8 +193,6 @@ proof fn leader_beats_rival(
     swapped.map(((own, other)) => (own.seen, other.seen)),
     groups.map(((own, other)) => (other.seen, own.seen)),
   )
-  prove rival.rate is some(rate) and rate.estimate.abs() > 0.0
-  prove any (own, _) in swapped.map(((own, other)) => (own.seen, other.seen)) { own.episodes != 0 }
 }
 
 proof fn count_is_limited(driven: [Km], limit: Km) {

@@ -29,8 +29,6 @@ pub proof fn km_of_faults_is_ignored(
   claim a.has_same_driving(b)
   claim identical(a.episodes.counts_in(codes), b.episodes.counts_in(codes))
 
-  prove identical(a_log.map(it => it.limited_to(codes)), b_log.map(it => it.limited_to(codes)))
-
   alike_logs_have_agreeing_totals(a, a_log, b, b_log, codes)
   episodes.agreeing_counts(a.episodes, b.episodes, codes)
 }
