@@ -198,12 +198,13 @@ fn Ledger.record(edit self, event: Event) {
         and @mileage.assigned_to(version) <= (old @mileage).assigned_to(version))
   }
 
-  // Only a reading ends a stretch.
-  claim if event.reading() is none and (time_passed or old @mileage.stretch is not none) {
+  // Only a reading ends a stretch, and that's the `km` of any event but a fault.
+  spec reading = if event.kind is :fault(_) { none } else { event.km }
+  claim if reading is none and (time_passed or old @mileage.stretch is not none) {
     @mileage.stretch is not none
   }
 
-  claim @mileage.odometer == (event.reading() else old @mileage.odometer)
+  claim @mileage.odometer == (reading else old @mileage.odometer)
   claim if (old @mileage).months_add_up() { @mileage.months_add_up() }
 
   if @last_at is some(last) and event.at > last { @mileage.pass_time(@running) }
