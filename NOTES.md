@@ -12,7 +12,7 @@ None.
 6. A supplier sees only the codes of its own components, and nothing in its replies depends on faults in other codes, with or without a period or matching.
 7. An upload that was acknowledged is never lost, changed or counted twice, and only the vehicle itself adds to its log.
 8. No version is called better because its faults stopped its cars short of a group's threshold, where the other version has reached it.
-9. Distance that's supposed, or that the car's next different reading contradicts, never makes a winner.
+9. Distance that's supposed, or that the car's next different reading falls back into, never makes a winner.
 10. The short groups that favor a version never rescue its win: it also wins with all of them left out together, though they aren't left out one at a time. Unrated episodes never make a winner.
 11. The limit on a vehicle and the conditions on short groups only take wins away. A winner wins in the comparable groups alone, and with just the short groups in which it has an episode.
 12. After a recount, each vehicle's saved totals are those of its saved log. A change with no caller may write no others.
