@@ -1,5 +1,5 @@
 import server/scenarios { count_writes_containing }
-import ./scenes { admin, client, client_of, issue_key, register, with_server }
+import ./tests/helpers/scenes { admin, client, client_of, issue_key, register, with_server }
 
 with scenarios
 

@@ -2,11 +2,11 @@ import json
 import server/scenarios { Reply, kill, start }
 import ./main
 import ./mileage { Km }
-import ./scenes {
+import ./tests/helpers/scenes {
   Car, admin, admin_setting, client, define_component, fault, install, reading, register, send,
   vehicle,
 }
-import ./zones { Zone, should_win, sound_cars }
+import ./tests/helpers/zones { Zone, should_win, sound_cars }
 
 with scenarios
 

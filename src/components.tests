@@ -1,5 +1,5 @@
 import server/scenarios
-import ./scenes { admin, client, define_component, with_server }
+import ./tests/helpers/scenes { admin, client, define_component, with_server }
 
 with scenarios
 

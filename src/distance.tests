@@ -1,5 +1,5 @@
 import server/scenarios { day, kill, move_clock, start }
-import ./scenes { client, install, reading, rollback, vehicle, with_server }
+import ./tests/helpers/scenes { client, install, reading, rollback, vehicle, with_server }
 
 with scenarios
 

@@ -1,5 +1,7 @@
 import server/scenarios { day, move_clock }
-import ./scenes { client, define_component, fault, install, on, reading, vehicle, with_server }
+import ./tests/helpers/scenes {
+  client, define_component, fault, install, on, reading, vehicle, with_server,
+}
 
 with scenarios
 

@@ -1,4 +1,4 @@
-import ./logs { assigned, episodes_on, event, saved_size, uncertain }
+import ./tests/helpers/logs { assigned, episodes_on, event, saved_size, uncertain }
 
 const start = event(1, 0, :install("a"), km: 0)
 

@@ -1,6 +1,6 @@
 import server/scenarios { Reply }
-import ./rollout { compared, path, roll_out }
-import ./scenes {
+import ./tests/helpers/fleets { compared, path, roll_out }
+import ./tests/helpers/scenes {
   Car, admin, client, define_component, fault, install, on, reading, send, vehicle, with_server,
 }
 

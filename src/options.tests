@@ -1,6 +1,6 @@
 import server/scenarios { anonymous }
-import ./rollout { path }
-import ./scenes { admin, client, vehicle, with_server }
+import ./tests/helpers/fleets { path }
+import ./tests/helpers/scenes { admin, client, vehicle, with_server }
 
 with scenarios
 

@@ -1,7 +1,9 @@
 // These cover what the proof leaves out: the handlers, and any route that's added later.
 import server/scenarios
 import server/two_worlds
-import ./scenes { client, define_component, fault, install, reading, send, vehicle, with_server }
+import ./tests/helpers/scenes {
+  client, define_component, fault, install, reading, send, vehicle, with_server,
+}
 
 test "no route tells a supplier whether a car has had faults in other codes" with scenarios {
   set_time_limit(120s)

@@ -3,7 +3,7 @@ import server/saved_state_disk
 import server/scenarios { kill, run_command, start }
 import ./events { Event }
 import ./main
-import ./scenes { admin, admin_setting, fault, install, reading, send, vehicle }
+import ./tests/helpers/scenes { admin, admin_setting, fault, install, reading, send, vehicle }
 
 with scenarios
 

@@ -1,5 +1,5 @@
 // Each test breaks a rule in `State.rules` on purpose, so that it's noticed if one is weakened.
-import ./logs { event }
+import ./tests/helpers/logs { event }
 
 fn allows(before: State, after: State, caller: Str, rank: Int = 0) -> Bool {
   var tx = saved_state.fake_tx(caller, Moment.epoch(), rank)

@@ -1,6 +1,8 @@
 import server/scenarios
 import ./mileage { Km }
-import ./scenes { Car, admin, client, fault, install, reading, rollback, vehicle, with_server }
+import ./tests/helpers/scenes {
+  Car, admin, client, fault, install, reading, rollback, vehicle, with_server,
+}
 
 with scenarios
 

@@ -1,5 +1,5 @@
 import server/scenarios { anonymous, kill, start }
-import ./scenes { register, with_server }
+import ./tests/helpers/scenes { register, with_server }
 
 test "a vehicle is registered once, and is still there after a crash" with scenarios {
   with_server(() => {

@@ -1,8 +1,8 @@
-// Fleets in which a few cold cars have most of the episodes, and did most of their group's driving.
+// A few cars' episodes are weak evidence, even if those cars did most of their group's driving.
 import server/scenarios
-import ./mileage { Km }
-import ./rollout { compared }
-import ./scenes { Car, fault, on_day, reading, send, start_cars, with_server }
+import /src/mileage { Km }
+import ./helpers/fleets { compared }
+import ./helpers/scenes { Car, fault, on_day, reading, send, start_cars, with_server }
 
 with scenarios
 

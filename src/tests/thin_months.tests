@@ -1,8 +1,9 @@
-// A fleet that has nearly all moved to 2.0 by February, which then has faults in March.
+// A thin month doesn't hide later ones. Here nearly all the fleet has moved to 2.0 by February, and
+// then has faults in March.
 import server/scenarios
-import ./mileage { Km }
-import ./rollout { compared }
-import ./scenes {
+import /src/mileage { Km }
+import ./helpers/fleets { compared }
+import ./helpers/scenes {
   Car, admin, fault, install, on_day, reading, send, start_cars, vehicle, with_server,
 }
 

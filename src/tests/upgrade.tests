@@ -5,11 +5,11 @@ import server/rules
 import server/saved_state
 import server/saved_state_disk
 import server/scenarios { kill, run_command, start }
-import ./ledger { Ledger }
-import ./main
-import ./rollout { compared, path, roll_out }
-import ./scenes { admin, admin_setting, fault, install, on_day, reading, send, start_cars }
-import ./state { database }
+import /src/ledger { Ledger }
+import /src/main
+import /src/state { database }
+import ./helpers/fleets { compared, path, roll_out }
+import ./helpers/scenes { admin, admin_setting, fault, install, on_day, reading, send, start_cars }
 
 // The row that the build of counting edition 4 wrote for each car of `roll_out(50)`.
 table edition_4_row(car: Int) -> Str {

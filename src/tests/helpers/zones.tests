@@ -1,6 +1,6 @@
 // A fleet as plain lists of cars, for the tests that change one and ask who wins then.
-import ./mileage { Km }
-import ./verdict { Pair, Required, Service, Side, judge }
+import /src/mileage { Km }
+import /src/verdict { Pair, Required, Service, Side, judge }
 
 // One group. `own` has the cars of the version that may win.
 pub data Zone { own: List<Service>, rival: List<Service> }

@@ -1,9 +1,9 @@
 // Helpers that build a vehicle's log, with times in hours.
 import bytes
-import ./events { Event, Kind }
-import ./ledger { Ledger }
-import ./mileage { Doubt, Km, Odometer }
-import ./names { Version }
+import /src/events { Event, Kind }
+import /src/ledger { Ledger }
+import /src/mileage { Doubt, Km, Odometer }
+import /src/names { Version }
 
 pub fn event(seq: Int, hour: Int, kind: Kind, km: Odometer? = none) -> Event {
   Event { seq, at: Moment.from_seconds(hour * 3600), kind, km }

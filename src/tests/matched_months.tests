@@ -1,9 +1,9 @@
 // Comparisons in which each month is a group of its own.
 import json
 import server/scenarios { Reply, kill, start }
-import ./mileage { Km }
-import ./rollout { compared, roll_out }
-import ./scenes { Car, admin, fault, install, on, reading, send, vehicle, with_server }
+import /src/mileage { Km }
+import ./helpers/fleets { compared, roll_out }
+import ./helpers/scenes { Car, admin, fault, install, on, reading, send, vehicle, with_server }
 
 with scenarios
 

@@ -1,15 +1,15 @@
 // Draws small fleets with gaps and wrong readings, and checks their months against a slow model.
 import random
-import ./events { Event, Kind }
-import ./history { History }
-import ./ledger { Ledger }
-import ./logs { assigned, episodes_on, event }
-import ./matching { judge_by_month }
-import ./mileage { Km }
-import ./months { Month, Period, all_time }
-import ./names { Version }
-import ./state { Group }
-import ./verdict { Pair, Required, Service, Side, Verdict, judge }
+import /src/events { Event, Kind }
+import /src/history { History }
+import /src/ledger { Ledger }
+import /src/matching { judge_by_month }
+import /src/mileage { Km }
+import /src/months { Month, Period, all_time }
+import /src/names { Version }
+import /src/state { Group }
+import /src/verdict { Pair, Required, Service, Side, Verdict, judge }
+import ./helpers/logs { assigned, episodes_on, event }
 
 const required = Required { group_km: 600, total_km: 1000, max_vehicle_km: 500 }
 

@@ -1,7 +1,7 @@
 // Fleets whose faults come with `km`.
 import server/scenarios
-import ./rollout { compared, path }
-import ./scenes {
+import ./helpers/fleets { compared, path }
+import ./helpers/scenes {
   admin, client, define_component, fault, install, on_day, reading, rollback, send, start_cars,
   with_server,
 }

@@ -1,7 +1,8 @@
-// A fleet in which 2.0 does well in 100 mild cars, and faults in cold ones before they get far.
+// A win has to survive its short groups. Here 2.0 does well in 100 mild cars, and faults in cold
+// ones before they get far.
 import server/scenarios { Reply }
-import ./mileage { Km }
-import ./scenes {
+import /src/mileage { Km }
+import ./helpers/scenes {
   Car, admin, client, define_component, fault, install, reading, rollback, send, vehicle,
   with_server,
 }

@@ -1,6 +1,6 @@
 // Each fault's share of its version's episodes.
 import server/scenarios { TestClient, kill, start }
-import ./scenes {
+import ./helpers/scenes {
   admin, client, define_component, fault, install, on, reading, send, vehicle, with_server,
 }
 

@@ -1,13 +1,13 @@
 // A slow model of a ledger, written from NOTES.md. It keeps no running state, and finds each answer
 // by searching the whole log. Here a log is in order of time, and `at` is a position in it.
 import time
-import ./episodes { Count, Source }
-import ./events { Event }
-import ./ledger { Ledger, Unseen }
-import ./mileage { Km, Owner }
-import ./months { Month }
-import ./names { Version }
-import ./timeline { Gap }
+import /src/episodes { Count, Source }
+import /src/events { Event }
+import /src/ledger { Ledger, Unseen }
+import /src/mileage { Km, Owner }
+import /src/months { Month }
+import /src/names { Version }
+import /src/timeline { Gap }
 
 fn gaps(log: [Event]) -> List<Gap> {
   var found = List<Gap>()

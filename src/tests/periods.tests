@@ -1,7 +1,7 @@
 // Comparisons that are narrowed to some months.
 import server/scenarios
-import ./rollout { compared, roll_out }
-import ./scenes { admin, fault, install, on, reading, send, vehicle, with_server }
+import ./helpers/fleets { compared, roll_out }
+import ./helpers/scenes { admin, fault, install, on, reading, send, vehicle, with_server }
 
 with scenarios
 

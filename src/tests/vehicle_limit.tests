@@ -1,7 +1,7 @@
-// A fleet in which a few cars have all of the distance on 2.0.
+// A vehicle counts for at most MAX_VEHICLE_KM. Here a few cars have all of the distance on 2.0.
 import server/scenarios { Reply, kill, run_command, start }
-import ./mileage { Km }
-import ./scenes { admin, fault, install, reading, rollback, send, vehicle, with_server }
+import /src/mileage { Km }
+import ./helpers/scenes { admin, fault, install, reading, rollback, send, vehicle, with_server }
 
 with scenarios
 

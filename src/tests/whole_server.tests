@@ -3,7 +3,7 @@ import tasks
 import server/access_test { Customer }
 import server/request_search
 import server/scenarios { anonymous, power_loss, start }
-import ./scenes {
+import ./helpers/scenes {
   admin, client, define_component, fault, install, reading, rollback, vehicle, with_server,
 }
 

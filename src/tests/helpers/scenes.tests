@@ -2,8 +2,8 @@
 import json
 import time
 import server/scenarios { Reply, TestClient, as_user }
-import ./main
-import ./mileage { Km }
+import /src/main
+import /src/mileage { Km }
 
 const admin_token = "an-admin-token-for-the-tests"
 pub const admin_setting = "ADMIN_TOKENS=root:{admin_token}"

@@ -1,9 +1,9 @@
 // Draws fleets in which a version wins where it's comparable, so that its short groups decide.
 // Fleets of arbitrary numbers are hardly ever that close.
 import random
-import ./mileage { Km }
-import ./verdict { Service }
-import ./zones {
+import /src/mileage { Km }
+import /src/verdict { Service }
+import ./helpers/zones {
   Zone, driven_on, many_cars, should_win, sound_cars, wins, without_favoring,
   without_suspect_groups, without_unrated,
 }

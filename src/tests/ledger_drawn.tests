@@ -1,12 +1,12 @@
 // Tries the ledger on generated logs, against a slow model and against what really happened.
 import sim
-import ./episodes { Source }
-import ./events { Event, Kind }
-import ./ledger { Ledger }
-import ./logs { assigned, episodes_on, event, saved_size }
-import ./mileage { Km }
-import ./names { Version }
-import ./slow_ledger { expect_model_agrees }
+import /src/episodes { Source }
+import /src/events { Event, Kind }
+import /src/ledger { Ledger }
+import /src/mileage { Km }
+import /src/names { Version }
+import ./helpers/logs { assigned, episodes_on, event, saved_size }
+import ./models/slow_ledger { expect_model_agrees }
 
 type Build = a | b | c
 type Trouble = p1 | p2

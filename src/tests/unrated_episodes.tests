@@ -1,6 +1,7 @@
-// A fleet of 100 cars, some of which have a fault on 2.0 that no distance follows.
+// Unrated episodes count against a version. Here some cars have a fault on 2.0 that no distance
+// follows.
 import server/scenarios { Reply }
-import ./scenes {
+import ./helpers/scenes {
   Car, admin, client, define_component, fault, install, reading, rollback, send, vehicle,
   with_server,
 }
