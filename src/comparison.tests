@@ -2,9 +2,10 @@ import json
 import server/scenarios { Reply, kill, start }
 import ./main
 import ./mileage { Km }
+import ./tests/helpers/comparisons { compared, comparison_path, swapped }
+import ./tests/helpers/fleets { add_cars }
 import ./tests/helpers/scenes {
-  Car, admin, admin_setting, client, define_component, fault, install, reading, register, send,
-  vehicle,
+  admin, admin_setting, client, define_component, fault, install, reading, register, send, vehicle,
 }
 import ./tests/helpers/zones { Zone, should_win, sound_cars }
 
@@ -22,32 +23,22 @@ fn drive(version: Str, episodes: Int, code: Str = "P1", km: Km = 10_000) -> List
   log + [reading(2 + episodes, 1000, km)]
 }
 
-fn add_cars(prefix: Str, count: Int, climate: Str, log: [Text]) -> List<Car> {
-  cars = List.filled_by(count, i => vehicle("{prefix}{i}", climate: climate))
-  for car in cars { expect car.upload(log).status() == 200 }
-  cars
-}
-
-const path = "/comparison?baseline=old&candidate=new"
-
-fn compared() -> Reply { admin().get(path) }
-
 fn is_near(reply: Reply, field: Str, expected: F64) -> Bool {
   reply.json_at(field).to_float() is some(value) and (value - expected).abs() < 1e-9
 }
 
 test "a new version isn't called better until it has been driven enough" {
   with_server(() => {
-    _ = add_cars("A", 5, "mild", drive("old", 10))
+    _ = add_cars("A", 5, "mild", drive("1.0", 10))
     expect compared().text_at("verdict") == "not_enough_distance"
     expect compared().json_at("candidate.per_1000_km") == "null"
 
-    _ = add_cars("B", 4, "mild", drive("new", 1))
+    _ = add_cars("B", 4, "mild", drive("2.0", 1))
     expect compared().text_at("verdict") == "not_enough_distance"
     expect is_near(compared(), "ratio.estimate", 0.1)
 
     // Neither another climate nor another model helps, until the car's group is corrected.
-    _ = add_cars("C", 1, "hot", drive("new", 1))
+    _ = add_cars("C", 1, "hot", drive("2.0", 1))
     expect compared().text_at("verdict") == "not_enough_distance"
     _ = register("C0", model: "van")
     expect compared().text_at("verdict") == "not_enough_distance"
@@ -64,9 +55,9 @@ test "a new version isn't called better until it has been driven enough" {
 test "a wrong reading that the car goes on to contradict doesn't supply that distance" {
   (first, second) = each((Km(120_000), Km(60_010)), (Km(0), Km(0)))
   with_server(() => {
-    _ = add_cars("A", 5, "mild", drive("old", 10))
+    _ = add_cars("A", 5, "mild", drive("1.0", 10))
     _ = add_cars("B", 1, "mild", [
-      install(1, 0, "new", 60_000),
+      install(1, 0, "2.0", 60_000),
       reading(2, 240, first),
       reading(3, 241, second),
       reading(4, 480, 60_020),
@@ -78,10 +69,10 @@ test "a wrong reading that the car goes on to contradict doesn't supply that dis
 
 test "a version that mild climates got first loses, though its crude rate is lower" {
   with_server(() => {
-    _ = add_cars("A", 5, "mild", drive("old", 1))
-    _ = add_cars("B", 25, "cold", drive("old", 12))
-    _ = add_cars("C", 50, "mild", drive("new", 3))
-    _ = add_cars("D", 10, "cold", drive("new", 36))
+    _ = add_cars("A", 5, "mild", drive("1.0", 1))
+    _ = add_cars("B", 25, "cold", drive("1.0", 12))
+    _ = add_cars("C", 50, "mild", drive("2.0", 3))
+    _ = add_cars("D", 10, "cold", drive("2.0", 36))
 
     // The crude rates are 1.02 and 0.85.
     reply = compared()
@@ -93,8 +84,8 @@ test "a version that mild climates got first loses, though its crude rate is low
 
 test "a version whose faults are late doesn't win in the meantime" {
   with_server(() => {
-    _ = add_cars("A", 5, "mild", drive("old", 8))
-    before_faults = [install(1, 0, "new", 0), reading(2, 900, 10_000)]
+    _ = add_cars("A", 5, "mild", drive("1.0", 8))
+    before_faults = [install(1, 0, "2.0", 0), reading(2, 900, 10_000)]
     cars = add_cars("B", 5, "mild", before_faults + [reading(11, 1000, 10_100)])
     expect compared().text_at("verdict") == "awaiting_uploads"
     expect compared().int_at("groups.0.candidate.possibly_missing") == 40
@@ -110,8 +101,8 @@ test "a version whose faults are late doesn't win in the meantime" {
 
 test "nor does it win when just some of them arrive" {
   with_server(() => {
-    _ = add_cars("A", 5, "mild", drive("old", 8))
-    before_faults = [install(1, 0, "new", 0), reading(2, 900, 10_000)]
+    _ = add_cars("A", 5, "mild", drive("1.0", 8))
+    before_faults = [install(1, 0, "2.0", 0), reading(2, 900, 10_000)]
     cars = add_cars("B", 5, "mild", before_faults + [reading(11, 1000, 10_100)])
     late = List.filled_by(8, i => fault(3 + i, 950, "P{i}"))
 
@@ -125,7 +116,7 @@ test "nor does it win when just some of them arrive" {
 test "an episode enters a rate along with the distance that it happened in" {
   with_server(() => {
     car = vehicle("V1")
-    _ = car.upload(drive("old", 2) + [install(5, 1000, "new", 10_000), fault(6, 1001, "P1")])
+    _ = car.upload(drive("1.0", 2) + [install(5, 1000, "2.0", 10_000), fault(6, 1001, "P1")])
     expect compared().int_at("groups.0.candidate.episodes") == 0
     expect compared().int_at("groups.0.candidate.unrated_episodes") == 1
     _ = car.upload([reading(7, 1100, 12_000)])
@@ -137,10 +128,10 @@ test "an episode enters a rate along with the distance that it happened in" {
 test "other suppliers' faults make no difference to a supplier's comparison" {
   with_server(() => {
     _ = define_component("brakes", "acme", ["C1"])
-    _ = add_cars("A", 10, "mild", drive("old", 10, "C1"))
-    cars = add_cars("B", 10, "mild", drive("new", 1, "C1"))
+    _ = add_cars("A", 10, "mild", drive("1.0", 10, "C1"))
+    cars = add_cars("B", 10, "mild", drive("2.0", 1, "C1"))
     acme = client("supplier", "acme")
-    before = acme.get(path)
+    before = acme.get(comparison_path)
     expect before.text_at("verdict") == "candidate_better"
 
     for car in cars {
@@ -148,31 +139,32 @@ test "other suppliers' faults make no difference to a supplier's comparison" {
     }
 
     expect compared().text_at("verdict") == "baseline_better"
-    expect acme.get(path).body == before.body and acme.get("{path}&code=U1").status() == 404
-    expect admin().get("{path}&component=brakes").body == before.body
+    expect acme.get(comparison_path).body == before.body
+      and acme.get("{comparison_path}&code=U1").status() == 404
+    expect admin().get("{comparison_path}&component=brakes").body == before.body
   })
 }
 
 test "a group that isn't comparable shows its unrated episodes, but isn't in the totals" {
   with_server(() => {
     _ = define_component("brakes", "acme", ["C1"])
-    _ = add_cars("A", 5, "mild", drive("old", 10))
-    _ = add_cars("B", 5, "mild", drive("new", 0))
-    _ = add_cars("C", 3, "polar", [install(1, 0, "new", 0), fault(2, 1, "P2")])
+    _ = add_cars("A", 5, "mild", drive("1.0", 10))
+    _ = add_cars("B", 5, "mild", drive("2.0", 0))
+    _ = add_cars("C", 3, "polar", [install(1, 0, "2.0", 0), fault(2, 1, "P2")])
     expect compared().json_at("groups.1.comparable") == "false"
     expect compared().int_at("groups.1.candidate.unrated_episodes") == 3
     expect compared().int_at("candidate.unrated_episodes") == 0
 
     // Even listing that group would tell a supplier of another's faults.
-    expect client("supplier", "acme").get(path).int_at("groups.size") == 1
+    expect client("supplier", "acme").get(comparison_path).int_at("groups.size") == 1
   })
 }
 
 test "unrated episodes don't turn a wait for uploads into a win" {
   with_server(() => {
-    _ = add_cars("A", 10, "mild", drive("old", 7))
-    _ = add_cars("B", 1, "mild", drive("new", 0, km: 25_000) + [reading(13, 1001, 25_000)])
-    cars = add_cars("C", 1, "mild", drive("new", 0, km: 25_000))
+    _ = add_cars("A", 10, "mild", drive("1.0", 7))
+    _ = add_cars("B", 1, "mild", drive("2.0", 0, km: 25_000) + [reading(13, 1001, 25_000)])
+    cars = add_cars("C", 1, "mild", drive("2.0", 0, km: 25_000))
     expect compared().text_at("verdict") == "awaiting_uploads"
 
     // With these, the two cars would be more alike at worst, and the interval narrower.
@@ -183,9 +175,9 @@ test "unrated episodes don't turn a wait for uploads into a win" {
 
 test "one car's many episodes cast as much doubt when they're unrated as when they're rated" {
   with_server(() => {
-    _ = add_cars("A", 5, "mild", drive("old", 8))
-    _ = add_cars("B", 5, "mild", drive("new", 0))
-    log = drive("new", 9, km: 0)
+    _ = add_cars("A", 5, "mild", drive("1.0", 8))
+    _ = add_cars("B", 5, "mild", drive("2.0", 0))
+    log = drive("2.0", 9, km: 0)
     cars = add_cars("C", 1, "mild", log[..10])
     expect compared().text_at("verdict") == "unrated_faults"
     _ = cars[0].upload(log)
@@ -205,9 +197,9 @@ type Step = faults(Days) | drive | wind_back | switch(to_new: Bool, has_reading:
 type Story = List<Step> where it.size <= 8
 type Stories = List<Story> where it.size <= 6
 
-// The car begins on "new". Its faults are a day apart, so each is an episode.
+// The car begins on "2.0". Its faults are a day apart, so each is an episode.
 fn log_of(story: Story, code: Str) -> List<Text> {
-  var log: List<Text> = [install(1, 0, "new", 1000)], seq = 1, odometer: Km = 1000
+  var log: List<Text> = [install(1, 0, "2.0", 1000)], seq = 1, odometer: Km = 1000
   for step in story {
     for _ in 0..if step is :faults(days) { days } else { 1 } {
       seq += 1
@@ -217,7 +209,7 @@ fn log_of(story: Story, code: Str) -> List<Text> {
         :drive | :wind_back => log.push(reading(seq, 24 * seq, odometer))
         :switch(to_new, has_reading) => {
           km = if has_reading { some(odometer) } else { none }
-          log.push(install(seq, 24 * seq, if to_new { "new" } else { "other" }, km))
+          log.push(install(seq, 24 * seq, if to_new { "2.0" } else { "other" }, km))
         }
         :lose_event => {}
       }
@@ -232,7 +224,7 @@ fn log_of(story: Story, code: Str) -> List<Text> {
 fn add_car_and_twin(vin: Str, story: Story) {
   expect vehicle(vin).upload(log_of(story, code: vin)).status() == 200
   assigned = admin().get("/vehicles/{vin}").json_at("distance.assigned_km")
-  km = json.decode<Map<Text, Km>>(assigned).get("new") else 0
+  km = json.decode<Map<Text, Km>>(assigned).get("2.0") else 0
   listed = admin().get("/faults?version=new&code={vin}")
   episodes = if listed.int_at("total") == 0 { 0 } else { listed.int_at("faults.0.episodes") }
   _ = add_cars("twin-{vin}-", 1, "mild", drive("twin", episodes, km: km))
@@ -244,19 +236,18 @@ test "whatever its cars do, a version only wins if it would with all its listed 
 ) {
   set_time_limit(120s)
   with_server(() => {
-    _ = add_cars("A", 5, "mild", drive("old", rival_episodes))
-    _ = add_cars("B", 5, "mild", drive("new", 0))
+    _ = add_cars("A", 5, "mild", drive("1.0", rival_episodes))
+    _ = add_cars("B", 5, "mild", drive("2.0", 0))
     _ = add_cars("C", 5, "mild", drive("twin", 0))
     for i, story in stories { add_car_and_twin("V{i}", story) }
 
-    twin = admin().get("/comparison?baseline=old&candidate=twin")
+    twin = admin().get("/comparison?baseline=1.0&candidate=twin")
     listed = twin.int_at("candidate.episodes")
     expect compared().int_at("candidate.episodes") + compared().int_at("candidate.unrated_episodes")
       == listed
     if twin.text_at("verdict") != "candidate_better" {
       expect compared().text_at("verdict") != "candidate_better"
-      swapped = admin().get("/comparison?baseline=new&candidate=old")
-      expect swapped.text_at("verdict") != "baseline_better"
+      expect swapped().text_at("verdict") != "baseline_better"
     }
   })
 }
@@ -270,14 +261,14 @@ test "whichever faults and readings are late, they bring no more episodes than w
   days: TenDays,
 ) {
   set_time_limit(120s)
-  var prompt: List<Text> = [install(1, 0, "new", 0)], late = List<Text>()
+  var prompt: List<Text> = [install(1, 0, "2.0", 0)], late = List<Text>()
   for i, day in days + [:drive(is_late: false)] {
     (seq, hour, km) = (i + 2, 24 * (i + 1), Km(100 * (i + 1)))
     edit upload = if day is :fault(true) | :drive(true) { late } else { prompt }
     upload.push(match day {
       :fault(_) => fault(seq, hour, "P1")
       :drive(_) => reading(seq, hour, km)
-      :switch(to_new) => install(seq, hour, if to_new { "new" } else { "old" }, km)
+      :switch(to_new) => install(seq, hour, if to_new { "2.0" } else { "1.0" }, km)
     })
   }
 
@@ -321,7 +312,7 @@ data Outpost { stints: Stints, are_on_old: Bool, other_reach: Reach, other_episo
 type Outposts = List<Outpost> where it.size <= 4
 
 fn Outpost.add(self, climate: Str) {
-  (stopped, other) = if @are_on_old { ("old", "new") } else { ("new", "old") }
+  (stopped, other) = if @are_on_old { ("1.0", "2.0") } else { ("2.0", "1.0") }
   for i, stint in @stints {
     _ = add_cars("{climate}-{i}-", 1, climate, stint.log(stopped))
   }
@@ -329,7 +320,7 @@ fn Outpost.add(self, climate: Str) {
   _ = add_cars("{climate}-other", 1, climate, drive(other, @other_episodes, km: @other_reach.km))
 }
 
-// What "new" and "old" have there.
+// What "2.0" and "1.0" have there.
 fn Outpost.zone(self) -> Zone {
   stopped =
     @stints.map(it => Service { km: it.km, rated: it.rated, unrated: it.unrated, unseen: it.lost })
@@ -341,14 +332,14 @@ fn Outpost.zone(self) -> Zone {
   }
 }
 
-// In each group that the reply shows to be short for "new", a real car drives the rest.
+// In each group that the reply shows to be short for "2.0", a real car drives the rest.
 fn fill_short_groups() {
   for group in json.parse(compared().body).at("groups").items() {
     (own, climate) = (group.at("candidate"), group.at("climate").text())
     rest = 1000 - own.at("km").decode<Km>()
     faults = ["episodes", "unrated_episodes", "possibly_missing"].sum(it => own.at(it).int())
     if rest > 0 and faults > 0 and group.at("baseline").at("km").decode<Km>() >= 1000 {
-      _ = add_cars("{climate}-rest", 1, climate, drive("new", 0, km: rest))
+      _ = add_cars("{climate}-rest", 1, climate, drive("2.0", 0, km: rest))
     }
   }
 }
@@ -359,14 +350,13 @@ test "wherever its cars stop, a version wins as the model says, and still does w
 ) {
   set_time_limit(120s)
   with_server(() => {
-    _ = add_cars("A", 5, "mild", drive("old", rival_episodes))
-    _ = add_cars("B", 5, "mild", drive("new", 0))
+    _ = add_cars("A", 5, "mild", drive("1.0", rival_episodes))
+    _ = add_cars("B", 5, "mild", drive("2.0", 0))
     where_comparable = compared().text_at("verdict")
 
     for i, outpost in outposts { outpost.add("zone{i}") }
     verdict = compared().text_at("verdict")
-    swapped = admin().get("/comparison?baseline=new&candidate=old").text_at("verdict")
-    expect swapped == verdict.replace("candidate", "baseline")
+    expect swapped().text_at("verdict") == verdict.replace("candidate", "baseline")
 
     mild = Zone { own: sound_cars(5, 10_000, 0), rival: sound_cars(5, 10_000, rival_episodes) }
     is_undone = where_comparable == "candidate_better"
@@ -388,17 +378,17 @@ test "whenever other codes' faults happen, a supplier's comparison stays the sam
   set_time_limit(120s)
   with_server(() => {
     _ = define_component("brakes", "acme", ["C1"])
-    _ = add_cars("A", 5, "mild", drive("old", 4, "C1"))
-    _ = add_cars("B", 5, "mild", drive("new", 0))
-    _ = add_cars("C", 1, "cold", drive("old", 0))  // so that this group can be short
+    _ = add_cars("A", 5, "mild", drive("1.0", 4, "C1"))
+    _ = add_cars("B", 5, "mild", drive("2.0", 0))
+    _ = add_cars("C", 1, "cold", drive("1.0", 0))  // so that this group can be short
     acme = client("supplier", "acme")
     for i, (story, hours) in troubles {
       car = vehicle("V{i}", climate: ["mild", "cold", "polar"][i % 3])
       last_seq = car.upload(log_of(story, "C1")).int_at("last_seq")
-      before = acme.get(path)
+      before = acme.get(comparison_path)
       others = List.filled_by(hours.size, at => fault(last_seq + 1 + at, hours[at], "U1"))
       expect car.upload(others).status() == 200
-      expect acme.get(path).body == before.body and before.status() == 200
+      expect acme.get(comparison_path).body == before.body and before.status() == 200
     }
   })
 }

@@ -1,5 +1,5 @@
 import server/scenarios { anonymous }
-import ./tests/helpers/fleets { path }
+import ./tests/helpers/comparisons { comparison_path }
 import ./tests/helpers/scenes { admin, client, vehicle, with_server }
 
 with scenarios
@@ -7,7 +7,7 @@ with scenarios
 test "a misspelled option is refused by name, after the caller is checked" {
   with_server(() => {
     for (misspelled, name) in [
-      (Text("{path}&matching=month"), "matching"),
+      (Text("{comparison_path}&matching=month"), "matching"),
       ("/faults?cod=P1", "cod"),
       ("/fleet?first_month=2026-02", "first_month"),
     ] {

@@ -1,8 +1,9 @@
 // A few cars' episodes are weak evidence, even if those cars did most of their group's driving.
 import server/scenarios
 import /src/mileage { Km }
-import ./helpers/fleets { compared }
-import ./helpers/scenes { Car, fault, on_day, reading, send, start_cars, with_server }
+import ./helpers/comparisons { compared }
+import ./helpers/fleets { start_cars }
+import ./helpers/scenes { Car, fault, on_day, reading, send, with_server }
 
 with scenarios
 

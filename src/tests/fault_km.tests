@@ -1,9 +1,9 @@
 // Fleets whose faults come with `km`.
 import server/scenarios
-import ./helpers/fleets { compared, path }
+import ./helpers/comparisons { compared, comparison_path }
+import ./helpers/fleets { start_cars }
 import ./helpers/scenes {
-  admin, client, define_component, fault, install, on_day, reading, rollback, send, start_cars,
-  with_server,
+  admin, client, define_component, fault, install, on_day, reading, rollback, send, with_server,
 }
 
 with scenarios
@@ -50,7 +50,7 @@ test "two faults that are logged with a rollback are both rated, whichever comes
       send([car], log + [reading(seq + log.size, on_day(60), 3000)])
     }
 
-    for reply in [compared("&code=P1"), client("supplier", "acme").get(path)] {
+    for reply in [compared("&code=P1"), client("supplier", "acme").get(comparison_path)] {
       expect reply.text_at("verdict") == "baseline_better"
       expect reply.json_at("groups.0.candidate")
         == `{"km":70000.0,"episodes":60,"unrated_episodes":0,"possibly_missing":0}`

@@ -2,12 +2,11 @@
 import json
 import server/scenarios { Reply, kill, start }
 import /src/mileage { Km }
-import ./helpers/fleets { compared, roll_out }
-import ./helpers/scenes { Car, admin, fault, install, on, reading, send, vehicle, with_server }
+import ./helpers/comparisons { compared, matched }
+import ./helpers/fleets { roll_out, start_cars }
+import ./helpers/scenes { admin, fault, install, on, reading, send, vehicle, with_server }
 
 with scenarios
-
-fn matched(options: Str = "") -> Reply { compared("&match=month{options}") }
 
 // Each group's month, and one side's km, episodes, unrated episodes and possibly missing events.
 fn figures(reply: Reply, side: Str) -> List<Text> {
@@ -20,12 +19,6 @@ fn figures(reply: Reply, side: Str) -> List<Text> {
   }
 
   lines
-}
-
-fn add_cars(count: Int, version: Str) -> List<Car> {
-  cars = List.filled_by(count, i => vehicle("V{version}-{i}"))
-  send(cars, [install(1, on("01-01"), version, 0)])
-  cars
 }
 
 test "the baseline's hard January doesn't count when months are matched" {
@@ -111,8 +104,11 @@ test "groups are listed by model, climate and month, without those that are all 
 
 test "a car counts toward enough distance only once, however many months it drives" {
   with_server(() => {
-    send(add_cars(100, "1.0"), [fault(2, on("01-10"), "P1"), reading(3, on("07-01"), 24_000)])
-    send(add_cars(5, "2.0"), [reading(2, on("07-01"), 24_000)])
+    send(start_cars("A", 100, "1.0"), [
+      fault(2, on("01-10"), "P1"),
+      reading(3, on("07-01"), 24_000),
+    ])
+    send(start_cars("B", 5, "2.0"), [reading(2, on("07-01"), 24_000)])
     reply = matched()
     expect reply.int_at("groups.size") == 6 and not reply.body.contains(`"comparable":false`)
     expect reply.text_at("verdict") == "not_enough_distance"
@@ -123,8 +119,8 @@ test "a car counts toward enough distance only once, however many months it driv
 
 // Each of 200 cars drives until December. `faults` gives the days on which one on 1.0 has a fault.
 fn drive_until_december(faults: fn(Int) -> List<Text>) {
-  send(add_cars(100, "2.0"), [reading(2, on("12-01"), 11_000)])
-  for i, car in add_cars(100, "1.0") {
+  send(start_cars("B", 100, "2.0"), [reading(2, on("12-01"), 11_000)])
+  for i, car in start_cars("A", 100, "1.0") {
     days = faults(i)
     log = List.filled_by(days.size, at => fault(2 + at, on(days[at]), "P1"))
     send([car], log + [reading(2 + days.size, on("12-01"), 11_000)])

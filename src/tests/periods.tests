@@ -1,7 +1,8 @@
 // Comparisons that are narrowed to some months.
 import server/scenarios
-import ./helpers/fleets { compared, roll_out }
-import ./helpers/scenes { admin, fault, install, on, reading, send, vehicle, with_server }
+import ./helpers/comparisons { compared }
+import ./helpers/fleets { roll_out }
+import ./helpers/scenes { admin, install, on, reading, send, vehicle, with_server }
 
 with scenarios
 

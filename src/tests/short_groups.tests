@@ -2,6 +2,8 @@
 // ones before they get far.
 import server/scenarios { Reply }
 import /src/mileage { Km }
+import ./helpers/comparisons { compared, comparison_path, expect_figures, expect_verdict, swapped }
+import ./helpers/fleets { new_cars }
 import ./helpers/scenes {
   Car, admin, client, define_component, fault, install, reading, rollback, send, vehicle,
   with_server,
@@ -14,7 +16,7 @@ const update_hour = -20 * 24
 // Each drives 2,000 km on 1.0, where the first 40 have a fault. Then it drives 1,000 km on 2.0, up
 // to a reading at hour 0.
 fn mild_cars() -> List<Car> {
-  cars = List.filled_by(100, i => vehicle("M{i}"))
+  cars = new_cars("M", 100)
   send(cars, [install(1, -60 * 24, "1.0", 0)])
   send(cars[..40], [fault(2, -50 * 24, "P1")])
   send(cars[..40], [install(3, update_hour, "2.0", 2000), reading(4, 0, 3000)])
@@ -31,7 +33,7 @@ fn cold_cars(climates: Int = 1) -> List<Car> {
 
 // Each has 38 episodes in 400 km on 1.0, and installs 2.0 as event 40.
 fn hot_cars() -> List<Car> {
-  cars = List.filled_by(50, i => vehicle("H{i}", climate: "hot"))
+  cars = new_cars("H", 50, "hot")
   faults = List.filled_by(38, i => fault(2 + i, -60 * 24 + 1 + 25 * i, "P3"))
   send(cars, [install(1, -60 * 24, "1.0", 0)] + faults + [install(40, update_hour, "2.0", 400)])
   cars
@@ -43,26 +45,14 @@ fn fault_and_roll_back(cars: [Car], km: Km) {
   send(cars, [fault(3, update_hour + 1, "P2", km), rollback(4, update_hour + 2, "1.0", km)])
 }
 
-const path = "/comparison?baseline=1.0&candidate=2.0"
-
-fn compared() -> Reply { admin().get(path) }
-
-fn swapped() -> Reply { admin().get("/comparison?baseline=2.0&candidate=1.0") }
-
-fn expect_counts(place: Str, km: Int, episodes: Int, unrated: Int) {
-  reply = compared()
-  expect reply.json_at("{place}.km") == "{km}.0" and reply.int_at("{place}.episodes") == episodes
-  expect reply.int_at("{place}.unrated_episodes") == unrated
-}
-
 test "a version that strands every cold car isn't called better" {
   with_server(() => {
     _ = mild_cars()
     strand(cold_cars())
     expect compared().text_at("verdict") == "uncompared_faults"
-    expect_counts("candidate", km: 100_000, episodes: 0, unrated: 0)
+    expect_figures(compared(), "candidate", km: 100_000, episodes: 0, unrated: 0)
     expect compared().json_at("groups.0.comparable") == "false"
-    expect_counts("groups.0.candidate", km: 0, episodes: 0, unrated: 60)
+    expect_figures(compared(), "groups.0.candidate", km: 0, episodes: 0, unrated: 60)
     expect swapped().text_at("verdict") == "uncompared_faults"
   })
 }
@@ -72,7 +62,7 @@ test "nor is one whose cold cars fault and roll back short of the group's thresh
     _ = mild_cars()
     fault_and_roll_back(cold_cars(), 2010)
     expect compared().text_at("verdict") == "uncompared_faults"
-    expect_counts("groups.0.candidate", km: 600, episodes: 60, unrated: 0)
+    expect_figures(compared(), "groups.0.candidate", km: 600, episodes: 60, unrated: 0)
   })
 }
 
@@ -104,7 +94,7 @@ test "it doesn't survive one in each of 60 cold climates" {
 test "cold cars that never ran the other version hold nothing up" {
   with_server(() => {
     _ = mild_cars()
-    send(List.filled_by(60, i => vehicle("C{i}", climate: "cold")), [
+    send(new_cars("C", 60, "cold"), [
       install(1, 0, "2.0", 0),
       fault(2, 1, "P2"),
       reading(3, 40 * 24, 2000),
@@ -129,10 +119,12 @@ test "stranded cold cars only count in a reply that covers their code" {
     acme = client("supplier", "acme")
     _ = mild_cars()
     cold = cold_cars()
-    before = acme.get(path)
+    before = acme.get(comparison_path)
     strand(cold)
-    expect acme.get(path).body == before.body and before.text_at("verdict") == "candidate_better"
-    expect client("engineer", "eve").get("{path}&code=P1").text_at("verdict") == "candidate_better"
+    expect acme.get(comparison_path).body == before.body
+      and before.text_at("verdict") == "candidate_better"
+    expect client("engineer", "eve").get("{comparison_path}&code=P1").text_at("verdict")
+      == "candidate_better"
   })
 }
 
@@ -145,9 +137,8 @@ test "a fault in a hot car, where the other version does badly, doesn't rescue a
     strand(cold_cars()[..10])
     for faulty in [0, 1] {
       send(hot[..faulty], [fault(41, update_hour + 1, "P3")])
-      expect compared().text_at("verdict") == "uncompared_faults"
-      expect swapped().text_at("verdict") == "uncompared_faults"
-      expect acme.get(path).text_at("verdict") == "candidate_better"
+      expect_verdict("uncompared_faults")
+      expect acme.get(comparison_path).text_at("verdict") == "candidate_better"
     }
   })
 }
@@ -156,8 +147,7 @@ test "nor does that fault undo a win" {
   with_server(() => {
     _ = mild_cars()
     send(hot_cars()[..1], [fault(41, update_hour + 1, "P3")])
-    expect compared().text_at("verdict") == "candidate_better"
-    expect swapped().text_at("verdict") == "baseline_better"
+    expect_verdict("candidate_better")
   })
 }
 
@@ -170,10 +160,9 @@ test "a version isn't called better while every cold car's fault is still in a g
     _ = mild_cars()
     cold = cold_cars()
     roll_back(cold, seq: 4)
-    expect compared().text_at("verdict") == "uncompared_faults"
-    expect swapped().text_at("verdict") == "uncompared_faults"
-    expect client("supplier", "acme").get(path).text_at("verdict") == "uncompared_faults"
-    expect_counts("groups.0.candidate", km: 0, episodes: 0, unrated: 0)
+    expect_verdict("uncompared_faults")
+    expect client("supplier", "acme").get(comparison_path).text_at("verdict") == "uncompared_faults"
+    expect_figures(compared(), "groups.0.candidate", km: 0, episodes: 0, unrated: 0)
     expect compared().int_at("groups.0.candidate.possibly_missing") == 60
 
     strand(cold[..1])
@@ -194,7 +183,7 @@ test "a lead survives a gap in one cold car" {
 test "a version wins while its installs are late, and its faults have no version until then" {
   with_server(() => {
     _ = mild_cars()
-    cold = List.filled_by(60, i => vehicle("C{i}", climate: "cold"))
+    cold = new_cars("C", 60, "cold")
     send(cold, [
       install(1, -60 * 24, "1.0", 0),
       reading(2, update_hour, 2000),

@@ -2,16 +2,15 @@
 // then has faults in March.
 import server/scenarios
 import /src/mileage { Km }
-import ./helpers/fleets { compared }
-import ./helpers/scenes {
-  Car, admin, fault, install, on_day, reading, send, start_cars, vehicle, with_server,
-}
+import ./helpers/comparisons { expect_matched_verdict }
+import ./helpers/fleets { start_cars }
+import ./helpers/scenes { Car, fault, install, on_day, reading, send, vehicle, with_server }
 
 with scenarios
 
 // In January, 100 cars run each version, and 20 have a fault on 1.0. This many have one in March,
 // beginning with those that started on 2.0.
-fn roll_out(faulty_in_march: Int) {
+fn add_updated_fleet(faulty_in_march: Int) {
   cars = start_cars("N", 100, "2.0") + start_cars("O", 100, "1.0")
   for i, car in cars {
     var log = List<Text>()
@@ -30,22 +29,16 @@ fn slow_car(vin: Str, km: Km) -> Car {
   car
 }
 
-fn expect_verdict(verdict: Str, options: Str = "") {
-  expect compared("&match=month{options}").text_at("verdict") == verdict
-  swapped = admin().get("/comparison?baseline=2.0&candidate=1.0&match=month{options}")
-  expect swapped.text_at("verdict") == verdict.replace("candidate", "baseline")
-}
-
 test "one car that's slow to update doesn't hide the winner's later faults" {
   with_server(() => {
-    roll_out(faulty_in_march: 200)
-    expect_verdict("unmatched_faults")
+    add_updated_fleet(faulty_in_march: 200)
+    expect_matched_verdict("unmatched_faults")
     slow = slow_car("S", 1000)
     for drives_in_march in [false, true] {
       if drives_in_march { send([slow], [reading(3, on_day(90), 2000)]) }
-      expect_verdict("unmatched_faults")
-      expect_verdict("candidate_better", "&code=P1")
-      expect_verdict("candidate_better", "&last_month=2026-02")
+      expect_matched_verdict("unmatched_faults")
+      expect_matched_verdict("candidate_better", "&code=P1")
+      expect_matched_verdict("candidate_better", "&last_month=2026-02")
     }
   })
 }
@@ -53,9 +46,9 @@ test "one car that's slow to update doesn't hide the winner's later faults" {
 test "a month is thin only if the rival has under a tenth of the winner's distance" {
   (last_km, verdict) = each((Km(1000), "candidate_better"), (Km(999.9), "unmatched_faults"))
   with_server(() => {
-    roll_out(faulty_in_march: 70)
+    add_updated_fleet(faulty_in_march: 70)
     for i in 0..19 { _ = slow_car("S{i}", 1000) }
     _ = slow_car("S19", last_km)
-    expect_verdict(verdict)
+    expect_matched_verdict(verdict)
   })
 }

@@ -1,9 +1,10 @@
 // Unrated episodes count against a version. Here some cars have a fault on 2.0 that no distance
 // follows.
 import server/scenarios { Reply }
+import ./helpers/comparisons { compared, comparison_path, expect_figures, swapped }
+import ./helpers/fleets { new_cars }
 import ./helpers/scenes {
-  Car, admin, client, define_component, fault, install, reading, rollback, send, vehicle,
-  with_server,
+  Car, client, define_component, fault, install, reading, rollback, send, vehicle, with_server,
 }
 
 with scenarios
@@ -30,16 +31,9 @@ fn fleet() -> List<Car> {
 
 fn strand(cars: [Car]) { send(cars, [fault(5, 5, "P2")]) }
 
-const path = "/comparison?baseline=1.0&candidate=2.0"
-
-fn compared() -> Reply { admin().get(path) }
-
 // The fleet is one group, so a version's totals are also that group's.
-fn expect_side(reply: Reply, side: Str, km: Int, episodes: Int, unrated: Int) {
-  for place in ["{side}", "groups.0.{side}"] {
-    expect reply.json_at("{place}.km") == "{km}.0" and reply.int_at("{place}.episodes") == episodes
-    expect reply.int_at("{place}.unrated_episodes") == unrated
-  }
+fn expect_in_total_and_group(reply: Reply, side: Str, km: Int, episodes: Int, unrated: Int) {
+  for place in ["{side}", "groups.0.{side}"] { expect_figures(reply, place, km, episodes, unrated) }
 }
 
 test "a version that strands its cars isn't called better, and loses if they drive on" {
@@ -49,19 +43,18 @@ test "a version that strands its cars isn't called better, and loses if they dri
     strand(cars[..60])
     stranded = compared()
     expect stranded.text_at("verdict") == "unrated_faults"
-    expect_side(stranded, "candidate", km: 100_000, episodes: 0, unrated: 60)
+    expect_in_total_and_group(stranded, "candidate", km: 100_000, episodes: 0, unrated: 60)
     expect stranded.int_at("groups.0.candidate.possibly_missing") == 0
     for field in ["baseline", "candidate.per_1000_km", "ratio"] {
       expect stranded.json_at(field) == before.json_at(field)
     }
 
-    swapped = admin().get("/comparison?baseline=2.0&candidate=1.0")
-    expect swapped.text_at("verdict") == "unrated_faults"
-    expect_side(swapped, "baseline", km: 100_000, episodes: 0, unrated: 60)
+    expect swapped().text_at("verdict") == "unrated_faults"
+    expect_in_total_and_group(swapped(), "baseline", km: 100_000, episodes: 0, unrated: 60)
 
     send(cars[..60], [reading(6, 6, 3020)])
     expect compared().text_at("verdict") == "baseline_better"
-    expect_side(compared(), "candidate", km: 101_200, episodes: 60, unrated: 0)
+    expect_in_total_and_group(compared(), "candidate", km: 101_200, episodes: 60, unrated: 0)
   })
 }
 
@@ -71,16 +64,16 @@ test "a version isn't called better when its faulty cars roll back without a rea
     strand(cars[..60])
     send(cars[..60], [rollback(6, 6, "1.0", none), reading(7, 30, 3040)])
     expect compared().text_at("verdict") == "unrated_faults"
-    expect_side(compared(), "candidate", km: 100_000, episodes: 0, unrated: 60)
+    expect_in_total_and_group(compared(), "candidate", km: 100_000, episodes: 0, unrated: 60)
   })
 }
 
 test "faults count against a version in cars that have no distance on it" {
   with_server(() => {
     _ = fleet()
-    send(List.filled_by(60, i => vehicle("N{i}")), [install(1, 0, "2.0", 0), fault(2, 1, "P2")])
+    send(new_cars("N", 60), [install(1, 0, "2.0", 0), fault(2, 1, "P2")])
     expect compared().text_at("verdict") == "unrated_faults"
-    expect_side(compared(), "candidate", km: 100_000, episodes: 0, unrated: 60)
+    expect_in_total_and_group(compared(), "candidate", km: 100_000, episodes: 0, unrated: 60)
   })
 }
 
@@ -88,16 +81,16 @@ test "a lead survives a few unrated episodes, but not with many missing events t
   with_server(() => {
     cars = fleet()
     expect compared().text_at("verdict") == "candidate_better"
-    expect_side(compared(), "baseline", km: 200_000, episodes: 40, unrated: 0)
-    expect_side(compared(), "candidate", km: 100_000, episodes: 0, unrated: 0)
+    expect_in_total_and_group(compared(), "baseline", km: 200_000, episodes: 40, unrated: 0)
+    expect_in_total_and_group(compared(), "candidate", km: 100_000, episodes: 0, unrated: 0)
 
     strand(cars[..2])
     expect compared().text_at("verdict") == "candidate_better"
-    expect_side(compared(), "candidate", km: 100_000, episodes: 0, unrated: 2)
+    expect_in_total_and_group(compared(), "candidate", km: 100_000, episodes: 0, unrated: 2)
 
     send(cars[90..], [reading(15, 24, 3100)])
     expect compared().text_at("verdict") == "awaiting_uploads"
-    expect_side(compared(), "candidate", km: 100_000, episodes: 0, unrated: 2)
+    expect_in_total_and_group(compared(), "candidate", km: 100_000, episodes: 0, unrated: 2)
     expect compared().int_at("groups.0.candidate.possibly_missing") == 100
   })
 }
@@ -107,9 +100,10 @@ test "a supplier's comparison doesn't change when another's code strands the car
     _ = define_component("engine", "acme", ["P1"])
     acme = client("supplier", "acme")
     cars = fleet()
-    before = acme.get(path)
+    before = acme.get(comparison_path)
     strand(cars[..60])
-    expect acme.get(path).body == before.body and before.text_at("verdict") == "candidate_better"
-    expect_side(before, "candidate", km: 100_000, episodes: 0, unrated: 0)
+    expect acme.get(comparison_path).body == before.body
+      and before.text_at("verdict") == "candidate_better"
+    expect_in_total_and_group(before, "candidate", km: 100_000, episodes: 0, unrated: 0)
   })
 }

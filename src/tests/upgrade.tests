@@ -8,8 +8,9 @@ import server/scenarios { kill, run_command, start }
 import /src/ledger { Ledger }
 import /src/main
 import /src/state { database }
-import ./helpers/fleets { compared, path, roll_out }
-import ./helpers/scenes { admin, admin_setting, fault, install, on_day, reading, send, start_cars }
+import ./helpers/comparisons { compared, comparison_path }
+import ./helpers/fleets { roll_out, start_cars }
+import ./helpers/scenes { admin, admin_setting, fault, install, on_day, reading, send }
 
 // The row that the build of counting edition 4 wrote for each car of `roll_out(50)`.
 table edition_4_row(car: Int) -> Str {
@@ -79,7 +80,7 @@ test "a version gets no distance from its faults' km, in new data or old" with s
   set_time_limit(120s)
   scenarios.run(main.main, settings: [admin_setting], other_programs: save_old_rows, () => {
     update_without_km()
-    paths = [Text("/fleet"), "/faults", "{path}", "{path}&match=month"]
+    paths = [Text("/fleet"), "/faults", "{comparison_path}", "{comparison_path}&match=month"]
     answers = paths.map(it => admin().get(it).body)
     expect compared().text_at("verdict") == "not_enough_distance"
     fleet = admin().get("/fleet")

@@ -1,13 +1,15 @@
 // A vehicle counts for at most MAX_VEHICLE_KM. Here a few cars have all of the distance on 2.0.
 import server/scenarios { Reply, kill, run_command, start }
 import /src/mileage { Km }
-import ./helpers/scenes { admin, fault, install, reading, rollback, send, vehicle, with_server }
+import ./helpers/comparisons { compared, expect_verdict, swapped }
+import ./helpers/fleets { new_cars }
+import ./helpers/scenes { fault, install, reading, rollback, send, vehicle, with_server }
 
 with scenarios
 
 // Each drives 2,000 km on 1.0, and has a fault.
 fn add_old_cars(count: Int = 100) {
-  cars = List.filled_by(count, i => vehicle("O{i}"))
+  cars = new_cars("O", count)
   send(cars, [install(1, -2000, "1.0", 0), fault(2, -1999, "P1"), reading(3, 0, 2000)])
 }
 
@@ -17,10 +19,6 @@ fn add_new_cars(readings: [Km]) {
   }
 }
 
-fn compared() -> Reply { admin().get("/comparison?baseline=1.0&candidate=2.0") }
-
-fn swapped() -> Reply { admin().get("/comparison?baseline=2.0&candidate=1.0") }
-
 fn expect_distance(reply: Reply, side: Str, km: Str, counted_km: Str) {
   expect reply.json_at("{side}.km") == km and reply.json_at("{side}.counted_km") == counted_km
 }
@@ -29,8 +27,7 @@ test "one car's last reading doesn't supply a verdict's distance" {
   with_server(() => {
     add_old_cars()
     add_new_cars([65_000])
-    expect compared().text_at("verdict") == "not_enough_distance"
-    expect swapped().text_at("verdict") == "not_enough_distance"
+    expect_verdict("not_enough_distance")
     expect_distance(compared(), "candidate", "65000.0", counted_km: "5000.0")
     expect_distance(compared(), "baseline", "200000.0", counted_km: "200000.0")
     expect_distance(swapped(), "baseline", "65000.0", counted_km: "5000.0")
@@ -92,7 +89,6 @@ test "whatever they read, fewer than ten cars get a version no verdict" (reading
   with_server(() => {
     add_old_cars(25)
     add_new_cars(readings.map(it => Km(it)))
-    expect compared().text_at("verdict") == "not_enough_distance"
-    expect swapped().text_at("verdict") == "not_enough_distance"
+    expect_verdict("not_enough_distance")
   })
 }

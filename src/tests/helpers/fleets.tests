@@ -1,11 +1,29 @@
-// A fleet in which 1.0 has a hard January, and half of the cars then update to 2.0.
+// Helpers that add many cars to the server at once.
 import server/scenarios { Reply }
-import ./scenes { Car, admin, fault, install, on, reading, send, vehicle }
+import ./scenes { Car, fault, install, on, on_day, reading, send, vehicle }
 
-// Returns the 100 cars that stay on 1.0, and then the 100 that update. In February, 20 of the first
-// have a fault, and this many of the others.
+// Registers cars whose VINs are the prefix and a number from 0.
+pub fn new_cars(prefix: Str, count: Int, climate: Str = "mild") -> List<Car> {
+  List.filled_by(count, i => vehicle("{prefix}{i}", climate: climate))
+}
+
+// Adds cars that each upload this log.
+pub fn add_cars(prefix: Str, count: Int, climate: Str, log: [Text]) -> List<Car> {
+  cars = new_cars(prefix, count, climate)
+  send(cars, log)
+  cars
+}
+
+// Adds cars that install the version on day 0 at 0 km, as their first event.
+pub fn start_cars(prefix: Str, count: Int, version: Str, climate: Str = "mild") -> List<Car> {
+  add_cars(prefix, count, climate, [install(1, on_day(0), version, 0)])
+}
+
+// Adds a fleet in which 1.0 has a hard January, and half of the cars then update to 2.0. Returns
+// the 100 that stay, and then the 100 that update. In February, 20 of the first have a fault, and
+// this many of the others.
 pub fn roll_out(faulty_updated: Int) -> List<Car> {
-  cars = List.filled_by(200, i => vehicle("V{i}"))
+  cars = new_cars("V", 200)
   for i, car in cars {
     var log: List<Text> = [
       install(1, on("01-01"), "1.0", 0),
@@ -18,8 +36,3 @@ pub fn roll_out(faulty_updated: Int) -> List<Car> {
 
   cars
 }
-
-pub const path = "/comparison?baseline=1.0&candidate=2.0"
-
-// Each option begins with "&".
-pub fn compared(options: Str = "") -> Reply { admin().get("{path}{options}") }

@@ -65,13 +65,6 @@ pub fn on(day: Str) -> Int {
 // The same for a day that's counted from 1 January 2026, which is day 0.
 pub fn on_day(number: Int) -> Int { on("01-01") + 24 * number }
 
-// Adds cars that install the version on day 0 at 0 km, as their first event.
-pub fn start_cars(prefix: Str, count: Int, version: Str, climate: Str = "mild") -> List<Car> {
-  cars = List.filled_by(count, i => vehicle("{prefix}{i}", climate: climate))
-  send(cars, [install(1, on_day(0), version, 0)])
-  cars
-}
-
 pub fn reading(seq: Int, hour: Int, km: Km) -> Text {
   event(seq, hour, "odometer").put("km", km).finish()
 }
