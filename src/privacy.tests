@@ -1,11 +1,17 @@
 // These cover what the proof leaves out: the handlers, and any route that's added later.
 import server/scenarios
 import server/two_worlds
+import ./tests/helpers/comparisons { comparison_path }
+import ./tests/helpers/fleets { add_cars, one_stretch }
 import ./tests/helpers/scenes {
-  client, define_component, fault, install, reading, send, vehicle, with_server,
+  client, define_component, fault, install, reading, send, vehicle, with_no_vehicle_limit,
+  with_server,
 }
+import ./tests/helpers/stories { Story, log_of }
 
-test "no route tells a supplier whether a car has had faults in other codes" with scenarios {
+with scenarios
+
+test "no route tells a supplier whether a car has had faults in other codes" {
   set_time_limit(120s)
   two_worlds.run(with_server, worlds => {
     _ = define_component("brakes", "acme", ["C1"])
@@ -44,6 +50,31 @@ test "no route tells a supplier whether a car has had faults in other codes" wit
           "/faults?limit=1{options}",
         ])
       }
+    }
+  })
+}
+
+type Hour = Int where 0 <= it <= 1000
+type Hours = List<Hour> where 1 <= it.size <= 4
+type Troubles = List<(Story, Hours)> where it.size <= 6
+
+test "whenever other codes' faults happen, a supplier's comparison stays the same" (
+  troubles: Troubles,
+) {
+  set_time_limit(120s)
+  with_no_vehicle_limit(() => {
+    _ = define_component("brakes", "acme", ["C1"])
+    _ = add_cars("A", 5, "mild", one_stretch("1.0", 4, "C1"))
+    _ = add_cars("B", 5, "mild", one_stretch("2.0", 0))
+    _ = add_cars("C", 1, "cold", one_stretch("1.0", 0))  // so that this group can be short
+    acme = client("supplier", "acme")
+    for i, (story, hours) in troubles {
+      car = vehicle("V{i}", climate: ["mild", "cold", "polar"][i % 3])
+      last_seq = car.upload(log_of(story, "C1")).int_at("last_seq")
+      before = acme.get(comparison_path)
+      others = List.filled_by(hours.size, at => fault(last_seq + 1 + at, hours[at], "U1"))
+      expect car.upload(others).status() == 200
+      expect acme.get(comparison_path).body == before.body and before.status() == 200
     }
   })
 }

@@ -2,9 +2,10 @@
 // follows.
 import server/scenarios { Reply }
 import ./helpers/comparisons { compared, comparison_path, expect_figures, swapped }
-import ./helpers/fleets { new_cars }
+import ./helpers/fleets { add_cars, new_cars, one_stretch }
 import ./helpers/scenes {
-  Car, client, define_component, fault, install, reading, rollback, send, vehicle, with_server,
+  Car, client, define_component, fault, install, reading, rollback, send, vehicle,
+  with_no_vehicle_limit, with_server,
 }
 
 with scenarios
@@ -105,5 +106,30 @@ test "a supplier's comparison doesn't change when another's code strands the car
     expect acme.get(comparison_path).body == before.body
       and before.text_at("verdict") == "candidate_better"
     expect_in_total_and_group(before, "candidate", km: 100_000, episodes: 0, unrated: 0)
+  })
+}
+
+test "unrated episodes don't turn a wait for uploads into a win" {
+  with_no_vehicle_limit(() => {
+    _ = add_cars("A", 10, "mild", one_stretch("1.0", 7))
+    _ = add_cars("B", 1, "mild", one_stretch("2.0", 0, km: 25_000) + [reading(13, 1001, 25_000)])
+    cars = add_cars("C", 1, "mild", one_stretch("2.0", 0, km: 25_000))
+    expect compared().text_at("verdict") == "awaiting_uploads"
+
+    // With these, the two cars would be more alike at worst, and the interval narrower.
+    _ = cars[0].upload(List.filled_by(3, i => fault(3 + i, 1001, "P{i}")))
+    expect compared().text_at("verdict") == "awaiting_uploads"
+  })
+}
+
+test "one car's many episodes cast as much doubt when they're unrated as when they're rated" {
+  with_no_vehicle_limit(() => {
+    _ = add_cars("A", 5, "mild", one_stretch("1.0", 8))
+    _ = add_cars("B", 5, "mild", one_stretch("2.0", 0))
+    log = one_stretch("2.0", 9, km: 0)
+    cars = add_cars("C", 1, "mild", log[..10])
+    expect compared().text_at("verdict") == "unrated_faults"
+    _ = cars[0].upload(log)
+    expect compared().text_at("verdict") == "no_clear_difference"
   })
 }

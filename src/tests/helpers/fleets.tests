@@ -1,5 +1,6 @@
 // Helpers that add many cars to the server at once.
 import server/scenarios { Reply }
+import /src/mileage { Km }
 import ./scenes { Car, fault, install, on, on_day, reading, send, vehicle }
 
 // Registers cars whose VINs are the prefix and a number from 0.
@@ -17,6 +18,13 @@ pub fn add_cars(prefix: Str, count: Int, climate: Str, log: [Text]) -> List<Car>
 // Adds cars that install the version on day 0 at 0 km, as their first event.
 pub fn start_cars(prefix: Str, count: Int, version: Str, climate: Str = "mild") -> List<Car> {
   add_cars(prefix, count, climate, [install(1, on_day(0), version, 0)])
+}
+
+// A log of one stretch on one version, with an episode on each of the first days.
+pub fn one_stretch(version: Str, episodes: Int, code: Str = "P1", km: Km = 10_000) -> List<Text> {
+  var log: List<Text> = [install(1, 0, version, 0)]
+  for i in 0..episodes { log.push(fault(2 + i, 1 + 24 * i, code)) }
+  log + [reading(2 + episodes, 1000, km)]
 }
 
 // Adds a fleet in which 1.0 has a hard January, and half of the cars then update to 2.0. Returns

@@ -10,6 +10,11 @@ pub const admin_setting = "ADMIN_TOKENS=root:{admin_token}"
 
 pub fn with_server(scene: fn()) { scenarios.run(main.main, settings: [admin_setting], scene) }
 
+// This lets a few cars stand for a whole fleet, since each may count for any distance.
+pub fn with_no_vehicle_limit(scene: fn()) {
+  scenarios.run(main.main, settings: [admin_setting, "MAX_VEHICLE_KM=10000000"], scene)
+}
+
 pub fn admin() -> TestClient {
   as_user("admin").with_header("authorization", "Bearer {admin_token}")
 }
