@@ -10,12 +10,9 @@ import /src/names { Version }
 import /src/state { Group }
 import /src/verdict { Pair, Required, Service, Side, Verdict, judge }
 import ./helpers/logs { assigned, episodes_on, event }
+import ./models/slow_joining { january, side_in, wins_again }
 
 const required = Required { group_km: 600, total_km: 1000, max_vehicle_km: 500 }
-
-// Every log is within this year.
-const january = 12 * 1970
-const december = january + 11
 
 // Every car is on "b" by June, which has fewer faults until then, and more afterward.
 fn drawn_ledger(edit rng: random.Rng) -> Ledger {
@@ -63,51 +60,6 @@ test "a car's months add up to its totals, and each is what that month's period 
   }
 }
 
-fn side_in(period: Period, histories: [History]) -> Side {
-  var services = List<Service>()
-  for number, history in histories {
-    if history.service_in(period) is some(service) {
-      services.push(Service { ..service, vehicle: u32(number) })
-    }
-  }
-
-  Side.of(services)
-}
-
-// Each car's distance and rated episodes in these months, which is all that counts for a rival.
-fn rival_side(chosen: [Month], histories: [History]) -> Side {
-  Side.of(List.filled_by(histories.size, number => {
-    services = chosen.filter_map(month => histories[number].service_in(Period.just(month)))
-    Service {
-      km: services.sum(it => it.km),
-      rated: services.sum(it => it.rated),
-      unrated: 0,
-      unseen: 0,
-      vehicle: u32(number),
-    }
-  }))
-}
-
-// A slow model of the second judgment. It merges no months, and asks each car about longer periods.
-fn wins_again(winner: [History], rival: [History]) -> Bool {
-  driven = List
-    .filled_by(12, i => Month(january + i))
-    .filter(month => km_in(month, rival) >= required.group_km)
-  var pairs = List<Pair>(), last = december
-  for at, first in reverse driven {
-    if at > 0 and km_in(first, rival) * 10 < km_in(first, winner) { continue }
-    baseline = rival_side(driven.filter(month => first <= month <= last), rival)
-    pairs.insert(0, Pair { baseline, candidate: side_in(Period { first, last }, winner) })
-    last = first - 1
-  }
-
-  judge(pairs, required).verdict is :candidate_better
-}
-
-fn km_in(month: Month, histories: [History]) -> Km {
-  side_in(Period.just(month), histories).seen.km
-}
-
 // Returns the verdict, having checked it against the model.
 fn checked_verdict(fleet: [Ledger], baseline: Version, candidate: Version) -> Verdict {
   (on_baseline, on_candidate) =
@@ -118,8 +70,9 @@ fn checked_verdict(fleet: [Ledger], baseline: Version, candidate: Version) -> Ve
   })
 
   var expected = judge(pairs, required)
-  if (expected.verdict is :candidate_better and not wins_again(on_candidate, on_baseline))
-      or (expected.verdict is :baseline_better and not wins_again(on_baseline, on_candidate)) {
+  if (expected.verdict is :candidate_better and not wins_again(on_candidate, on_baseline, required))
+      or (expected.verdict is :baseline_better
+        and not wins_again(on_baseline, on_candidate, required)) {
     expected.verdict = :unmatched_faults
   }
 

@@ -3,6 +3,7 @@ import server/scenarios { TestClient, kill, start }
 import ./helpers/scenes {
   admin, client, define_component, fault, install, on, reading, send, vehicle, with_server,
 }
+import ./models/slow_shares { Choice, Episode, slow_share, versions }
 
 with scenarios
 
@@ -131,15 +132,12 @@ test "a supplier's shares are of the episodes in all its own components, and no 
   })
 }
 
-type Choice = Int where 0 <= it < 3
-data Drawn { car: Choice, version: Choice, code: Choice, month: Choice }
-type Draws = List<Drawn> where it.size <= 12
+type Draws = List<Episode> where it.size <= 12
 
-const versions: List<Text> = ["a", "b", "null"]
 const months: List<Text> = ["01", "02", "03"]
 
 // Each is one episode, after an install of its own. A gap hides the version of a "null" one.
-fn upload(faults: [Drawn]) {
+fn upload(faults: [Episode]) {
   for number in 0..3 {
     var log = List<Text>(), seq = 0
     for at, drawn in faults.filter(it => it.car == number).sorted_by(it => it.month) {
@@ -152,13 +150,6 @@ fn upload(faults: [Drawn]) {
 
     if not log.is_empty() { send([vehicle("V{number}")], log) }
   }
-}
-
-fn slow_share(row: Drawn, counted: [Drawn]) -> Text {
-  part = counted.count(it => it.version == row.version and it.code == row.code)
-  whole = counted.count(it => it.version == row.version)
-  tenths = (2000 * part + whole) / (2 * whole)
-  "P{row.code} on {versions[row.version]}: {part} of {whole}, {tenths / 10}.{tenths % 10}"
 }
 
 test "each reader's shares are a slow model's, however the list is narrowed" (

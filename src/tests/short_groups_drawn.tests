@@ -3,9 +3,9 @@
 import random
 import /src/mileage { Km }
 import /src/verdict { Service }
-import ./helpers/zones {
-  Zone, driven_on, many_cars, should_win, sound_cars, wins, without_favoring,
-  without_suspect_groups, without_unrated,
+import ./helpers/zones { Zone, many_cars, sound_cars, wins }
+import ./models/slow_short_groups {
+  driven_on, should_win, without_favoring, without_suspect_groups, without_unrated,
 }
 
 fn pick(edit rng: random.Rng, choices: [Int]) -> Int { choices[rng.below(choices.size)] }

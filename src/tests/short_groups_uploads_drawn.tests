@@ -7,7 +7,8 @@ import /src/verdict { Service }
 import ./helpers/comparisons { compared, swapped }
 import ./helpers/fleets { add_cars, one_stretch }
 import ./helpers/scenes { fault, reading, with_no_vehicle_limit }
-import ./helpers/zones { Zone, should_win, sound_cars }
+import ./helpers/zones { Zone, sound_cars }
+import ./models/slow_short_groups { should_win }
 
 with scenarios
 

@@ -1,0 +1,54 @@
+// A slow model of a matched winner's second judgment. It merges no months, and asks each car about
+// longer periods.
+import /src/history { History }
+import /src/mileage { Km }
+import /src/months { Month, Period }
+import /src/verdict { Pair, Required, Service, Side, judge }
+
+// Every log has to be within this year.
+pub const january = 12 * 1970
+const december = january + 11
+
+pub fn side_in(period: Period, histories: [History]) -> Side {
+  var services = List<Service>()
+  for number, history in histories {
+    if history.service_in(period) is some(service) {
+      services.push(Service { ..service, vehicle: u32(number) })
+    }
+  }
+
+  Side.of(services)
+}
+
+// Each car's distance and rated episodes in these months, which is all that counts for a rival.
+fn rival_side(chosen: [Month], histories: [History]) -> Side {
+  Side.of(List.filled_by(histories.size, number => {
+    services = chosen.filter_map(month => histories[number].service_in(Period.just(month)))
+    Service {
+      km: services.sum(it => it.km),
+      rated: services.sum(it => it.rated),
+      unrated: 0,
+      unseen: 0,
+      vehicle: u32(number),
+    }
+  }))
+}
+
+pub fn wins_again(winner: [History], rival: [History], required: Required) -> Bool {
+  driven = List
+    .filled_by(12, i => Month(january + i))
+    .filter(month => km_in(month, rival) >= required.group_km)
+  var pairs = List<Pair>(), last = december
+  for at, first in reverse driven {
+    if at > 0 and km_in(first, rival) * 10 < km_in(first, winner) { continue }
+    baseline = rival_side(driven.filter(month => first <= month <= last), rival)
+    pairs.insert(0, Pair { baseline, candidate: side_in(Period { first, last }, winner) })
+    last = first - 1
+  }
+
+  judge(pairs, required).verdict is :candidate_better
+}
+
+fn km_in(month: Month, histories: [History]) -> Km {
+  side_in(Period.just(month), histories).seen.km
+}
