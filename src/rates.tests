@@ -205,7 +205,7 @@ fn with_single_episodes(edit rng: random.Rng, months: Int) -> List<Sample> {
 }
 
 // The sums come from the formula with no floor for the cars that drove most.
-test "where no car has more than one episode, the intervals stay as they were" {
+test "dominant cars widen no interval where no car has more than one episode" {
   var rng = random.new(1)
   rates = List.filled_by(1000, _ => {
     months = 1 + rng.below(4)
@@ -216,7 +216,7 @@ test "where no car has more than one episode, the intervals stay as they were" {
   expect rates.sum(it => it.high).to_fixed(6) == "96317.959674"
 }
 
-test "so do those of twenty cars that take turns to have a month's only episode" {
+test "twenty cars that take turns to have a month's only episode count as independent" {
   months = by_month(40, 20, 1000, (month, car) => if month % 20 == car { 1 } else { 0 })
   (rate, independent) = (rate_against(months, months), rate_of(even(800, 40)))
   expect is_near(rate.low, independent.low) and is_near(rate.high, independent.high)

@@ -42,7 +42,7 @@ fn hot_cars() -> List<Car> {
 fn strand(cars: [Car]) { send(cars, [fault(3, update_hour + 1, "P2")]) }
 
 fn fault_and_roll_back(cars: [Car], km: Km) {
-  send(cars, [fault(3, update_hour + 1, "P2", km), rollback(4, update_hour + 2, "1.0", km)])
+  send(cars, [fault(3, update_hour + 1, "P2"), rollback(4, update_hour + 2, "1.0", km)])
 }
 
 test "a version that strands every cold car isn't called better" {

@@ -27,17 +27,29 @@ table edition_5_row(car: Int) -> Str {
   else      => "iZ4ikC7RPl9OMqM6y6zPfu10+GBDMi4wiAAN/zg8ZE93m4yQnum5kdLgAEAZIE6DuBXm6Bj8GQQpQzIuMKICubh/0BmIExn4XhmUERn5XmJDMi4wogK5uH/QGYgTGfheGZQRGfleZsHVHMBL6wDB1RzAwJ4ZBCnB5uhDMi4wGRwlHgBAx+9sSgaDlxebjHOdYGBgQzIuMGBgHgBAx+9sSgYE"
 }
 
+table OldBuild | edition: Int | cars: Int {
+  edition_4    | 4            | 200
+  edition_5    | 5            | 1000
+}
+
+fn OldBuild.row(self, car: Int) -> Text {
+  match self {
+    :edition_4 => edition_4_row(car)
+    :edition_5 => edition_5_row(car)
+  }
+}
+
+// Leaves every ledger as the build that it's named for saved it.
 fn save_old_rows(name: Str) -> u8 {
-  (edition, cars) = if name == "edition-4" { (4, 200) } else { (5, 1000) }
+  build = OldBuild.from_name(name) else panic("there's no such build")
   {
     with saved_state.Store = saved_state_disk.open(database) {
-      for car in 0..cars {
-        encoded = if edition == 4 { edition_4_row(car) } else { edition_5_row(car) }
-        row = codec.from_base64(encoded) else return 1
+      for car in 0..build.cars {
+        row = codec.from_base64(build.row(car)) else return 1
         totals = bytes.read_row<Ledger>(row) else return 1
         database.change(rules.no_caller(), (state, tx) => {
           saved_state.act_as(edit tx, "vehicle:V{car}")  // as in an upload
-          state.counting_edition = edition
+          state.counting_edition = build.edition
           state.ledgers.put("V{car}", totals)
         })
       }
@@ -55,7 +67,7 @@ test "older data gets its months with nothing uploaded again" with scenarios {
     options = ["", "&match=month", "&first_month=2026-02", "&last_month=2026-01"]
     answers = options.map(it => compared(it).body)
     kill()
-    expect run_command("", program: "edition-4").exit_code == 0
+    expect run_command("", program: OldBuild.edition_4.name).exit_code == 0
     start([])
 
     expect options.map(it => compared(it).body) == answers
@@ -89,7 +101,7 @@ test "a version gets no distance from its faults' km, in new data or old" with s
       == `{"before_first_reading":0.0,"version_changed":1050000.0}`
 
     kill()
-    expect run_command("", program: "edition-5").exit_code == 0
+    expect run_command("", program: OldBuild.edition_5.name).exit_code == 0
     start([])
     expect paths.map(it => admin().get(it).body) == answers
   })
