@@ -1,5 +1,7 @@
 import server/scenarios { count_writes_containing }
-import ./tests/helpers/scenes { admin, client, client_of, issue_key, register, with_server }
+import ./tests/helpers/scenes {
+  Car, admin, client, client_of, install, issue_key, on_day, reading, register, with_server,
+}
 
 with scenarios
 
@@ -38,5 +40,23 @@ test "a vehicle gets a key only once it's registered" {
     expect issue_key("vehicle", "V1").text_at("error") == "unknown_vehicle"
     _ = register("V1")
     expect issue_key("vehicle", "V1").status() == 201
+  })
+}
+
+test "a car's two keys add to one log, and revoking one leaves the other" {
+  with_server(() => {
+    _ = register("V1")
+    keys = List.filled_by(2, _ => issue_key("vehicle", "V1"))
+    first = Car { vin: "V1", client: client_of(keys[0]) }
+    second = Car { vin: "V1", client: client_of(keys[1]) }
+    log = [install(1, on_day(0), "1.0", 0), reading(2, on_day(10), 500)]
+    expect first.upload(log[..1]).int_at("added") == 1
+    again = second.upload(log[..1])
+    expect again.int_at("added") == 0 and again.int_at("repeated") == 1
+
+    expect admin().delete("/keys/{keys[0].text_at("id")}").status() == 204
+    expect first.upload(log).status() == 401
+    rest = second.upload(log)
+    expect rest.int_at("added") == 1 and rest.int_at("repeated") == 1
   })
 }

@@ -25,3 +25,17 @@ test "a supplier's list has only its own components" {
     expect client("engineer", "acme").get("/components").int_at("components.size") == 2
   })
 }
+
+test "a supplier's pages skip another's components, and end with its own last one" {
+  with_server(() => {
+    for (name, supplier) in [("a", "acme"), ("b", "bolt"), ("c", "acme"), ("d", "bolt")] {
+      _ = define_component(name, supplier, ["P{name}"])
+    }
+
+    acme = client("supplier", "acme")
+    first = acme.get("/components?limit=1")
+    expect first.json_at("components") == `[{"name":"a","supplier":"acme","codes":["Pa"]}]`
+    expect acme.get("/components?limit=1&from={first.text_at("next")}").body
+      == `{"components":[{"name":"c","supplier":"acme","codes":["Pc"]}],"next":null}`
+  })
+}

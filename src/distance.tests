@@ -1,5 +1,8 @@
 import server/scenarios { day, kill, move_clock, start }
-import ./tests/helpers/scenes { client, install, reading, rollback, vehicle, with_server }
+import ./tests/helpers/fleets { start_cars }
+import ./tests/helpers/scenes {
+  admin, client, install, on_day, reading, rollback, send, vehicle, with_server,
+}
 
 with scenarios
 
@@ -38,5 +41,20 @@ test "the fleet's report adds up its vehicles" {
     expect fleet.json_at("distance.assigned_km") == `{"b":80.0,"a":30.0}`
     expect fleet.json_at("distance.uncertain_km.missing_events") == "5.0"
     expect fleet.json_at("distance.total_km") == "115.0"
+  })
+}
+
+test "a rollback counts only once it's known to have left another version" {
+  with_server(() => {
+    cars = start_cars("V", 3, "2.0")
+    send(cars[..1], [rollback(2, on_day(10), "1.0", 500)])
+    send(cars[1..2], [rollback(2, on_day(10), "2.0", 500)])
+    send(cars[2..], [rollback(3, on_day(10), "1.0", 500)])
+    fleet = admin().get("/fleet")
+    expect fleet.json_at("running") == `{"1.0":2,"2.0":1}`
+    expect fleet.json_at("rollbacks_from") == `{"2.0":1}`
+
+    send(cars[2..], [reading(2, on_day(5), 200)])
+    expect admin().get("/fleet").json_at("rollbacks_from") == `{"2.0":2}`
   })
 }

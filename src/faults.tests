@@ -1,6 +1,8 @@
 import server/scenarios { day, move_clock }
+import ./tests/helpers/fleets { start_cars }
 import ./tests/helpers/scenes {
-  client, define_component, fault, install, on, reading, vehicle, with_server,
+  admin, client, define_component, fault, install, on, on_day, reading, rollback, send, vehicle,
+  with_server,
 }
 
 with scenarios
@@ -96,5 +98,62 @@ test "a period lists the episodes that began in it, and counts each car once" {
     expect ann.get("/faults?first_month=2026-02&code=P3").int_at("total") == 1
     expect ann.get("/faults?first_month=2026-05").body == `{"faults":[],"total":0}`
     expect ann.get("/faults?first_month=0000-01&last_month=9999-12").body == ann.get("/faults").body
+  })
+}
+
+test "of two faults at the moment of a rollback, only the one before its reading is rated" {
+  with_server(() => {
+    send(start_cars("V", 1, "2.0"), [
+      fault(2, on_day(10), "P1"),
+      reading(3, on_day(10), 500),
+      fault(4, on_day(10), "P2"),
+      rollback(5, on_day(10), "1.0", 500),
+      reading(6, on_day(20), 900),
+    ])
+
+    listed = admin().get("/faults")
+    expect listed.int_at("total") == 2
+    for (row, code, rated) in [("faults.0", "P1", 1), ("faults.1", "P2", 0)] {
+      expect listed.text_at("{row}.code") == code and listed.text_at("{row}.version") == "2.0"
+      expect listed.int_at("{row}.episodes") == 1 and listed.int_at("{row}.rated_episodes") == rated
+    }
+
+    expect admin().get("/fleet").json_at("distance.assigned_km") == `{"2.0":500.0,"1.0":400.0}`
+  })
+}
+
+// Acme's engine has P1, and one car has both P1 and p1.
+fn set_up_engine() {
+  _ = define_component("engine", "acme", ["P1"])
+  send(start_cars("V", 1, "1.0"), [fault(2, on_day(10), "P1"), fault(3, on_day(10), "p1")])
+}
+
+test "codes and suppliers are compared exactly, and an empty code or component is ignored" {
+  with_server(() => {
+    set_up_engine()
+    whole = admin().get("/faults")
+    expect whole.int_at("faults.size") == 2
+    expect whole.text_at("faults.1.code") == "p1" and whole.json_at("faults.1.component") == "null"
+
+    acme = client("supplier", "acme")
+    for own in [acme.get("/faults"), acme.get("/faults?code=&component=")] {
+      expect own.int_at("faults.size") == 1 and own.text_at("faults.0.code") == "P1"
+    }
+
+    expect client("supplier", "Acme").get("/faults").int_at("faults.size") == 0
+  })
+}
+
+test "a deleted component's faults are still listed, but not for its supplier" {
+  with_server(() => {
+    set_up_engine()
+    acme = client("supplier", "acme")
+    expect admin().delete("/components/engine").status() == 204
+    expect acme.get("/faults").int_at("faults.size") == 0
+    expect acme.get("/faults?code=P1").status() == 404
+
+    whole = admin().get("/faults")
+    expect whole.int_at("faults.size") == 2
+    for row in 0..2 { expect whole.json_at("faults.{row}.component") == "null" }
   })
 }

@@ -96,3 +96,16 @@ test "an option's name may be percent-encoded, and is then still applied" {
     expect admin().get("/faults?%6Cimit=0").text_at("field") == "limit"
   })
 }
+
+test "only the first unknown option is named" {
+  with_server(() => {
+    expect_refused("/faults?zzz=1&aaa=2", "zzz")
+    expect not admin().get("/faults?zzz=1&aaa=2").body.contains("aaa")
+  })
+}
+
+test "a route that writes ignores its query" {
+  with_server(() => {
+    expect admin().put("/vehicles/V1?zzz=1", `{"model":"hatch","climate":"mild"}`).status() == 201
+  })
+}

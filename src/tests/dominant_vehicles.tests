@@ -1,5 +1,5 @@
 // A few cars' episodes are weak evidence, even if those cars did most of their group's driving.
-import server/scenarios
+import server/scenarios { Reply }
 import /src/mileage { Km }
 import ./helpers/comparisons { compared }
 import ./helpers/fleets { start_cars }
@@ -29,10 +29,15 @@ fn add_other_cars(faulty_old: Int, faulty_new: Int) {
   drive(start_cars("N", 1, "2.0", "cold"), 0, 3000)
 }
 
+fn to_two_places(reply: Reply, field: Str) -> Text {
+  number = reply.json_at(field).to_float() else panic("it's a number")
+  number.to_fixed(2)
+}
+
 fn expect_outcome(verdict: Str, ratio: Str) {
   for reply in [compared(), compared("&match=month")] {
     expect reply.text_at("verdict") == verdict
-    expect reply.json_at("ratio.estimate").to_float().map(it => it.to_fixed(2)) == some(ratio)
+    expect to_two_places(reply, "ratio.estimate") == ratio
   }
 }
 
@@ -60,5 +65,17 @@ test "a few bad cars don't decide between versions that are otherwise equal" {
     add_other_cars(faulty_old: 10, faulty_new: 10)
     drive(start_cars("B", bad_cars, "1.0", "cold"), 50, 3000)
     expect_outcome("no_clear_difference", ratio)
+  })
+}
+
+test "the fewer cars have the same episodes and distance, the wider the interval is" {
+  (count, low, high) = each((10, "0.81", "1.22"), (5, "0.41", "2.03"), (4, "0.27", "2.56"))
+  with_server(() => {
+    cars = start_cars("A", count, "1.0") + start_cars("B", count, "2.0")
+    drive(cars, faults: 100 / count, km: Km(100_000 / count))
+    reply = compared()
+    expect to_two_places(reply, "baseline.per_1000_km.estimate") == "1.00"
+    expect to_two_places(reply, "baseline.per_1000_km.low") == low
+    expect to_two_places(reply, "baseline.per_1000_km.high") == high
   })
 }
