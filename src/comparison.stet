@@ -18,7 +18,7 @@ import ./options
 import ./rates { Rate, Ratio, VehicleNumber }
 import ./scope { Scope }
 import ./state { Group, State, database }
-import ./verdict { Pair, Required, Service, Side, Standing, Verdict, judge }
+import ./verdict { Figures, Pair, Required, Side, Standing, Verdict, judge }
 
 pub fn add_routes(edit router: http.Router<Text>) { router.read("GET /comparison", compare) }
 
@@ -60,7 +60,7 @@ pub fn report(
 data Stratum { group: Group, month: Month? }
 
 // The vehicles of one stratum that have run one version.
-data Cohort { vehicles: List<Service> = [] }
+data Cohort { vehicles: List<Figures> = [] }
 
 // In this and in `Cohorts`, the baseline comes first.
 fn histories(ledger: Ledger, scope: Scope, wanted: Wanted) -> (History, History) {
@@ -77,7 +77,7 @@ fn cohorts_by_group(state: State, scope: Scope, wanted: Wanted, period: Period) 
     both = state.ledgers.read(vin, ledger => histories(ledger, scope, wanted))
       else panic("it has a ledger")
     if wanted.matching is none {
-      add_vehicle(edit cohorts, group, both.0.service_in(period), both.1.service_in(period))
+      add_vehicle(edit cohorts, group, both.0.figures_in(period), both.1.figures_in(period))
     } else {
       add_months(edit cohorts, group, both, period, u32(number))
     }
@@ -86,10 +86,10 @@ fn cohorts_by_group(state: State, scope: Scope, wanted: Wanted, period: Period) 
   cohorts
 }
 
-fn add_vehicle(edit cohorts: Cohorts, group: Group, on_baseline: Service?, on_candidate: Service?) {
+fn add_vehicle(edit cohorts: Cohorts, group: Group, on_baseline: Figures?, on_candidate: Figures?) {
   edit both = cohorts.get_or_insert(Stratum { group, month: none }, (Cohort {}, Cohort {}))
-  if on_baseline is some(service) { both.0.vehicles.push(service) }
-  if on_candidate is some(service) { both.1.vehicles.push(service) }
+  if on_baseline is some(figures) { both.0.vehicles.push(figures) }
+  if on_candidate is some(figures) { both.1.vehicles.push(figures) }
 }
 
 fn add_months(
@@ -99,12 +99,12 @@ fn add_months(
   period: Period,
   vehicle: VehicleNumber,
 ) {
-  for (month, service) in both.0.by_month(period, vehicle) {
-    cohorts.get_or_insert(Stratum { group, month }, (Cohort {}, Cohort {})).0.vehicles.push(service)
+  for (month, figures) in both.0.by_month(period, vehicle) {
+    cohorts.get_or_insert(Stratum { group, month }, (Cohort {}, Cohort {})).0.vehicles.push(figures)
   }
 
-  for (month, service) in both.1.by_month(period, vehicle) {
-    cohorts.get_or_insert(Stratum { group, month }, (Cohort {}, Cohort {})).1.vehicles.push(service)
+  for (month, figures) in both.1.by_month(period, vehicle) {
+    cohorts.get_or_insert(Stratum { group, month }, (Cohort {}, Cohort {})).1.vehicles.push(figures)
   }
 }
 

@@ -5,7 +5,7 @@ import ./mileage { Km }
 import ./months { Month, Period }
 import ./names { Version }
 import ./rates { VehicleNumber }
-import ./verdict { Service }
+import ./verdict { Figures }
 
 // This counts once, in full, in any period that touches its months. Only a gap's has several.
 data Entry { months: Period, km: Km = 0, rated: Int = 0, unrated: Int = 0, unseen: Int = 0 }
@@ -20,11 +20,11 @@ spec fn History.sum_in(self, period: Period, amount: fn(Entry) -> Int) -> Int {
   @entries.sum(it => if it.months.touches(period) { amount(it) } else { 0 })
 }
 
-spec fn History.adds_up_to(self, service: Service, period: Period) -> Bool {
-  service.km == @km_in(period)
-    and service.rated == @sum_in(period, it => it.rated)
-    and service.unrated == @sum_in(period, it => it.unrated)
-    and service.unseen == @sum_in(period, it => it.unseen)
+spec fn History.adds_up_to(self, figures: Figures, period: Period) -> Bool {
+  figures.km == @km_in(period)
+    and figures.rated == @sum_in(period, it => it.rated)
+    and figures.unrated == @sum_in(period, it => it.unrated)
+    and figures.unseen == @sum_in(period, it => it.unseen)
 }
 
 spec fn counted_in(
@@ -134,7 +134,7 @@ spec fn History.has_gained(
 }
 
 // Returns none if the vehicle has nothing to show for the period.
-pub fn History.service_in(self, period: Period) -> Service? {
+pub fn History.figures_in(self, period: Period) -> Figures? {
   claim @adds_up_to(result else blank, period)
 
   total = @total_in(period)
@@ -143,11 +143,11 @@ pub fn History.service_in(self, period: Period) -> Service? {
 }
 
 // Returns each month of the period in which the vehicle has something to show.
-pub fn History.by_month(self, period: Period, vehicle: VehicleNumber) -> List<(Month, Service)> {
-  claim every (month, service) in result {
+pub fn History.by_month(self, period: Period, vehicle: VehicleNumber) -> List<(Month, Figures)> {
+  claim every (month, figures) in result {
     period.has(month)
-      and @adds_up_to(service, Period.just(month))
-      and service.vehicle == some(vehicle)
+      and @adds_up_to(figures, Period.just(month))
+      and figures.vehicle == some(vehicle)
   }
 
   claim every month: Month {
@@ -166,24 +166,24 @@ pub fn History.by_month(self, period: Period, vehicle: VehicleNumber) -> List<(M
     last = max(last, entry.months.last)
   }
 
-  var services = List<(Month, Service)>()
+  var monthly = List<(Month, Figures)>()
   for month in max(first, period.first)..min(last, period.last) + 1 {
     invariant every done: Month {
       if max(first, period.first) <= done < month and not @adds_up_to(blank, Period.just(done)) {
-        services.any(it => it.0 == done)
+        monthly.any(it => it.0 == done)
       }
     }
 
     total = @total_in(Period.just(month))
-    if total != blank { services.push((month, Service { ..total, vehicle })) }
+    if total != blank { monthly.push((month, Figures { ..total, vehicle })) }
   }
 
-  services
+  monthly
 }
 
-const blank = Service { km: 0, rated: 0, unrated: 0, unseen: 0 }
+const blank = Figures { km: 0, rated: 0, unrated: 0, unseen: 0 }
 
-fn History.total_in(self, period: Period) -> Service {
+fn History.total_in(self, period: Period) -> Figures {
   claim @adds_up_to(result, period)
 
   var total = blank

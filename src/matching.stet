@@ -3,7 +3,7 @@
 // earlier ones.
 import ./rates { VehicleNumber }
 import ./state { Group }
-import ./verdict { Judgment, Pair, Required, Service, Side, judge }
+import ./verdict { Figures, Judgment, Pair, Required, Side, judge }
 
 // Each group's months have to be together, and in order.
 pub fn judge_by_month(months: [(Group, Pair)], required: Required) -> Judgment {
@@ -101,7 +101,7 @@ fn merged(sides: [Side]) -> Side {
   claim result.vehicles.sum(it => it.unrated)
     == sides.sum(side => side.vehicles.sum(it => it.unrated))
 
-  var totals = Map<VehicleNumber, Service>()
+  var totals = Map<VehicleNumber, Figures>()
   for at, side in sides {
     invariant totals.values().sum(it => it.km) == sides[..at].sum(it => it.seen.km)
     invariant totals.values().sum(it => it.rated) == sides[..at].sum(it => it.seen.episodes)
@@ -114,26 +114,26 @@ fn merged(sides: [Side]) -> Side {
   Side.of(totals.values())
 }
 
-fn add_month(edit totals: Map<VehicleNumber, Service>, services: [Service], is_first: Bool) {
-  claim has_gained(totals, old totals, services)
+fn add_month(edit totals: Map<VehicleNumber, Figures>, vehicles: [Figures], is_first: Bool) {
+  claim has_gained(totals, old totals, vehicles)
 
-  for at, service in services {
-    invariant has_gained(totals, old totals, services[..at])
+  for at, figures in vehicles {
+    invariant has_gained(totals, old totals, vehicles[..at])
 
-    vehicle = service.vehicle else panic("a month's vehicles have numbers")
+    vehicle = figures.vehicle else panic("a month's vehicles have numbers")
     edit total =
-      totals.get_or_insert(vehicle, Service { km: 0, rated: 0, unrated: 0, unseen: 0, vehicle })
-    total.km += service.km
-    total.rated += service.rated
-    total.unrated += service.unrated
-    total.unseen += if is_first { service.unseen } else { service.unseen - service.carried }
+      totals.get_or_insert(vehicle, Figures { km: 0, rated: 0, unrated: 0, unseen: 0, vehicle })
+    total.km += figures.km
+    total.rated += figures.rated
+    total.unrated += figures.unrated
+    total.unseen += if is_first { figures.unseen } else { figures.unseen - figures.carried }
   }
 }
 
 spec fn has_gained(
-  after: Map<VehicleNumber, Service>,
-  before: Map<VehicleNumber, Service>,
-  added: [Service],
+  after: Map<VehicleNumber, Figures>,
+  before: Map<VehicleNumber, Figures>,
+  added: [Figures],
 ) -> Bool {
   after.values().sum(it => it.km) == before.values().sum(it => it.km) + added.sum(it => it.km)
     and after.values().sum(it => it.rated)

@@ -13,7 +13,7 @@ pub type Threshold = Km where it > 0
 pub data Required is Json { group_km: Threshold, total_km: Threshold, max_vehicle_km: Threshold }
 
 // What one vehicle did on one version. One with no number is in no other group.
-pub data Service {
+pub data Figures {
   km: Km,
   rated: Int,
   unrated: Int,
@@ -25,7 +25,7 @@ pub data Service {
 // One version in one group. Its rate comes from `seen`. The other samples have the same distance,
 // and add its unrated episodes, the faults that missing uploads could be hiding, or both.
 pub type Side {
-  pub readonly vehicles: Frozen<List<Service>>,
+  pub readonly vehicles: Frozen<List<Figures>>,
   pub readonly seen: Sample,
   with_unrated: Sample,
   with_missing: Sample,
@@ -37,7 +37,7 @@ pub type Side {
   claim @with_missing.episodes == @vehicles.sum(it => it.rated + it.unseen)
   claim @with_both.episodes == @vehicles.sum(it => it.rated + it.unrated + it.unseen)
 
-pub fn Side.of(take vehicles: List<Service>) -> Side {
+pub fn Side.of(take vehicles: List<Figures>) -> Side {
   claim result.vehicles.value == vehicles
 
   Side {
@@ -49,7 +49,7 @@ pub fn Side.of(take vehicles: List<Service>) -> Side {
   }
 }
 
-fn sample(vehicles: [Service], episodes: fn(Service) -> Int) -> Sample {
+fn sample(vehicles: [Figures], episodes: fn(Figures) -> Int) -> Sample {
   claim result.km == vehicles.sum(it => it.km) and result.episodes == vehicles.sum(episodes)
 
   Sample.of(vehicles.map(it => Exposure { km: it.km, episodes: episodes(it), vehicle: it.vehicle }))
@@ -60,13 +60,13 @@ pub fn Side.unrated(self) -> Int { @with_unrated.episodes - @seen.episodes }
 pub fn Side.possibly_missing(self) -> Int { @with_missing.episodes - @seen.episodes }
 
 fn Side.without_unrated(self) -> Side {
-  claim result.vehicles.value == @vehicles.map(it => Service { ..it, unrated: 0 })
+  claim result.vehicles.value == @vehicles.map(it => Figures { ..it, unrated: 0 })
   claim identical(result.seen, @seen) and identical(result.with_unrated, @seen)
   claim identical(result.with_missing, @with_missing) and identical(result.with_both, @with_missing)
 
   Side {
     ..self,
-    vehicles: Frozen.of(@vehicles.map(it => Service { ..it, unrated: 0 })),
+    vehicles: Frozen.of(@vehicles.map(it => Figures { ..it, unrated: 0 })),
     with_unrated: @seen,
     with_both: @with_missing,
   }
@@ -94,9 +94,9 @@ fn Side.topped_up(self, required: Required) -> Side {
   claim result.seen.km == required.group_km
   claim result.vehicles.last() is some(added)
     and result.vehicles.value == @vehicles.value + [added]
-    and added is Service { rated: 0, unrated: 0, unseen: 0, .. }
+    and added is Figures { rated: 0, unrated: 0, unseen: 0, .. }
 
-  rest = Service { km: required.group_km - @seen.km, rated: 0, unrated: 0, unseen: 0 }
+  rest = Figures { km: required.group_km - @seen.km, rated: 0, unrated: 0, unseen: 0 }
   Side.of(@vehicles.value + [rest])
 }
 
@@ -214,7 +214,7 @@ fn standing(groups: [(Side, Side)], required: Required) -> Standing {
   claim if result.counted_km >= required.total_km { has_enough_vehicles(groups, required) }
 
   driven = vehicle_distances(groups.flat_map(((own, _)) => own.vehicles.value))
-  proof services_have_all_distance(groups)  // This keeps the search short.
+  proof figures_have_all_distance(groups)  // This keeps the search short.
   proof count_is_limited(driven, required.max_vehicle_km)
   seen = groups.map(((own, other)) => (own.seen, other.seen))
   Standing {
@@ -226,25 +226,25 @@ fn standing(groups: [(Side, Side)], required: Required) -> Standing {
   }
 }
 
-fn vehicle_distances(services: [Service]) -> List<Km> {
-  claim result == distances(services)
-  claim result.sum() == services.sum(it => it.km)
+fn vehicle_distances(all_figures: [Figures]) -> List<Km> {
+  claim result == distances(all_figures)
+  claim result.sum() == all_figures.sum(it => it.km)
 
   var unnumbered = List<Km>(), by_number = List<Km>()
-  for at, service in services {
-    invariant unnumbered == services[..at].filter(it => it.vehicle is none).map(it => it.km)
-    invariant by_number.size == numbers_used(services[..at])
+  for at, figures in all_figures {
+    invariant unnumbered == all_figures[..at].filter(it => it.vehicle is none).map(it => it.km)
+    invariant by_number.size == numbers_used(all_figures[..at])
     invariant every number: Int {
-      (by_number.get(number) else 0) == distance_of(number, services[..at])
+      (by_number.get(number) else 0) == distance_of(number, all_figures[..at])
     }
 
-    invariant unnumbered.sum() + by_number.sum() == services[..at].sum(it => it.km)
+    invariant unnumbered.sum() + by_number.sum() == all_figures[..at].sum(it => it.km)
 
-    if service.vehicle is some(number) {
+    if figures.vehicle is some(number) {
       by_number.grow_to(Int(number) + 1, 0)
-      by_number[number] += service.km
+      by_number[number] += figures.km
     } else {
-      unnumbered.push(service.km)
+      unnumbered.push(figures.km)
     }
   }
 

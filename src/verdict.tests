@@ -35,7 +35,7 @@ test "the limit on a vehicle applies to each version's total, and not to a group
 
 test "that limit is on a vehicle's sum over its comparable groups" {
   cars =
-    List.filled_by(3, i => Service { km: 1000, rated: 0, unrated: 0, unseen: 0, vehicle: u32(i) })
+    List.filled_by(3, i => Figures { km: 1000, rated: 0, unrated: 0, unseen: 0, vehicle: u32(i) })
   month = Pair { baseline: Side.of(cars), candidate: Side.of(cars[..2]) }
   alone = Pair { baseline: Side.of([]), candidate: Side.of(cars) }
   judgment = judge([month, alone, month], Required { ..usual, max_vehicle_km: 1500 })
@@ -130,7 +130,7 @@ test "a short group favors a version that's ahead at its worst, and a tie doesn'
 
 // This favors the candidate, but its episodes clump so much that no lead is clear.
 fn clumped() -> (Side, Side) {
-  (Side.of([Service { km: 1000, rated: 30, unrated: 0, unseen: 0 }]), side(10, 1))
+  (Side.of([Figures { km: 1000, rated: 30, unrated: 0, unseen: 0 }]), side(10, 1))
 }
 
 test "a short group that favors a version can still undo its win" {

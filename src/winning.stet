@@ -10,41 +10,41 @@ spec fn baseline_sides(pairs: [Pair]) -> [(Side, Side)] {
   pairs.map(pair => (pair.baseline, pair.candidate))
 }
 
-spec fn services_in(groups: [(Side, Side)]) -> [Service] {
+spec fn own_figures(groups: [(Side, Side)]) -> [Figures] {
   groups.flat_map(((own, _)) => own.vehicles.value)
 }
 
 // One more than the highest number of a vehicle.
-spec fn numbers_used(services: [Service]) -> Int {
+spec fn numbers_used(all_figures: [Figures]) -> Int {
   claim result >= 0
-  claim every service in services {
-    if service.vehicle is some(number) { number < result }
+  claim every figures in all_figures {
+    if figures.vehicle is some(number) { number < result }
   }
 
-  last = services.last() else return 0
-  earlier = numbers_used(services[..services.size - 1])
+  last = all_figures.last() else return 0
+  earlier = numbers_used(all_figures[..all_figures.size - 1])
   if last.vehicle is some(number) { max(earlier, Int(number) + 1) } else { earlier }
 }
 
-spec fn distance_of(number: Int, services: [Service]) -> Km {
-  services.sum(it => if it.vehicle is some(own) and own == number { it.km } else { 0 })
+spec fn distance_of(number: Int, all_figures: [Figures]) -> Km {
+  all_figures.sum(it => if it.vehicle is some(own) and own == number { it.km } else { 0 })
 }
 
 // Each vehicle's whole distance. A number that isn't among these has none.
-spec fn distances(services: [Service]) -> [Km] {
+spec fn distances(all_figures: [Figures]) -> [Km] {
   opaque
-  services.filter(it => it.vehicle is none).map(it => it.km)
-    + range_list(0, numbers_used(services)).map(number => distance_of(number, services))
+  all_figures.filter(it => it.vehicle is none).map(it => it.km)
+    + range_list(0, numbers_used(all_figures)).map(number => distance_of(number, all_figures))
 }
 
 spec fn countable_km(groups: [(Side, Side)], required: Required) -> Km {
   opaque
-  distances(services_in(groups)).sum(km => min(km, required.max_vehicle_km))
+  distances(own_figures(groups)).sum(km => min(km, required.max_vehicle_km))
 }
 
 spec fn has_enough_vehicles(groups: [(Side, Side)], required: Required) -> Bool {
   opaque
-  required.max_vehicle_km * distances(services_in(groups)).count(km => km > 0) >= required.total_km
+  required.max_vehicle_km * distances(own_figures(groups)).count(km => km > 0) >= required.total_km
 }
 
 // The version's rate is clearly below its rival's, with the episodes in `counted` against it, and
@@ -203,8 +203,8 @@ proof fn count_is_limited(driven: [Km], limit: Km) {
   if driven.size > 0 { count_is_limited(driven[..driven.size - 1], limit) }
 }
 
-proof fn services_have_all_distance(groups: [(Side, Side)]) {
-  claim services_in(groups).sum(it => it.km) == groups.sum(((own, _)) => own.seen.km)
+proof fn figures_have_all_distance(groups: [(Side, Side)]) {
+  claim own_figures(groups).sum(it => it.km) == groups.sum(((own, _)) => own.seen.km)
 
-  if groups.size > 0 { services_have_all_distance(groups[..groups.size - 1]) }
+  if groups.size > 0 { figures_have_all_distance(groups[..groups.size - 1]) }
 }

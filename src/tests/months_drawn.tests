@@ -8,7 +8,7 @@ import /src/mileage { Km }
 import /src/months { Month, Period, all_time }
 import /src/names { Version }
 import /src/state { Group }
-import /src/verdict { Pair, Required, Service, Side, Verdict, judge }
+import /src/verdict { Figures, Pair, Required, Side, Verdict, judge }
 import ./helpers/logs { assigned, episodes_on, event }
 import ./models/slow_joining { january, side_in, wins_again }
 
@@ -53,8 +53,8 @@ test "a car's months add up to its totals, and each is what that month's period 
       expect monthly.sum(it => it.1.km) == assigned(car, version)
       expect (monthly.sum(it => it.1.rated + it.1.unrated), monthly.sum(it => it.1.rated))
         == episodes_on(car, version)
-      for (month, service) in monthly {
-        expect history.service_in(Period.just(month)) == Service { ..service, vehicle: none }
+      for (month, figures) in monthly {
+        expect history.figures_in(Period.just(month)) == Figures { ..figures, vehicle: none }
       }
     }
   }

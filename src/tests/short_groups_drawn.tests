@@ -2,7 +2,7 @@
 // Fleets of arbitrary numbers are hardly ever that close.
 import random
 import /src/mileage { Km }
-import /src/verdict { Service }
+import /src/verdict { Figures }
 import ./helpers/zones { Zone, many_cars, sound_cars, wins }
 import ./models/slow_short_groups {
   driven_on, should_win, without_favoring, without_suspect_groups, without_unrated,
@@ -11,7 +11,7 @@ import ./models/slow_short_groups {
 fn pick(edit rng: random.Rng, choices: [Int]) -> Int { choices[rng.below(choices.size)] }
 
 fn outpost(edit rng: random.Rng) -> Zone {
-  stopped = Service {
+  stopped = Figures {
     km: Km(pick(edit rng, [0, 30, 490])),
     rated: pick(edit rng, [0, 0, 1, 5]),
     unrated: pick(edit rng, [0, 0, 1, 3]),
@@ -77,12 +77,12 @@ test "a group that's short only by missing events still counts when unrated epis
   hot = sound_cars(10, 2000, 95)
   fleet = [
     Zone { own: many_cars(100_000, 0), rival: many_cars(200_000, 42) },
-    Zone { own: [Service { km: 490, rated: 0, unrated: 0, unseen: 3 }], rival: hot },
+    Zone { own: [Figures { km: 490, rated: 0, unrated: 0, unseen: 3 }], rival: hot },
     Zone {
-      own: [Service { km: 30, rated: 0, unrated: 1, unseen: 3 }],
+      own: [Figures { km: 30, rated: 0, unrated: 1, unseen: 3 }],
       rival: sound_cars(1, 1000, 30),
     },
-    Zone { own: [Service { km: 490, rated: 0, unrated: 3, unseen: 0 }], rival: hot },
+    Zone { own: [Figures { km: 490, rated: 0, unrated: 3, unseen: 0 }], rival: hot },
   ]
 
   expect wins(fleet) and should_win(fleet)

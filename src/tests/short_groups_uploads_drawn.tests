@@ -3,7 +3,7 @@
 import json
 import server/scenarios
 import /src/mileage { Km }
-import /src/verdict { Service }
+import /src/verdict { Figures }
 import ./helpers/comparisons { compared, swapped }
 import ./helpers/fleets { add_cars, one_stretch }
 import ./helpers/scenes { fault, reading, with_no_vehicle_limit }
@@ -53,7 +53,7 @@ fn Outpost.add(self, climate: Str) {
 // What "2.0" and "1.0" have there.
 fn Outpost.zone(self) -> Zone {
   stopped =
-    @stints.map(it => Service { km: it.km, rated: it.rated, unrated: it.unrated, unseen: it.lost })
+    @stints.map(it => Figures { km: it.km, rated: it.rated, unrated: it.unrated, unseen: it.lost })
   other = sound_cars(1, @other_reach.km, @other_episodes)
   if @are_on_old {
     Zone { own: other, rival: stopped }

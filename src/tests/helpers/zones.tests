@@ -1,18 +1,18 @@
 // A fleet as plain lists of cars, for the tests that change one and ask who wins then.
 import /src/mileage { Km }
-import /src/verdict { Pair, Required, Service, Side, judge }
+import /src/verdict { Figures, Pair, Required, Side, judge }
 
 // One group. `own` has the cars of the version that may win.
-pub data Zone { own: List<Service>, rival: List<Service> }
+pub data Zone { own: List<Figures>, rival: List<Figures> }
 
 // Cars whose episodes are all rated, and whose events have all arrived.
-pub fn sound_cars(count: Int, km: Km, rated: Int) -> List<Service> {
-  List.filled(count, Service { km, rated, unrated: 0, unseen: 0 })
+pub fn sound_cars(count: Int, km: Km, rated: Int) -> List<Figures> {
+  List.filled(count, Figures { km, rated, unrated: 0, unseen: 0 })
 }
 
 // Twenty cars share all of this as evenly as they can, so the episodes count as independent.
-pub fn many_cars(km: Km, rated: Int, unseen: Int = 0, unrated: Int = 0) -> List<Service> {
-  List.filled_by(20, i => Service {
+pub fn many_cars(km: Km, rated: Int, unseen: Int = 0, unrated: Int = 0) -> List<Figures> {
+  List.filled_by(20, i => Figures {
     km: Km.units((km.units + i) / 20),
     rated: (rated + i) / 20,
     unrated: (unrated + i) / 20,

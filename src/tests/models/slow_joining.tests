@@ -3,30 +3,30 @@
 import /src/history { History }
 import /src/mileage { Km }
 import /src/months { Month, Period }
-import /src/verdict { Pair, Required, Service, Side, judge }
+import /src/verdict { Figures, Pair, Required, Side, judge }
 
 // Every log has to be within this year.
 pub const january = 12 * 1970
 const december = january + 11
 
 pub fn side_in(period: Period, histories: [History]) -> Side {
-  var services = List<Service>()
+  var vehicles = List<Figures>()
   for number, history in histories {
-    if history.service_in(period) is some(service) {
-      services.push(Service { ..service, vehicle: u32(number) })
+    if history.figures_in(period) is some(figures) {
+      vehicles.push(Figures { ..figures, vehicle: u32(number) })
     }
   }
 
-  Side.of(services)
+  Side.of(vehicles)
 }
 
 // Each car's distance and rated episodes in these months, which is all that counts for a rival.
 fn rival_side(chosen: [Month], histories: [History]) -> Side {
   Side.of(List.filled_by(histories.size, number => {
-    services = chosen.filter_map(month => histories[number].service_in(Period.just(month)))
-    Service {
-      km: services.sum(it => it.km),
-      rated: services.sum(it => it.rated),
+    monthly = chosen.filter_map(month => histories[number].figures_in(Period.just(month)))
+    Figures {
+      km: monthly.sum(it => it.km),
+      rated: monthly.sum(it => it.rated),
       unrated: 0,
       unseen: 0,
       vehicle: u32(number),

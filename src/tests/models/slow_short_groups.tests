@@ -1,9 +1,9 @@
 // A slow model of the rules for short groups, which changes a fleet and judges it afresh.
 import /src/mileage { Km }
 import /src/tests/helpers/zones { Zone, wins }
-import /src/verdict { Service }
+import /src/verdict { Figures }
 
-fn distance(cars: [Service]) -> Km { cars.sum(car => car.km) }
+fn distance(cars: [Figures]) -> Km { cars.sum(car => car.km) }
 
 fn Zone.held_against(self) -> Int { @own.sum(car => car.rated + car.unrated + car.unseen) }
 
@@ -19,8 +19,8 @@ pub fn without_favoring(zones: [Zone]) -> List<Zone> { zones.filter(zone => not 
 
 pub fn without_unrated(zones: [Zone]) -> List<Zone> {
   zones.map(zone => Zone {
-    own: zone.own.map(car => Service { ..car, unrated: 0 }),
-    rival: zone.rival.map(car => Service { ..car, unrated: 0 }),
+    own: zone.own.map(car => Figures { ..car, unrated: 0 }),
+    rival: zone.rival.map(car => Figures { ..car, unrated: 0 }),
   })
 }
 
@@ -33,7 +33,7 @@ pub fn without_suspect_groups(zones: [Zone]) -> List<Zone> {
 pub fn driven_on(zones: [Zone]) -> List<Zone> {
   zones
     .map(zone => {
-      rest = Service { km: 1000 - distance(zone.own), rated: 0, unrated: 0, unseen: 0 }
+      rest = Figures { km: 1000 - distance(zone.own), rated: 0, unrated: 0, unseen: 0 }
       if zone.is_short() { Zone { ..zone, own: zone.own + [rest] } } else { zone }
     })
     .filter(zone => min(distance(zone.own), distance(zone.rival)) >= 1000)
