@@ -144,8 +144,8 @@ pub data SideReply { km: Km, episodes: Int, unrated_episodes: Int, possibly_miss
 
 fn SideReply.of(side: Side) -> SideReply {
   SideReply {
-    km: side.seen.km,
-    episodes: side.seen.episodes,
+    km: side.rated.km,
+    episodes: side.rated.episodes,
     unrated_episodes: side.unrated(),
     possibly_missing: side.possibly_missing(),
   }

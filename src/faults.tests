@@ -35,9 +35,9 @@ test "a supplier sees only its own codes, and can't tell which others exist" {
   with_server(() => {
     set_up_faults()
     acme = client("supplier", "acme")
-    seen = acme.get("/faults")
-    expect seen.int_at("total") == 1 and seen.text_at("faults.0.code") == "C1"
-    expect acme.get("/faults?component=brakes&code=C1").body == seen.body
+    listed = acme.get("/faults")
+    expect listed.int_at("total") == 1 and listed.text_at("faults.0.code") == "C1"
+    expect acme.get("/faults?component=brakes&code=C1").body == listed.body
     expect client("supplier", "newcomer").get("/faults").int_at("total") == 0
 
     absent = acme.get("/faults?component=wings")
@@ -63,9 +63,9 @@ test "a fault that's uploaded weeks after an update belongs to the old version" 
     _ = car.upload([install(1, 0, "a", 0), install(2, 10, "b", 100), reading(3, 20, 200)])
     move_clock(day * 40)
     _ = car.upload([fault(4, 5, "P1")])
-    seen = client("engineer", "ann").get("/faults")
-    expect seen.int_at("total") == 1 and seen.text_at("faults.0.version") == "a"
-    expect seen.int_at("faults.0.rated_episodes") == 1
+    listed = client("engineer", "ann").get("/faults")
+    expect listed.int_at("total") == 1 and listed.text_at("faults.0.version") == "a"
+    expect listed.int_at("faults.0.rated_episodes") == 1
   })
 }
 

@@ -8,7 +8,13 @@ import ./rates { VehicleNumber }
 import ./verdict { Figures }
 
 // This counts once, in full, in any period that touches its months. Only a gap's has several.
-data Entry { months: Period, km: Km = 0, rated: Int = 0, unrated: Int = 0, unseen: Int = 0 }
+data Entry {
+  months: Period,
+  km: Km = 0,
+  rated: Int = 0,
+  unrated: Int = 0,
+  possibly_missing: Int = 0,
+}
 
 pub type History { entries: List<Entry> }
 
@@ -24,7 +30,7 @@ spec fn History.adds_up_to(self, figures: Figures, period: Period) -> Bool {
   figures.km == @km_in(period)
     and figures.rated == @sum_in(period, it => it.rated)
     and figures.unrated == @sum_in(period, it => it.unrated)
-    and figures.unseen == @sum_in(period, it => it.unseen)
+    and figures.possibly_missing == @sum_in(period, it => it.possibly_missing)
 }
 
 spec fn counted_in(
@@ -64,12 +70,10 @@ pub fn History.of(version: Version, ledger: Ledger, by_source: [Counts]) -> Hist
   }
 
   claim every period: Period {
-    result.sum_in(period, it => it.unseen)
-      == ledger.unseen.sum(it => if it.version == version and it.months().touches(period) {
-        it.faults
-      } else {
-        0
-      }) + counted_in(period, by_source, it => it.suspect == some(version), it => it.episodes)
+    result.sum_in(period, it => it.possibly_missing)
+      == ledger.possibly_missing.sum(
+        it => if it.version == version and it.months().touches(period) { it.faults } else { 0 }
+      ) + counted_in(period, by_source, it => it.suspect == some(version), it => it.episodes)
   }
 
   var entries = List<Entry>()
@@ -77,9 +81,12 @@ pub fn History.of(version: Version, ledger: Ledger, by_source: [Counts]) -> Hist
     entries.push(Entry { months: Period.just(part.month), km: part.km })
   }
 
-  for unseen in ledger.unseen {
-    if unseen.version == version {
-      entries.push(Entry { months: unseen.months(), unseen: unseen.faults })
+  for possibly_missing in ledger.possibly_missing {
+    if possibly_missing.version == version {
+      entries.push(Entry {
+        months: possibly_missing.months(),
+        possibly_missing: possibly_missing.faults,
+      })
     }
   }
 
@@ -105,7 +112,7 @@ fn History.add_episodes(edit self, version: Version, source: Source, counts: [Co
       months: Period.just(count.month),
       rated: if is_own { count.rated } else { 0 },
       unrated: if is_own { count.episodes - count.rated } else { 0 },
-      unseen: if is_suspected { count.episodes } else { 0 },
+      possibly_missing: if is_suspected { count.episodes } else { 0 },
     })
   }
 }
@@ -128,8 +135,8 @@ spec fn History.has_gained(
         it => it.version == some(version),
         it => it.episodes - it.rated,
       )
-    and @sum_in(period, it => it.unseen)
-      == before.sum_in(period, it => it.unseen)
+    and @sum_in(period, it => it.possibly_missing)
+      == before.sum_in(period, it => it.possibly_missing)
         + counted_in(period, by_source, it => it.suspect == some(version), it => it.episodes)
 }
 
@@ -181,7 +188,7 @@ pub fn History.by_month(self, period: Period, vehicle: VehicleNumber) -> List<(M
   monthly
 }
 
-const blank = Figures { km: 0, rated: 0, unrated: 0, unseen: 0 }
+const blank = Figures { km: 0, rated: 0, unrated: 0, possibly_missing: 0 }
 
 fn History.total_in(self, period: Period) -> Figures {
   claim @adds_up_to(result, period)
@@ -192,8 +199,8 @@ fn History.total_in(self, period: Period) -> Figures {
     total.km += entry.km
     total.rated += entry.rated
     total.unrated += entry.unrated
-    total.unseen += entry.unseen
-    if entry.months.first < period.first { total.carried += entry.unseen }
+    total.possibly_missing += entry.possibly_missing
+    if entry.months.first < period.first { total.carried += entry.possibly_missing }
   }
 
   total

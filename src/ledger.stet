@@ -15,9 +15,9 @@ pub const counting_edition = 6
 
 // The faults that one gap could be hiding, and the last version that was named before it. The
 // months are those of the events on either side of it in time, and there may be none after it yet.
-pub data Unseen { version: Version, faults: Int, since: Month, until: Month? = none }
+pub data PossiblyMissing { version: Version, faults: Int, since: Month, until: Month? = none }
 
-pub fn Unseen.months(self) -> Period { Period { first: @since, last: @until else @since } }
+pub fn PossiblyMissing.months(self) -> Period { Period { first: @since, last: @until else @since } }
 
 pub type Ledger {
   pub readonly mileage: Mileage = Mileage(),
@@ -25,13 +25,16 @@ pub type Ledger {
   pub readonly running: Version? = none,
   last_named: Version? = none,  // by an install or a rollback, even if a gap has followed
   pub readonly rollbacks_from: Map<Version, Int> = Map(),
-  pub readonly unseen: List<Unseen> = [],
+  pub readonly possibly_missing: List<PossiblyMissing> = [],
   pub readonly gaps: List<Gap> = [],
   pub readonly last_seq: Int = 0,
   pub readonly last_at: Moment? = none,
 }
 
-pub Ledger is store.Row { removed = ["unseen_faults"] }
+pub Ledger is store.Row {
+  possibly_missing as "unseen"
+  removed = ["unseen_faults"]
+}
 
 spec data Replay { steps: List<Step> }
 
@@ -106,8 +109,8 @@ fn Ledger.frontier(self) -> Frontier {
   Frontier { seq: @last_seq, at: @last_at else timeline.dawn }
 }
 
-spec fn Ledger.unseen_faults(self, version: Version) -> Int {
-  @unseen.sum(it => if it.version == version { it.faults } else { 0 })
+spec fn Ledger.possibly_missing_on(self, version: Version) -> Int {
+  @possibly_missing.sum(it => if it.version == version { it.faults } else { 0 })
 }
 
 fn Ledger.apply(edit self, step: Step) {
@@ -121,35 +124,36 @@ fn Ledger.apply(edit self, step: Step) {
 
   // Each missing event may be a fault of the version that was named last, up to ten for a gap.
   claim if step is :gap(gap, _) and old @last_named is some(version) {
-    @unseen_faults(version)
-      == (old self).unseen_faults(version) + min(gap.through - gap.from + 1, 10)
+    @possibly_missing_on(version)
+      == (old self).possibly_missing_on(version) + min(gap.through - gap.from + 1, 10)
   }
 
   match step {
     :event(event) => {
-      end_gaps(edit @unseen, event.at)
+      end_gaps(edit @possibly_missing, event.at)
       @record(event)
     }
     :gap(gap, at) => @cross_gap(gap, at)
   }
 }
 
-fn end_gaps(edit unseen: List<Unseen>, next_event_at: Moment) {
-  claim unseen.size == old unseen.size
-  claim every at in 0..unseen.size {
-    unseen[at] == Unseen { ..(old unseen)[at], until: unseen[at].until }
+fn end_gaps(edit possibly_missing: List<PossiblyMissing>, next_event_at: Moment) {
+  claim possibly_missing.size == old possibly_missing.size
+  claim every at in 0..possibly_missing.size {
+    possibly_missing[at]
+      == PossiblyMissing { ..(old possibly_missing)[at], until: possibly_missing[at].until }
   }
 
-  for at in reverse 0..unseen.size {
-    if unseen[at].until is not none { break }
-    unseen[at].until = month_of(next_event_at)
+  for at in reverse 0..possibly_missing.size {
+    if possibly_missing[at].until is not none { break }
+    possibly_missing[at].until = month_of(next_event_at)
   }
 }
 
 // A gap stops a version's distance, so if a fault is what's missing, the version has been given
 // just the driving that went well. This allows for that fault and the codes that it set off. With
 // no limit, one car that lost a year's log would block every verdict.
-const max_unseen_per_gap = 10
+const max_faults_per_gap = 10
 
 // A missing event may be an install, so the version is unknown until the next one. But it may well
 // be the same, so a second gap counts against it too.
@@ -158,8 +162,8 @@ fn Ledger.cross_gap(edit self, gap: Gap, at: Moment) {
 
   @running = none
   if @last_named is some(version) {
-    faults = min(gap.through - gap.from + 1, max_unseen_per_gap)
-    @unseen.push(Unseen { version, faults, since: month_of(at) })
+    faults = min(gap.through - gap.from + 1, max_faults_per_gap)
+    @possibly_missing.push(PossiblyMissing { version, faults, since: month_of(at) })
   }
 
   @gaps.push(gap)

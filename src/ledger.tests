@@ -2,7 +2,9 @@ import ./tests/helpers/logs { assigned, episodes_on, event, saved_size, uncertai
 
 const start = event(1, 0, :install("a"), km: 0)
 
-fn Ledger.held_against(self) -> List<(Version, Int)> { @unseen.map(it => (it.version, it.faults)) }
+fn Ledger.held_against(self) -> List<(Version, Int)> {
+  @possibly_missing.map(it => (it.version, it.faults))
+}
 
 test "a fault that's found late belongs to the version that it happened on" {
   ledger = Ledger.of([
@@ -82,8 +84,9 @@ test "an old fault that's numbered after a gap doesn't move the gap into the pas
 }
 
 test "each missing event could be a fault, up to ten for a gap" {
-  (next, unseen) = each((3, 1), (12, 10), (5000, 10))
-  expect Ledger.of([start, event(next, 10, :odometer, km: 100)]).held_against() == [("a", unseen)]
+  (next, possibly_missing) = each((3, 1), (12, 10), (5000, 10))
+  expect Ledger.of([start, event(next, 10, :odometer, km: 100)]).held_against()
+    == [("a", possibly_missing)]
 }
 
 test "a wrong low reading that comes with two events gives a version no distance" {
@@ -152,13 +155,13 @@ test "gaps with no event after them touch one month, until one arrives" {
     event(6, 5, :fault("P2")),
   ])
   january = 12 * 1970
-  expect ledger.unseen.map(it => it.months()) == List.filled(2, Period.just(january))
+  expect ledger.possibly_missing.map(it => it.months()) == List.filled(2, Period.just(january))
   ledger.append([event(7, 24 * 70, :odometer, km: 900)])
-  expect ledger.unseen.map(it => it.months())
+  expect ledger.possibly_missing.map(it => it.months())
     == List.filled(2, Period { first: january, last: january + 2 })
 }
 
 test "another code's fault ends a gap's months by its time, as any event does" {
   ledger = Ledger.of([start, event(3, 24 * 40, :fault("U1")), event(4, 24 * 70, :odometer, km: 9)])
-  expect ledger.unseen[0].months() == Period { first: 12 * 1970, last: 12 * 1970 + 1 }
+  expect ledger.possibly_missing[0].months() == Period { first: 12 * 1970, last: 12 * 1970 + 1 }
 }

@@ -65,16 +65,16 @@ fn runs_of(months: [(Group, Pair)], required: Required) -> List<Run> {
   // A month only stands alone if the baseline has the threshold there. If it's thin, it also has to
   // be the first of its group that does.
   claim every at, run in result {
-    run.first.baseline.seen.km >= required.group_km
-      and (run.first.baseline.seen.km * 10 >= run.first.candidate.seen.km
+    run.first.baseline.rated.km >= required.group_km
+      and (run.first.baseline.rated.km * 10 >= run.first.candidate.rated.km
         or at == 0
         or result[at - 1].group != run.group)
   }
 
   claim every run in result {
     every pair in run.later {
-      pair.baseline.seen.km < required.group_km
-        or pair.baseline.seen.km * 10 < pair.candidate.seen.km
+      pair.baseline.rated.km < required.group_km
+        or pair.baseline.rated.km * 10 < pair.candidate.rated.km
     }
   }
 
@@ -92,19 +92,19 @@ fn runs_of(months: [(Group, Pair)], required: Required) -> List<Run> {
 }
 
 // Such a month has so little weight that the candidate's faults would hardly count in it.
-fn is_thin(month: Pair) -> Bool { month.baseline.seen.km * 10 < month.candidate.seen.km }
+fn is_thin(month: Pair) -> Bool { month.baseline.rated.km * 10 < month.candidate.rated.km }
 
 // Makes one side of consecutive months, in which each vehicle and each gap counts once.
 fn merged(sides: [Side]) -> Side {
-  claim result.seen.km == sides.sum(side => side.seen.km)
-  claim result.seen.episodes == sides.sum(side => side.seen.episodes)
+  claim result.rated.km == sides.sum(side => side.rated.km)
+  claim result.rated.episodes == sides.sum(side => side.rated.episodes)
   claim result.vehicles.sum(it => it.unrated)
     == sides.sum(side => side.vehicles.sum(it => it.unrated))
 
   var totals = Map<VehicleNumber, Figures>()
   for at, side in sides {
-    invariant totals.values().sum(it => it.km) == sides[..at].sum(it => it.seen.km)
-    invariant totals.values().sum(it => it.rated) == sides[..at].sum(it => it.seen.episodes)
+    invariant totals.values().sum(it => it.km) == sides[..at].sum(it => it.rated.km)
+    invariant totals.values().sum(it => it.rated) == sides[..at].sum(it => it.rated.episodes)
     invariant totals.values().sum(it => it.unrated)
       == sides[..at].sum(done => done.vehicles.sum(it => it.unrated))
 
@@ -121,12 +121,22 @@ fn add_month(edit totals: Map<VehicleNumber, Figures>, vehicles: [Figures], is_f
     invariant has_gained(totals, old totals, vehicles[..at])
 
     vehicle = figures.vehicle else panic("a month's vehicles have numbers")
-    edit total =
-      totals.get_or_insert(vehicle, Figures { km: 0, rated: 0, unrated: 0, unseen: 0, vehicle })
+    edit total = totals.get_or_insert(vehicle, Figures {
+      km: 0,
+      rated: 0,
+      unrated: 0,
+      possibly_missing: 0,
+      vehicle,
+    })
+
     total.km += figures.km
     total.rated += figures.rated
     total.unrated += figures.unrated
-    total.unseen += if is_first { figures.unseen } else { figures.unseen - figures.carried }
+    total.possibly_missing += if is_first {
+      figures.possibly_missing
+    } else {
+      figures.possibly_missing - figures.carried
+    }
   }
 }
 

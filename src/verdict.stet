@@ -17,34 +17,37 @@ pub data Figures {
   km: Km,
   rated: Int,
   unrated: Int,
-  unseen: Int,
-  carried: Int = 0,  // how many of the unseen are in gaps that began in an earlier month
+  possibly_missing: Int,
+  carried: Int = 0,  // how many of those are in gaps that began in an earlier month
   vehicle: VehicleNumber? = none,
 }
 
-// One version in one group. Its rate comes from `seen`. The other samples have the same distance,
+// One version in one group. Its rate comes from `rated`. The other samples have the same distance,
 // and add its unrated episodes, the faults that missing uploads could be hiding, or both.
 pub type Side {
   pub readonly vehicles: Frozen<List<Figures>>,
-  pub readonly seen: Sample,
+  pub readonly rated: Sample,
   with_unrated: Sample,
-  with_missing: Sample,
+  with_possibly_missing: Sample,
   with_both: Sample,
-} where seen.km == with_unrated.km and seen.km == with_missing.km and seen.km == with_both.km
-  claim @seen.km == @vehicles.sum(it => it.km)
-  claim @seen.episodes == @vehicles.sum(it => it.rated)
+}
+  where rated.km == with_unrated.km
+    and rated.km == with_possibly_missing.km
+    and rated.km == with_both.km
+  claim @rated.km == @vehicles.sum(it => it.km)
+  claim @rated.episodes == @vehicles.sum(it => it.rated)
   claim @with_unrated.episodes == @vehicles.sum(it => it.rated + it.unrated)
-  claim @with_missing.episodes == @vehicles.sum(it => it.rated + it.unseen)
-  claim @with_both.episodes == @vehicles.sum(it => it.rated + it.unrated + it.unseen)
+  claim @with_possibly_missing.episodes == @vehicles.sum(it => it.rated + it.possibly_missing)
+  claim @with_both.episodes == @vehicles.sum(it => it.rated + it.unrated + it.possibly_missing)
 
 pub fn Side.of(take vehicles: List<Figures>) -> Side {
   claim result.vehicles.value == vehicles
 
   Side {
-    seen: sample(vehicles, it => it.rated),
+    rated: sample(vehicles, it => it.rated),
     with_unrated: sample(vehicles, it => it.rated + it.unrated),
-    with_missing: sample(vehicles, it => it.rated + it.unseen),
-    with_both: sample(vehicles, it => it.rated + it.unrated + it.unseen),
+    with_possibly_missing: sample(vehicles, it => it.rated + it.possibly_missing),
+    with_both: sample(vehicles, it => it.rated + it.unrated + it.possibly_missing),
     vehicles: Frozen.of(vehicles),
   }
 }
@@ -55,24 +58,25 @@ fn sample(vehicles: [Figures], episodes: fn(Figures) -> Int) -> Sample {
   Sample.of(vehicles.map(it => Exposure { km: it.km, episodes: episodes(it), vehicle: it.vehicle }))
 }
 
-pub fn Side.unrated(self) -> Int { @with_unrated.episodes - @seen.episodes }
+pub fn Side.unrated(self) -> Int { @with_unrated.episodes - @rated.episodes }
 
-pub fn Side.possibly_missing(self) -> Int { @with_missing.episodes - @seen.episodes }
+pub fn Side.possibly_missing(self) -> Int { @with_possibly_missing.episodes - @rated.episodes }
 
 fn Side.without_unrated(self) -> Side {
   claim result.vehicles.value == @vehicles.map(it => Figures { ..it, unrated: 0 })
-  claim identical(result.seen, @seen) and identical(result.with_unrated, @seen)
-  claim identical(result.with_missing, @with_missing) and identical(result.with_both, @with_missing)
+  claim identical(result.rated, @rated) and identical(result.with_unrated, @rated)
+  claim identical(result.with_possibly_missing, @with_possibly_missing)
+    and identical(result.with_both, @with_possibly_missing)
 
   Side {
     ..self,
     vehicles: Frozen.of(@vehicles.map(it => Figures { ..it, unrated: 0 })),
-    with_unrated: @seen,
-    with_both: @with_missing,
+    with_unrated: @rated,
+    with_both: @with_possibly_missing,
   }
 }
 
-pub fn Side.has_threshold(self, required: Required) -> Bool { @seen.km >= required.group_km }
+pub fn Side.has_threshold(self, required: Required) -> Bool { @rated.km >= required.group_km }
 
 // Whether this version's own faults, arrived or not, may be what keeps the group from being
 // comparable.
@@ -85,18 +89,18 @@ fn Side.is_favored(self, other: Side, required: Required) -> Bool {
   claim result == favors(self, other, required)
 
   @is_short(other, required)
-    and i128(@with_both.episodes) * i128(other.seen.km.units)
-      < i128(other.seen.episodes) * i128(required.group_km.units)
+    and i128(@with_both.episodes) * i128(other.rated.km.units)
+      < i128(other.rated.episodes) * i128(required.group_km.units)
 }
 
 // Supposes that one more vehicle drove the rest of the group's threshold, without a fault.
 fn Side.topped_up(self, required: Required) -> Side {
-  claim result.seen.km == required.group_km
+  claim result.rated.km == required.group_km
   claim result.vehicles.last() is some(added)
     and result.vehicles.value == @vehicles.value + [added]
-    and added is Figures { rated: 0, unrated: 0, unseen: 0, .. }
+    and added is Figures { rated: 0, unrated: 0, possibly_missing: 0, .. }
 
-  rest = Figures { km: required.group_km - @seen.km, rated: 0, unrated: 0, unseen: 0 }
+  rest = Figures { km: required.group_km - @rated.km, rated: 0, unrated: 0, possibly_missing: 0 }
   Side.of(@vehicles.value + [rest])
 }
 
@@ -122,11 +126,11 @@ pub data Standing { km: Km, counted_km: Km, episodes: Int, unrated: Int, rate: R
 pub data Judgment { verdict: Verdict, baseline: Standing, candidate: Standing }
 
 spec fn matched(pairs: [Pair], required: Required) -> [Pair] {
-  claim result.sum(pair => pair.baseline.seen.km) <= pairs.sum(pair => pair.baseline.seen.km)
-  claim result.sum(pair => pair.candidate.seen.km) <= pairs.sum(pair => pair.candidate.seen.km)
+  claim result.sum(pair => pair.baseline.rated.km) <= pairs.sum(pair => pair.baseline.rated.km)
+  claim result.sum(pair => pair.candidate.rated.km) <= pairs.sum(pair => pair.candidate.rated.km)
 
   pairs.filter(pair => {
-    pair.baseline.seen.km >= required.group_km and pair.candidate.seen.km >= required.group_km
+    pair.baseline.rated.km >= required.group_km and pair.candidate.rated.km >= required.group_km
   })
 }
 
@@ -140,8 +144,8 @@ pub fn judge(pairs: [Pair], required: Required) -> Judgment {
 
   // A version that hardly anyone has driven neither wins nor loses, however the groups fall.
   claim if result.verdict is :baseline_better | :candidate_better {
-    pairs.sum(pair => pair.baseline.seen.km) >= required.total_km
-      and pairs.sum(pair => pair.candidate.seen.km) >= required.total_km
+    pairs.sum(pair => pair.baseline.rated.km) >= required.total_km
+      and pairs.sum(pair => pair.candidate.rated.km) >= required.total_km
   }
 
   // Nor does one that too few vehicles have run, whatever their odometers say.
@@ -152,7 +156,7 @@ pub fn judge(pairs: [Pair], required: Required) -> Judgment {
 
   // Nor does one that was never driven in the same kind of car and climate as the other.
   claim if result.verdict is :baseline_better | :candidate_better {
-    any pair in pairs { pair.baseline.seen.km > 0 and pair.candidate.seen.km > 0 }
+    any pair in pairs { pair.baseline.rated.km > 0 and pair.candidate.rated.km > 0 }
   }
 
   // A version wins just if it's clearly ahead with its unrated episodes and its missing events
@@ -208,7 +212,7 @@ pub fn judge(pairs: [Pair], required: Required) -> Judgment {
 // These are about the first version of each group's two.
 fn standing(groups: [(Side, Side)], required: Required) -> Standing {
   claim result.sums_up(groups)
-  claim result.km == groups.sum(((own, _)) => own.seen.km)
+  claim result.km == groups.sum(((own, _)) => own.rated.km)
   claim result.counted_km == countable_km(groups, required)
   claim result.counted_km <= result.km
   claim if result.counted_km >= required.total_km { has_enough_vehicles(groups, required) }
@@ -216,13 +220,13 @@ fn standing(groups: [(Side, Side)], required: Required) -> Standing {
   driven = vehicle_distances(groups.flat_map(((own, _)) => own.vehicles.value))
   proof figures_have_all_distance(groups)  // This keeps the search short.
   proof count_is_limited(driven, required.max_vehicle_km)
-  seen = groups.map(((own, other)) => (own.seen, other.seen))
+  rated = groups.map(((own, other)) => (own.rated, other.rated))
   Standing {
-    km: groups.sum(((own, _)) => own.seen.km),
+    km: groups.sum(((own, _)) => own.rated.km),
     counted_km: driven.sum(km => min(km, required.max_vehicle_km)),
-    episodes: groups.sum(((own, _)) => own.seen.episodes),
+    episodes: groups.sum(((own, _)) => own.rated.episodes),
     unrated: groups.sum(((own, _)) => own.unrated()),
-    rate: if groups.is_empty() { none } else { adjusted_rate(seen) },
+    rate: if groups.is_empty() { none } else { adjusted_rate(rated) },
   }
 }
 
@@ -260,14 +264,14 @@ fn lead(groups: [(Side, Side)], win: Verdict) -> Verdict? {
       none
     } else if not survives_unrated(groups) {
       some(Verdict.unrated_faults)
-    } else if not survives_missing(groups) {
+    } else if not survives_possibly_missing(groups) {
       some(Verdict.awaiting_uploads)
     } else {
       some(win)
     }
 
-  rival = rival_rate(groups, own => own.seen)
-  if not own_rate(groups, own => own.seen).is_clearly_below(rival) { return none }
+  rival = rival_rate(groups, own => own.rated)
+  if not own_rate(groups, own => own.rated).is_clearly_below(rival) { return none }
 
   // The rival's interval depends on how this version's episodes clump, including the unrated ones.
   rival_with_unrated = rival_rate(groups, own => own.with_unrated)
@@ -277,7 +281,7 @@ fn lead(groups: [(Side, Side)], win: Verdict) -> Verdict? {
 
   // Episodes that are spread evenly can narrow an interval, so the second test doesn't imply the
   // first. Without that one, unrated episodes could turn a wait into a win.
-  survives = own_rate(groups, own => own.with_missing).is_clearly_below(rival)
+  survives = own_rate(groups, own => own.with_possibly_missing).is_clearly_below(rival)
     and own_rate(groups, own => own.with_both).is_clearly_below(rival_with_unrated)
   if survives { win } else { :awaiting_uploads }
 }
@@ -338,9 +342,9 @@ fn wins_topped_up(groups: [(Side, Side)], win: Verdict, required: Required) -> B
 // In both of these, `counted` picks the first version's sample. The rival only ever has its rated
 // episodes.
 fn own_rate(groups: [(Side, Side)], counted: fn(Side) -> Sample) -> Rate {
-  adjusted_rate(groups.map(((own, other)) => (counted(own), other.seen)))
+  adjusted_rate(groups.map(((own, other)) => (counted(own), other.rated)))
 }
 
 fn rival_rate(groups: [(Side, Side)], counted: fn(Side) -> Sample) -> Rate {
-  adjusted_rate(groups.map(((own, other)) => (other.seen, counted(own))))
+  adjusted_rate(groups.map(((own, other)) => (other.rated, counted(own))))
 }

@@ -3,8 +3,8 @@ import ./tests/helpers/zones { many_cars }
 // Twenty vehicles stand for a whole fleet here, so each may count for any distance.
 const usual = Required { group_km: 1000, total_km: 50_000, max_vehicle_km: 1_000_000_000_000 }
 
-fn side(km: Km, episodes: Int, unseen: Int = 0, unrated: Int = 0) -> Side {
-  Side.of(many_cars(km, episodes, unseen, unrated))
+fn side(km: Km, episodes: Int, possibly_missing: Int = 0, unrated: Int = 0) -> Side {
+  Side.of(many_cars(km, episodes, possibly_missing, unrated))
 }
 
 fn verdict_of(groups: [(Side, Side)], required: Required = usual) -> Verdict {
@@ -34,8 +34,14 @@ test "the limit on a vehicle applies to each version's total, and not to a group
 }
 
 test "that limit is on a vehicle's sum over its comparable groups" {
-  cars =
-    List.filled_by(3, i => Figures { km: 1000, rated: 0, unrated: 0, unseen: 0, vehicle: u32(i) })
+  cars = List.filled_by(3, i => Figures {
+    km: 1000,
+    rated: 0,
+    unrated: 0,
+    possibly_missing: 0,
+    vehicle: u32(i),
+  })
+
   month = Pair { baseline: Side.of(cars), candidate: Side.of(cars[..2]) }
   alone = Pair { baseline: Side.of([]), candidate: Side.of(cars) }
   judgment = judge([month, alone, month], Required { ..usual, max_vehicle_km: 1500 })
@@ -53,16 +59,17 @@ test "a worse version loses, though easy cars got it first and its crude rate is
 }
 
 test "a version doesn't win while its missing uploads could undo its lead" {
-  expect verdict_of([(well_known(), side(50_000, 5, unseen: 40))]) == :awaiting_uploads
-  expect verdict_of([(well_known(), side(50_000, 5, unseen: 3))]) == :candidate_better
+  expect verdict_of([(well_known(), side(50_000, 5, possibly_missing: 40))]) == :awaiting_uploads
+  expect verdict_of([(well_known(), side(50_000, 5, possibly_missing: 3))]) == :candidate_better
 }
 
 test "nor does it lose for faults that it only might have" {
-  expect verdict_of([(well_known(), side(50_000, 50, unseen: 500))]) == :no_clear_difference
+  expect verdict_of([(well_known(), side(50_000, 50, possibly_missing: 500))])
+    == :no_clear_difference
 }
 
 test "a lead has to survive unrated episodes, and then missing events along with them" {
-  (unrated, unseen, expected) = each(
+  (unrated, possibly_missing, expected) = each(
     (20, 0, Verdict.candidate_better),
     (0, 20, Verdict.candidate_better),
     (20, 20, Verdict.awaiting_uploads),
@@ -70,7 +77,7 @@ test "a lead has to survive unrated episodes, and then missing events along with
     (40, 40, Verdict.unrated_faults),
   )
 
-  expect verdict_of([(well_known(), side(50_000, 5, unseen, unrated))]) == expected
+  expect verdict_of([(well_known(), side(50_000, 5, possibly_missing, unrated))]) == expected
 }
 
 test "unrated episodes don't make the other version win, or come before too little distance" {
@@ -102,9 +109,10 @@ test "the group threshold is the one that's set" {
 test "missing events count in a short group, and are enough to make one" {
   cold = side(120_000, 0)
   expect verdict_of([ahead(), (cold, side(0, 0, unrated: 1))]) == :candidate_better
-  expect verdict_of([ahead(), (cold, side(0, 0, unseen: 59, unrated: 1))]) == :uncompared_faults
-  expect verdict_of([ahead(), (cold, side(0, 0, unseen: 60))]) == :uncompared_faults
-  expect verdict_of([ahead(), (cold, side(0, 0, unseen: 1))]) == :candidate_better
+  expect verdict_of([ahead(), (cold, side(0, 0, possibly_missing: 59, unrated: 1))])
+    == :uncompared_faults
+  expect verdict_of([ahead(), (cold, side(0, 0, possibly_missing: 60))]) == :uncompared_faults
+  expect verdict_of([ahead(), (cold, side(0, 0, possibly_missing: 1))]) == :candidate_better
 }
 
 test "supposed distance gives a version neither enough distance nor a lead" {
@@ -121,16 +129,16 @@ test "a short group where the rival does badly doesn't offset one where the vers
 }
 
 test "a short group favors a version that's ahead at its worst, and a tie doesn't" {
-  rival = side(2000, 12, unseen: 50, unrated: 50)
-  expect side(10, 2, unseen: 2, unrated: 1).is_favored(rival, usual)
-  expect not side(10, 2, unseen: 2, unrated: 2).is_favored(rival, usual)
-  expect side(10, 2, unseen: 2, unrated: 2).is_favored(side(1999.9, 12), usual)
+  rival = side(2000, 12, possibly_missing: 50, unrated: 50)
+  expect side(10, 2, possibly_missing: 2, unrated: 1).is_favored(rival, usual)
+  expect not side(10, 2, possibly_missing: 2, unrated: 2).is_favored(rival, usual)
+  expect side(10, 2, possibly_missing: 2, unrated: 2).is_favored(side(1999.9, 12), usual)
   expect not side(1000, 1).is_favored(rival, usual)
 }
 
 // This favors the candidate, but its episodes clump so much that no lead is clear.
 fn clumped() -> (Side, Side) {
-  (Side.of([Figures { km: 1000, rated: 30, unrated: 0, unseen: 0 }]), side(10, 1))
+  (Side.of([Figures { km: 1000, rated: 30, unrated: 0, possibly_missing: 0 }]), side(10, 1))
 }
 
 test "a short group that favors a version can still undo its win" {
@@ -138,15 +146,15 @@ test "a short group that favors a version can still undo its win" {
 }
 
 test "neither an unrated episode nor a missing event brings that win back" {
-  hot = (side(120_000, 24_000), each(side(0, 0, unrated: 1), side(0, 0, unseen: 1)))
+  hot = (side(120_000, 24_000), each(side(0, 0, unrated: 1), side(0, 0, possibly_missing: 1)))
   expect verdict_of([ahead(), clumped(), hot]) == :uncompared_faults
 }
 
 type Count = Int where 0 <= it <= 1_000_000_000
 type Driven = Km where 0 <= it <= 1_000_000_000_000
-data Drawn { km: Driven, episodes: Count, unseen: Count, unrated: Count }
+data Drawn { km: Driven, episodes: Count, possibly_missing: Count, unrated: Count }
 
-fn Drawn.side(self) -> Side { side(@km, @episodes, @unseen, @unrated) }
+fn Drawn.side(self) -> Side { side(@km, @episodes, @possibly_missing, @unrated) }
 
 test "it doesn't matter which version is called the baseline" (drawn: List<(Drawn, Drawn)>) {
   swapped = verdict_of(drawn.map(((a, b)) => (b.side(), a.side())))

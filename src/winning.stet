@@ -55,8 +55,8 @@ spec fn is_ahead(
   known: fn(Side) -> Sample,
 ) -> Bool {
   opaque
-  own = groups.map(((side, other)) => (counted(side), other.seen))
-  rival = groups.map(((side, other)) => (other.seen, known(side)))
+  own = groups.map(((side, other)) => (counted(side), other.rated))
+  rival = groups.map(((side, other)) => (other.rated, known(side)))
   can_rate(own) and can_rate(rival) and adjusted_rate(own).is_clearly_below(adjusted_rate(rival))
 }
 
@@ -64,15 +64,15 @@ spec fn can_rate(groups: [(Sample, Sample)]) -> Bool {
   not groups.is_empty() and groups.all(((own, other)) => own.km > 0 and other.km > 0)
 }
 
-spec fn leads(groups: [(Side, Side)]) -> Bool { is_ahead(groups, it => it.seen, it => it.seen) }
+spec fn leads(groups: [(Side, Side)]) -> Bool { is_ahead(groups, it => it.rated, it => it.rated) }
 
 spec fn survives_unrated(groups: [(Side, Side)]) -> Bool {
   leads(groups) and is_ahead(groups, it => it.with_unrated, it => it.with_unrated)
 }
 
-spec fn survives_missing(groups: [(Side, Side)]) -> Bool {
+spec fn survives_possibly_missing(groups: [(Side, Side)]) -> Bool {
   survives_unrated(groups)
-    and is_ahead(groups, it => it.with_missing, it => it.seen)
+    and is_ahead(groups, it => it.with_possibly_missing, it => it.rated)
     and is_ahead(groups, it => it.with_both, it => it.with_unrated)
 }
 
@@ -80,20 +80,21 @@ spec fn survives_missing(groups: [(Side, Side)]) -> Bool {
 spec fn with_short_groups(groups: [(Side, Side)], required: Required) -> [(Side, Side)] {
   groups
     .map(((own, other)) => {
-      is_short = own.seen.km < required.group_km <= other.seen.km and own.with_both.episodes > 0
+      is_short = own.rated.km < required.group_km <= other.rated.km and own.with_both.episodes > 0
       (if is_short { own.topped_up(required) } else { own }, other)
     })
     .filter(
-      ((own, other)) => own.seen.km >= required.group_km and other.seen.km >= required.group_km
+      ((own, other)) => own.rated.km >= required.group_km and other.rated.km >= required.group_km
     )
 }
 
 // The group is short, and all that's held against the version, over the threshold, is fewer per km
 // than its rival's rated episodes.
 spec fn favors(own: Side, other: Side, required: Required) -> Bool {
-  own.seen.km < required.group_km <= other.seen.km
+  own.rated.km < required.group_km <= other.rated.km
     and own.with_both.episodes > 0
-    and own.with_both.episodes * other.seen.km.units < other.seen.episodes * required.group_km.units
+    and own.with_both.episodes * other.rated.km.units
+      < other.rated.episodes * required.group_km.units
 }
 
 spec fn not_favoring(groups: [(Side, Side)], required: Required) -> [(Side, Side)] {
@@ -105,13 +106,13 @@ spec fn ignoring_unrated(groups: [(Side, Side)]) -> [(Side, Side)] {
 }
 
 spec fn driven_or_faulty(groups: [(Side, Side)], required: Required) -> [(Side, Side)] {
-  groups.filter(((own, _)) => own.seen.km >= required.group_km or own.with_unrated.episodes > 0)
+  groups.filter(((own, _)) => own.rated.km >= required.group_km or own.with_unrated.episodes > 0)
 }
 
 // Every real list is within the size that this tests, but a proof's needn't be.
 spec fn passes_trial(groups: [(Side, Side)], required: Required) -> Bool {
   opaque
-  groups.size <= Size.max_items() and survives_missing(with_short_groups(groups, required))
+  groups.size <= Size.max_items() and survives_possibly_missing(with_short_groups(groups, required))
 }
 
 spec fn passes_both_trials(groups: [(Side, Side)], required: Required) -> Bool {
@@ -136,16 +137,16 @@ spec fn outcome(
   win: Verdict,
 ) -> Verdict {
   if not survives_unrated(comparable) { return :unrated_faults }
-  if not survives_missing(comparable) { return :awaiting_uploads }
+  if not survives_possibly_missing(comparable) { return :awaiting_uploads }
   if passes_every_trial(all, required) { win } else { :uncompared_faults }
 }
 
 spec fn Standing.sums_up(self, groups: [(Side, Side)]) -> Bool {
   opaque
-  seen = groups.map(((own, other)) => (own.seen, other.seen))
-  @km == groups.sum(((own, _)) => own.seen.km)
-    and @episodes == groups.sum(((own, _)) => own.seen.episodes)
-    and if can_rate(seen) { identical(@rate, some(adjusted_rate(seen))) } else { @rate is none }
+  rated = groups.map(((own, other)) => (own.rated, other.rated))
+  @km == groups.sum(((own, _)) => own.rated.km)
+    and @episodes == groups.sum(((own, _)) => own.rated.episodes)
+    and if can_rate(rated) { identical(@rate, some(adjusted_rate(rated))) } else { @rate is none }
 }
 
 spec fn Standing.beats(self, other: Standing) -> Bool {
@@ -158,12 +159,12 @@ pub proof fn no_version_loses_unfairly(pairs: [Pair], required: Required, judgme
   require judge(pairs, required) returns _, identical(judgment, judge(pairs, required))
   claim if judgment.verdict is :candidate_better {
     judgment.candidate.beats(judgment.baseline)
-      and any pair in matched(pairs, required) { pair.baseline.seen.episodes != 0 }
+      and any pair in matched(pairs, required) { pair.baseline.rated.episodes != 0 }
   }
 
   claim if judgment.verdict is :baseline_better {
     judgment.baseline.beats(judgment.candidate)
-      and any pair in matched(pairs, required) { pair.candidate.seen.episodes != 0 }
+      and any pair in matched(pairs, required) { pair.candidate.rated.episodes != 0 }
   }
 
   for_baseline = baseline_sides(matched(pairs, required))
@@ -187,11 +188,11 @@ proof fn leader_beats_rival(
   require every i in 0..groups.size { identical(swapped[i], (groups[i].1, groups[i].0)) }
   require leads(groups), leader.sums_up(groups), rival.sums_up(swapped)
   claim leader.beats(rival)
-  claim any (own, _) in swapped { own.seen.episodes != 0 }
+  claim any (own, _) in swapped { own.rated.episodes != 0 }
 
   prove identical(
-    swapped.map(((own, other)) => (own.seen, other.seen)),
-    groups.map(((own, other)) => (other.seen, own.seen)),
+    swapped.map(((own, other)) => (own.rated, other.rated)),
+    groups.map(((own, other)) => (other.rated, own.rated)),
   )
 }
 
@@ -204,7 +205,7 @@ proof fn count_is_limited(driven: [Km], limit: Km) {
 }
 
 proof fn figures_have_all_distance(groups: [(Side, Side)]) {
-  claim own_figures(groups).sum(it => it.km) == groups.sum(((own, _)) => own.seen.km)
+  claim own_figures(groups).sum(it => it.km) == groups.sum(((own, _)) => own.rated.km)
 
   if groups.size > 0 { figures_have_all_distance(groups[..groups.size - 1]) }
 }

@@ -15,7 +15,7 @@ fn outpost(edit rng: random.Rng) -> Zone {
     km: Km(pick(edit rng, [0, 30, 490])),
     rated: pick(edit rng, [0, 0, 1, 5]),
     unrated: pick(edit rng, [0, 0, 1, 3]),
-    unseen: pick(edit rng, [0, 0, 1, 3]),
+    possibly_missing: pick(edit rng, [0, 0, 1, 3]),
   }
 
   own = List.filled(pick(edit rng, [1, 2]), stopped)
@@ -77,12 +77,12 @@ test "a group that's short only by missing events still counts when unrated epis
   hot = sound_cars(10, 2000, 95)
   fleet = [
     Zone { own: many_cars(100_000, 0), rival: many_cars(200_000, 42) },
-    Zone { own: [Figures { km: 490, rated: 0, unrated: 0, unseen: 3 }], rival: hot },
+    Zone { own: [Figures { km: 490, rated: 0, unrated: 0, possibly_missing: 3 }], rival: hot },
     Zone {
-      own: [Figures { km: 30, rated: 0, unrated: 1, unseen: 3 }],
+      own: [Figures { km: 30, rated: 0, unrated: 1, possibly_missing: 3 }],
       rival: sound_cars(1, 1000, 30),
     },
-    Zone { own: [Figures { km: 490, rated: 0, unrated: 3, unseen: 0 }], rival: hot },
+    Zone { own: [Figures { km: 490, rated: 0, unrated: 3, possibly_missing: 0 }], rival: hot },
   ]
 
   expect wins(fleet) and should_win(fleet)

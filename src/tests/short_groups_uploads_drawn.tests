@@ -52,8 +52,13 @@ fn Outpost.add(self, climate: Str) {
 
 // What "2.0" and "1.0" have there.
 fn Outpost.zone(self) -> Zone {
-  stopped =
-    @stints.map(it => Figures { km: it.km, rated: it.rated, unrated: it.unrated, unseen: it.lost })
+  stopped = @stints.map(it => Figures {
+    km: it.km,
+    rated: it.rated,
+    unrated: it.unrated,
+    possibly_missing: it.lost,
+  })
+
   other = sound_cars(1, @other_reach.km, @other_episodes)
   if @are_on_old {
     Zone { own: other, rival: stopped }

@@ -7,16 +7,16 @@ pub data Zone { own: List<Figures>, rival: List<Figures> }
 
 // Cars whose episodes are all rated, and whose events have all arrived.
 pub fn sound_cars(count: Int, km: Km, rated: Int) -> List<Figures> {
-  List.filled(count, Figures { km, rated, unrated: 0, unseen: 0 })
+  List.filled(count, Figures { km, rated, unrated: 0, possibly_missing: 0 })
 }
 
 // Twenty cars share all of this as evenly as they can, so the episodes count as independent.
-pub fn many_cars(km: Km, rated: Int, unseen: Int = 0, unrated: Int = 0) -> List<Figures> {
+pub fn many_cars(km: Km, rated: Int, possibly_missing: Int = 0, unrated: Int = 0) -> List<Figures> {
   List.filled_by(20, i => Figures {
     km: Km.units((km.units + i) / 20),
     rated: (rated + i) / 20,
     unrated: (unrated + i) / 20,
-    unseen: (unseen + i) / 20,
+    possibly_missing: (possibly_missing + i) / 20,
   })
 }
 

@@ -28,7 +28,7 @@ fn rival_side(chosen: [Month], histories: [History]) -> Side {
       km: monthly.sum(it => it.km),
       rated: monthly.sum(it => it.rated),
       unrated: 0,
-      unseen: 0,
+      possibly_missing: 0,
       vehicle: u32(number),
     }
   }))
@@ -50,5 +50,5 @@ pub fn wins_again(winner: [History], rival: [History], required: Required) -> Bo
 }
 
 fn km_in(month: Month, histories: [History]) -> Km {
-  side_in(Period.just(month), histories).seen.km
+  side_in(Period.just(month), histories).rated.km
 }

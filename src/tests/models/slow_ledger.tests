@@ -3,7 +3,7 @@
 import time
 import /src/episodes { Count, Source }
 import /src/events { Event }
-import /src/ledger { Ledger, Unseen }
+import /src/ledger { Ledger, PossiblyMissing }
 import /src/mileage { Km, Owner }
 import /src/months { Month }
 import /src/names { Version }
@@ -182,11 +182,11 @@ fn counts(log: [Event]) -> Map<Source, Map<Month, Count>> {
   found
 }
 
-fn unseen(log: [Event]) -> List<Unseen> {
+fn possibly_missing(log: [Event]) -> List<PossiblyMissing> {
   gaps(log).filter_map(gap => {
     at = place_of(log, gap)
     version = try last_named_before(log, at)
-    some(Unseen {
+    some(PossiblyMissing {
       version,
       faults: min(gap.through + 1 - gap.from, 10),
       since: month_at(log[at - 1].at),
@@ -221,7 +221,7 @@ pub fn expect_model_agrees(events: [Event]) {
     == counts(log).map((source, monthly) => (source, monthly.values()))
   expect ledger.running == version_before(log, log.size)
   expect ledger.gaps == gaps(log)
-  expect ledger.unseen == unseen(log)
+  expect ledger.possibly_missing == possibly_missing(log)
   expect ledger.rollbacks_from == rollbacks_from(log)
   expect ledger.last_seq == (log.map(it => Int(it.seq)).max() else 0)
   expect ledger.last_at == log.last()?.at

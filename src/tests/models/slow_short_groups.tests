@@ -5,7 +5,9 @@ import /src/verdict { Figures }
 
 fn distance(cars: [Figures]) -> Km { cars.sum(car => car.km) }
 
-fn Zone.held_against(self) -> Int { @own.sum(car => car.rated + car.unrated + car.unseen) }
+fn Zone.held_against(self) -> Int {
+  @own.sum(car => car.rated + car.unrated + car.possibly_missing)
+}
 
 fn Zone.is_short(self) -> Bool {
   distance(@own) < 1000 <= distance(@rival) and @held_against() > 0
@@ -33,7 +35,7 @@ pub fn without_suspect_groups(zones: [Zone]) -> List<Zone> {
 pub fn driven_on(zones: [Zone]) -> List<Zone> {
   zones
     .map(zone => {
-      rest = Figures { km: 1000 - distance(zone.own), rated: 0, unrated: 0, unseen: 0 }
+      rest = Figures { km: 1000 - distance(zone.own), rated: 0, unrated: 0, possibly_missing: 0 }
       if zone.is_short() { Zone { ..zone, own: zone.own + [rest] } } else { zone }
     })
     .filter(zone => min(distance(zone.own), distance(zone.rival)) >= 1000)
