@@ -17,7 +17,7 @@ import ./names { Code, Name, Version }
 import ./options
 import ./rates { Rate, Ratio, VehicleNumber }
 import ./scope { Scope }
-import ./state { Group, State, database }
+import ./state { ModelAndClimate, State, database }
 import ./verdict { Figures, Pair, Required, Side, Standing, Verdict, judge }
 
 pub fn add_routes(edit router: http.Router<Text>) { router.read("GET /comparison", compare) }
@@ -56,10 +56,10 @@ pub fn report(
   Comparison.of(wanted, pairs_of(cohorts_by_group(state, scope, wanted, period)), required)
 }
 
-// What the reply calls a group. It has a month only if months are matched.
-data Stratum { group: Group, month: Month? }
+// A group has a month only if months are matched.
+data Group { model_and_climate: ModelAndClimate, month: Month? }
 
-// The vehicles of one stratum that have run one version.
+// The vehicles of one group that have run one version.
 data Cohort { vehicles: List<Figures> = [] }
 
 // In this and in `Cohorts`, the baseline comes first.
@@ -68,54 +68,70 @@ fn histories(ledger: Ledger, scope: Scope, wanted: Wanted) -> (History, History)
   (History.of(wanted.baseline, ledger, counts), History.of(wanted.candidate, ledger, counts))
 }
 
-type Cohorts = Map<Stratum, (Cohort, Cohort)>
+type Cohorts = Map<Group, (Cohort, Cohort)>
 
 fn cohorts_by_group(state: State, scope: Scope, wanted: Wanted, period: Period) -> Cohorts {
   var cohorts: Cohorts = Map()
   for number, vin in state.reporting_vins() {
-    group = state.vehicles.get(vin) else panic("a vehicle is registered before it has a key")
+    model_and_climate =
+      state.vehicles.get(vin) else panic("a vehicle is registered before it has a key")
     both = state.ledgers.read(vin, ledger => histories(ledger, scope, wanted))
       else panic("it has a ledger")
     if wanted.matching is none {
-      add_vehicle(edit cohorts, group, both.0.figures_in(period), both.1.figures_in(period))
+      add_vehicle(
+        edit cohorts,
+        model_and_climate,
+        both.0.figures_in(period),
+        both.1.figures_in(period),
+      )
     } else {
-      add_months(edit cohorts, group, both, period, u32(number))
+      add_months(edit cohorts, model_and_climate, both, period, u32(number))
     }
   }
 
   cohorts
 }
 
-fn add_vehicle(edit cohorts: Cohorts, group: Group, on_baseline: Figures?, on_candidate: Figures?) {
-  edit both = cohorts.get_or_insert(Stratum { group, month: none }, (Cohort {}, Cohort {}))
+fn add_vehicle(
+  edit cohorts: Cohorts,
+  model_and_climate: ModelAndClimate,
+  on_baseline: Figures?,
+  on_candidate: Figures?,
+) {
+  edit both =
+    cohorts.get_or_insert(Group { model_and_climate, month: none }, (Cohort {}, Cohort {}))
   if on_baseline is some(figures) { both.0.vehicles.push(figures) }
   if on_candidate is some(figures) { both.1.vehicles.push(figures) }
 }
 
 fn add_months(
   edit cohorts: Cohorts,
-  group: Group,
+  model_and_climate: ModelAndClimate,
   both: (History, History),
   period: Period,
   vehicle: VehicleNumber,
 ) {
   for (month, figures) in both.0.by_month(period, vehicle) {
-    cohorts.get_or_insert(Stratum { group, month }, (Cohort {}, Cohort {})).0.vehicles.push(figures)
+    cohorts.get_or_insert(Group { model_and_climate, month }, (Cohort {}, Cohort {})).0.vehicles
+      .push(figures)
   }
 
   for (month, figures) in both.1.by_month(period, vehicle) {
-    cohorts.get_or_insert(Stratum { group, month }, (Cohort {}, Cohort {})).1.vehicles.push(figures)
+    cohorts.get_or_insert(Group { model_and_climate, month }, (Cohort {}, Cohort {})).1.vehicles
+      .push(figures)
   }
 }
 
-// Returns each stratum in which either version has run, in order of name and then of month.
-fn pairs_of(take cohorts: Cohorts) -> List<(Stratum, Pair)> {
+// Returns each group in which either version has run, in order of name and then of month.
+fn pairs_of(take cohorts: Cohorts) -> List<(Group, Pair)> {
   cohorts.retain((_, both) => not both.0.vehicles.is_empty() or not both.1.vehicles.is_empty())
   cohorts
-    .map((stratum, both) => {
-      (stratum, Pair { baseline: Side.of(both.0.vehicles), candidate: Side.of(both.1.vehicles) })
+    .map((group, both) => {
+      (group, Pair { baseline: Side.of(both.0.vehicles), candidate: Side.of(both.1.vehicles) })
     })
-    .sorted_by(((it, _)) => (it.group.model, it.group.climate, it.month else 0))
+    .sorted_by(
+      ((it, _)) => (it.model_and_climate.model, it.model_and_climate.climate, it.month else 0)
+    )
 }
 
 pub data VersionReply {
@@ -171,7 +187,7 @@ pub data Comparison {
 
 Comparison is Json { writes_null = true }
 
-fn Comparison.of(wanted: Wanted, pairs: [(Stratum, Pair)], required: Required) -> Comparison {
+fn Comparison.of(wanted: Wanted, pairs: [(Group, Pair)], required: Required) -> Comparison {
   spec judged = judge(pairs.map(((_, pair)) => pair), required)
   claim result.verdict == judged.verdict
     or (wanted.matching is not none
@@ -179,7 +195,10 @@ fn Comparison.of(wanted: Wanted, pairs: [(Stratum, Pair)], required: Required) -
       and judged.verdict is :baseline_better | :candidate_better)
   claim if wanted.matching is not none {
     result.verdict
-      == judge_by_month(pairs.map(((stratum, pair)) => (stratum.group, pair)), required).verdict
+      == judge_by_month(
+        pairs.map(((group, pair)) => (group.model_and_climate, pair)),
+        required,
+      ).verdict
   }
 
   claim result.baseline.version == wanted.baseline and result.candidate.version == wanted.candidate
@@ -192,7 +211,7 @@ fn Comparison.of(wanted: Wanted, pairs: [(Stratum, Pair)], required: Required) -
   judgment = if wanted.matching is none {
     judge(pairs.map(((_, pair)) => pair), required)
   } else {
-    judge_by_month(pairs.map(((stratum, pair)) => (stratum.group, pair)), required)
+    judge_by_month(pairs.map(((group, pair)) => (group.model_and_climate, pair)), required)
   }
 
   Comparison {
@@ -204,10 +223,10 @@ fn Comparison.of(wanted: Wanted, pairs: [(Stratum, Pair)], required: Required) -
       else => none
     },
     required,
-    groups: pairs.map(((stratum, pair)) => GroupReply {
-      model: stratum.group.model,
-      climate: stratum.group.climate,
-      month: stratum.month.map(months.name_of),
+    groups: pairs.map(((group, pair)) => GroupReply {
+      model: group.model_and_climate.model,
+      climate: group.model_and_climate.climate,
+      month: group.month.map(months.name_of),
       comparable: pair.is_comparable(required),
       baseline: SideReply.of(pair.baseline),
       candidate: SideReply.of(pair.candidate),

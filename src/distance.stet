@@ -61,13 +61,13 @@ VehicleReply is Json { writes_null = true }
 fn show_vehicle(_: Engineer, request: Request, vin: Vin) -> VehicleReply {
   options.allow_only(request, [])
   database.read(request, state => {
-    group = error.found(state.vehicles.get(vin))
+    registered = error.found(state.vehicles.get(vin))
     ledger = state.ledger(vin)
     var distance = Distance {}
     distance.add(ledger.mileage)
     VehicleReply {
-      model: group.model,
-      climate: group.climate,
+      model: registered.model,
+      climate: registered.climate,
       running: ledger.running,
       last_event_at: ledger.last_at,
       last_seq: ledger.last_seq,

@@ -2,11 +2,11 @@
 // those that it hardly drove have little weight. So it also has to win with both kinds joined to
 // earlier ones.
 import ./rates { VehicleNumber }
-import ./state { Group }
+import ./state { ModelAndClimate }
 import ./verdict { Figures, Judgment, Pair, Required, Side, judge }
 
-// Each group's months have to be together, and in order.
-pub fn judge_by_month(months: [(Group, Pair)], required: Required) -> Judgment {
+// The months of each model and climate have to be together, and in order.
+pub fn judge_by_month(months: [(ModelAndClimate, Pair)], required: Required) -> Judgment {
   // The second judgment changes no figure, and can only take a win away.
   spec first = judge(months.map(((_, pair)) => pair), required)
   claim identical(result, Judgment { ..first, verdict: result.verdict })
@@ -33,21 +33,24 @@ pub fn judge_by_month(months: [(Group, Pair)], required: Required) -> Judgment {
   if wins_again { judgment } else { Judgment { ..judgment, verdict: :unmatched_faults } }
 }
 
-fn swapped(months: [(Group, Pair)]) -> List<(Group, Pair)> {
+fn swapped(months: [(ModelAndClimate, Pair)]) -> List<(ModelAndClimate, Pair)> {
   months.map(
-    ((group, pair)) => (group, Pair { baseline: pair.candidate, candidate: pair.baseline })
+    ((model_and_climate, pair)) => (
+      model_and_climate,
+      Pair { baseline: pair.candidate, candidate: pair.baseline },
+    )
   )
 }
 
 // This is about the candidate.
-fn wins_joined(months: [(Group, Pair)], required: Required) -> Bool {
+fn wins_joined(months: [(ModelAndClimate, Pair)], required: Required) -> Bool {
   judge(joined(months, required), required).verdict is :candidate_better
 }
 
 // Returns each month that stands alone, with the figures of those that join it. The baseline only
 // brings months in which it has the threshold. It may lose a gap that began in one of the others,
 // but a rival's gaps are never counted.
-fn joined(months: [(Group, Pair)], required: Required) -> List<Pair> {
+fn joined(months: [(ModelAndClimate, Pair)], required: Required) -> List<Pair> {
   runs_of(months, required).map(run => {
     if run.later.is_empty() { return run.first }
     pairs = [run.first] + run.later
@@ -59,16 +62,16 @@ fn joined(months: [(Group, Pair)], required: Required) -> List<Pair> {
 }
 
 // A month that stands alone, and the later ones that join it.
-data Run { group: Group, first: Pair, later: List<Pair> = [] }
+data Run { model_and_climate: ModelAndClimate, first: Pair, later: List<Pair> = [] }
 
-fn runs_of(months: [(Group, Pair)], required: Required) -> List<Run> {
+fn runs_of(months: [(ModelAndClimate, Pair)], required: Required) -> List<Run> {
   // A month only stands alone if the baseline has the threshold there. If it's thin, it also has to
-  // be the first of its group that does.
+  // be the first of its model and climate that does.
   claim every at, run in result {
     run.first.baseline.rated.km >= required.group_km
       and (run.first.baseline.rated.km * 10 >= run.first.candidate.rated.km
         or at == 0
-        or result[at - 1].group != run.group)
+        or result[at - 1].model_and_climate != run.model_and_climate)
   }
 
   claim every run in result {
@@ -79,12 +82,13 @@ fn runs_of(months: [(Group, Pair)], required: Required) -> List<Run> {
   }
 
   var runs = List<Run>()
-  for (group, pair) in months {
+  for (model_and_climate, pair) in months {
     is_driven = pair.baseline.has_threshold(required)
-    if runs.last()?.group == some(group) and (not is_driven or is_thin(pair)) {
+    if runs.last()?.model_and_climate == some(model_and_climate)
+        and (not is_driven or is_thin(pair)) {
       runs[runs.size - 1].later.push(pair)
     } else if is_driven {
-      runs.push(Run { group, first: pair })
+      runs.push(Run { model_and_climate, first: pair })
     }
   }
 

@@ -9,8 +9,8 @@ import ./events { Event }
 import ./ledger { Ledger }
 import ./names { Code, Name, Vin }
 
-// Versions are only compared among vehicles of the same group.
-pub data Group { model: Name, climate: Name }
+// Versions are only compared among vehicles of the same model and climate.
+pub data ModelAndClimate { model: Name, climate: Name }
 
 pub data ApiKey { holder: Holder, hash: Text }
 pub data KeyIndexes { hash: store.Index<Text> }
@@ -33,7 +33,7 @@ pub type ComponentTable = store.Table<Name, Component, store.InMemory, Component
 pub type State {
   pub keys: store.Table<Text, ApiKey, store.InMemory, KeyIndexes> = store.Table(),
   pub components: store.Table<Name, Component, store.InMemory, ComponentIndexes> = store.Table(),
-  pub vehicles: store.Table<Vin, Group> = store.Table(),
+  pub vehicles: store.Table<Vin, ModelAndClimate> = store.Table(),
   // Each vehicle's log, by event number. This is the only table that keeps growing.
   pub events: store.Table<(Vin, Int), Event, store.OnDisk> = store.Table(),
   // What each log adds up to, so that a report needn't read any events.

@@ -87,7 +87,7 @@ fn needs_admin(after: State) -> Bool {
 
 test "only an admin registers a vehicle" {
   var after = State {}
-  after.vehicles.insert("V1", Group { model: "hatch", climate: "mild" })
+  after.vehicles.insert("V1", ModelAndClimate { model: "hatch", climate: "mild" })
   expect needs_admin(after)
 }
 

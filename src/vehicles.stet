@@ -4,7 +4,7 @@ import server/http { Request, Response }
 import server/verbs { Verbs }
 import ./access { Admin }
 import ./names { Name, Vin }
-import ./state { Group, database }
+import ./state { ModelAndClimate, database }
 
 pub fn add_routes(edit router: http.Router<Text>) {
   router.write("PUT /vehicles/:vin", put_vehicle)
@@ -12,11 +12,11 @@ pub fn add_routes(edit router: http.Router<Text>) {
 
 data Registration is Json { model: Name, climate: Name }
 
-// Adds a vehicle, or corrects its group.
+// Adds a vehicle, or corrects its model and climate.
 fn put_vehicle(admin: Admin, request: Request, vin: Vin, sent: Registration) -> Response {
   database.write(request, admin, (state, _) => {
     status: u16 = if state.vehicles.has(vin) { 200 } else { 201 }
-    state.vehicles.put(vin, Group { model: sent.model, climate: sent.climate })
+    state.vehicles.put(vin, ModelAndClimate { model: sent.model, climate: sent.climate })
     http.json_of(status, sent)
   })
 }

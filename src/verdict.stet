@@ -125,7 +125,7 @@ pub data Standing { km: Km, counted_km: Km, episodes: Int, unrated: Int, rate: R
 
 pub data Judgment { verdict: Verdict, baseline: Standing, candidate: Standing }
 
-spec fn matched(pairs: [Pair], required: Required) -> [Pair] {
+spec fn comparable(pairs: [Pair], required: Required) -> [Pair] {
   claim result.sum(pair => pair.baseline.rated.km) <= pairs.sum(pair => pair.baseline.rated.km)
   claim result.sum(pair => pair.candidate.rated.km) <= pairs.sum(pair => pair.candidate.rated.km)
 
@@ -135,8 +135,8 @@ spec fn matched(pairs: [Pair], required: Required) -> [Pair] {
 }
 
 spec fn has_enough_distance(pairs: [Pair], required: Required) -> Bool {
-  countable_km(baseline_sides(matched(pairs, required)), required) >= required.total_km
-    and countable_km(candidate_sides(matched(pairs, required)), required) >= required.total_km
+  countable_km(baseline_sides(comparable(pairs, required)), required) >= required.total_km
+    and countable_km(candidate_sides(comparable(pairs, required)), required) >= required.total_km
 }
 
 pub fn judge(pairs: [Pair], required: Required) -> Judgment {
@@ -150,8 +150,8 @@ pub fn judge(pairs: [Pair], required: Required) -> Judgment {
 
   // Nor does one that too few vehicles have run, whatever their odometers say.
   claim if result.verdict is :baseline_better | :candidate_better {
-    has_enough_vehicles(baseline_sides(matched(pairs, required)), required)
-      and has_enough_vehicles(candidate_sides(matched(pairs, required)), required)
+    has_enough_vehicles(baseline_sides(comparable(pairs, required)), required)
+      and has_enough_vehicles(candidate_sides(comparable(pairs, required)), required)
   }
 
   // Nor does one that was never driven in the same kind of car and climate as the other.
@@ -161,8 +161,8 @@ pub fn judge(pairs: [Pair], required: Required) -> Judgment {
 
   // A version wins just if it's clearly ahead with its unrated episodes and its missing events
   // counted against it, both in the comparable groups and in each trial of its short groups.
-  spec for_candidate = candidate_sides(matched(pairs, required))
-  spec for_baseline = baseline_sides(matched(pairs, required))
+  spec for_candidate = candidate_sides(comparable(pairs, required))
+  spec for_baseline = baseline_sides(comparable(pairs, required))
   claim if has_enough_distance(pairs, required) {
     result.verdict
       == if leads(for_candidate) {
@@ -179,10 +179,10 @@ pub fn judge(pairs: [Pair], required: Required) -> Judgment {
   claim result.baseline.counted_km == countable_km(for_baseline, required)
   claim result.candidate.counted_km == countable_km(for_candidate, required)
 
-  comparable = pairs.filter(pair => pair.is_comparable(required))
-  prove identical(comparable, matched(pairs, required))
-  baseline_first = comparable.map(pair => (pair.baseline, pair.candidate))
-  candidate_first = comparable.map(pair => (pair.candidate, pair.baseline))
+  compared = pairs.filter(pair => pair.is_comparable(required))
+  prove identical(compared, comparable(pairs, required))
+  baseline_first = compared.map(pair => (pair.baseline, pair.candidate))
+  candidate_first = compared.map(pair => (pair.candidate, pair.baseline))
   prove identical(baseline_first, for_baseline) and identical(candidate_first, for_candidate)
   baseline = standing(baseline_first, required)
   candidate = standing(candidate_first, required)

@@ -1,4 +1,4 @@
-import ./tests/helpers/zones { many_cars }
+import ./tests/helpers/plain_groups { many_cars }
 
 // Twenty vehicles stand for a whole fleet here, so each may count for any distance.
 const usual = Required { group_km: 1000, total_km: 50_000, max_vehicle_km: 1_000_000_000_000 }

@@ -131,13 +131,13 @@ spec fn passes_every_trial(groups: [(Side, Side)], required: Required) -> Bool {
 
 // The verdict on a version that leads.
 spec fn outcome(
-  comparable: [(Side, Side)],
+  compared: [(Side, Side)],
   all: [(Side, Side)],
   required: Required,
   win: Verdict,
 ) -> Verdict {
-  if not survives_unrated(comparable) { return :unrated_faults }
-  if not survives_possibly_missing(comparable) { return :awaiting_uploads }
+  if not survives_unrated(compared) { return :unrated_faults }
+  if not survives_possibly_missing(compared) { return :awaiting_uploads }
   if passes_every_trial(all, required) { win } else { :uncompared_faults }
 }
 
@@ -159,16 +159,16 @@ pub proof fn no_version_loses_unfairly(pairs: [Pair], required: Required, judgme
   require judge(pairs, required) returns _, identical(judgment, judge(pairs, required))
   claim if judgment.verdict is :candidate_better {
     judgment.candidate.beats(judgment.baseline)
-      and any pair in matched(pairs, required) { pair.baseline.rated.episodes != 0 }
+      and any pair in comparable(pairs, required) { pair.baseline.rated.episodes != 0 }
   }
 
   claim if judgment.verdict is :baseline_better {
     judgment.baseline.beats(judgment.candidate)
-      and any pair in matched(pairs, required) { pair.candidate.rated.episodes != 0 }
+      and any pair in comparable(pairs, required) { pair.candidate.rated.episodes != 0 }
   }
 
-  for_baseline = baseline_sides(matched(pairs, required))
-  for_candidate = candidate_sides(matched(pairs, required))
+  for_baseline = baseline_sides(comparable(pairs, required))
+  for_candidate = candidate_sides(comparable(pairs, required))
   if judgment.verdict is :candidate_better {
     leader_beats_rival(for_candidate, for_baseline, judgment.candidate, judgment.baseline)
   }

@@ -63,10 +63,10 @@ with running():
 
 shown = Counter()
 for group in matched["groups"]:
-    stratum = group["model"], group["climate"], group["month"]
+    key = group["model"], group["climate"], group["month"]
     for side, version in [("baseline", "old"), ("candidate", "new")]:
         for figure in ["km", "episodes"]:
-            shown[version, stratum, figure] += group[side][figure]
+            shown[version, key, figure] += group[side][figure]
 
 
 def weighted_episodes(version, other):

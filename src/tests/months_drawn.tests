@@ -7,7 +7,7 @@ import /src/matching { judge_by_month }
 import /src/mileage { Km }
 import /src/months { Month, Period, all_time }
 import /src/names { Version }
-import /src/state { Group }
+import /src/state { ModelAndClimate }
 import /src/verdict { Figures, Pair, Required, Side, Verdict, judge }
 import ./helpers/logs { assigned, episodes_on, event }
 import ./models/slow_joining { january, side_in, wins_again }
@@ -76,8 +76,8 @@ fn checked_verdict(fleet: [Ledger], baseline: Version, candidate: Version) -> Ve
     expected.verdict = :unmatched_faults
   }
 
-  group = Group { model: "hatch", climate: "mild" }
-  expect judge_by_month(pairs.map(pair => (group, pair)), required) == expected
+  model_and_climate = ModelAndClimate { model: "hatch", climate: "mild" }
+  expect judge_by_month(pairs.map(pair => (model_and_climate, pair)), required) == expected
   expected.verdict
 }
 

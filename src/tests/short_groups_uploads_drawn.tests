@@ -6,8 +6,8 @@ import /src/mileage { Km }
 import /src/verdict { Figures }
 import ./helpers/comparisons { compared, swapped }
 import ./helpers/fleets { add_cars, one_stretch }
+import ./helpers/plain_groups { PlainGroup, sound_cars }
 import ./helpers/scenes { fault, reading, with_no_vehicle_limit }
-import ./helpers/zones { Zone, sound_cars }
 import ./models/slow_short_groups { should_win }
 
 with scenarios
@@ -51,7 +51,7 @@ fn Outpost.add(self, climate: Str) {
 }
 
 // What "2.0" and "1.0" have there.
-fn Outpost.zone(self) -> Zone {
+fn Outpost.group(self) -> PlainGroup {
   stopped = @stints.map(it => Figures {
     km: it.km,
     rated: it.rated,
@@ -61,9 +61,9 @@ fn Outpost.zone(self) -> Zone {
 
   other = sound_cars(1, @other_reach.km, @other_episodes)
   if @are_on_old {
-    Zone { own: other, rival: stopped }
+    PlainGroup { own: other, rival: stopped }
   } else {
-    Zone { own: stopped, rival: other }
+    PlainGroup { own: stopped, rival: other }
   }
 }
 
@@ -93,9 +93,13 @@ test "wherever its cars stop, a version wins as the model says, and still does w
     verdict = compared().text_at("verdict")
     expect swapped().text_at("verdict") == verdict.replace("candidate", "baseline")
 
-    mild = Zone { own: sound_cars(5, 10_000, 0), rival: sound_cars(5, 10_000, rival_episodes) }
+    mild = PlainGroup {
+      own: sound_cars(5, 10_000, 0),
+      rival: sound_cars(5, 10_000, rival_episodes),
+    }
+
     is_undone = where_comparable == "candidate_better"
-      and not should_win([mild] + outposts.map(it => it.zone()))
+      and not should_win([mild] + outposts.map(it => it.group()))
     expect verdict == if is_undone { "uncompared_faults" } else { where_comparable }
 
     fill_short_groups()

@@ -3,7 +3,7 @@ import /src/mileage { Km }
 import /src/verdict { Figures, Pair, Required, Side, judge }
 
 // One group. `own` has the cars of the version that may win.
-pub data Zone { own: List<Figures>, rival: List<Figures> }
+pub data PlainGroup { own: List<Figures>, rival: List<Figures> }
 
 // Cars whose episodes are all rated, and whose events have all arrived.
 pub fn sound_cars(count: Int, km: Km, rated: Int) -> List<Figures> {
@@ -24,9 +24,9 @@ pub fn many_cars(km: Km, rated: Int, possibly_missing: Int = 0, unrated: Int = 0
 const usual = Required { group_km: 1000, total_km: 50_000, max_vehicle_km: 10_000_000 }
 
 // Asks the real code, with the version as the candidate or as the baseline.
-pub fn wins(zones: [Zone], is_candidate: Bool = true) -> Bool {
-  pairs = zones.map(zone => {
-    (own, rival) = (Side.of(zone.own), Side.of(zone.rival))
+pub fn wins(groups: [PlainGroup], is_candidate: Bool = true) -> Bool {
+  pairs = groups.map(group => {
+    (own, rival) = (Side.of(group.own), Side.of(group.rival))
     (baseline, candidate) = if is_candidate { (rival, own) } else { (own, rival) }
     Pair { baseline, candidate }
   })
