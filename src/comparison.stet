@@ -15,10 +15,11 @@ import ./mileage { Km }
 import ./months { Month, Period }
 import ./names { Code, Name, Version }
 import ./options
+import ./pairs { Pair }
 import ./rates { Rate, Ratio, VehicleNumber }
 import ./scope { Scope }
 import ./state { ModelAndClimate, State, database }
-import ./verdict { Figures, Pair, Required, Side, Standing, Verdict, judge }
+import ./verdict { Figures, Required, Side, Standing, Verdict, is_comparable, judge }
 
 pub fn add_routes(edit router: http.Router<Text>) { router.read("GET /comparison", compare) }
 
@@ -60,74 +61,71 @@ pub fn report(
 data Group { model_and_climate: ModelAndClimate, month: Month? }
 
 // The vehicles of one group that have run one version.
-data Cohort { vehicles: List<Figures> = [] }
+type Cohort = List<Figures>
+type Cohorts = Map<Group, Pair<Cohort>>
 
-// In this and in `Cohorts`, the baseline comes first.
-fn histories(ledger: Ledger, scope: Scope, wanted: Wanted) -> (History, History) {
+fn histories(ledger: Ledger, scope: Scope, wanted: Wanted) -> Pair<History> {
   counts = scope.counts(ledger.episodes)
-  (History.of(wanted.baseline, ledger, counts), History.of(wanted.candidate, ledger, counts))
+  Pair {
+    baseline: History.of(wanted.baseline, ledger, counts),
+    candidate: History.of(wanted.candidate, ledger, counts),
+  }
 }
-
-type Cohorts = Map<Group, (Cohort, Cohort)>
 
 fn cohorts_by_group(state: State, scope: Scope, wanted: Wanted, period: Period) -> Cohorts {
   var cohorts: Cohorts = Map()
   for number, vin in state.reporting_vins() {
     model_and_climate =
       state.vehicles.get(vin) else panic("a vehicle is registered before it has a key")
-    both = state.ledgers.read(vin, ledger => histories(ledger, scope, wanted))
+    history = state.ledgers.read(vin, ledger => histories(ledger, scope, wanted))
       else panic("it has a ledger")
     if wanted.matching is none {
-      add_vehicle(
-        edit cohorts,
-        model_and_climate,
-        both.0.figures_in(period),
-        both.1.figures_in(period),
-      )
+      add_period(edit cohorts, model_and_climate, history, period)
     } else {
-      add_months(edit cohorts, model_and_climate, both, period, u32(number))
+      add_months(edit cohorts, model_and_climate, history, period, u32(number))
     }
   }
 
   cohorts
 }
 
-fn add_vehicle(
+fn no_vehicles() -> Pair<Cohort> { Pair { baseline: [], candidate: [] } }
+
+fn add_period(
   edit cohorts: Cohorts,
   model_and_climate: ModelAndClimate,
-  on_baseline: Figures?,
-  on_candidate: Figures?,
+  history: Pair<History>,
+  period: Period,
 ) {
-  edit both =
-    cohorts.get_or_insert(Group { model_and_climate, month: none }, (Cohort {}, Cohort {}))
-  if on_baseline is some(figures) { both.0.vehicles.push(figures) }
-  if on_candidate is some(figures) { both.1.vehicles.push(figures) }
+  edit pair = cohorts.get_or_insert(Group { model_and_climate, month: none }, no_vehicles())
+  if history.baseline.figures_in(period) is some(figures) { pair.baseline.push(figures) }
+  if history.candidate.figures_in(period) is some(figures) { pair.candidate.push(figures) }
 }
 
 fn add_months(
   edit cohorts: Cohorts,
   model_and_climate: ModelAndClimate,
-  both: (History, History),
+  history: Pair<History>,
   period: Period,
   vehicle: VehicleNumber,
 ) {
-  for (month, figures) in both.0.by_month(period, vehicle) {
-    cohorts.get_or_insert(Group { model_and_climate, month }, (Cohort {}, Cohort {})).0.vehicles
-      .push(figures)
+  for (month, figures) in history.baseline.by_month(period, vehicle) {
+    edit pair = cohorts.get_or_insert(Group { model_and_climate, month }, no_vehicles())
+    pair.baseline.push(figures)
   }
 
-  for (month, figures) in both.1.by_month(period, vehicle) {
-    cohorts.get_or_insert(Group { model_and_climate, month }, (Cohort {}, Cohort {})).1.vehicles
-      .push(figures)
+  for (month, figures) in history.candidate.by_month(period, vehicle) {
+    edit pair = cohorts.get_or_insert(Group { model_and_climate, month }, no_vehicles())
+    pair.candidate.push(figures)
   }
 }
 
 // Returns each group in which either version has run, in order of name and then of month.
-fn pairs_of(take cohorts: Cohorts) -> List<(Group, Pair)> {
-  cohorts.retain((_, both) => not both.0.vehicles.is_empty() or not both.1.vehicles.is_empty())
+fn pairs_of(take cohorts: Cohorts) -> List<(Group, Pair<Side>)> {
+  cohorts.retain((_, it) => not it.baseline.is_empty() or not it.candidate.is_empty())
   cohorts
-    .map((group, both) => {
-      (group, Pair { baseline: Side.of(both.0.vehicles), candidate: Side.of(both.1.vehicles) })
+    .map((group, it) => {
+      (group, Pair { baseline: Side.of(it.baseline), candidate: Side.of(it.candidate) })
     })
     .sorted_by(
       ((it, _)) => (it.model_and_climate.model, it.model_and_climate.climate, it.month else 0)
@@ -187,7 +185,7 @@ pub data Comparison {
 
 Comparison is Json { writes_null = true }
 
-fn Comparison.of(wanted: Wanted, pairs: [(Group, Pair)], required: Required) -> Comparison {
+fn Comparison.of(wanted: Wanted, pairs: [(Group, Pair<Side>)], required: Required) -> Comparison {
   spec judged = judge(pairs.map(((_, pair)) => pair), required)
   claim result.verdict == judged.verdict
     or (wanted.matching is not none
@@ -227,7 +225,7 @@ fn Comparison.of(wanted: Wanted, pairs: [(Group, Pair)], required: Required) -> 
       model: group.model_and_climate.model,
       climate: group.model_and_climate.climate,
       month: group.month.map(months.name_of),
-      comparable: pair.is_comparable(required),
+      comparable: is_comparable(pair, required),
       baseline: SideReply.of(pair.baseline),
       candidate: SideReply.of(pair.candidate),
     }),

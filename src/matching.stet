@@ -1,12 +1,13 @@
 // Judges versions month by month. A winner's months that its rival didn't drive are in no rate, and
 // those that it hardly drove have little weight. So it also has to win with both kinds joined to
 // earlier ones.
+import ./pairs { Pair }
 import ./rates { VehicleNumber }
 import ./state { ModelAndClimate }
-import ./verdict { Figures, Judgment, Pair, Required, Side, judge }
+import ./verdict { Figures, Judgment, Required, Side, judge }
 
 // The months of each model and climate have to be together, and in order.
-pub fn judge_by_month(months: [(ModelAndClimate, Pair)], required: Required) -> Judgment {
+pub fn judge_by_month(months: [(ModelAndClimate, Pair<Side>)], required: Required) -> Judgment {
   // The second judgment changes no figure, and can only take a win away.
   spec first = judge(months.map(((_, pair)) => pair), required)
   claim identical(result, Judgment { ..first, verdict: result.verdict })
@@ -33,7 +34,7 @@ pub fn judge_by_month(months: [(ModelAndClimate, Pair)], required: Required) -> 
   if wins_again { judgment } else { Judgment { ..judgment, verdict: :unmatched_faults } }
 }
 
-fn swapped(months: [(ModelAndClimate, Pair)]) -> List<(ModelAndClimate, Pair)> {
+fn swapped(months: [(ModelAndClimate, Pair<Side>)]) -> List<(ModelAndClimate, Pair<Side>)> {
   months.map(
     ((model_and_climate, pair)) => (
       model_and_climate,
@@ -43,14 +44,14 @@ fn swapped(months: [(ModelAndClimate, Pair)]) -> List<(ModelAndClimate, Pair)> {
 }
 
 // This is about the candidate.
-fn wins_joined(months: [(ModelAndClimate, Pair)], required: Required) -> Bool {
+fn wins_joined(months: [(ModelAndClimate, Pair<Side>)], required: Required) -> Bool {
   judge(joined(months, required), required).verdict is :candidate_better
 }
 
 // Returns each month that stands alone, with the figures of those that join it. The baseline only
 // brings months in which it has the threshold. It may lose a gap that began in one of the others,
 // but a rival's gaps are never counted.
-fn joined(months: [(ModelAndClimate, Pair)], required: Required) -> List<Pair> {
+fn joined(months: [(ModelAndClimate, Pair<Side>)], required: Required) -> List<Pair<Side>> {
   runs_of(months, required).map(run => {
     if run.later.is_empty() { return run.first }
     pairs = [run.first] + run.later
@@ -62,9 +63,9 @@ fn joined(months: [(ModelAndClimate, Pair)], required: Required) -> List<Pair> {
 }
 
 // A month that stands alone, and the later ones that join it.
-data Run { model_and_climate: ModelAndClimate, first: Pair, later: List<Pair> = [] }
+data Run { model_and_climate: ModelAndClimate, first: Pair<Side>, later: List<Pair<Side>> = [] }
 
-fn runs_of(months: [(ModelAndClimate, Pair)], required: Required) -> List<Run> {
+fn runs_of(months: [(ModelAndClimate, Pair<Side>)], required: Required) -> List<Run> {
   // A month only stands alone if the baseline has the threshold there. If it's thin, it also has to
   // be the first of its model and climate that does.
   claim every at, run in result {
@@ -96,7 +97,7 @@ fn runs_of(months: [(ModelAndClimate, Pair)], required: Required) -> List<Run> {
 }
 
 // Such a month has so little weight that the candidate's faults would hardly count in it.
-fn is_thin(month: Pair) -> Bool { month.baseline.rated.km * 10 < month.candidate.rated.km }
+fn is_thin(month: Pair<Side>) -> Bool { month.baseline.rated.km * 10 < month.candidate.rated.km }
 
 // Makes one side of consecutive months, in which each vehicle and each gap counts once.
 fn merged(sides: [Side]) -> Side {

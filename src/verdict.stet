@@ -3,6 +3,7 @@ part winning
 
 import json { Json }
 import ./mileage { Km }
+import ./pairs { Pair }
 import ./rates { Exposure, Rate, Sample, VehicleNumber, adjusted_rate }
 
 pub type Threshold = Km where it > 0
@@ -104,10 +105,8 @@ fn Side.topped_up(self, required: Required) -> Side {
   Side.of(@vehicles.value + [rest])
 }
 
-pub data Pair { baseline: Side, candidate: Side }
-
-pub fn Pair.is_comparable(self, required: Required) -> Bool {
-  @baseline.has_threshold(required) and @candidate.has_threshold(required)
+pub fn is_comparable(pair: Pair<Side>, required: Required) -> Bool {
+  pair.baseline.has_threshold(required) and pair.candidate.has_threshold(required)
 }
 
 pub type Verdict =
@@ -125,7 +124,7 @@ pub data Standing { km: Km, counted_km: Km, episodes: Int, unrated: Int, rate: R
 
 pub data Judgment { verdict: Verdict, baseline: Standing, candidate: Standing }
 
-spec fn comparable(pairs: [Pair], required: Required) -> [Pair] {
+spec fn comparable(pairs: [Pair<Side>], required: Required) -> [Pair<Side>] {
   claim result.sum(pair => pair.baseline.rated.km) <= pairs.sum(pair => pair.baseline.rated.km)
   claim result.sum(pair => pair.candidate.rated.km) <= pairs.sum(pair => pair.candidate.rated.km)
 
@@ -134,12 +133,12 @@ spec fn comparable(pairs: [Pair], required: Required) -> [Pair] {
   })
 }
 
-spec fn has_enough_distance(pairs: [Pair], required: Required) -> Bool {
+spec fn has_enough_distance(pairs: [Pair<Side>], required: Required) -> Bool {
   countable_km(baseline_sides(comparable(pairs, required)), required) >= required.total_km
     and countable_km(candidate_sides(comparable(pairs, required)), required) >= required.total_km
 }
 
-pub fn judge(pairs: [Pair], required: Required) -> Judgment {
+pub fn judge(pairs: [Pair<Side>], required: Required) -> Judgment {
   claim (result.verdict is not :not_enough_distance) == has_enough_distance(pairs, required)
 
   // A version that hardly anyone has driven neither wins nor loses, however the groups fall.
@@ -179,7 +178,7 @@ pub fn judge(pairs: [Pair], required: Required) -> Judgment {
   claim result.baseline.counted_km == countable_km(for_baseline, required)
   claim result.candidate.counted_km == countable_km(for_candidate, required)
 
-  compared = pairs.filter(pair => pair.is_comparable(required))
+  compared = pairs.filter(pair => is_comparable(pair, required))
   prove identical(compared, comparable(pairs, required))
   baseline_first = compared.map(pair => (pair.baseline, pair.candidate))
   candidate_first = compared.map(pair => (pair.candidate, pair.baseline))

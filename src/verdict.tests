@@ -179,7 +179,7 @@ test "unrated episodes never make a winner" (drawn: List<(Drawn, Drawn)>) {
 test "groups that aren't comparable only ever take a win away" (drawn: List<(Drawn, Drawn)>) {
   pairs = drawn.map(((a, b)) => Pair { baseline: a.side(), candidate: b.side() })
   judgment = judge(pairs, usual)
-  without = judge(pairs.filter(pair => pair.is_comparable(usual)), usual)
+  without = judge(pairs.filter(pair => is_comparable(pair, usual)), usual)
   expect Judgment { ..judgment, verdict: without.verdict } == without
   if judgment.verdict == :uncompared_faults {
     expect without.verdict is :baseline_better | :candidate_better

@@ -2,11 +2,11 @@
 // first is the version in question, and the second is its rival.
 part of verdict
 
-spec fn candidate_sides(pairs: [Pair]) -> [(Side, Side)] {
+spec fn candidate_sides(pairs: [Pair<Side>]) -> [(Side, Side)] {
   pairs.map(pair => (pair.candidate, pair.baseline))
 }
 
-spec fn baseline_sides(pairs: [Pair]) -> [(Side, Side)] {
+spec fn baseline_sides(pairs: [Pair<Side>]) -> [(Side, Side)] {
   pairs.map(pair => (pair.baseline, pair.candidate))
 }
 
@@ -155,7 +155,11 @@ spec fn Standing.beats(self, other: Standing) -> Bool {
 
 // A verdict never contradicts the rates that are shown beside it. Nor does a version ever lose
 // without a rated episode in a comparable group.
-pub proof fn no_version_loses_unfairly(pairs: [Pair], required: Required, judgment: Judgment) {
+pub proof fn no_version_loses_unfairly(
+  pairs: [Pair<Side>],
+  required: Required,
+  judgment: Judgment,
+) {
   require judge(pairs, required) returns _, identical(judgment, judge(pairs, required))
   claim if judgment.verdict is :candidate_better {
     judgment.candidate.beats(judgment.baseline)

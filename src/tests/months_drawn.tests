@@ -7,8 +7,9 @@ import /src/matching { judge_by_month }
 import /src/mileage { Km }
 import /src/months { Month, Period, all_time }
 import /src/names { Version }
+import /src/pairs { Pair }
 import /src/state { ModelAndClimate }
-import /src/verdict { Figures, Pair, Required, Side, Verdict, judge }
+import /src/verdict { Figures, Required, Side, Verdict, judge }
 import ./helpers/logs { assigned, episodes_on, event }
 import ./models/slow_joining { january, side_in, wins_again }
 

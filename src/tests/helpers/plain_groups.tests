@@ -1,6 +1,7 @@
 // A fleet as plain lists of cars, for the tests that change one and ask who wins then.
 import /src/mileage { Km }
-import /src/verdict { Figures, Pair, Required, Side, judge }
+import /src/pairs { Pair }
+import /src/verdict { Figures, Required, Side, judge }
 
 // One group. `own` has the cars of the version that may win.
 pub data PlainGroup { own: List<Figures>, rival: List<Figures> }

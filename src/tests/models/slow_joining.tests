@@ -3,7 +3,8 @@
 import /src/history { History }
 import /src/mileage { Km }
 import /src/months { Month, Period }
-import /src/verdict { Figures, Pair, Required, Side, judge }
+import /src/pairs { Pair }
+import /src/verdict { Figures, Required, Side, judge }
 
 // Every log has to be within this year.
 pub const january = 12 * 1970
@@ -38,7 +39,7 @@ pub fn wins_again(winner: [History], rival: [History], required: Required) -> Bo
   driven = List
     .filled_by(12, i => Month(january + i))
     .filter(month => km_in(month, rival) >= required.group_km)
-  var pairs = List<Pair>(), last = december
+  var pairs = List<Pair<Side>>(), last = december
   for at, first in reverse driven {
     if at > 0 and km_in(first, rival) * 10 < km_in(first, winner) { continue }
     baseline = rival_side(driven.filter(month => first <= month <= last), rival)
