@@ -1,6 +1,7 @@
 // Estimates episodes per 1,000 km, with 95% intervals.
 import json { Json }
 import ./mileage { Km }
+import ./pairs { Contest }
 
 // Where a vehicle can be in several groups, it has the same number in each. Numbers count from 0.
 pub type VehicleNumber = u32
@@ -77,30 +78,30 @@ fn residuals_of(vehicles: [Exposure], excess: fn(Exposure) -> F64) -> Residuals 
 
 pub data Rate is Json { estimate: F64, low: F64, high: F64 }
 
-// Returns the first version's rate, given its sample and the other version's in each group.
+// Returns a version's rate, given its own sample and its rival's in each group.
 //
 // A group has the same weight for both versions, so neither gains from being driven in easier
 // groups. The weights are Mantel and Haenszel's, and the interval is Fay and Feuer's, which is
 // still wide when there are few episodes or none.
-pub fn adjusted_rate(groups: [(Sample, Sample)]) -> Rate {
-  require not groups.is_empty() and groups.all(((own, other)) => own.km > 0 and other.km > 0)
+pub fn adjusted_rate(groups: [Contest<Sample>]) -> Rate {
+  require not groups.is_empty() and groups.all(it => it.own.km > 0 and it.rival.km > 0)
   claim if result.estimate.abs() > 0.0 {
-    any (own, _) in groups { own.episodes != 0 }
+    any it in groups { it.own.episodes != 0 }
   }
 
-  total_weight = groups.sum(((own, other)) => weight(own.km, other.km))
+  total_weight = groups.sum(it => weight(it.own.km, it.rival.km))
 
   // How much one more episode in each group would add to the rate.
-  steps =
-    groups.map(((own, other)) => weight(own.km, other.km) / total_weight * 1000.0 / F64(own.km))
+  steps = groups.map(it => weight(it.own.km, it.rival.km) / total_weight * 1000.0 / F64(it.own.km))
   var estimate = 0.0
-  for at, (own, _) in groups { estimate += steps[at] * F64(own.episodes) }
+  for at, group in groups { estimate += steps[at] * F64(group.own.episodes) }
 
   var variance = 0.0
-  for at, (own, other) in groups {
+  for at, group in groups {
+    Contest { own, rival } = group
     count = F64(own.episodes)
     variance += steps[at] * steps[at]
-      * max(own.variance, count * min(clump_size(own, other), count))
+      * max(own.variance, count * min(clump_size(own, rival), count))
   }
 
   // Vehicles that are in several groups may widen the interval, but never narrow it.
@@ -120,27 +121,28 @@ pub fn adjusted_rate(groups: [(Sample, Sample)]) -> Rate {
 data Spillover { covariance: F64, largest_step: F64 }
 
 fn Spillover.of(
-  groups: [(Sample, Sample)],
+  groups: [Contest<Sample>],
   steps: [F64],
   estimate: F64,
   residuals: fn(Sample) -> Residuals,
 ) -> Spillover {
   require steps.size == groups.size
 
-  own_shared = covariances(groups.map(((own, _)) => residuals(own)), steps)
-  other_shared = covariances(groups.map(((_, other)) => residuals(other)), steps)
+  own_shared = covariances(groups.map(it => residuals(it.own)), steps)
+  other_shared = covariances(groups.map(it => residuals(it.rival)), steps)
   var largest_step = 0.0, seen_covariance = 0.0, likely_covariance = 0.0
-  for at, (own, other) in groups {
+  for at, group in groups {
+    Contest { own, rival } = group
     step = steps[at]
     count = F64(own.episodes)
 
     // How much of the rate, in other groups, tends to come with an episode in this one. Like the
     // clump's size, it's taken from both versions.
-    both = count + F64(other.episodes)
+    both = count + F64(rival.episodes)
     echo = if both == 0.0 { 0.0 } else { (own_shared[at] + other_shared[at]) / both }
     seen_covariance += step * own_shared[at]
     likely_covariance += step * count * min(echo, estimate - step * count)
-    largest_step = max(largest_step, step * clump_size(own, other) + max(echo, 0.0))
+    largest_step = max(largest_step, step * clump_size(own, rival) + max(echo, 0.0))
   }
 
   Spillover { covariance: max(seen_covariance, likely_covariance), largest_step }

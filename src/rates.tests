@@ -7,7 +7,7 @@ fn even(vehicles: Int, episodes: Int) -> Sample {
   }))
 }
 
-fn rate_of(sample: Sample) -> Rate { adjusted_rate([(sample, sample)]) }
+fn rate_of(sample: Sample) -> Rate { adjusted_rate([Contest { own: sample, rival: sample }]) }
 
 fn is_near(value: F64, expected: F64) -> Bool { (value / expected - 1.0).abs() < 0.01 }
 
@@ -41,14 +41,12 @@ test "the ratio agrees with a published analysis" {
     (206, 28_612, 28, 5710),
     (186, 12_663, 28, 2585),
     (102, 5317, 31, 1462),
-  ].map(
-    ((a, a_time, b, b_time)) => (
-      Sample { km: Km(a_time), episodes: a, variance: F64(a) },
-      Sample { km: Km(b_time), episodes: b, variance: F64(b) },
-    )
-  )
+  ].map(((a, a_time, b, b_time)) => Contest {
+    own: Sample { km: Km(a_time), episodes: a, variance: F64(a) },
+    rival: Sample { km: Km(b_time), episodes: b, variance: F64(b) },
+  })
 
-  ratio = Ratio.of(adjusted_rate(groups), adjusted_rate(groups.map(((a, b)) => (b, a))))
+  ratio = Ratio.of(adjusted_rate(groups), adjusted_rate(groups.map(it => it.for_rival())))
   expect ratio.estimate is some(estimate) and is_near(estimate, 1.4247)
   expect is_near(ratio.low, 1.155) and ratio.high is some(high) and is_near(high, 1.758)
 }
@@ -86,13 +84,18 @@ test "two equal versions, in opposite mixes of groups, differ in under 5% of fle
   (rate, lemon_factor) = (each(0.02, 0.5), each(1.0, 10.0))
   var rng = random.new(1), false_calls = 0
   for _ in 0..1000 {
-    easy = (drive(edit rng, 100, rate, lemon_factor), drive(edit rng, 25, rate, lemon_factor))
-    harsh = (
-      drive(edit rng, 25, 3.0 * rate, lemon_factor),
-      drive(edit rng, 100, 3.0 * rate, lemon_factor),
-    )
+    easy = Contest {
+      own: drive(edit rng, 100, rate, lemon_factor),
+      rival: drive(edit rng, 25, rate, lemon_factor),
+    }
+
+    harsh = Contest {
+      own: drive(edit rng, 25, 3.0 * rate, lemon_factor),
+      rival: drive(edit rng, 100, 3.0 * rate, lemon_factor),
+    }
+
     a = adjusted_rate([easy, harsh])
-    b = adjusted_rate([(easy.1, easy.0), (harsh.1, harsh.0)])
+    b = adjusted_rate([easy.for_rival(), harsh.for_rival()])
     if a.is_clearly_below(b) or b.is_clearly_below(a) { false_calls += 1 }
   }
 
@@ -110,8 +113,8 @@ fn by_month(months: Int, cars: Int, km: Km, episodes: fn(Int, Int) -> Int) -> Li
   })
 }
 
-fn rate_against(own: [Sample], other: [Sample]) -> Rate {
-  adjusted_rate(List.filled_by(own.size, at => (own[at], other[at])))
+fn rate_against(own: [Sample], rival: [Sample]) -> Rate {
+  adjusted_rate(List.filled_by(own.size, at => Contest { own: own[at], rival: rival[at] }))
 }
 
 test "bad cars widen both versions' intervals as much over twelve months as in one" {

@@ -3,7 +3,7 @@ part winning
 
 import json { Json }
 import ./mileage { Km }
-import ./pairs { Pair }
+import ./pairs { Contest, Pair }
 import ./rates { Exposure, Rate, Sample, VehicleNumber, adjusted_rate }
 
 pub type Threshold = Km where it > 0
@@ -81,17 +81,17 @@ pub fn Side.has_threshold(self, required: Required) -> Bool { @rated.km >= requi
 
 // Whether this version's own faults, arrived or not, may be what keeps the group from being
 // comparable.
-fn Side.is_short(self, other: Side, required: Required) -> Bool {
-  other.has_threshold(required) and not @has_threshold(required) and @with_both.episodes > 0
+fn Side.is_short(self, rival: Side, required: Required) -> Bool {
+  rival.has_threshold(required) and not @has_threshold(required) and @with_both.episodes > 0
 }
 
 // Whether the group is short, and topping it up gives this version the lower rate even at worst.
-fn Side.is_favored(self, other: Side, required: Required) -> Bool {
-  claim result == favors(self, other, required)
+fn Side.is_favored(self, rival: Side, required: Required) -> Bool {
+  claim result == favors(self, rival, required)
 
-  @is_short(other, required)
-    and i128(@with_both.episodes) * i128(other.rated.km.units)
-      < i128(other.rated.episodes) * i128(required.group_km.units)
+  @is_short(rival, required)
+    and i128(@with_both.episodes) * i128(rival.rated.km.units)
+      < i128(rival.rated.episodes) * i128(required.group_km.units)
 }
 
 // Supposes that one more vehicle drove the rest of the group's threshold, without a fault.
@@ -153,7 +153,7 @@ pub fn judge(pairs: [Pair<Side>], required: Required) -> Judgment {
       and has_enough_vehicles(candidate_sides(comparable(pairs, required)), required)
   }
 
-  // Nor does one that was never driven in the same kind of car and climate as the other.
+  // Nor does one that was never driven in the same kind of car and climate as the rival.
   claim if result.verdict is :baseline_better | :candidate_better {
     any pair in pairs { pair.baseline.rated.km > 0 and pair.candidate.rated.km > 0 }
   }
@@ -180,8 +180,8 @@ pub fn judge(pairs: [Pair<Side>], required: Required) -> Judgment {
 
   compared = pairs.filter(pair => is_comparable(pair, required))
   prove identical(compared, comparable(pairs, required))
-  baseline_first = compared.map(pair => (pair.baseline, pair.candidate))
-  candidate_first = compared.map(pair => (pair.candidate, pair.baseline))
+  baseline_first = compared.map(it => it.for_baseline())
+  candidate_first = compared.map(it => it.for_candidate())
   prove identical(baseline_first, for_baseline) and identical(candidate_first, for_candidate)
   baseline = standing(baseline_first, required)
   candidate = standing(candidate_first, required)
@@ -195,8 +195,8 @@ pub fn judge(pairs: [Pair<Side>], required: Required) -> Judgment {
     else lead(baseline_first, :baseline_better)
     else :no_clear_difference
   winner_first = match verdict {
-    :baseline_better => pairs.map(pair => (pair.baseline, pair.candidate))
-    :candidate_better => pairs.map(pair => (pair.candidate, pair.baseline))
+    :baseline_better => pairs.map(it => it.for_baseline())
+    :candidate_better => pairs.map(it => it.for_candidate())
     else => return Judgment { verdict, baseline, candidate }
   }
 
@@ -208,23 +208,22 @@ pub fn judge(pairs: [Pair<Side>], required: Required) -> Judgment {
   Judgment { verdict: if stands { verdict } else { :uncompared_faults }, baseline, candidate }
 }
 
-// These are about the first version of each group's two.
-fn standing(groups: [(Side, Side)], required: Required) -> Standing {
+fn standing(groups: [Contest<Side>], required: Required) -> Standing {
   claim result.sums_up(groups)
-  claim result.km == groups.sum(((own, _)) => own.rated.km)
+  claim result.km == groups.sum(it => it.own.rated.km)
   claim result.counted_km == countable_km(groups, required)
   claim result.counted_km <= result.km
   claim if result.counted_km >= required.total_km { has_enough_vehicles(groups, required) }
 
-  driven = vehicle_distances(groups.flat_map(((own, _)) => own.vehicles.value))
+  driven = vehicle_distances(groups.flat_map(it => it.own.vehicles.value))
   proof figures_have_all_distance(groups)  // This keeps the search short.
   proof count_is_limited(driven, required.max_vehicle_km)
-  rated = groups.map(((own, other)) => (own.rated, other.rated))
+  rated = groups.map(it => Contest { own: it.own.rated, rival: it.rival.rated })
   Standing {
-    km: groups.sum(((own, _)) => own.rated.km),
+    km: groups.sum(it => it.own.rated.km),
     counted_km: driven.sum(km => min(km, required.max_vehicle_km)),
-    episodes: groups.sum(((own, _)) => own.rated.episodes),
-    unrated: groups.sum(((own, _)) => own.unrated()),
+    episodes: groups.sum(it => it.own.rated.episodes),
+    unrated: groups.sum(it => it.own.unrated()),
     rate: if groups.is_empty() { none } else { adjusted_rate(rated) },
   }
 }
@@ -256,7 +255,7 @@ fn vehicle_distances(all_figures: [Figures]) -> List<Km> {
 
 // Returns none unless that version is clearly ahead. It only wins if it would stay ahead with its
 // unrated episodes, and with the faults that it may not have uploaded yet.
-fn lead(groups: [(Side, Side)], win: Verdict) -> Verdict? {
+fn lead(groups: [Contest<Side>], win: Verdict) -> Verdict? {
   claim result is none | some(:unrated_faults) | some(:awaiting_uploads) or result == some(win)
   claim result
     == if not leads(groups) {
@@ -285,11 +284,11 @@ fn lead(groups: [(Side, Side)], win: Verdict) -> Verdict? {
   if survives { win } else { :awaiting_uploads }
 }
 
-// Given every group, comparable or not, says whether the first version's win stands. A fault that
+// Given every group, comparable or not, says whether the version's win stands. A fault that
 // makes a group short also brings it supposed distance, which could outweigh its other short
 // groups. So the win also has to stand without the groups that favor it, and without its unrated
 // episodes.
-fn keeps_win(groups: [(Side, Side)], win: Verdict, required: Required) -> Bool {
+fn keeps_win(groups: [Contest<Side>], win: Verdict, required: Required) -> Bool {
   proved require win is :baseline_better | :candidate_better
   claim result == passes_every_trial(groups, required)
 
@@ -302,48 +301,49 @@ fn keeps_win(groups: [(Side, Side)], win: Verdict, required: Required) -> Bool {
     and survives_short_groups(drop_unrated(unfavorable), win, required)
 }
 
-fn drop_favoring(groups: [(Side, Side)], required: Required) -> List<(Side, Side)> {
+fn drop_favoring(groups: [Contest<Side>], required: Required) -> List<Contest<Side>> {
   claim identical(result, not_favoring(groups, required))
 
-  groups.filter(((own, other)) => not own.is_favored(other, required))
+  groups.filter(it => not it.own.is_favored(it.rival, required))
 }
 
-fn drop_unrated(groups: [(Side, Side)]) -> List<(Side, Side)> {
+fn drop_unrated(groups: [Contest<Side>]) -> List<Contest<Side>> {
   claim identical(result, ignoring_unrated(groups))
 
-  groups.map(((own, other)) => (own.without_unrated(), other))
+  groups.map(it => Contest { own: it.own.without_unrated(), rival: it.rival })
 }
 
 // A group that's short only by its missing events may take a win away, but mustn't give one.
-fn survives_short_groups(groups: [(Side, Side)], win: Verdict, required: Required) -> Bool {
+fn survives_short_groups(groups: [Contest<Side>], win: Verdict, required: Required) -> Bool {
   proved require win is :baseline_better | :candidate_better
   claim result == passes_both_trials(groups, required)
 
-  known = groups.filter(((own, _)) => own.has_threshold(required) or own.with_unrated.episodes > 0)
+  known = groups.filter(it => it.own.has_threshold(required) or it.own.with_unrated.episodes > 0)
   wins_topped_up(groups, win, required) and wins_topped_up(known, win, required)
 }
 
-// Whether the first version would still win if all these short groups were made comparable
+// Whether the version would still win if all these short groups were made comparable
 // together.
-fn wins_topped_up(groups: [(Side, Side)], win: Verdict, required: Required) -> Bool {
+fn wins_topped_up(groups: [Contest<Side>], win: Verdict, required: Required) -> Bool {
   proved require win is :baseline_better | :candidate_better
   claim result == passes_trial(groups, required)
 
   supposed = groups
-    .map(((own, other)) => {
-      (if own.is_short(other, required) { own.topped_up(required) } else { own }, other)
+    .map(it => {
+      own = if it.own.is_short(it.rival, required) { it.own.topped_up(required) } else { it.own }
+      Contest { own, rival: it.rival }
     })
-    .filter(((own, other)) => own.has_threshold(required) and other.has_threshold(required))
+    .filter(it => it.own.has_threshold(required) and it.rival.has_threshold(required))
   prove identical(supposed, with_short_groups(groups, required))
   lead(supposed, win) == some(win)
 }
 
-// In both of these, `counted` picks the first version's sample. The rival only ever has its rated
+// In both of these, `counted` picks the version's sample. The rival only ever has its rated
 // episodes.
-fn own_rate(groups: [(Side, Side)], counted: fn(Side) -> Sample) -> Rate {
-  adjusted_rate(groups.map(((own, other)) => (counted(own), other.rated)))
+fn own_rate(groups: [Contest<Side>], counted: fn(Side) -> Sample) -> Rate {
+  adjusted_rate(groups.map(it => Contest { own: counted(it.own), rival: it.rival.rated }))
 }
 
-fn rival_rate(groups: [(Side, Side)], counted: fn(Side) -> Sample) -> Rate {
-  adjusted_rate(groups.map(((own, other)) => (other.rated, counted(own))))
+fn rival_rate(groups: [Contest<Side>], counted: fn(Side) -> Sample) -> Rate {
+  adjusted_rate(groups.map(it => Contest { own: it.rival.rated, rival: counted(it.own) }))
 }

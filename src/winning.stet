@@ -1,17 +1,16 @@
-// What it takes to win, in the terms that the claims on `judge` use. In a list of two sides, the
-// first is the version in question, and the second is its rival.
+// What it takes to win, in the terms that the claims in verdict.stet use.
 part of verdict
 
-spec fn candidate_sides(pairs: [Pair<Side>]) -> [(Side, Side)] {
-  pairs.map(pair => (pair.candidate, pair.baseline))
+spec fn candidate_sides(pairs: [Pair<Side>]) -> [Contest<Side>] {
+  pairs.map(pair => Contest { own: pair.candidate, rival: pair.baseline })
 }
 
-spec fn baseline_sides(pairs: [Pair<Side>]) -> [(Side, Side)] {
-  pairs.map(pair => (pair.baseline, pair.candidate))
+spec fn baseline_sides(pairs: [Pair<Side>]) -> [Contest<Side>] {
+  pairs.map(pair => Contest { own: pair.baseline, rival: pair.candidate })
 }
 
-spec fn own_figures(groups: [(Side, Side)]) -> [Figures] {
-  groups.flat_map(((own, _)) => own.vehicles.value)
+spec fn own_figures(groups: [Contest<Side>]) -> [Figures] {
+  groups.flat_map(it => it.own.vehicles.value)
 }
 
 // One more than the highest number of a vehicle.
@@ -37,12 +36,12 @@ spec fn distances(all_figures: [Figures]) -> [Km] {
     + range_list(0, numbers_used(all_figures)).map(number => distance_of(number, all_figures))
 }
 
-spec fn countable_km(groups: [(Side, Side)], required: Required) -> Km {
+spec fn countable_km(groups: [Contest<Side>], required: Required) -> Km {
   opaque
   distances(own_figures(groups)).sum(km => min(km, required.max_vehicle_km))
 }
 
-spec fn has_enough_vehicles(groups: [(Side, Side)], required: Required) -> Bool {
+spec fn has_enough_vehicles(groups: [Contest<Side>], required: Required) -> Bool {
   opaque
   required.max_vehicle_km * distances(own_figures(groups)).count(km => km > 0) >= required.total_km
 }
@@ -50,77 +49,76 @@ spec fn has_enough_vehicles(groups: [(Side, Side)], required: Required) -> Bool 
 // The version's rate is clearly below its rival's, with the episodes in `counted` against it, and
 // only rated ones against the rival. Just those in `known` affect the rival's interval.
 spec fn is_ahead(
-  groups: [(Side, Side)],
+  groups: [Contest<Side>],
   counted: fn(Side) -> Sample,
   known: fn(Side) -> Sample,
 ) -> Bool {
   opaque
-  own = groups.map(((side, other)) => (counted(side), other.rated))
-  rival = groups.map(((side, other)) => (other.rated, known(side)))
+  own = groups.map(it => Contest { own: counted(it.own), rival: it.rival.rated })
+  rival = groups.map(it => Contest { own: it.rival.rated, rival: known(it.own) })
   can_rate(own) and can_rate(rival) and adjusted_rate(own).is_clearly_below(adjusted_rate(rival))
 }
 
-spec fn can_rate(groups: [(Sample, Sample)]) -> Bool {
-  not groups.is_empty() and groups.all(((own, other)) => own.km > 0 and other.km > 0)
+spec fn can_rate(groups: [Contest<Sample>]) -> Bool {
+  not groups.is_empty() and groups.all(it => it.own.km > 0 and it.rival.km > 0)
 }
 
-spec fn leads(groups: [(Side, Side)]) -> Bool { is_ahead(groups, it => it.rated, it => it.rated) }
+spec fn leads(groups: [Contest<Side>]) -> Bool { is_ahead(groups, it => it.rated, it => it.rated) }
 
-spec fn survives_unrated(groups: [(Side, Side)]) -> Bool {
+spec fn survives_unrated(groups: [Contest<Side>]) -> Bool {
   leads(groups) and is_ahead(groups, it => it.with_unrated, it => it.with_unrated)
 }
 
-spec fn survives_possibly_missing(groups: [(Side, Side)]) -> Bool {
+spec fn survives_possibly_missing(groups: [Contest<Side>]) -> Bool {
   survives_unrated(groups)
     and is_ahead(groups, it => it.with_possibly_missing, it => it.rated)
     and is_ahead(groups, it => it.with_both, it => it.with_unrated)
 }
 
 // The comparable groups, and those that are short for the version, made comparable.
-spec fn with_short_groups(groups: [(Side, Side)], required: Required) -> [(Side, Side)] {
+spec fn with_short_groups(groups: [Contest<Side>], required: Required) -> [Contest<Side>] {
   groups
-    .map(((own, other)) => {
-      is_short = own.rated.km < required.group_km <= other.rated.km and own.with_both.episodes > 0
-      (if is_short { own.topped_up(required) } else { own }, other)
+    .map(it => {
+      is_short =
+        it.own.rated.km < required.group_km <= it.rival.rated.km and it.own.with_both.episodes > 0
+      Contest { own: if is_short { it.own.topped_up(required) } else { it.own }, rival: it.rival }
     })
-    .filter(
-      ((own, other)) => own.rated.km >= required.group_km and other.rated.km >= required.group_km
-    )
+    .filter(it => it.own.rated.km >= required.group_km and it.rival.rated.km >= required.group_km)
 }
 
 // The group is short, and all that's held against the version, over the threshold, is fewer per km
 // than its rival's rated episodes.
-spec fn favors(own: Side, other: Side, required: Required) -> Bool {
-  own.rated.km < required.group_km <= other.rated.km
+spec fn favors(own: Side, rival: Side, required: Required) -> Bool {
+  own.rated.km < required.group_km <= rival.rated.km
     and own.with_both.episodes > 0
-    and own.with_both.episodes * other.rated.km.units
-      < other.rated.episodes * required.group_km.units
+    and own.with_both.episodes * rival.rated.km.units
+      < rival.rated.episodes * required.group_km.units
 }
 
-spec fn not_favoring(groups: [(Side, Side)], required: Required) -> [(Side, Side)] {
-  groups.filter(((own, other)) => not favors(own, other, required))
+spec fn not_favoring(groups: [Contest<Side>], required: Required) -> [Contest<Side>] {
+  groups.filter(it => not favors(it.own, it.rival, required))
 }
 
-spec fn ignoring_unrated(groups: [(Side, Side)]) -> [(Side, Side)] {
-  groups.map(((own, other)) => (own.without_unrated(), other))
+spec fn ignoring_unrated(groups: [Contest<Side>]) -> [Contest<Side>] {
+  groups.map(it => Contest { own: it.own.without_unrated(), rival: it.rival })
 }
 
-spec fn driven_or_faulty(groups: [(Side, Side)], required: Required) -> [(Side, Side)] {
-  groups.filter(((own, _)) => own.rated.km >= required.group_km or own.with_unrated.episodes > 0)
+spec fn driven_or_faulty(groups: [Contest<Side>], required: Required) -> [Contest<Side>] {
+  groups.filter(it => it.own.rated.km >= required.group_km or it.own.with_unrated.episodes > 0)
 }
 
 // Every real list is within the size that this tests, but a proof's needn't be.
-spec fn passes_trial(groups: [(Side, Side)], required: Required) -> Bool {
+spec fn passes_trial(groups: [Contest<Side>], required: Required) -> Bool {
   opaque
   groups.size <= Size.max_items() and survives_possibly_missing(with_short_groups(groups, required))
 }
 
-spec fn passes_both_trials(groups: [(Side, Side)], required: Required) -> Bool {
+spec fn passes_both_trials(groups: [Contest<Side>], required: Required) -> Bool {
   opaque
   passes_trial(groups, required) and passes_trial(driven_or_faulty(groups, required), required)
 }
 
-spec fn passes_every_trial(groups: [(Side, Side)], required: Required) -> Bool {
+spec fn passes_every_trial(groups: [Contest<Side>], required: Required) -> Bool {
   opaque
   passes_both_trials(groups, required)
     and passes_both_trials(not_favoring(groups, required), required)
@@ -131,8 +129,8 @@ spec fn passes_every_trial(groups: [(Side, Side)], required: Required) -> Bool {
 
 // The verdict on a version that leads.
 spec fn outcome(
-  compared: [(Side, Side)],
-  all: [(Side, Side)],
+  compared: [Contest<Side>],
+  all: [Contest<Side>],
   required: Required,
   win: Verdict,
 ) -> Verdict {
@@ -141,11 +139,11 @@ spec fn outcome(
   if passes_every_trial(all, required) { win } else { :uncompared_faults }
 }
 
-spec fn Standing.sums_up(self, groups: [(Side, Side)]) -> Bool {
+spec fn Standing.sums_up(self, groups: [Contest<Side>]) -> Bool {
   opaque
-  rated = groups.map(((own, other)) => (own.rated, other.rated))
-  @km == groups.sum(((own, _)) => own.rated.km)
-    and @episodes == groups.sum(((own, _)) => own.rated.episodes)
+  rated = groups.map(it => Contest { own: it.own.rated, rival: it.rival.rated })
+  @km == groups.sum(it => it.own.rated.km)
+    and @episodes == groups.sum(it => it.own.rated.episodes)
     and if can_rate(rated) { identical(@rate, some(adjusted_rate(rated))) } else { @rate is none }
 }
 
@@ -183,20 +181,23 @@ pub proof fn no_version_loses_unfairly(
 }
 
 proof fn leader_beats_rival(
-  groups: [(Side, Side)],
-  swapped: [(Side, Side)],
+  groups: [Contest<Side>],
+  swapped: [Contest<Side>],
   leader: Standing,
   rival: Standing,
 ) {
   require swapped.size == groups.size
-  require every i in 0..groups.size { identical(swapped[i], (groups[i].1, groups[i].0)) }
+  require every i in 0..groups.size {
+    identical(swapped[i], Contest { own: groups[i].rival, rival: groups[i].own })
+  }
+
   require leads(groups), leader.sums_up(groups), rival.sums_up(swapped)
   claim leader.beats(rival)
-  claim any (own, _) in swapped { own.rated.episodes != 0 }
+  claim any it in swapped { it.own.rated.episodes != 0 }
 
   prove identical(
-    swapped.map(((own, other)) => (own.rated, other.rated)),
-    groups.map(((own, other)) => (other.rated, own.rated)),
+    swapped.map(it => Contest { own: it.own.rated, rival: it.rival.rated }),
+    groups.map(it => Contest { own: it.rival.rated, rival: it.own.rated }),
   )
 }
 
@@ -208,8 +209,8 @@ proof fn count_is_limited(driven: [Km], limit: Km) {
   if driven.size > 0 { count_is_limited(driven[..driven.size - 1], limit) }
 }
 
-proof fn figures_have_all_distance(groups: [(Side, Side)]) {
-  claim own_figures(groups).sum(it => it.km) == groups.sum(((own, _)) => own.rated.km)
+proof fn figures_have_all_distance(groups: [Contest<Side>]) {
+  claim own_figures(groups).sum(it => it.km) == groups.sum(it => it.own.rated.km)
 
   if groups.size > 0 { figures_have_all_distance(groups[..groups.size - 1]) }
 }
