@@ -124,20 +124,6 @@ pub data Standing { km: Km, counted_km: Km, episodes: Int, unrated: Int, rate: R
 
 pub data Judgment { verdict: Verdict, baseline: Standing, candidate: Standing }
 
-spec fn comparable(pairs: [Pair<Side>], required: Required) -> [Pair<Side>] {
-  claim result.sum(pair => pair.baseline.rated.km) <= pairs.sum(pair => pair.baseline.rated.km)
-  claim result.sum(pair => pair.candidate.rated.km) <= pairs.sum(pair => pair.candidate.rated.km)
-
-  pairs.filter(pair => {
-    pair.baseline.rated.km >= required.group_km and pair.candidate.rated.km >= required.group_km
-  })
-}
-
-spec fn has_enough_distance(pairs: [Pair<Side>], required: Required) -> Bool {
-  countable_km(baseline_sides(comparable(pairs, required)), required) >= required.total_km
-    and countable_km(candidate_sides(comparable(pairs, required)), required) >= required.total_km
-}
-
 pub fn judge(pairs: [Pair<Side>], required: Required) -> Judgment {
   claim (result.verdict is not :not_enough_distance) == has_enough_distance(pairs, required)
 
@@ -153,59 +139,57 @@ pub fn judge(pairs: [Pair<Side>], required: Required) -> Judgment {
       and has_enough_vehicles(candidate_sides(comparable(pairs, required)), required)
   }
 
-  // Nor does one that was never driven in the same kind of car and climate as the rival.
+  // Nor does one that was never driven in the same kind of car and climate as the other.
   claim if result.verdict is :baseline_better | :candidate_better {
     any pair in pairs { pair.baseline.rated.km > 0 and pair.candidate.rated.km > 0 }
   }
 
   // A version wins just if it's clearly ahead with its unrated episodes and its missing events
   // counted against it, both in the comparable groups and in each trial of its short groups.
-  spec for_candidate = candidate_sides(comparable(pairs, required))
-  spec for_baseline = baseline_sides(comparable(pairs, required))
+  spec of_candidate = candidate_sides(comparable(pairs, required))
+  spec of_baseline = baseline_sides(comparable(pairs, required))
   claim if has_enough_distance(pairs, required) {
     result.verdict
-      == if leads(for_candidate) {
-        outcome(for_candidate, candidate_sides(pairs), required, :candidate_better)
-      } else if leads(for_baseline) {
-        outcome(for_baseline, baseline_sides(pairs), required, :baseline_better)
+      == if leads(of_candidate) {
+        outcome(of_candidate, candidate_sides(pairs), required, :candidate_better)
+      } else if leads(of_baseline) {
+        outcome(of_baseline, baseline_sides(pairs), required, :baseline_better)
       } else {
         :no_clear_difference
       }
   }
 
   // The totals and the rates are those of the comparable groups, with no supposed distance.
-  claim result.baseline.sums_up(for_baseline) and result.candidate.sums_up(for_candidate)
-  claim result.baseline.counted_km == countable_km(for_baseline, required)
-  claim result.candidate.counted_km == countable_km(for_candidate, required)
+  claim result.baseline.sums_up(of_baseline) and result.candidate.sums_up(of_candidate)
+  claim result.baseline.counted_km == countable_km(of_baseline, required)
+  claim result.candidate.counted_km == countable_km(of_candidate, required)
 
-  compared = pairs.filter(pair => is_comparable(pair, required))
-  prove identical(compared, comparable(pairs, required))
-  baseline_first = compared.map(it => it.for_baseline())
-  candidate_first = compared.map(it => it.for_candidate())
-  prove identical(baseline_first, for_baseline) and identical(candidate_first, for_candidate)
-  baseline = standing(baseline_first, required)
-  candidate = standing(candidate_first, required)
-  prove (min(baseline.counted_km, candidate.counted_km) >= required.total_km)
-    == has_enough_distance(pairs, required)
-  if min(baseline.counted_km, candidate.counted_km) < required.total_km {
+  for_baseline = pairs.map(it => it.for_baseline())
+  for_candidate = pairs.map(it => it.for_candidate())
+  prove identical(for_baseline, baseline_sides(pairs))
+  prove identical(for_candidate, candidate_sides(pairs))
+  proof comparable_either_way(pairs, required)
+  baseline = standing(keep_comparable(for_baseline, required), required)
+  candidate = standing(keep_comparable(for_candidate, required), required)
+  prove both_have_enough(baseline, candidate, required) == has_enough_distance(pairs, required)
+  if not both_have_enough(baseline, candidate, required) {
     return Judgment { verdict: :not_enough_distance, baseline, candidate }
   }
 
-  verdict = lead(candidate_first, :candidate_better)
-    else lead(baseline_first, :baseline_better)
+  verdict = verdict_if_ahead(for_candidate, required, win: :candidate_better)
+    else verdict_if_ahead(for_baseline, required, win: :baseline_better)
     else :no_clear_difference
-  winner_first = match verdict {
-    :baseline_better => pairs.map(it => it.for_baseline())
-    :candidate_better => pairs.map(it => it.for_candidate())
-    else => return Judgment { verdict, baseline, candidate }
-  }
+  Judgment { verdict, baseline, candidate }
+}
 
-  prove identical(
-    winner_first,
-    if verdict is :baseline_better { baseline_sides(pairs) } else { candidate_sides(pairs) },
-  )
-  stands = keeps_win(winner_first, verdict, required)
-  Judgment { verdict: if stands { verdict } else { :uncompared_faults }, baseline, candidate }
+fn keep_comparable(groups: [Contest<Side>], required: Required) -> List<Contest<Side>> {
+  claim identical(result, comparable_contests(groups, required))
+
+  groups.filter(it => it.own.has_threshold(required) and it.rival.has_threshold(required))
+}
+
+fn both_have_enough(a: Standing, b: Standing, required: Required) -> Bool {
+  min(a.counted_km, b.counted_km) >= required.total_km
 }
 
 fn standing(groups: [Contest<Side>], required: Required) -> Standing {
@@ -253,52 +237,65 @@ fn vehicle_distances(all_figures: [Figures]) -> List<Km> {
   unnumbered + by_number
 }
 
-// Returns none unless that version is clearly ahead. It only wins if it would stay ahead with its
-// unrated episodes, and with the faults that it may not have uploaded yet.
-fn lead(groups: [Contest<Side>], win: Verdict) -> Verdict? {
-  claim result is none | some(:unrated_faults) | some(:awaiting_uploads) or result == some(win)
+// Given every group, comparable or not, returns none unless the version is clearly ahead.
+fn verdict_if_ahead(groups: [Contest<Side>], required: Required, win: Verdict) -> Verdict? {
+  spec compared = comparable_contests(groups, required)
+  claim result
+    == if leads(compared) { some(outcome(compared, groups, required, win)) } else { none }
+
+  match lead(keep_comparable(groups, required)) {
+    :not_ahead => none
+    :undone_by_unrated => :unrated_faults
+    :undone_by_possibly_missing => :awaiting_uploads
+    :holds => if keeps_win(groups, required) { win } else { :uncompared_faults }
+  }
+}
+
+// A lead only holds if the version would stay clearly ahead with its unrated episodes, and with the
+// faults that it may not have uploaded yet.
+type Lead = not_ahead | undone_by_unrated | undone_by_possibly_missing | holds
+
+fn lead(groups: [Contest<Side>]) -> Lead {
   claim result
     == if not leads(groups) {
-      none
+      Lead.not_ahead
     } else if not survives_unrated(groups) {
-      some(Verdict.unrated_faults)
+      Lead.undone_by_unrated
     } else if not survives_possibly_missing(groups) {
-      some(Verdict.awaiting_uploads)
+      Lead.undone_by_possibly_missing
     } else {
-      some(win)
+      Lead.holds
     }
 
   rival = rival_rate(groups, own => own.rated)
-  if not own_rate(groups, own => own.rated).is_clearly_below(rival) { return none }
+  if not own_rate(groups, own => own.rated).is_clearly_below(rival) { return :not_ahead }
 
   // The rival's interval depends on how this version's episodes clump, including the unrated ones.
   rival_with_unrated = rival_rate(groups, own => own.with_unrated)
   if not own_rate(groups, own => own.with_unrated).is_clearly_below(rival_with_unrated) {
-    return :unrated_faults
+    return :undone_by_unrated
   }
 
   // Episodes that are spread evenly can narrow an interval, so the second test doesn't imply the
   // first. Without that one, unrated episodes could turn a wait into a win.
   survives = own_rate(groups, own => own.with_possibly_missing).is_clearly_below(rival)
     and own_rate(groups, own => own.with_both).is_clearly_below(rival_with_unrated)
-  if survives { win } else { :awaiting_uploads }
+  if survives { :holds } else { :undone_by_possibly_missing }
 }
 
-// Given every group, comparable or not, says whether the version's win stands. A fault that
-// makes a group short also brings it supposed distance, which could outweigh its other short
-// groups. So the win also has to stand without the groups that favor it, and without its unrated
-// episodes.
-fn keeps_win(groups: [Contest<Side>], win: Verdict, required: Required) -> Bool {
-  proved require win is :baseline_better | :candidate_better
+// Given every group, comparable or not, says whether the version's win stands. A fault that makes a
+// group short also brings it supposed distance, which could outweigh its other short groups. So the
+// win also has to stand without the groups that favor it, and without its unrated episodes.
+fn keeps_win(groups: [Contest<Side>], required: Required) -> Bool {
   claim result == passes_every_trial(groups, required)
 
   // Without its unrated episodes more groups may favor it, so both orders are tried.
   (unfavorable, rated) = (drop_favoring(groups, required), drop_unrated(groups))
-  survives_short_groups(groups, win, required)
-    and survives_short_groups(unfavorable, win, required)
-    and survives_short_groups(rated, win, required)
-    and survives_short_groups(drop_favoring(rated, required), win, required)
-    and survives_short_groups(drop_unrated(unfavorable), win, required)
+  survives_short_groups(groups, required)
+    and survives_short_groups(unfavorable, required)
+    and survives_short_groups(rated, required)
+    and survives_short_groups(drop_favoring(rated, required), required)
+    and survives_short_groups(drop_unrated(unfavorable), required)
 }
 
 fn drop_favoring(groups: [Contest<Side>], required: Required) -> List<Contest<Side>> {
@@ -314,28 +311,25 @@ fn drop_unrated(groups: [Contest<Side>]) -> List<Contest<Side>> {
 }
 
 // A group that's short only by its missing events may take a win away, but mustn't give one.
-fn survives_short_groups(groups: [Contest<Side>], win: Verdict, required: Required) -> Bool {
-  proved require win is :baseline_better | :candidate_better
+fn survives_short_groups(groups: [Contest<Side>], required: Required) -> Bool {
   claim result == passes_both_trials(groups, required)
 
   known = groups.filter(it => it.own.has_threshold(required) or it.own.with_unrated.episodes > 0)
-  wins_topped_up(groups, win, required) and wins_topped_up(known, win, required)
+  wins_topped_up(groups, required) and wins_topped_up(known, required)
 }
 
-// Whether the version would still win if all these short groups were made comparable
-// together.
-fn wins_topped_up(groups: [Contest<Side>], win: Verdict, required: Required) -> Bool {
-  proved require win is :baseline_better | :candidate_better
+// Whether the version would still win if all these short groups were made comparable together.
+fn wins_topped_up(groups: [Contest<Side>], required: Required) -> Bool {
   claim result == passes_trial(groups, required)
 
-  supposed = groups
-    .map(it => {
-      own = if it.own.is_short(it.rival, required) { it.own.topped_up(required) } else { it.own }
-      Contest { own, rival: it.rival }
-    })
-    .filter(it => it.own.has_threshold(required) and it.rival.has_threshold(required))
+  topped_up = groups.map(it => Contest {
+    own: if it.own.is_short(it.rival, required) { it.own.topped_up(required) } else { it.own },
+    rival: it.rival,
+  })
+
+  supposed = keep_comparable(topped_up, required)
   prove identical(supposed, with_short_groups(groups, required))
-  lead(supposed, win) == some(win)
+  lead(supposed) is :holds
 }
 
 // In both of these, `counted` picks the version's sample. The rival only ever has its rated

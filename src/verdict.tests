@@ -7,28 +7,30 @@ fn side(km: Km, episodes: Int, possibly_missing: Int = 0, unrated: Int = 0) -> S
   Side.of(many_cars(km, episodes, possibly_missing, unrated))
 }
 
-fn verdict_of(groups: [(Side, Side)], required: Required = usual) -> Verdict {
-  judge(groups.map(((baseline, candidate)) => Pair { baseline, candidate }), required).verdict
+fn group(baseline: Side, candidate: Side) -> Pair<Side> { Pair { baseline, candidate } }
+
+fn verdict_of(groups: [Pair<Side>], required: Required = usual) -> Verdict {
+  judge(groups, required).verdict
 }
 
 fn well_known() -> Side { side(900_000, 900) }
 
 test "a flawless version wins only once it has enough distance" {
   expect verdict_of([]) == :not_enough_distance
-  expect verdict_of([(well_known(), side(49_999.9, 0))]) == :not_enough_distance
-  expect verdict_of([(well_known(), side(50_000, 0))]) == :candidate_better
-  expect verdict_of([(side(50_000, 0), well_known())]) == :baseline_better
+  expect verdict_of([group(well_known(), side(49_999.9, 0))]) == :not_enough_distance
+  expect verdict_of([group(well_known(), side(50_000, 0))]) == :candidate_better
+  expect verdict_of([group(side(50_000, 0), well_known())]) == :baseline_better
 }
 
 test "distance counts only in a group where both versions have enough" {
-  shared = (well_known(), side(40_000, 0))
-  expect verdict_of([shared, (side(999.9, 1), side(500_000, 0))]) == :not_enough_distance
-  expect verdict_of([shared, (side(1000, 1), side(500_000, 0))]) == :candidate_better
+  shared = group(well_known(), side(40_000, 0))
+  expect verdict_of([shared, group(side(999.9, 1), side(500_000, 0))]) == :not_enough_distance
+  expect verdict_of([shared, group(side(1000, 1), side(500_000, 0))]) == :candidate_better
 }
 
 test "the limit on a vehicle applies to each version's total, and not to a group's threshold" {
   required = Required { group_km: 1000, total_km: 1600, max_vehicle_km: 40 }
-  groups = [(side(1000, 50), side(1000, 0)), (side(9000, 450), side(2000, 0))]
+  groups = [group(side(1000, 50), side(1000, 0)), group(side(9000, 450), side(2000, 0))]
   expect verdict_of(groups, required) == :candidate_better
   expect verdict_of(groups, Required { ..required, total_km: 1600.1 }) == :not_enough_distance
 }
@@ -49,22 +51,24 @@ test "that limit is on a vehicle's sum over its comparable groups" {
 }
 
 test "a difference that could be chance isn't called" {
-  expect verdict_of([(well_known(), side(50_000, 42))]) == :no_clear_difference
+  expect verdict_of([group(well_known(), side(50_000, 42))]) == :no_clear_difference
 }
 
 test "a worse version loses, though easy cars got it first and its crude rate is lower" {
-  mild = (side(200_000, 20), side(2_000_000, 400))
-  cold = (side(2_000_000, 4000), side(100_000, 400))
+  mild = group(side(200_000, 20), side(2_000_000, 400))
+  cold = group(side(2_000_000, 4000), side(100_000, 400))
   expect verdict_of([mild, cold]) == :baseline_better
 }
 
 test "a version doesn't win while its missing uploads could undo its lead" {
-  expect verdict_of([(well_known(), side(50_000, 5, possibly_missing: 40))]) == :awaiting_uploads
-  expect verdict_of([(well_known(), side(50_000, 5, possibly_missing: 3))]) == :candidate_better
+  expect verdict_of([group(well_known(), side(50_000, 5, possibly_missing: 40))])
+    == :awaiting_uploads
+  expect verdict_of([group(well_known(), side(50_000, 5, possibly_missing: 3))])
+    == :candidate_better
 }
 
 test "nor does it lose for faults that it only might have" {
-  expect verdict_of([(well_known(), side(50_000, 50, possibly_missing: 500))])
+  expect verdict_of([group(well_known(), side(50_000, 50, possibly_missing: 500))])
     == :no_clear_difference
 }
 
@@ -77,22 +81,22 @@ test "a lead has to survive unrated episodes, and then missing events along with
     (40, 40, Verdict.unrated_faults),
   )
 
-  expect verdict_of([(well_known(), side(50_000, 5, possibly_missing, unrated))]) == expected
+  expect verdict_of([group(well_known(), side(50_000, 5, possibly_missing, unrated))]) == expected
 }
 
 test "unrated episodes don't make the other version win, or come before too little distance" {
-  expect verdict_of([(well_known(), side(50_000, 50, unrated: 500))]) == :no_clear_difference
-  expect verdict_of([(well_known(), side(50_000, 200, unrated: 500))]) == :baseline_better
-  expect verdict_of([(well_known(), side(49_999.9, 0, unrated: 500))]) == :not_enough_distance
+  expect verdict_of([group(well_known(), side(50_000, 50, unrated: 500))]) == :no_clear_difference
+  expect verdict_of([group(well_known(), side(50_000, 200, unrated: 500))]) == :baseline_better
+  expect verdict_of([group(well_known(), side(49_999.9, 0, unrated: 500))]) == :not_enough_distance
 }
 
 // The candidate wins in this group alone.
-fn ahead() -> (Side, Side) { (side(200_000, 40), side(100_000, 0)) }
+fn ahead() -> Pair<Side> { group(side(200_000, 40), side(100_000, 0)) }
 
 test "a group is short only while the other version has its threshold and this one doesn't" {
-  expect verdict_of([ahead(), (side(999.9, 0), side(999.9, 200))]) == :candidate_better
-  expect verdict_of([ahead(), (side(1000, 0), side(999.9, 200))]) == :uncompared_faults
-  expect verdict_of([ahead(), (side(1000, 0), side(1000, 200))]) == :baseline_better
+  expect verdict_of([ahead(), group(side(999.9, 0), side(999.9, 200))]) == :candidate_better
+  expect verdict_of([ahead(), group(side(1000, 0), side(999.9, 200))]) == :uncompared_faults
+  expect verdict_of([ahead(), group(side(1000, 0), side(1000, 200))]) == :baseline_better
 }
 
 test "the group threshold is the one that's set" {
@@ -103,27 +107,27 @@ test "the group threshold is the one that's set" {
   )
 
   required = Required { ..usual, group_km: Km(group_km) }
-  expect verdict_of([ahead(), (side(3000, 0), side(2000, 200))], required) == expected
+  expect verdict_of([ahead(), group(side(3000, 0), side(2000, 200))], required) == expected
 }
 
 test "missing events count in a short group, and are enough to make one" {
   cold = side(120_000, 0)
-  expect verdict_of([ahead(), (cold, side(0, 0, unrated: 1))]) == :candidate_better
-  expect verdict_of([ahead(), (cold, side(0, 0, possibly_missing: 59, unrated: 1))])
+  expect verdict_of([ahead(), group(cold, side(0, 0, unrated: 1))]) == :candidate_better
+  expect verdict_of([ahead(), group(cold, side(0, 0, possibly_missing: 59, unrated: 1))])
     == :uncompared_faults
-  expect verdict_of([ahead(), (cold, side(0, 0, possibly_missing: 60))]) == :uncompared_faults
-  expect verdict_of([ahead(), (cold, side(0, 0, possibly_missing: 1))]) == :candidate_better
+  expect verdict_of([ahead(), group(cold, side(0, 0, possibly_missing: 60))]) == :uncompared_faults
+  expect verdict_of([ahead(), group(cold, side(0, 0, possibly_missing: 1))]) == :candidate_better
 }
 
 test "supposed distance gives a version neither enough distance nor a lead" {
-  flattering = (side(120_000, 120_000), side(0, 0, unrated: 1))
-  expect verdict_of([(well_known(), side(49_999.9, 0)), flattering]) == :not_enough_distance
-  expect verdict_of([(well_known(), side(50_000, 50)), flattering]) == :no_clear_difference
+  flattering = group(side(120_000, 120_000), side(0, 0, unrated: 1))
+  expect verdict_of([group(well_known(), side(49_999.9, 0)), flattering]) == :not_enough_distance
+  expect verdict_of([group(well_known(), side(50_000, 50)), flattering]) == :no_clear_difference
 }
 
 test "a short group where the rival does badly doesn't offset one where the version does" {
-  cold = (side(120_000, 0), side(600, 20))
-  hot = (side(120_000, 12_000), each(side(0, 0), side(0, 1), side(0, 0, unrated: 1)))
+  cold = group(side(120_000, 0), side(600, 20))
+  hot = group(side(120_000, 12_000), each(side(0, 0), side(0, 1), side(0, 0, unrated: 1)))
   expect verdict_of([ahead(), hot]) == :candidate_better
   expect verdict_of([ahead(), cold, hot]) == :uncompared_faults
 }
@@ -137,8 +141,8 @@ test "a short group favors a version that's ahead at its worst, and a tie doesn'
 }
 
 // This favors the candidate, but its episodes clump so much that no lead is clear.
-fn clumped() -> (Side, Side) {
-  (Side.of([Figures { km: 1000, rated: 30, unrated: 0, possibly_missing: 0 }]), side(10, 1))
+fn clumped() -> Pair<Side> {
+  group(Side.of([Figures { km: 1000, rated: 30, unrated: 0, possibly_missing: 0 }]), side(10, 1))
 }
 
 test "a short group that favors a version can still undo its win" {
@@ -146,7 +150,7 @@ test "a short group that favors a version can still undo its win" {
 }
 
 test "neither an unrated episode nor a missing event brings that win back" {
-  hot = (side(120_000, 24_000), each(side(0, 0, unrated: 1), side(0, 0, possibly_missing: 1)))
+  hot = group(side(120_000, 24_000), each(side(0, 0, unrated: 1), side(0, 0, possibly_missing: 1)))
   expect verdict_of([ahead(), clumped(), hot]) == :uncompared_faults
 }
 
@@ -157,8 +161,8 @@ data Drawn { km: Driven, episodes: Count, possibly_missing: Count, unrated: Coun
 fn Drawn.side(self) -> Side { side(@km, @episodes, @possibly_missing, @unrated) }
 
 test "it doesn't matter which version is called the baseline" (drawn: List<(Drawn, Drawn)>) {
-  swapped = verdict_of(drawn.map(((a, b)) => (b.side(), a.side())))
-  expect verdict_of(drawn.map(((a, b)) => (a.side(), b.side()))) == match swapped {
+  swapped = verdict_of(drawn.map(((a, b)) => group(b.side(), a.side())))
+  expect verdict_of(drawn.map(((a, b)) => group(a.side(), b.side()))) == match swapped {
     :baseline_better => :candidate_better
     :candidate_better => :baseline_better
     else => swapped
@@ -166,9 +170,9 @@ test "it doesn't matter which version is called the baseline" (drawn: List<(Draw
 }
 
 test "unrated episodes never make a winner" (drawn: List<(Drawn, Drawn)>) {
-  verdict = verdict_of(drawn.map(((a, b)) => (a.side(), b.side())))
+  verdict = verdict_of(drawn.map(((a, b)) => group(a.side(), b.side())))
   without = verdict_of(
-    drawn.map(((a, b)) => (Drawn { ..a, unrated: 0 }.side(), Drawn { ..b, unrated: 0 }.side()))
+    drawn.map(((a, b)) => group(Drawn { ..a, unrated: 0 }.side(), Drawn { ..b, unrated: 0 }.side()))
   )
   if without is :not_enough_distance | :no_clear_difference
       or verdict is :baseline_better | :candidate_better {
@@ -177,7 +181,7 @@ test "unrated episodes never make a winner" (drawn: List<(Drawn, Drawn)>) {
 }
 
 test "groups that aren't comparable only ever take a win away" (drawn: List<(Drawn, Drawn)>) {
-  pairs = drawn.map(((a, b)) => Pair { baseline: a.side(), candidate: b.side() })
+  pairs = drawn.map(((a, b)) => group(a.side(), b.side()))
   judgment = judge(pairs, usual)
   without = judge(pairs.filter(pair => is_comparable(pair, usual)), usual)
   expect Judgment { ..judgment, verdict: without.verdict } == without
@@ -194,7 +198,7 @@ test "the limit on a vehicle changes no rate, and only ever withholds a verdict"
   drawn: List<(Drawn, Drawn)>,
   limit: Limit,
 ) {
-  pairs = drawn.map(((a, b)) => Pair { baseline: a.side(), candidate: b.side() })
+  pairs = drawn.map(((a, b)) => group(a.side(), b.side()))
   (limited, full) = (judge(pairs, Required { ..usual, max_vehicle_km: limit }), judge(pairs, usual))
   expect limited.verdict == full.verdict or limited.verdict == :not_enough_distance
   expect Standing { ..limited.baseline, counted_km: full.baseline.counted_km } == full.baseline
@@ -207,14 +211,14 @@ test "no mix of groups makes a winner of equal versions" (
   drawn: List<(Drawn, Multiple, Multiple)>,
 ) {
   groups = drawn.map(((unit, a, b)) => {
-    (side(unit.km * a, unit.episodes * a), side(unit.km * b, unit.episodes * b))
+    group(side(unit.km * a, unit.episodes * a), side(unit.km * b, unit.episodes * b))
   })
 
   expect verdict_of(groups) is :not_enough_distance | :no_clear_difference
 }
 
 test "the version with the higher rate never wins" (drawn: List<(Drawn, Drawn)>) {
-  judgment = judge(drawn.map(((a, b)) => Pair { baseline: a.side(), candidate: b.side() }), usual)
+  judgment = judge(drawn.map(((a, b)) => group(a.side(), b.side())), usual)
   (some(baseline), some(candidate)) = (judgment.baseline.rate, judgment.candidate.rate) else return
   if judgment.verdict is :candidate_better { expect candidate.estimate < baseline.estimate }
   if judgment.verdict is :baseline_better { expect baseline.estimate < candidate.estimate }

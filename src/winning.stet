@@ -9,6 +9,26 @@ spec fn baseline_sides(pairs: [Pair<Side>]) -> [Contest<Side>] {
   pairs.map(pair => Contest { own: pair.baseline, rival: pair.candidate })
 }
 
+spec fn comparable(pairs: [Pair<Side>], required: Required) -> [Pair<Side>] {
+  claim result.sum(pair => pair.baseline.rated.km) <= pairs.sum(pair => pair.baseline.rated.km)
+  claim result.sum(pair => pair.candidate.rated.km) <= pairs.sum(pair => pair.candidate.rated.km)
+
+  pairs.filter(pair => {
+    pair.baseline.rated.km >= required.group_km and pair.candidate.rated.km >= required.group_km
+  })
+}
+
+spec fn comparable_contests(groups: [Contest<Side>], required: Required) -> [Contest<Side>] {
+  groups.filter(
+    it => it.own.rated.km >= required.group_km and it.rival.rated.km >= required.group_km
+  )
+}
+
+spec fn has_enough_distance(pairs: [Pair<Side>], required: Required) -> Bool {
+  countable_km(baseline_sides(comparable(pairs, required)), required) >= required.total_km
+    and countable_km(candidate_sides(comparable(pairs, required)), required) >= required.total_km
+}
+
 spec fn own_figures(groups: [Contest<Side>]) -> [Figures] {
   groups.flat_map(it => it.own.vehicles.value)
 }
@@ -199,6 +219,12 @@ proof fn leader_beats_rival(
     swapped.map(it => Contest { own: it.own.rated, rival: it.rival.rated }),
     groups.map(it => Contest { own: it.rival.rated, rival: it.own.rated }),
   )
+}
+
+proof fn comparable_either_way(pairs: [Pair<Side>], required: Required) {
+  spec compared = comparable(pairs, required)
+  claim identical(comparable_contests(baseline_sides(pairs), required), baseline_sides(compared))
+  claim identical(comparable_contests(candidate_sides(pairs), required), candidate_sides(compared))
 }
 
 proof fn count_is_limited(driven: [Km], limit: Km) {
