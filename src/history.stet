@@ -5,7 +5,7 @@ import ./mileage { Km }
 import ./months { Month, Period }
 import ./names { Version }
 import ./rates { VehicleNumber }
-import ./verdict { Figures }
+import ./verdict { Figures, no_figures }
 
 // This counts once, in full, in any period that touches its months. Only a gap's has several.
 data Entry {
@@ -142,11 +142,11 @@ spec fn History.has_gained(
 
 // Returns none if the vehicle has nothing to show for the period.
 pub fn History.figures_in(self, period: Period) -> Figures? {
-  claim @adds_up_to(result else blank, period)
+  claim @adds_up_to(result else no_figures, period)
 
   total = @total_in(period)
   has_run = not @entries.is_empty() and @entries.all(it => it.months.touches(period))
-  if has_run or total != blank { total } else { none }
+  if has_run or total != no_figures { total } else { none }
 }
 
 // Returns each month of the period in which the vehicle has something to show.
@@ -158,7 +158,7 @@ pub fn History.by_month(self, period: Period, vehicle: VehicleNumber) -> List<(M
   }
 
   claim every month: Month {
-    if period.has(month) and not @adds_up_to(blank, Period.just(month)) {
+    if period.has(month) and not @adds_up_to(no_figures, Period.just(month)) {
       result.any(it => it.0 == month)
     }
   }
@@ -176,24 +176,23 @@ pub fn History.by_month(self, period: Period, vehicle: VehicleNumber) -> List<(M
   var monthly = List<(Month, Figures)>()
   for month in max(first, period.first)..min(last, period.last) + 1 {
     invariant every done: Month {
-      if max(first, period.first) <= done < month and not @adds_up_to(blank, Period.just(done)) {
+      if max(first, period.first) <= done < month
+          and not @adds_up_to(no_figures, Period.just(done)) {
         monthly.any(it => it.0 == done)
       }
     }
 
     total = @total_in(Period.just(month))
-    if total != blank { monthly.push((month, Figures { ..total, vehicle })) }
+    if total != no_figures { monthly.push((month, Figures { ..total, vehicle })) }
   }
 
   monthly
 }
 
-const blank = Figures { km: 0, rated: 0, unrated: 0, possibly_missing: 0 }
-
 fn History.total_in(self, period: Period) -> Figures {
   claim @adds_up_to(result, period)
 
-  var total = blank
+  var total = no_figures
   for entry in @entries {
     if not entry.months.touches(period) { continue }
     total.km += entry.km

@@ -1,10 +1,10 @@
 // Judges versions month by month. A winner's months that its rival didn't drive are in no rate, and
 // those that it hardly drove have little weight. So it also has to win with both kinds joined to
 // earlier ones.
-import ./pairs { Pair }
+import ./pairs { Contest, Pair }
 import ./rates { VehicleNumber }
 import ./state { ModelAndClimate }
-import ./verdict { Figures, Judgment, Required, Side, judge }
+import ./verdict { Figures, Judgment, Required, Side, judge, no_figures, wins }
 
 // The months of each model and climate have to be together, and in order.
 pub fn judge_by_month(months: [(ModelAndClimate, Pair<Side>)], required: Required) -> Judgment {
@@ -17,87 +17,91 @@ pub fn judge_by_month(months: [(ModelAndClimate, Pair<Side>)], required: Require
 
   // A winner keeps its win just if it wins again, whichever version it is.
   claim if first.verdict is :candidate_better {
-    (result.verdict is :candidate_better) == wins_joined(months, required)
+    (result.verdict is :candidate_better) == wins_joined(for_candidate(months), required)
   }
 
   claim if first.verdict is :baseline_better {
-    (result.verdict is :baseline_better) == wins_joined(swapped(months), required)
+    (result.verdict is :baseline_better) == wins_joined(for_baseline(months), required)
   }
 
   judgment = judge(months.map(((_, pair)) => pair), required)
   wins_again = match judgment.verdict {
-    :candidate_better => wins_joined(months, required)
-    :baseline_better => wins_joined(swapped(months), required)
+    :candidate_better => wins_joined(for_candidate(months), required)
+    :baseline_better => wins_joined(for_baseline(months), required)
     else => return judgment
   }
 
   if wins_again { judgment } else { Judgment { ..judgment, verdict: :unmatched_faults } }
 }
 
-fn swapped(months: [(ModelAndClimate, Pair<Side>)]) -> List<(ModelAndClimate, Pair<Side>)> {
-  months.map(
-    ((model_and_climate, pair)) => (
-      model_and_climate,
-      Pair { baseline: pair.candidate, candidate: pair.baseline },
-    )
-  )
+// One month of one model and climate, in which `own` is the winner.
+type WinnerMonth = (ModelAndClimate, Contest<Side>)
+
+fn for_baseline(months: [(ModelAndClimate, Pair<Side>)]) -> List<WinnerMonth> {
+  months.map(((model_and_climate, pair)) => (model_and_climate, pair.for_baseline()))
 }
 
-// This is about the candidate.
-fn wins_joined(months: [(ModelAndClimate, Pair<Side>)], required: Required) -> Bool {
-  judge(joined(months, required), required).verdict is :candidate_better
+fn for_candidate(months: [(ModelAndClimate, Pair<Side>)]) -> List<WinnerMonth> {
+  months.map(((model_and_climate, pair)) => (model_and_climate, pair.for_candidate()))
 }
 
-// Returns each month that stands alone, with the figures of those that join it. The baseline only
+fn wins_joined(months: [WinnerMonth], required: Required) -> Bool {
+  wins(joined(months, required), required)
+}
+
+// Returns each month that stands alone, with the figures of those that join it. The rival only
 // brings months in which it has the threshold. It may lose a gap that began in one of the others,
 // but a rival's gaps are never counted.
-fn joined(months: [(ModelAndClimate, Pair<Side>)], required: Required) -> List<Pair<Side>> {
+fn joined(months: [WinnerMonth], required: Required) -> List<Contest<Side>> {
   runs_of(months, required).map(run => {
     if run.later.is_empty() { return run.first }
-    pairs = [run.first] + run.later
-    Pair {
-      baseline: merged(pairs.map(it => it.baseline).filter(it => it.has_threshold(required))),
-      candidate: merged(pairs.map(it => it.candidate)),
+    all = [run.first] + run.later
+    Contest {
+      own: merged(all.map(it => it.own)),
+      rival: merged(all.map(it => it.rival).filter(it => it.has_threshold(required))),
     }
   })
 }
 
 // A month that stands alone, and the later ones that join it.
-data Run { model_and_climate: ModelAndClimate, first: Pair<Side>, later: List<Pair<Side>> = [] }
+data Run {
+  model_and_climate: ModelAndClimate,
+  first: Contest<Side>,
+  later: List<Contest<Side>> = [],
+}
 
-fn runs_of(months: [(ModelAndClimate, Pair<Side>)], required: Required) -> List<Run> {
-  // A month only stands alone if the baseline has the threshold there. If it's thin, it also has to
-  // be the first of its model and climate that does.
+fn runs_of(months: [WinnerMonth], required: Required) -> List<Run> {
+  // A month only stands alone if the rival has the threshold there. If it's thin, it also has to be
+  // the first of its model and climate that does.
   claim every at, run in result {
-    run.first.baseline.rated.km >= required.group_km
-      and (run.first.baseline.rated.km * 10 >= run.first.candidate.rated.km
+    run.first.rival.rated.km >= required.group_km
+      and (run.first.rival.rated.km * 10 >= run.first.own.rated.km
         or at == 0
         or result[at - 1].model_and_climate != run.model_and_climate)
   }
 
   claim every run in result {
-    every pair in run.later {
-      pair.baseline.rated.km < required.group_km
-        or pair.baseline.rated.km * 10 < pair.candidate.rated.km
+    every month in run.later {
+      month.rival.rated.km < required.group_km or month.rival.rated.km * 10 < month.own.rated.km
     }
   }
 
   var runs = List<Run>()
-  for (model_and_climate, pair) in months {
-    is_driven = pair.baseline.has_threshold(required)
-    if runs.last()?.model_and_climate == some(model_and_climate)
-        and (not is_driven or is_thin(pair)) {
-      runs[runs.size - 1].later.push(pair)
+  for (model_and_climate, month) in months {
+    is_driven = month.rival.has_threshold(required)
+    can_join = runs.last()?.model_and_climate == some(model_and_climate)
+    if can_join and (not is_driven or is_thin(month)) {
+      runs[runs.size - 1].later.push(month)
     } else if is_driven {
-      runs.push(Run { model_and_climate, first: pair })
+      runs.push(Run { model_and_climate, first: month })
     }
   }
 
   runs
 }
 
-// Such a month has so little weight that the candidate's faults would hardly count in it.
-fn is_thin(month: Pair<Side>) -> Bool { month.baseline.rated.km * 10 < month.candidate.rated.km }
+// Such a month has so little weight that the winner's faults would hardly count in it.
+fn is_thin(month: Contest<Side>) -> Bool { month.rival.rated.km * 10 < month.own.rated.km }
 
 // Makes one side of consecutive months, in which each vehicle and each gap counts once.
 fn merged(sides: [Side]) -> Side {
@@ -126,22 +130,12 @@ fn add_month(edit totals: Map<VehicleNumber, Figures>, vehicles: [Figures], is_f
     invariant has_gained(totals, old totals, vehicles[..at])
 
     vehicle = figures.vehicle else panic("a month's vehicles have numbers")
-    edit total = totals.get_or_insert(vehicle, Figures {
-      km: 0,
-      rated: 0,
-      unrated: 0,
-      possibly_missing: 0,
-      vehicle,
-    })
-
+    edit total = totals.get_or_insert(vehicle, Figures { ..no_figures, vehicle })
+    already_counted = if is_first { 0 } else { figures.carried }
     total.km += figures.km
     total.rated += figures.rated
     total.unrated += figures.unrated
-    total.possibly_missing += if is_first {
-      figures.possibly_missing
-    } else {
-      figures.possibly_missing - figures.carried
-    }
+    total.possibly_missing += figures.possibly_missing - already_counted
   }
 }
 

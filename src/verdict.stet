@@ -23,6 +23,8 @@ pub data Figures {
   vehicle: VehicleNumber? = none,
 }
 
+pub const no_figures = Figures { km: 0, rated: 0, unrated: 0, possibly_missing: 0 }
+
 // One version in one group. Its rate comes from `rated`. The other samples have the same distance,
 // and add its unrated episodes, the faults that missing uploads could be hiding, or both.
 pub type Side {
@@ -180,6 +182,18 @@ pub fn judge(pairs: [Pair<Side>], required: Required) -> Judgment {
     else verdict_if_ahead(for_baseline, required, win: :baseline_better)
     else :no_clear_difference
   Judgment { verdict, baseline, candidate }
+}
+
+// Given every group, says whether the version has all that `judge` asks of a winner.
+pub fn wins(groups: [Contest<Side>], required: Required) -> Bool {
+  claim result == deserves_win(groups, required)
+
+  compared = keep_comparable(groups, required)
+  for_rival = compared.map(it => it.for_rival())
+  prove identical(for_rival, rival_sides(compared))
+  both_have_enough(standing(compared, required), standing(for_rival, required), required)
+    and lead(compared) is :holds
+    and keeps_win(groups, required)
 }
 
 fn keep_comparable(groups: [Contest<Side>], required: Required) -> List<Contest<Side>> {

@@ -9,6 +9,10 @@ spec fn baseline_sides(pairs: [Pair<Side>]) -> [Contest<Side>] {
   pairs.map(pair => Contest { own: pair.baseline, rival: pair.candidate })
 }
 
+spec fn rival_sides(groups: [Contest<Side>]) -> [Contest<Side>] {
+  groups.map(it => Contest { own: it.rival, rival: it.own })
+}
+
 spec fn comparable(pairs: [Pair<Side>], required: Required) -> [Pair<Side>] {
   claim result.sum(pair => pair.baseline.rated.km) <= pairs.sum(pair => pair.baseline.rated.km)
   claim result.sum(pair => pair.candidate.rated.km) <= pairs.sum(pair => pair.candidate.rated.km)
@@ -157,6 +161,14 @@ spec fn outcome(
   if not survives_unrated(compared) { return :unrated_faults }
   if not survives_possibly_missing(compared) { return :awaiting_uploads }
   if passes_every_trial(all, required) { win } else { :uncompared_faults }
+}
+
+spec fn deserves_win(groups: [Contest<Side>], required: Required) -> Bool {
+  compared = comparable_contests(groups, required)
+  countable_km(compared, required) >= required.total_km
+    and countable_km(rival_sides(compared), required) >= required.total_km
+    and survives_possibly_missing(compared)
+    and passes_every_trial(groups, required)
 }
 
 spec fn Standing.sums_up(self, groups: [Contest<Side>]) -> Bool {
