@@ -16,7 +16,8 @@ import ./months { Month, Period }
 import ./names { Code, Name, Version }
 import ./options
 import ./pairs { Pair }
-import ./rates { Rate, Ratio, VehicleNumber }
+import ./rates { Rate, Ratio }
+import ./samples { VehicleNumber }
 import ./scope { Scope }
 import ./state { ModelAndClimate, State, database }
 import ./verdict { Figures, Required, Side, Standing, Verdict, is_comparable, judge }

@@ -4,7 +4,7 @@ import ./ledger { Ledger }
 import ./mileage { Km }
 import ./months { Month, Period }
 import ./names { Version }
-import ./rates { VehicleNumber }
+import ./samples { VehicleNumber }
 import ./verdict { Figures, no_figures }
 
 // This counts once, in full, in any period that touches its months. Only a gap's has several.

@@ -2,7 +2,7 @@
 // those that it hardly drove have little weight. So it also has to win with both kinds joined to
 // earlier ones.
 import ./pairs { Contest, Pair }
-import ./rates { VehicleNumber }
+import ./samples { VehicleNumber }
 import ./state { ModelAndClimate }
 import ./verdict { Figures, Judgment, Required, Side, judge, no_figures, wins }
 

@@ -1,80 +1,16 @@
 // Estimates episodes per 1,000 km, with 95% intervals.
+//
+// These make an interval wider than that of independent episodes:
+// - A few vehicles have most of a group's episodes (`spread_among`, in samples.stet).
+// - A vehicle with repeats did much of its group's driving (`dominance_floor`, there too).
+// - The rival's episodes come in clumps, so this version's may too (`group_variance`).
+// - The same vehicles are bad month after month (`Spillover`).
+//
+// The upper limit also allows for one more clump, which is what keeps it above 0 with no episodes.
 import json { Json }
 import ./mileage { Km }
 import ./pairs { Contest }
-
-// Where a vehicle can be in several groups, it has the same number in each. Numbers count from 0.
-pub type VehicleNumber = u32
-
-// What one vehicle did on one version. One with no number is in no other group.
-pub data Exposure { km: Km, episodes: Int, vehicle: VehicleNumber? = none }
-
-// How many more episodes a numbered vehicle had than its distance accounts for.
-pub data Residual { vehicle: VehicleNumber, excess: F64 }
-
-pub type Residuals = Frozen<List<Residual>>?
-
-// What the vehicles of one group did on one version. `variance` is that of `episodes`.
-pub data Sample {
-  km: Km,
-  episodes: Int,
-  variance: F64,
-  residuals: Residuals = none,
-  of_dominant: Residuals = none,  // as if their distance accounted for none of their episodes
-} where km >= 0
-
-// Fifty episodes in one car say less about a version than one in each of fifty cars. So the
-// variance comes from how much the vehicles differ (the HC2 sandwich estimate). It's kept between
-// that of independent episodes, and that of episodes which all had one cause.
-//
-// A vehicle that did much of the driving sets the rate that it's measured against, so it hardly
-// seems to differ, however bad it is. Such dominant vehicles give the variance a floor, in which
-// each one's episodes had one cause.
-pub fn Sample.of(vehicles: [Exposure]) -> Sample {
-  claim result.km == vehicles.sum(it => it.km)
-  claim result.episodes == vehicles.sum(it => it.episodes)
-
-  km = vehicles.sum(it => it.km)
-  episodes = vehicles.sum(it => it.episodes)
-  count = F64(episodes)
-
-  dominant = vehicles.filter(it => it.dominance(km) > 0.0)
-  of_dominant = residuals_of(dominant, it => F64(it.episodes) * it.dominance(km).sqrt())
-
-  // One vehicle can't show how much vehicles differ.
-  if vehicles.any(it => it.km == km) {
-    residuals = residuals_of(vehicles, it => F64(it.episodes))
-    return Sample { km, episodes, variance: count * count, residuals, of_dominant }
-  }
-
-  spread = vehicles.sum(it => it.excess(km, count).powi(2) / it.others_share(km))
-  variance = spread.clamp(count, count * count)
-  kept = if spread > variance { variance / spread } else { 1.0 }
-  residuals =
-    residuals_of(vehicles, it => it.excess(km, count) * (kept / it.others_share(km)).sqrt())
-  floor = count + dominant.sum(it => it.dominance(km) * F64(it.episodes) * F64(it.episodes - 1))
-  Sample { km, episodes, variance: max(variance, floor), residuals, of_dominant }
-}
-
-// This rises from 0 at a tenth of the group's distance to 1 at a quarter. So ten vehicles can show
-// that episodes are independent, and four can't.
-fn Exposure.dominance(self, group_km: Km) -> F64 {
-  if @km * 10 <= group_km { return 0.0 }
-  min((F64(@km) / F64(group_km) - 0.1) / 0.15, 1.0)
-}
-
-fn Exposure.excess(self, group_km: Km, group_episodes: F64) -> F64 {
-  F64(@episodes) - F64(@km) / F64(group_km) * group_episodes
-}
-
-fn Exposure.others_share(self, group_km: Km) -> F64 { 1.0 - F64(@km) / F64(group_km) }
-
-// Returns none if no vehicle has a number.
-fn residuals_of(vehicles: [Exposure], excess: fn(Exposure) -> F64) -> Residuals {
-  residuals =
-    vehicles.filter_map(it => it.vehicle.map(vehicle => Residual { vehicle, excess: excess(it) }))
-  if residuals.is_empty() { none } else { Frozen.of(residuals) }
-}
+import ./samples { Effects, Sample }
 
 pub data Rate is Json { estimate: F64, low: F64, high: F64 }
 
@@ -97,60 +33,78 @@ pub fn adjusted_rate(groups: [Contest<Sample>]) -> Rate {
   for at, group in groups { estimate += steps[at] * F64(group.own.episodes) }
 
   var variance = 0.0
-  for at, group in groups {
-    Contest { own, rival } = group
-    count = F64(own.episodes)
-    variance += steps[at] * steps[at]
-      * max(own.variance, count * min(clump_size(own, rival), count))
-  }
+  for at, group in groups { variance += steps[at] * steps[at] * group_variance(group) }
 
-  // Vehicles that are in several groups may widen the interval, but never narrow it.
-  by_all = Spillover.of(groups, steps, estimate, it => it.residuals)
-  by_dominant = Spillover.of(groups, steps, estimate, it => it.of_dominant)
-  variance += max(0.0, max(by_all.covariance, by_dominant.covariance))
-  largest_step = max(by_all.largest_step, by_dominant.largest_step)
+  // As within a group, the more cautious of the two estimates counts. Neither may narrow the
+  // interval.
+  by_spread = Spillover.of(groups, steps, estimate, it => it.spread_effects)
+  by_dominance = Spillover.of(groups, steps, estimate, it => it.dominance_effects)
+  variance += max(0.0, max(by_spread.covariance, by_dominance.covariance))
+  next_clump = max(by_spread.next_clump, by_dominance.next_clump)
   Rate {
     estimate,
     low: if estimate == 0.0 { 0.0 } else { gamma_quantile(estimate, variance, -z_95) },
-    high: gamma_quantile(estimate + largest_step, variance + largest_step.powi(2), z_95),
+    high: gamma_quantile(estimate + next_clump, variance + next_clump.powi(2), z_95),
   }
+}
+
+fn weight(a: Km, b: Km) -> F64 { F64(a) * F64(b) / (F64(a) + F64(b)) }
+
+// The variance of the version's episodes, or what it would be if they came in the group's usual
+// clumps, whichever is more.
+fn group_variance(group: Contest<Sample>) -> F64 {
+  count = F64(group.own.episodes)
+  max(group.own.variance, count * min(clump_size(group), count))
+}
+
+// How many episodes tend to come together in a group. It's taken from both versions, since a small
+// sample that has no bad cars by luck would otherwise look both good and certain.
+fn clump_size(group: Contest<Sample>) -> F64 {
+  episodes = episodes_of_both(group)
+  if episodes == 0.0 { 1.0 } else { (group.own.variance + group.rival.variance) / episodes }
+}
+
+fn episodes_of_both(group: Contest<Sample>) -> F64 {
+  F64(group.own.episodes) + F64(group.rival.episodes)
 }
 
 // What vehicles that are in several groups add to a rate's variance, and the most that one more
 // clump would add to the rate, with what tends to follow it in other groups.
-data Spillover { covariance: F64, largest_step: F64 }
+data Spillover { covariance: F64, next_clump: F64 }
 
 fn Spillover.of(
   groups: [Contest<Sample>],
   steps: [F64],
   estimate: F64,
-  residuals: fn(Sample) -> Residuals,
+  effects: fn(Sample) -> Effects,
 ) -> Spillover {
   require steps.size == groups.size
 
-  own_shared = covariances(groups.map(it => residuals(it.own)), steps)
-  other_shared = covariances(groups.map(it => residuals(it.rival)), steps)
-  var largest_step = 0.0, seen_covariance = 0.0, likely_covariance = 0.0
+  of_own = covariances(groups.map(it => effects(it.own)), steps)
+  of_rival = covariances(groups.map(it => effects(it.rival)), steps)
+  var next_clump = 0.0, own_covariance = 0.0, pooled_covariance = 0.0
   for at, group in groups {
-    Contest { own, rival } = group
     step = steps[at]
-    count = F64(own.episodes)
+    count = F64(group.own.episodes)
 
     // How much of the rate, in other groups, tends to come with an episode in this one. Like the
     // clump's size, it's taken from both versions.
-    both = count + F64(rival.episodes)
-    echo = if both == 0.0 { 0.0 } else { (own_shared[at] + other_shared[at]) / both }
-    seen_covariance += step * own_shared[at]
-    likely_covariance += step * count * min(echo, estimate - step * count)
-    largest_step = max(largest_step, step * clump_size(own, rival) + max(echo, 0.0))
+    both = episodes_of_both(group)
+    echo = if both == 0.0 { 0.0 } else { (of_own[at] + of_rival[at]) / both }
+    rate_elsewhere = estimate - step * count
+    own_covariance += step * of_own[at]
+    pooled_covariance += step * count * min(echo, rate_elsewhere)
+    next_clump = max(next_clump, step * clump_size(group) + max(echo, 0.0))
   }
 
-  Spillover { covariance: max(seen_covariance, likely_covariance), largest_step }
+  // Either could be too small alone. The version's own vehicles may include no bad ones by luck,
+  // and pooling them with a sound rival's dilutes those that they do include.
+  Spillover { covariance: max(own_covariance, pooled_covariance), next_clump }
 }
 
 // For each group, returns the covariance of its episodes with what the other groups add to the
 // rate. That's large if the same vehicles have more than their share month after month.
-fn covariances(groups: [Residuals], steps: [F64]) -> List<F64> {
+fn covariances(groups: [Effects], steps: [F64]) -> List<F64> {
   require steps.size == groups.size
   claim result.size == groups.size
   claim never panics
@@ -163,26 +117,17 @@ fn covariances(groups: [Residuals], steps: [F64]) -> List<F64> {
       }
     }
 
-    residuals = group else continue
-    for residual in residuals.value {
-      by_vehicle.grow_to(Int(residual.vehicle) + 1, 0.0)
-      by_vehicle[residual.vehicle] += steps[at] * residual.excess
+    effects = group else continue
+    for effect in effects.value {
+      by_vehicle.grow_to(Int(effect.vehicle) + 1, 0.0)
+      by_vehicle[effect.vehicle] += steps[at] * effect.episodes
     }
   }
 
   List.filled_by(groups.size, at => {
-    residuals = groups[at] else return 0.0
-    residuals.sum(it => it.excess * (by_vehicle[it.vehicle] - steps[at] * it.excess))
+    effects = groups[at] else return 0.0
+    effects.sum(it => it.episodes * (by_vehicle[it.vehicle] - steps[at] * it.episodes))
   })
-}
-
-fn weight(a: Km, b: Km) -> F64 { F64(a) * F64(b) / (F64(a) + F64(b)) }
-
-// How many episodes tend to come together in a group. It's taken from both versions, since a small
-// sample that has no bad cars by luck would otherwise look both good and certain.
-fn clump_size(a: Sample, b: Sample) -> F64 {
-  episodes = F64(a.episodes) + F64(b.episodes)
-  if episodes == 0.0 { 1.0 } else { (a.variance + b.variance) / episodes }
 }
 
 const z_95 = 1.959964

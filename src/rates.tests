@@ -1,4 +1,5 @@
 import random
+import ./samples { Exposure }
 
 // Each vehicle drives 1,000 km, and the episodes are spread over them evenly.
 fn even(vehicles: Int, episodes: Int) -> Sample {

@@ -4,7 +4,8 @@ part winning
 import json { Json }
 import ./mileage { Km }
 import ./pairs { Contest, Pair }
-import ./rates { Exposure, Rate, Sample, VehicleNumber, adjusted_rate }
+import ./rates { Rate, adjusted_rate }
+import ./samples { Exposure, Sample, VehicleNumber }
 
 pub type Threshold = Km where it > 0
 
