@@ -230,13 +230,15 @@ fn Ledger.record(edit self, event: Event) {
 
   if event.kind is :install(version) | :rollback(version) { @last_named = version }
 
-  km = event.reading() else return
-  if @mileage.doubt_last_rise(km) { @episodes.unrate_last_rise() }
+  if event.reading() is some(km) { @take_reading(Reading { at: event.at, km }) }
+}
 
-  has_moved = km != @mileage.odometer
-  match @mileage.close_stretch(Reading { at: event.at, km }) {
-    some(:version(owner)) => @episodes.close_stretch(owner, has_moved)
-    some(:uncertain(_)) => @episodes.close_stretch(none, has_moved)
-    none => {}
+// An episode is rated, or unrated again, along with the distance that it began in.
+fn Ledger.take_reading(edit self, reading: Reading) {
+  closing = @mileage.take_reading(reading) else return
+  if closing.took_back_rise { @episodes.unrate_last_rise() }
+  match closing.owner {
+    :version(version) => @episodes.close_stretch(version, closing.has_moved)
+    :uncertain(_) => @episodes.close_stretch(none, closing.has_moved)
   }
 }

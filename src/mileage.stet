@@ -99,9 +99,56 @@ pub fn Mileage.doubt(edit self, reason: Doubt) {
   if @stretch is not some(:uncertain(_)) { @stretch = some(:uncertain(reason)) }
 }
 
+// What a reading did. `owner` got the stretch that it ended.
+pub data Closing { owner: Owner, has_moved: Bool, took_back_rise: Bool }
+
+// Returns none, and leaves the stretch open, if this only repeats the last reading.
+pub fn Mileage.take_reading(edit self, reading: Reading) -> Closing? {
+  claim @odometer == reading.km
+  claim @wound_back == old @wound_back + max(old @odometer - reading.km, 0)
+  claim if result?.owner is some(:version(_)) { result?.owner == old @stretch }
+  claim every version: Version {
+    result?.owner == some(:version(version))
+      or @assigned_to(version) <= (old self).assigned_to(version)
+  }
+
+  claim if result is none { identical(self, old self) } else { @stretch is not some(:version(_)) }
+  claim if (old self).months_add_up() { @months_add_up() }
+
+  // A version never gets a stretch that went backward, or averaged over 300 km/h.
+  claim if result?.owner is some(:version(_)) and old @read_at is some(since) {
+    0 <= (reading.km - old @odometer) * 3_600_000_000 <= Km(300) * (reading.at - since).micros()
+  }
+
+  // The stretch after one that went backward is in doubt, however often that reading is repeated.
+  spec is_same = old @read_at == some(reading.at) and old @odometer == reading.km
+  claim if reading.km < old @odometer
+      or (is_same and old @stretch is some(:uncertain(:bad_reading))) {
+    @stretch is some(:uncertain(:bad_reading))
+  }
+
+  if @is_repeat(reading) { return none }
+
+  has_moved = reading.km != @odometer
+  took_back_rise = @doubt_last_rise(reading.km)
+  @doubt_if_undrivable(reading)
+  @doubt_if_regaining(reading.km)
+  owner = @close_stretch(reading)
+  Closing { owner, has_moved, took_back_rise }
+}
+
+fn Mileage.is_repeat(self, reading: Reading) -> Bool {
+  reading.km == @odometer and match @stretch {
+    none => true
+    // A reading that went backward is no more believable for coming with a second event.
+    some(:uncertain(:bad_reading)) => @read_at == some(reading.at)
+    else => false
+  }
+}
+
 // A reading that falls back into the odometer's last rise suggests that the rise was wrong, so this
 // makes all of that uncertain. Returns whether it did.
-pub fn Mileage.doubt_last_rise(edit self, next_km: Odometer) -> Bool {
+fn Mileage.doubt_last_rise(edit self, next_km: Odometer) -> Bool {
   claim result == (old @last_rise is some(rise) and rise.from <= next_km < @odometer)
   claim every version: Version {
     @assigned_to(version)
@@ -124,62 +171,54 @@ pub fn Mileage.doubt_last_rise(edit self, next_km: Odometer) -> Bool {
   true
 }
 
-// Closes the open stretch, and returns who got it. Returns none, and leaves the stretch open, if
-// this only repeats the last reading.
-pub fn Mileage.close_stretch(edit self, reading: Reading) -> Owner? {
-  claim @odometer == reading.km
-  claim @wound_back == old @wound_back + max(old @odometer - reading.km, 0)
-  claim if result is some(:version(_)) { result == old @stretch }
-  claim every other: Owner {
-    result == some(other) or @shares.get(other) == (old @shares).get(other)
-  }
+fn Mileage.doubt_if_undrivable(edit self, reading: Reading) {
+  since = @read_at else return
+  if not is_drivable(reading.km - @odometer, reading.at - since) { @doubt(:bad_reading) }
+}
 
-  claim if (old self).months_add_up() { @months_add_up() }
-
-  // A version never gets a stretch that went backward, or averaged over 300 km/h.
-  claim if result is some(:version(_)) and old @read_at is some(since) {
-    0 <= (reading.km - old @odometer) * 3_600_000_000 <= Km(300) * (reading.at - since).micros()
-  }
-
-  // The stretch after one that went backward is in doubt, however often that reading is repeated.
-  spec is_repeat = old @read_at == some(reading.at) and old @odometer == reading.km
-  claim if reading.km < old @odometer
-      or (is_repeat and old @stretch is some(:uncertain(:bad_reading))) {
-    @stretch is some(:uncertain(:bad_reading))
-  }
-
-  driven = reading.km - @odometer
-  if @stretch is none and driven == 0 { return none }
-
-  // A reading that went backward is no more believable for coming with a second event.
-  if @stretch is some(:uncertain(:bad_reading)) and driven == 0 and @read_at == some(reading.at) {
-    return none
-  }
-
-  if @read_at is some(since) and not is_drivable(driven, reading.at - since) {
-    @doubt(:bad_reading)
-  }
-
-  // Regaining a reading may be the way back up from wrong ones, however many of those there were.
-  while @fell_from.last() is some(high) and high <= reading.km {
+// Regaining a reading may be the way back up from wrong ones, however many of those there were.
+fn Mileage.doubt_if_regaining(edit self, next_km: Odometer) {
+  while @fell_from.last() is some(high) and high <= next_km {
     _ = @fell_from.pop()
     @doubt(:bad_reading)
+  }
+}
+
+// Ends the open stretch at the reading, and returns who got it.
+fn Mileage.close_stretch(edit self, reading: Reading) -> Owner {
+  claim every other: Owner {
+    result == other or @shares.get(other) == (old @shares).get(other)
   }
 
   // With no owner yet, the odometer has moved in no time at all.
   owner = @stretch else :uncertain(:bad_reading)
-  if driven >= 0 {
-    @shares[owner] = (@shares.get(owner) else 0) + driven
-    @stretch = none
-  } else {
-    // If this reading is the wrong one of the two, the next stretch will be too long.
-    @wound_back -= driven
-    @fell_from.push(@odometer)
-    @stretch = some(:uncertain(:bad_reading))
-  }
+  if reading.km < @odometer { @wind_back(reading.km) } else { @advance(reading, owner) }
+  @read_at = reading.at
+  owner
+}
 
-  if driven != 0 { @last_rise = none }
-  if driven >= 0 and owner is :version(version) {
+fn Mileage.wind_back(edit self, km: Odometer) {
+  proved require km < @odometer
+  claim if (old self).months_add_up() { @months_add_up() }
+
+  @wound_back += @odometer - km
+  @fell_from.push(@odometer)
+  @odometer = km
+  @last_rise = none
+
+  // If this reading is the wrong one of the two, the next stretch will be too long.
+  @stretch = some(:uncertain(:bad_reading))
+}
+
+// Gives the owner the distance up to the reading.
+fn Mileage.advance(edit self, reading: Reading, owner: Owner) {
+  proved require reading.km >= @odometer
+  claim if (old self).months_add_up() { @months_add_up() }
+
+  driven = reading.km - @odometer
+  @shares[owner] = (@shares.get(owner) else 0) + driven
+  if driven > 0 { @last_rise = none }
+  if owner is :version(version) {
     since = @read_at else panic("a version's stretch begins with a reading")
     parts = share_out(driven, since, reading.at)
     add_parts(edit @by_month.get_or_insert(version, []), parts, sign: 1)
@@ -187,8 +226,7 @@ pub fn Mileage.close_stretch(edit self, reading: Reading) -> Owner? {
   }
 
   @odometer = reading.km
-  @read_at = reading.at
-  owner
+  @stretch = none
 }
 
 // The odometer at each month's start is estimated in proportion to the time, and rounded down.

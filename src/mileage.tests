@@ -1,6 +1,5 @@
 fn Mileage.read(edit self, hour: Int, km: Odometer) {
-  _ = @doubt_last_rise(km)
-  _ = @close_stretch(Reading { at: Moment.from_seconds(hour * 3600), km })
+  _ = @take_reading(Reading { at: Moment.from_seconds(hour * 3600), km })
 }
 
 // Runs version "a" up to each reading, and takes one reading an hour.
