@@ -217,20 +217,27 @@ fn Ledger.record(edit self, event: Event) {
 
   match event.kind {
     :odometer => {}
-    :install(version) => @running = version
-    :rollback(version) => {
-      if @running is some(left) and left != version { @rollbacks_from.increment(left) }
-      @running = version
-    }
-    :fault(code) => {
-      suspect = if @running is none { @last_named } else { none }
-      @episodes.report(Source { version: @running, code, suspect }, event.at)
-    }
+    :install(version) => @install(version)
+    :rollback(version) => @roll_back_to(version)
+    :fault(code) => @report_fault(code, event.at)
   }
 
-  if event.kind is :install(version) | :rollback(version) { @last_named = version }
-
   if event.reading() is some(km) { @take_reading(Reading { at: event.at, km }) }
+}
+
+fn Ledger.install(edit self, version: Version) {
+  @running = version
+  @last_named = version
+}
+
+fn Ledger.roll_back_to(edit self, version: Version) {
+  if @running is some(left) and left != version { @rollbacks_from.increment(left) }
+  @install(version)
+}
+
+fn Ledger.report_fault(edit self, code: Code, at: Moment) {
+  suspect = if @running is none { @last_named } else { none }
+  @episodes.report(Source { version: @running, code, suspect }, at)
 }
 
 // An episode is rated, or unrated again, along with the distance that it began in.
