@@ -112,7 +112,7 @@ pub fn Mileage.take_reading(edit self, reading: Reading) -> Closing? {
       or @assigned_to(version) <= (old self).assigned_to(version)
   }
 
-  claim if result is none { identical(self, old self) } else { @stretch is not some(:version(_)) }
+  claim if result is none { identical(self, old self) }
   claim if (old self).months_add_up() { @months_add_up() }
 
   // A version never gets a stretch that went backward, or averaged over 300 km/h.

@@ -65,6 +65,8 @@ pub proof fn other_faults_change_no_reply(
   if get is :comparison(wanted, period, required)
       and Scope.of(a.components, reader, wanted.component, wanted.code) returns scope {
     scope_sees_alike(scope, codes, a, b)
+    comparison_is_reported(a, reader, wanted, period, required)
+    comparison_is_reported(b, reader, wanted, period, required)
     comparison.depends_only_on_scope(a, b, reader, wanted, period, required, scope)
   }
 

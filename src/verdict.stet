@@ -162,6 +162,9 @@ pub fn judge(pairs: [Pair<Side>], required: Required) -> Judgment {
       }
   }
 
+  // So `wins` asks no more and no less of a version than this does.
+  claim (result.verdict is :candidate_better) == deserves_win(candidate_sides(pairs), required)
+
   // The totals and the rates are those of the comparable groups, with no supposed distance.
   claim result.baseline.sums_up(of_baseline) and result.candidate.sums_up(of_candidate)
   claim result.baseline.counted_km == countable_km(of_baseline, required)
@@ -171,9 +174,13 @@ pub fn judge(pairs: [Pair<Side>], required: Required) -> Judgment {
   for_candidate = pairs.map(it => it.for_candidate())
   prove identical(for_baseline, baseline_sides(pairs))
   prove identical(for_candidate, candidate_sides(pairs))
+  prove identical(rival_sides(of_candidate), of_baseline)
   proof comparable_either_way(pairs, required)
   baseline = standing(keep_comparable(for_baseline, required), required)
   candidate = standing(keep_comparable(for_candidate, required), required)
+  proof comparable_distance_is_limited(pairs, required)
+  prove baseline.km == of_baseline.sum(it => it.own.rated.km)
+  prove candidate.km == of_candidate.sum(it => it.own.rated.km)
   prove both_have_enough(baseline, candidate, required) == has_enough_distance(pairs, required)
   if not both_have_enough(baseline, candidate, required) {
     return Judgment { verdict: :not_enough_distance, baseline, candidate }

@@ -239,6 +239,13 @@ proof fn comparable_either_way(pairs: [Pair<Side>], required: Required) {
   claim identical(comparable_contests(candidate_sides(pairs), required), candidate_sides(compared))
 }
 
+proof fn comparable_distance_is_limited(pairs: [Pair<Side>], required: Required) {
+  spec compared = comparable(pairs, required)
+  claim baseline_sides(compared).sum(it => it.own.rated.km) <= pairs.sum(it => it.baseline.rated.km)
+  claim candidate_sides(compared).sum(it => it.own.rated.km)
+    <= pairs.sum(it => it.candidate.rated.km)
+}
+
 proof fn count_is_limited(driven: [Km], limit: Km) {
   require limit > 0
   claim driven.sum(km => min(km, limit)) <= limit * driven.count(km => km > 0)

@@ -22,6 +22,19 @@ proof fn scope_sees_alike(scope: Scope, codes: Set<Code>, a: State, b: State) {
   same_vehicles_come_in_same_order(a, b)
 }
 
+// Only its scope can make a comparison be refused.
+proof fn comparison_is_reported(
+  state: State,
+  reader: Reader,
+  wanted: comparison.Wanted,
+  period: Period,
+  required: Required,
+) {
+  require outcome(state, reader, :comparison(wanted, period, required)) returns _
+  require Scope.of(state.components, reader, wanted.component, wanted.code) returns _
+  claim comparison.report(state, reader, wanted, period, required) returns _
+}
+
 spec fn look_alike(a: Ledger?, b: Ledger?, scope: Scope) -> Bool {
   match (a, b) {
     (some(one), some(other)) => one.has_same_driving(other)
