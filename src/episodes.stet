@@ -197,12 +197,7 @@ fn with_rated(take counts: List<Count>, begun: [Count], sign: Int) -> List<Count
     rated_in(period, result) == rated_in(period, old counts) + sign * episodes_in(period, begun)
   }
 
-  for done, gain in begun {
-    invariant every period: Period {
-      rated_in(period, counts)
-        == rated_in(period, old counts) + sign * episodes_in(period, begun[..done])
-    }
-
+  for gain in begun {
     at = counts.find_last_where(it => it.month == gain.month) else panic("its month has a count")
     counts[at].rated += sign * gain.episodes
   }
