@@ -50,7 +50,7 @@ fn Outpost.add(self, climate: Str) {
   )
 }
 
-// What "2.0" and "1.0" have there.
+// What each version has there, with 2.0 as `own`.
 fn Outpost.group(self) -> PlainGroup {
   stopped = @stints.map(it => Figures {
     km: it.km,
@@ -67,7 +67,7 @@ fn Outpost.group(self) -> PlainGroup {
   }
 }
 
-// In each group that the reply shows to be short for "2.0", a real car drives the rest.
+// In each group that the reply shows to be short for 2.0, a real car drives the rest.
 fn fill_short_groups() {
   for group in json.parse(compared().body).at("groups").items() {
     (own, climate) = (group.at("candidate"), group.at("climate").text())
@@ -89,7 +89,7 @@ test "wherever its cars stop, a version wins as the model says, and still does w
     _ = add_cars("B", 5, "mild", one_stretch("2.0", 0))
     where_comparable = compared().text_at("verdict")
 
-    for i, outpost in outposts { outpost.add("zone{i}") }
+    for i, outpost in outposts { outpost.add("outpost{i}") }
     verdict = compared().text_at("verdict")
     expect swapped().text_at("verdict") == verdict.replace("candidate", "baseline")
 

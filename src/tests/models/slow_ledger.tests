@@ -1,5 +1,6 @@
-// A slow model of a ledger, written from NOTES.md. It keeps no running state, and finds each answer
-// by searching the whole log. Here a log is in order of time, and `at` is a position in it.
+// A slow model of a ledger, written from NOTES.md and README.md. It keeps no running state, and
+// finds each answer by searching the whole log. Here a log is in order of time, and `at` is a
+// position in it.
 import time
 import /src/episodes { Count, Source }
 import /src/events { Event }
