@@ -17,7 +17,7 @@ fn add_car_and_twin(vin: Str, story: Story) {
   expect vehicle(vin).upload(log_of(story, code: vin)).status() == 200
   assigned = admin().get("/vehicles/{vin}").json_at("distance.assigned_km")
   km = json.decode<Map<Text, Km>>(assigned).get("2.0") else 0
-  listed = admin().get("/faults?version=new&code={vin}")
+  listed = admin().get("/faults?version=2.0&code={vin}")
   episodes = if listed.int_at("total") == 0 { 0 } else { listed.int_at("faults.0.episodes") }
   _ = add_cars("twin-{vin}-", 1, "mild", one_stretch("twin", episodes, km: km))
 }
